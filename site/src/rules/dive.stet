@@ -1,0 +1,119 @@
+// A dive's record. Every quantity is a whole number of small units, so that the claims about it
+// are exact.
+
+pub const deepest_metre = 12_000
+pub const mm_per_metre = 1000
+pub const latest_time = 30 * 24 * 3600 * 1000
+
+// Temperature and salinity are counted in ten-thousandths.
+pub const parts_per_unit = 10_000
+
+// Two readings that are further apart than this say nothing about the water between them.
+pub const longest_stride = 50 * mm_per_metre
+
+// A silence this many times the usual interval means that the logger was off.
+const intervals_in_a_gap = 5
+
+// Milliseconds since the record's clock read zero.
+pub type Time = Int where 0 <= it <= latest_time
+pub type Millimetres = Int where 0 <= it <= deepest_metre * mm_per_metre
+pub type Temperature = Int where -5 * parts_per_unit <= it <= 60 * parts_per_unit
+pub type Salinity = Int where 0 <= it <= 50 * parts_per_unit
+
+pub data Water { temperature: Temperature, salinity: Salinity }
+pub data Reading { time: Time, depth: Millimetres, water: Water }
+pub data Note { time: Time, text: Text }
+
+// Between two readings the submersible is taken to move steadily. Step `i` is its move from reading
+// `i` to reading `i + 1`.
+pub type Dive {
+  pub readonly readings: List<Reading>,
+  pub readonly notes: List<Note>,
+  pub readonly longest_interval: Int,
+}
+  claim @readings.size >= 2
+  claim every i in 1..@readings.size { @readings[i - 1].time < @readings[i].time }
+
+// Returns none unless there are two readings or more, each later than the one before.
+pub fn Dive.of(take readings: List<Reading>, notes: [Note] = []) -> Dive? {
+  if readings.size < 2 { return none }
+  for i in 1..readings.size {
+    if readings[i - 1].time >= readings[i].time { return none }
+  }
+
+  longest_interval = intervals_in_a_gap * usual_interval(readings)
+  some(Dive { readings, notes: notes.sorted_by(note => note.time), longest_interval })
+}
+
+// The median time between readings. Only steps that reach new water count, so that a long hover
+// logged at another rate can't change which steps are gaps.
+fn usual_interval(readings: [Reading]) -> Int {
+  var intervals = List<Int>(), top = readings[0].depth, bottom = readings[0].depth
+  for i in 1..readings.size {
+    depth = readings[i].depth
+    if top <= depth <= bottom { continue }
+    intervals.push(readings[i].time - readings[i - 1].time)
+    top = min(top, depth)
+    bottom = max(bottom, depth)
+  }
+
+  if intervals.is_empty() { return readings[1].time - readings[0].time }
+  intervals.sort()
+  intervals[(intervals.size - 1) / 2]
+}
+
+pub fn Dive.step_count(self) -> Int { @readings.size - 1 }
+pub fn Dive.start(self) -> Time { @readings[0].time }
+pub fn Dive.end(self) -> Time { @readings[@readings.size - 1].time }
+
+pub fn Dive.greatest_depth(self) -> Millimetres {
+  var greatest: Millimetres = 0
+  for reading in @readings { greatest = max(greatest, reading.depth) }
+  greatest
+}
+
+// Whether the record is missing along this step.
+pub fn Dive.is_gap(self, step: Int) -> Bool {
+  (from, to) = (@readings[step], @readings[step + 1])
+  to.time - from.time > @longest_interval or (to.depth - from.depth).abs() > longest_stride
+}
+
+// The step that's under way at `time`, or the nearest one if that's outside the record.
+pub fn Dive.step_at(self, time: Int) -> Int {
+  (@readings.partition_point(reading => reading.time <= time) - 1).clamp(0, @readings.size - 2)
+}
+
+// What the sensors said at `time`. It's none in a gap, and outside the record.
+pub fn Dive.reading_at(self, time: Int) -> Reading? {
+  step = @step_at(time)
+  (from, to) = (@readings[step], @readings[step + 1])
+  if time == from.time { return from }
+  if time == to.time { return to }
+  if time < from.time or time > to.time or @is_gap(step) { return none }
+
+  (part, whole) = (time - from.time, to.time - from.time)
+  water = Water {
+    temperature: between(from.water.temperature, to.water.temperature, part, whole),
+    salinity: between(from.water.salinity, to.water.salinity, part, whole),
+  }
+
+  Reading { time, depth: between(from.depth, to.depth, part, whole), water }
+}
+
+// When a step is at `depth`, which has to be on its way. If it stands still, that's its start.
+pub fn Dive.time_at_depth(self, step: Int, depth: Int) -> Time {
+  require 0 <= step < @step_count()
+  claim @readings[step].time <= result <= @readings[step + 1].time
+
+  (from, to) = (@readings[step], @readings[step + 1])
+  if from.depth == to.depth { return from.time }
+  between(from.time, to.time, (depth - from.depth).abs(), (to.depth - from.depth).abs())
+}
+
+// The value that's `part` out of `whole` of the way from `from` to `to`.
+fn between(from: Int, to: Int, part: Int, whole: Int) -> Int {
+  require 0 <= part <= whole and whole > 0
+  claim min(from, to) <= result <= max(from, to)
+
+  from + (to - from) * part / whole
+}
