@@ -1,0 +1,94 @@
+// Splits a dive into descent, bottom work and ascent.
+import ./dive { Dive, Reading }
+
+// New depth that's gained at less than this share of the usual speed isn't travel.
+const slowest_transit_percent = 25
+
+// However long a pause is, it counts against the transit as at most this share of the dive's depth.
+const costliest_pause_percent = 5
+
+pub table Phase | label: Str {
+  descent       | "Descent"
+  bottom        | "Bottom work"
+  ascent        | "Ascent"
+}
+
+// The positions of the readings at which bottom work begins and ends, and of the last reading.
+pub data Phases { landing: Size, liftoff: Size, last: Size } where landing <= liftoff <= last
+
+// The steps from `from` up to `to`, which is left out. That's the readings `from` through `to`.
+pub data Steps { from: Size, to: Size } where from <= to
+
+pub fn Phases.steps(self, phase: Phase) -> Steps {
+  match phase {
+    :descent => Steps { from: 0, to: @landing }
+    :bottom => Steps { from: @landing, to: @liftoff }
+    :ascent => Steps { from: @liftoff, to: @last }
+  }
+}
+
+pub fn Phases.of_step(self, step: Int) -> Phase {
+  claim if 0 <= step < @last {
+    every phase: Phase {
+      (phase == result) == (@steps(phase).from <= step < @steps(phase).to)
+    }
+  }
+
+  if step < @landing { :descent } else if step < @liftoff { :bottom } else { :ascent }
+}
+
+// The ascent is found as the descent is, by playing the record backward.
+pub fn split(record: Dive) -> Phases {
+  claim result.last == record.step_count()
+
+  last = record.step_count()
+  costliest_pause = record.greatest_depth() * costliest_pause_percent / 100
+  landing = end_of_transit(record.readings, costliest_pause)
+  liftoff = last - end_of_transit(record.readings.reversed(), costliest_pause)
+  Phases { landing, liftoff, last }
+}
+
+// A reading that's deeper than any before it, with how far and how long it is from the last such.
+data Advance { at: Size, distance: Int, duration: Int }
+
+// In micrometres a second.
+fn Advance.speed(self) -> Int { @distance * 1_000_000 / @duration }
+
+fn advances(readings: [Reading]) -> List<Advance> {
+  var found = List<Advance>(), deepest: Size = 0
+  for at, reading in readings {
+    distance = reading.depth - readings[deepest].depth
+    if distance <= 0 { continue }
+    found.push(Advance { at, distance, duration: (reading.time - readings[deepest].time).abs() })
+    deepest = at
+  }
+
+  found
+}
+
+// The speed at which the middle metre was gained, if the metres are put in order of speed.
+fn usual_speed(all: [Advance]) -> Int {
+  var remaining = all.sum(advance => advance.distance) / 2
+  for advance in all.sorted_by(advance => advance.speed()) {
+    remaining -= advance.distance
+    if remaining < 0 { return advance.speed() }
+  }
+
+  0
+}
+
+// Each advance earns its distance, less what a slow transit would have covered in that time. The
+// transit ends where the total peaks. So a pause or a small climb is forgiven if the submersible
+// then travels on, and a creep down a slope is not.
+fn end_of_transit(readings: [Reading], costliest_pause: Int) -> Size {
+  all = advances(readings)
+  slowest = usual_speed(all) * slowest_transit_percent / 100
+  var score = 0, best_score = 0, best: Size = 0
+  for advance in all {
+    cost = min(i128(slowest) * advance.duration / 1_000_000, costliest_pause)
+    score += advance.distance - Int(cost)
+    if score > best_score { (best_score, best) = (score, advance.at) }
+  }
+
+  best
+}

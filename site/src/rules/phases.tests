@@ -1,0 +1,45 @@
+import ./helpers { dive_along, dive_through }
+
+fn travel(from: Int, to: Int) -> List<Int> {
+  stride = if to > from { 5 } else { -5 }
+  List.filled_by((to - from) / stride, i => from + (i + 1) * stride)
+}
+
+fn depths_at_changes(metres: [Int]) -> (Int, Int) {
+  phases = split(dive_through(metres))
+  (metres[phases.landing], metres[phases.liftoff])
+}
+
+test "bottom work runs from the end of the descent to the start of the ascent" {
+  phases = split(dive_through([0, 10, 20, 30, 30, 31, 30, 20, 10, 0]))
+  expect phases == Phases { landing: 3, liftoff: 6, last: 9 }
+  expect [2, 3, 5, 6].map(step => phases.of_step(step)) == [:descent, :bottom, :bottom, :ascent]
+}
+
+test "a pause of any length and a small climb don't end the descent" (pause: u8) {
+  hover = List.filled(Int(pause) * 10, 500)
+  metres = travel(0, 500) + hover + travel(500, 470) + travel(470, 1000) + travel(1000, 0)
+  expect depths_at_changes(metres) == (1000, 1000)
+}
+
+test "creeping down a slope and back up another is bottom work" {
+  slopes = List.filled_by(40, i => 1001 + i) + List.filled_by(240, i => 1039 - i)
+  expect depths_at_changes(travel(0, 1000) + slopes + travel(800, 0)) == (1000, 800)
+}
+
+test "a slow dive is split as a fast one is" {
+  record = dive_along([(0, 0), (600, 10), (1200, 20), (1800, 20), (2400, 10), (3000, 0)])
+  expect split(record) == Phases { landing: 2, liftoff: 3, last: 5 }
+}
+
+test "a record of only a descent has no ascent" {
+  expect split(dive_through([0, 10, 20])) == Phases { landing: 2, liftoff: 2, last: 2 }
+}
+
+test "the deepest point is always part of the bottom work" (metres: [u8]) {
+  if metres.size < 2 { return }
+  record = dive_through(metres.map(depth => Int(depth)))
+  phases = split(record)
+  bottom_work = record.readings[phases.landing..=phases.liftoff]
+  expect bottom_work.any(reading => reading.depth == record.greatest_depth())
+}
