@@ -104,10 +104,18 @@ pub fn Dive.reading_at(self, time: Int) -> Reading? {
 pub fn Dive.time_at_depth(self, step: Int, depth: Int) -> Time {
   require 0 <= step < @step_count()
   claim @readings[step].time <= result <= @readings[step + 1].time
+  claim is_moment_of_passing(@readings[step], @readings[step + 1], depth, result)
 
   (from, to) = (@readings[step], @readings[step + 1])
   if from.depth == to.depth { return from.time }
   between(from.time, to.time, (depth - from.depth).abs(), (to.depth - from.depth).abs())
+}
+
+// Moving steadily, the submersible gets to `depth` within the millisecond that begins at `time`.
+spec fn is_moment_of_passing(from: Reading, to: Reading, depth: Int, time: Int) -> Bool {
+  (stride, duration) = ((to.depth - from.depth).abs(), to.time - from.time)
+  (distance, elapsed) = ((depth - from.depth).abs(), time - from.time)
+  stride == 0 or elapsed * stride <= distance * duration < (elapsed + 1) * stride
 }
 
 // The value that's `part` out of `whole` of the way from `from` to `to`.
