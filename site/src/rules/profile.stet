@@ -1,0 +1,62 @@
+// The water by depth, with one entry for each whole metre. A blank metre is none.
+import ./band { Band }
+import ./cast { Pass }
+import ./dive { Dive, Water }
+
+// The water that a cast passed through. A thermometer that's `lag` milliseconds late reports a
+// depth's temperature that long after passing it, so that's when it's read.
+pub fn along(record: Dive, cast: [Pass?], lag: Int) -> List<Water?> {
+  claim result.size == cast.size
+  claim every metre, pass in cast {
+    if pass is none { result[metre] is none }
+  }
+
+  cast.map(pass => water_passed(record, try pass, lag))
+}
+
+fn water_passed(record: Dive, pass: Pass, lag: Int) -> Water? {
+  now = try record.reading_at(pass.time)
+  later = try record.reading_at(pass.time + lag)
+  Water { temperature: later.water.temperature, salinity: now.water.salinity }
+}
+
+// Descent and ascent count equally. Bottom work only fills in what neither of them measured.
+pub fn blend(down: Water?, bottom: Water?, up: Water?) -> Water? {
+  claim (result is none) == (down is none and bottom is none and up is none)
+
+  (some(one), some(other)) = (down, up) else return [down, up, bottom].filter_map(it => it).first()
+  Water {
+    temperature: (one.temperature + other.temperature).floor_div(2),
+    salinity: (one.salinity + other.salinity).floor_div(2),
+  }
+}
+
+// The part of a profile that's in a band.
+pub fn within(column: [Water?], depths: Band) -> [Water?] {
+  column[min(depths.top, column.size)..min(depths.bottom + 1, column.size)]
+}
+
+// The mean of the metres that were measured, each of which counts once.
+pub fn average(metres: [Water?]) -> Water? {
+  claim (result is none) == metres.all(water => water is none)
+  claim if result is some(mean) {
+    count = metres.count(water => water is not none)
+    is_mean(mean.temperature, metres.sum(water => water?.temperature else 0), count)
+      and is_mean(mean.salinity, metres.sum(water => water?.salinity else 0), count)
+  }
+
+  var count = 0, temperature = 0, salinity = 0
+  for metre in metres {
+    water = metre else continue
+    count += 1
+    temperature += water.temperature
+    salinity += water.salinity
+  }
+
+  if count == 0 { return none }
+  Water { temperature: temperature.floor_div(count), salinity: salinity.floor_div(count) }
+}
+
+spec fn is_mean(mean: Int, total: Int, count: Int) -> Bool {
+  mean * count <= total < (mean + 1) * count
+}

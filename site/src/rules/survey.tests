@@ -1,0 +1,55 @@
+import ./band { Band }
+import ./dive { Reading }
+import ./helpers { dive_along, dive_of, dive_through, water_at }
+
+fn measured_metres(column: [Water?]) -> List<Int> {
+  List.filled_by(column.size, metre => metre).filter(metre => column[metre] is not none)
+}
+
+test "each metre on the way gets the water at that depth" {
+  column = Survey(dive_through([2, 9, 20, 3])).column(:whole_dive, 0)
+  expect column.size == 21 and column[0] is none and column[1] is none
+  for metre in 2..=20 {
+    water = column[metre] else panic("that metre was passed")
+    expect (water.temperature - water_at(metre * 1000).temperature).abs() <= 1
+    expect (water.salinity - water_at(metre * 1000).salinity).abs() <= 1
+  }
+}
+
+test "a gap is blank, unless the other way measured it" {
+  study = Survey(dive_along([(0, 0), (10, 2), (20, 4), (200, 8), (210, 10), (220, 8), (230, 6)]))
+  expect measured_metres(study.column(:descent, 0)) == [0, 1, 2, 3, 4, 8, 9, 10]
+  expect measured_metres(study.column(:ascent, 0)) == [6, 7, 8, 9, 10]
+  expect measured_metres(study.column(:whole_dive, 0)) == [0, 1, 2, 3, 4, 6, 7, 8, 9, 10]
+}
+
+test "the lag moves temperature and leaves salinity" {
+  study = Survey(dive_through([0, 10, 20, 10, 0]))
+  expect study.profile_of(:descent, 2000)[5] == Water { temperature: 199_300, salinity: 340_050 }
+  expect study.profile_of(:ascent, 2000)[5] == Water { temperature: 199_700, salinity: 340_050 }
+  expect study.column(:whole_dive, 2000)[5] == water_at(5000)
+}
+
+test "an average leaves out blank metres, and those below the dive" {
+  column = Survey(dive_through([10, 20, 10])).column(:whole_dive, 0)
+  expect profile.average(profile.within(column, Band { top: 0, bottom: 99 })) == water_at(15_000)
+  expect profile.average(profile.within(column, Band { top: 12, bottom: 14 })) == water_at(13_000)
+  expect profile.average(profile.within(column, Band { top: 21, bottom: 99 })) is none
+}
+
+// The hover bobs through water that's already been passed, and reads a quite different temperature.
+test "a hover changes nothing in the profile" (seconds: u8) {
+  at = each(1, 4, 7, 12, 15)
+  steady = dive_through(List.filled_by(19, i => 90 - (i - 9).abs() * 10)).readings
+  (pause, behind) = (steady[at], steady[at - 1])
+  odd_water = Water { temperature: 500_000, salinity: 100_000 }
+  hover = List.filled_by(Int(seconds), i => {
+    depth = pause.depth + (behind.depth - pause.depth) * (i % 4) / 10
+    Reading { time: pause.time + (i + 1) * 1000, depth, water: odd_water }
+  })
+
+  delay = (hover.size + 1) * 1000
+  rest = steady[at..].map(reading => Reading { ..reading, time: reading.time + delay })
+  hovering = Survey(dive_of(steady[..=at] + hover + rest))
+  expect hovering.column(:whole_dive, 0) == Survey(dive_of(steady)).column(:whole_dive, 0)
+}
