@@ -1,0 +1,35 @@
+import ./dive { Reading }
+import ./helpers { dive_of, dive_through, water_at }
+
+// Down to 300 m at a metre a second, and up at half that, with a thermometer that's `lag` late.
+fn lagging_dive(lag: Int) -> Survey {
+  Survey(dive_of(List.filled_by(901, second => {
+    time = second * 1000
+    Reading { time, depth: depth_at(time), water: water_at(depth_at(max(time - lag, 0))) }
+  })))
+}
+
+fn depth_at(time: Int) -> Int {
+  if time <= 300_000 { time } else { 300_000 - (time - 300_000) / 2 }
+}
+
+test "the lag is found to a tenth of a second" {
+  lag = each(0, 300, 6000, 12_700, 45_100)
+  expect estimate(lagging_dive(lag)).verdict == :found(lag)
+}
+
+test "the mismatch is the mean difference between the two ways" {
+  // Ten seconds is 10 m one way and 5 m the other, which is 0.15 °C, except near the ends.
+  uncorrected = mismatch(lagging_dive(10_000), 0) else panic("the two ways overlap")
+  expect 1450.0 < uncorrected < 1500.0
+  expect mismatch(lagging_dive(10_000), 10_000) == 0.0
+}
+
+test "no lag is made up for a dive that can't show one" {
+  expect estimate(Survey(dive_through([0, 30, 60]))).verdict == :too_little_overlap
+  expect estimate(lagging_dive(80_000)).verdict == :out_of_range
+
+  uniform =
+    lagging_dive(0).record.readings.map(reading => Reading { ..reading, water: water_at(0) })
+  expect estimate(Survey(dive_of(uniform))).verdict == :featureless
+}
