@@ -1,0 +1,71 @@
+// Well-mixed layers, and the sharp boundaries between them.
+import ./band { Band }
+import ./dive { Water }
+import ./layer_search
+import ./mixing { Criteria, Spread }
+import ./profile
+
+// Two layers that are further apart than this, in metres, have a slope between them.
+pub const thickest_boundary = 20
+
+pub data Layer { depths: Band, mean: Water }
+
+// The step from one layer to the next. `above` is the upper layer's position, and each change is
+// the lower layer's mean less the upper's.
+pub data Boundary { above: Size, depths: Band, temperature_change: Int, salinity_change: Int }
+
+// The layers are in order of depth, and no two share a metre.
+pub type Layers { pub readonly all: List<Layer> }
+  claim every lower in 0..@all.size {
+    every upper in 0..lower { @all[upper].depths.bottom < @all[lower].depths.top }
+  }
+
+pub fn find(column: [Water?], criteria: Criteria) -> Layers {
+  claim every layer in result.all { is_sound(column, criteria, layer) }
+
+  var all = List<Layer>()
+  for depths in layer_search.propose(column, criteria) {
+    if all.any(above => above.depths.bottom >= depths.top) { continue }
+    if measure(column, criteria, depths) is some(layer) { all.push(layer) }
+  }
+
+  Layers { all }
+}
+
+// A layer is thick enough, has no blank metre, is well mixed, and has the mean of its own metres.
+spec fn is_sound(column: [Water?], criteria: Criteria, layer: Layer) -> Bool {
+  (top, bottom) = (layer.depths.top, layer.depths.bottom)
+  bottom < column.size
+    and bottom - top >= criteria.thinnest
+    and mixing.is_uniform(column[top..=bottom], criteria)
+    and profile.average(column[top..=bottom]) == layer.mean
+}
+
+fn measure(column: [Water?], criteria: Criteria, depths: Band) -> Layer? {
+  claim if result is some(layer) { layer.depths == depths and is_sound(column, criteria, layer) }
+
+  if depths.bottom >= column.size or depths.thickness() < criteria.thinnest { return none }
+  metres = column[depths.top..=depths.bottom]
+  if not mixing.is_mixed(metres, criteria) { return none }
+  Layer { depths, mean: try profile.average(metres) }
+}
+
+// A boundary is thin, was measured all the way, and has a bigger change than a layer may hold.
+pub fn Layers.boundaries(self, column: [Water?], criteria: Criteria) -> List<Boundary> {
+  var found = List<Boundary>()
+  for below in 1..@all.size {
+    (upper, lower) = (@all[below - 1], @all[below])
+    depths = Band { top: upper.depths.bottom, bottom: lower.depths.top }
+    if depths.thickness() > thickest_boundary { continue }
+    if profile.within(column, depths).any(water => water is none) { continue }
+    if Spread.of(upper.mean).including(lower.mean).meets(criteria) { continue }
+    found.push(Boundary {
+      above: below - 1,
+      depths,
+      temperature_change: lower.mean.temperature - upper.mean.temperature,
+      salinity_change: lower.mean.salinity - upper.mean.salinity,
+    })
+  }
+
+  found
+}
