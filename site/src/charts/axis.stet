@@ -1,0 +1,71 @@
+// The stretch of values that an axis shows, and where they fall on the screen.
+
+pub data Span { from: F64, to: F64 }
+
+pub fn Span.size(self) -> F64 { @to - @from }
+pub fn Span.has(self, value: F64) -> Bool { @from <= value <= @to }
+
+// The span that holds some values with room on each side, and is at least `least` long.
+pub fn Span.around(low: F64, high: F64, margin: F64, least: F64) -> Span {
+  half = max((high - low) * (1.0 + 2.0 * margin), least) / 2.0
+  Span { from: (low + high) / 2.0 - half, to: (low + high) / 2.0 + half }
+}
+
+// Slides the span until it's within the limits, and shrinks it if it's too long for them.
+pub fn Span.inside(self, limits: Span) -> Span {
+  if @size() >= limits.size() { return limits }
+  from = max(min(@from, limits.to - @size()), limits.from)
+  Span { from, to: min(from + @size(), limits.to) }
+}
+
+// A span laid along `length` pixels, which begin at `start`.
+pub data Axis { span: Span, start: F64, length: F64 }
+
+pub fn Axis.end(self) -> F64 { @start + @length }
+
+pub fn Axis.pixel(self, value: F64) -> F64 {
+  @start + (value - @span.from) / @span.size() * @length
+}
+
+// Like `pixel`, but a value that's out of view is put at the edge.
+pub fn Axis.edge(self, value: F64) -> F64 { @pixel(value).clamp(@start, @end()) }
+
+pub fn Axis.value(self, pixel: F64) -> F64 {
+  @span.from + (pixel - @start) / @length * @span.size()
+}
+
+pub data Tick { key label: Text, pixel: F64 }
+
+// Ticks at round numbers, which are at least `spacing` pixels apart.
+pub fn Axis.ticks(self, spacing: F64) -> List<Tick> {
+  least = @span.size() * spacing / @length
+  power = 10.0.pow(least.log10().floor())
+  step = ([1.0, 2.0, 5.0].first_where(digit => digit * power >= least) else 10.0) * power
+  places = (-step.log10() - 0.01).ceil().to_int_clamped(0, 6)
+  @ticks_every(step, value => {
+    if places > 0 { value.to_fixed(places) } else { value.round().to_int_clamped().with_commas() }
+  })
+}
+
+const round_seconds = [1, 2, 5, 10, 15, 30, 60, 120, 300, 600, 900, 1800, 3600, 7200, 21_600]
+
+// The same for an axis of milliseconds.
+pub fn Axis.clock_ticks(self, spacing: F64) -> List<Tick> {
+  least = (@span.size() * spacing / @length / 1000.0).ceil().to_int_clamped(1)
+  step =
+    round_seconds.first_where(seconds => seconds >= least) else (least.ceil_div(43_200) * 43_200)
+  @ticks_every(F64(step) * 1000.0, value => {
+    total = (value / 1000.0).round().to_int_clamped(0)
+    minute = "{(total / 3600).zero_pad(2)}:{(total / 60 % 60).zero_pad(2)}"
+    if step < 60 { "{minute}:{(total % 60).zero_pad(2)}" } else { minute }
+  })
+}
+
+fn Axis.ticks_every(self, step: F64, label: fn(F64) -> Text) -> List<Tick> {
+  first = (@span.from / step).ceil().to_int_clamped()
+  last = (@span.to / step).floor().to_int_clamped()
+  List.filled_by(max(last - first + 1, 0), i => {
+    value = F64(first + i) * step
+    Tick { label: label(value), pixel: @pixel(value) }
+  })
+}

@@ -1,0 +1,29 @@
+fn axis_over(from: F64, to: F64) -> Axis {
+  Axis { span: Span { from, to }, start: 50.0, length: 500.0 }
+}
+
+test "values and pixels convert both ways" {
+  expect axis_over(100.0, 200.0).pixel(125.0) == 175.0
+  expect axis_over(100.0, 200.0).value(175.0) == 125.0
+  expect axis_over(100.0, 200.0).edge(900.0) == 550.0
+}
+
+test "ticks are at round numbers, with as many places as they need" {
+  expect axis_over(0.0, 6300.0).ticks(100.0).map(it => it.label) == ["0", "2,000", "4,000", "6,000"]
+  expect axis_over(34.21, 34.39).ticks(100.0).map(it => it.label) == ["34.25", "34.30", "34.35"]
+  expect axis_over(0.95, 1.35).ticks(100.0).map(it => it.label) == ["1.0", "1.1", "1.2", "1.3"]
+}
+
+test "clock ticks show seconds only when they're that close" {
+  expect axis_over(0.0, 7_200_000.0).clock_ticks(200.0).map(it => it.label)
+    == ["00:00", "01:00", "02:00"]
+  expect axis_over(1000.0, 61_000.0).clock_ticks(200.0).map(it => it.label)
+    == ["00:00:30", "00:01:00"]
+}
+
+test "a span is kept inside its limits" {
+  limits = Span { from: 0.0, to: 100.0 }
+  expect Span { from: 90.0, to: 120.0 }.inside(limits) == Span { from: 70.0, to: 100.0 }
+  expect Span { from: -5.0, to: 5.0 }.inside(limits) == Span { from: 0.0, to: 10.0 }
+  expect Span { from: 50.0, to: 500.0 }.inside(limits) == limits
+}
