@@ -100,6 +100,13 @@ pub fn Dive.reading_at(self, time: Int) -> Reading? {
   Reading { time, depth: between(from.depth, to.depth, part, whole), water }
 }
 
+// Where the submersible was at `time`, or at the nearest end of the record. In a gap it's a guess.
+pub fn Dive.depth_at(self, time: Int) -> Millimetres {
+  step = @step_at(time)
+  (from, to) = (@readings[step], @readings[step + 1])
+  between(from.depth, to.depth, time.clamp(from.time, to.time) - from.time, to.time - from.time)
+}
+
 // When a step is at `depth`, which has to be on its way. If it stands still, that's its start.
 pub fn Dive.time_at_depth(self, step: Int, depth: Int) -> Time {
   require 0 <= step < @step_count()

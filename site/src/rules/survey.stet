@@ -1,6 +1,6 @@
 // A dive, with all that can be worked out from it before anyone chooses a setting.
 import ./cast { Pass }
-import ./dive { Dive, Water, mm_per_metre }
+import ./dive { Dive, Time, Water, mm_per_metre }
 import ./phases { Phase, Phases }
 import ./profile
 
@@ -40,6 +40,12 @@ pub fn Survey.new(take record: Dive) -> Survey {
   bottom = cast.first_passes(record, split.steps(:bottom), metre_count)
   up = cast.first_passes(record, split.steps(:ascent), metre_count)
   Survey { record, phases: split, down, bottom, up }
+}
+
+// When a phase begins and ends.
+pub fn Survey.times_of(self, phase: Phase) -> (Time, Time) {
+  steps = @phases.steps(phase)
+  (@record.readings[steps.from].time, @record.readings[steps.to].time)
 }
 
 // What one phase measured, corrected for a thermometer that's `lag` milliseconds late.

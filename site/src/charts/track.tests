@@ -1,0 +1,12 @@
+import ../rules/helpers { dive_along }
+
+// One pixel is a second across, and a metre down.
+const seconds = Axis { span: Span { from: 0.0, to: 500_000.0 }, start: 0.0, length: 500.0 }
+const metres = Axis { span: Span { from: 0.0, to: 100.0 }, start: 0.0, length: 100.0 }
+
+test "the track is cut at the times asked for, and broken at a gap" {
+  record = dive_along([(0, 0), (10, 20), (20, 30), (200, 40), (210, 20)])
+  expect path(record, 5000, 205_000, seconds, metres)
+    == "M5.0 10.0h0L10.0 20.0L20.0 30.0M200.0 40.0h0L205.0 30.0"
+  expect path(record, 50_000, 60_000, seconds, metres) == ""
+}

@@ -1,0 +1,72 @@
+// The dive by time: depth against the clock, in the colours of its phases.
+import ./charts/axis { Axis, Span }
+import ./charts/measured { measured }
+import ./charts/track
+import ./rules/phases { Phase }
+import ./session
+
+const left_margin = 54.0
+const right_margin = 14.0
+const top_margin = 24.0
+const bottom_margin = 24.0
+
+pub view Timeline() {
+  live size = measured("#timeline")
+  live times = Axis {
+    span: Span { from: F64(session.study.record.start()), to: F64(session.study.record.end()) },
+    start: left_margin,
+    length: @size.width - left_margin - right_margin,
+  }
+
+  live depths = Axis {
+    span: track.depths_during(session.study.record, @times.span),
+    start: top_margin,
+    length: @size.height - top_margin - bottom_margin,
+  }
+
+  <section class="panel timeline" aria-label="By time">
+    <header>
+      <h2>"By time"</h2>
+    </header>
+    <div class="chart">
+      <svg id="timeline" role="img" aria-label="Depth against time">
+        <Grid times={@times} depths={@depths}/>
+        for phase in Phase.all {
+          <PhaseTrack phase={phase} times={@times} depths={@depths}/>
+        }
+      </svg>
+    </div>
+  </section>
+}
+
+view Grid(times: Axis, depths: Axis) {
+  <defs>
+    <linearGradient id="sea" x2="0" y2="1">
+      <stop offset="0" class="shallows"/>
+      <stop offset="1" class="deeps"/>
+    </linearGradient>
+  </defs>
+  <rect class="sea" x={times.start} y={depths.start} width={times.length} height={depths.length}/>
+  for tick in depths.ticks(34.0) {
+    <line class="grid" x1={times.start} x2={times.end()} y1={tick.pixel} y2={tick.pixel}/>
+    <text class="tick depth" x={times.start - 7.0} y={tick.pixel}>{tick.label}</text>
+  }
+  for tick in times.clock_ticks(72.0) {
+    <line class="grid" x1={tick.pixel} x2={tick.pixel} y1={depths.start} y2={depths.end()}/>
+    <text class="tick time" x={tick.pixel} y={depths.end() + 16.0}>{tick.label}</text>
+  }
+  <text class="tick depth" x={times.start - 7.0} y="10">"metres"</text>
+}
+
+view PhaseTrack(phase: Phase, times: Axis, depths: Axis) {
+  (from, to) = session.study.times_of(phase)
+  (left, right) = (times.edge(F64(from)), times.edge(F64(to)))
+
+  <g class={phase.name}>
+    <rect class="phase-bar" x={left} y={depths.start - 3.0} width={right - left} height="3"/>
+    if right - left > 84.0 {
+      <text class="phase-name" x={(left + right) / 2.0} y={depths.start - 9.0}>{phase.label}</text>
+    }
+    <path class="trace" d={track.path(session.study.record, from, to, times, depths)}/>
+  </g>
+}
