@@ -68,6 +68,7 @@ dd { margin: 0; font-size: 15px; font-weight: 600; white-space: nowrap }
   gap: 10px;
 }
 
+.profile { grid-area: profile }
 .timeline { grid-area: timeline }
 
 .panel {
@@ -79,6 +80,7 @@ dd { margin: 0; font-size: 15px; font-weight: 600; white-space: nowrap }
 }
 
 .panel > header { display: flex; flex-wrap: wrap; align-items: center; gap: 6px 12px; padding: 8px 10px 4px 14px }
+.panel > footer { display: flex; flex-wrap: wrap; gap: 2px 14px; padding: 4px 14px 8px; color: var(--faint); font-size: 12px }
 .panel h2 { margin: 0; font-size: 15px }
 
 /* What the charts share */

@@ -1,4 +1,5 @@
 import icons { Icon }
+import ./profile_chart { ProfileChart }
 import ./rules/phases { Phase }
 import ./samples/sites { Site }
 import ./session
@@ -13,6 +14,7 @@ view Page() {
       <Summary/>
     </header>
     <main>
+      <ProfileChart/>
       <Timeline/>
     </main>
   </div>

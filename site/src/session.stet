@@ -1,18 +1,43 @@
 // The dive that's open, the settings that the person has chosen, and what follows from them.
 import ./rules/dive { Dive }
 import ./rules/lag
-import ./rules/survey { Survey }
+import ./rules/layers
+import ./rules/mixing { Criteria }
+import ./rules/survey { Source, Survey }
 import ./samples/simulator
 import ./samples/sites { Site }
 
 pub var site: Site? = Site.japan_trench
 pub var study = Survey(simulator.run(Site.japan_trench.plan()))
 
+pub var is_correcting = true
+pub var source = Source.whole_dive
+pub var criteria = Criteria {}
+
 pub live estimate = lag.estimate(@study)
+pub live lag_setting = @estimate.lag() else 0
+live applied_lag = if @is_correcting { @lag_setting } else { 0 }
+
+pub live descent = @study.profile_of(:descent, @applied_lag)
+pub live bottom_work = @study.profile_of(:bottom, @applied_lag)
+pub live ascent = @study.profile_of(:ascent, @applied_lag)
+pub live recorded_descent = @study.profile_of(:descent, 0)
+pub live recorded_ascent = @study.profile_of(:ascent, 0)
+pub live is_shifted = @applied_lag > 0
+
+pub live column = @study.column(@source, @applied_lag)
+pub live mixed = layers.find(@column, @criteria)
+pub live boundaries = @mixed.boundaries(@column, @criteria)
 
 pub fn open_sample(chosen: Site) {
   open(simulator.run(chosen.plan()))
   @site = chosen
 }
 
-fn open(record: Dive) { @study = Survey(record) }
+fn open(record: Dive) {
+  @study = Survey(record)
+  @is_correcting = true
+  @source = :whole_dive
+}
+
+pub fn set_correcting(is_on: Bool) { @is_correcting = is_on }

@@ -1,0 +1,63 @@
+// Temperature and salinity against depth, as the profile draws them.
+import ../rules/band { Band }
+import ../rules/dive { Water, deepest_metre, parts_per_unit }
+import ../rules/profile
+import ./axis { Axis, Span }
+import ./pen { Pen }
+
+// A panel never shows less than `narrowest`, or sensor noise would look like structure.
+pub table Sensor | title: Str         | narrowest: F64 {
+  temperature    | "Temperature (°C)" | 0.06
+  salinity       | "Salinity"         | 0.03
+}
+
+pub fn Sensor.value(self, water: Water) -> F64 {
+  parts: Int = if self == :temperature { water.temperature } else { water.salinity }
+  F64(parts) / F64(parts_per_unit)
+}
+
+// The whole metres that a span of depths shows, or whose lines reach into it.
+pub fn metres_in(depths: Span) -> Band {
+  Band.between(
+    depths.from.floor().to_int_clamped(0, deepest_metre),
+    depths.to.ceil().to_int_clamped(0, deepest_metre),
+  )
+}
+
+// The values to show so that all of this water fits, or none if all of it is blank.
+pub fn fit(sensor: Sensor, metres: [Water?]) -> Span? {
+  values = metres.filter_map(metre => metre.map(water => sensor.value(water)))
+  Span.around(try values.min(), try values.max(), 0.08, sensor.narrowest)
+}
+
+// The line breaks at each blank metre.
+pub fn path(column: [Water?], sensor: Sensor, values: Axis, depths: Axis) -> Text {
+  shown = metres_in(depths.span)
+  var line = Pen()
+  for below_top, metre in profile.within(column, shown) {
+    match metre {
+      some(water) => {
+        line.draw_to(values.pixel(sensor.value(water)), depths.pixel(F64(shown.top + below_top)))
+      }
+      none => line.lift()
+    }
+  }
+
+  line.finish()
+}
+
+// Each stretch with no measurement, from the last metre above it that has one to the next below.
+pub fn blanks(column: [Water?], limits: Span) -> List<Span> {
+  var found = List<Span>(), from = limits.from, is_blank = false
+  for metre, water in column {
+    if water is not none {
+      if is_blank { found.push(Span { from, to: F64(metre) }) }
+      from = F64(metre)
+    }
+
+    is_blank = water is none
+  }
+
+  found.push(Span { from, to: limits.to })
+  found
+}

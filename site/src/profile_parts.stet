@@ -1,0 +1,126 @@
+// What's drawn in the profile.
+import ./charts/axis { Axis }
+import ./charts/traces { Sensor }
+import ./rules/band { Band }
+import ./rules/layers { Layer }
+import ./session
+import ./words
+
+// Text is left out of a strip that has fewer pixels than this.
+const label_height = 15.0
+
+// The depth scale, the layers and the blanks, which run behind both panels.
+pub view Backdrop(depths: Axis, left: F64, right: F64) {
+  live blanks = traces.blanks(session.column, depths.span)
+
+  <rect class="sea" x={left} y={depths.start} width={right - left} height={depths.length}/>
+  <text class="tick depth" x={left - 7.0} y={depths.start - 28.0}>"metres"</text>
+  for tick in depths.ticks(44.0) {
+    <line class="grid" x1={left} x2={right} y1={tick.pixel} y2={tick.pixel}/>
+    <text class="tick depth" x={left - 7.0} y={tick.pixel}>{tick.label}</text>
+  }
+  for i, layer in session.mixed.all key i {
+    (top, bottom) = edges(layer.depths, depths)
+    if bottom > top {
+      <rect class="layer" x={left} y={top} width={right - left} height={bottom - top}/>
+    }
+  }
+  for i, blank in @blanks key i {
+    (top, bottom) = (depths.edge(blank.from), depths.edge(blank.to))
+    if bottom > top {
+      <rect class="blank" x={left} y={top} width={right - left} height={bottom - top}/>
+    }
+    if bottom - top > label_height {
+      <text class="blank-label" x={left + 10.0} y={(top + bottom) / 2.0}>"Not measured"</text>
+    }
+  }
+}
+
+pub view SensorPanel(sensor: Sensor, values: Axis, depths: Axis) {
+  <g class={sensor.name}>
+    <text class="title" x={values.start + values.length / 2.0} y={depths.start - 24.0}>
+      {sensor.title}
+    </text>
+    for tick in values.ticks(46.0) {
+      <line class="grid" x1={tick.pixel} x2={tick.pixel} y1={depths.start} y2={depths.end()}/>
+      <text class="tick" x={tick.pixel} y={depths.start - 7.0}>{tick.label}</text>
+    }
+    <line class="edge" x1={values.start} x2={values.start} y1={depths.start} y2={depths.end()}/>
+
+    // An inner <svg> cuts off the lines that run out of view.
+    <svg
+      x={values.start}
+      y={depths.start}
+      width={values.length}
+      height={depths.length}
+      viewBox="{values.start} {depths.start} {values.length} {depths.length}"
+    >
+      if session.is_shifted and sensor == :temperature {
+        <path
+          class="trace descent recorded"
+          d={traces.path(session.recorded_descent, sensor, values, depths)}
+        />
+        <path
+          class="trace ascent recorded"
+          d={traces.path(session.recorded_ascent, sensor, values, depths)}
+        />
+      }
+      <path class="trace bottom" d={traces.path(session.bottom_work, sensor, values, depths)}/>
+      <path class="trace descent" d={traces.path(session.descent, sensor, values, depths)}/>
+      <path class="trace ascent" d={traces.path(session.ascent, sensor, values, depths)}/>
+    </svg>
+  </g>
+}
+
+pub view LayerLabels(temperatures: Axis, depths: Axis) {
+  for i, layer in session.mixed.all key i {
+    (top, bottom) = edges(layer.depths, depths)
+    if bottom - top < label_height { continue }
+    <SideLabel
+      class="layer-label"
+      beside={layer}
+      temperatures={temperatures}
+      y={(top + bottom) / 2.0}
+    >
+      "Layer {i + 1} · {words.metres(layer.depths.thickness())}"
+    </SideLabel>
+  }
+  for boundary in session.boundaries key boundary.above {
+    (upper, lower) = (session.mixed.all[boundary.above], session.mixed.all[boundary.above + 1])
+    if not has_room(upper, depths) or not has_room(lower, depths) { continue }
+    (top, bottom) = edges(boundary.depths, depths)
+    <SideLabel
+      class="boundary-label"
+      beside={upper}
+      temperatures={temperatures}
+      y={(top + bottom) / 2.0}
+    >
+      "{words.change(boundary.temperature_change)} °C in {words.metres(boundary.depths.thickness())}"
+    </SideLabel>
+  }
+}
+
+// A label goes on the side of the panel that's further from its layer's trace.
+view SideLabel(beside: Layer, temperatures: Axis, y: F64, children: view(), ...text) {
+  share = (temperatures.pixel(Sensor.temperature.value(beside.mean)) - temperatures.start)
+    / temperatures.length
+
+  <text
+    x={if share > 0.5 { temperatures.start + 10.0 } else { temperatures.end() - 4.0 }}
+    y={y}
+    text-anchor={if share > 0.5 { "start" } else { "end" }}
+    ...
+  >
+    children()
+  </text>
+}
+
+// Whether a layer has room for its own label and for half of a boundary's on each side.
+fn has_room(layer: Layer, depths: Axis) -> Bool {
+  (top, bottom) = edges(layer.depths, depths)
+  bottom - top >= 2.0 * label_height
+}
+
+fn edges(range: Band, depths: Axis) -> (F64, F64) {
+  (depths.edge(F64(range.top)), depths.edge(F64(range.bottom)))
+}
