@@ -86,7 +86,7 @@ dd { margin: 0; font-size: 15px; font-weight: 600; white-space: nowrap }
 /* What the charts share */
 
 .chart { position: relative; flex: 1; min-height: 0 }
-.chart > svg { position: absolute; inset: 0; width: 100%; height: 100%; user-select: none }
+.chart > svg { position: absolute; inset: 0; width: 100%; height: 100%; touch-action: none; user-select: none }
 .chart text { fill: var(--faint); font-size: 11px }
 
 .shallows { stop-color: var(--shallows) }

@@ -1,4 +1,5 @@
 import icons { Icon }
+import ./opening
 import ./profile_chart { ProfileChart }
 import ./rules/phases { Phase }
 import ./samples/sites { Site }
@@ -23,8 +24,8 @@ view Page() {
 view DivePicker() {
   <select
     aria-label="Dive"
-    value={session.site}
-    on.change={if value is some(site) { session.open_sample(site) }}
+    value={opening.site}
+    on.change={if value is some(site) { opening.open_sample(site) }}
   >
     for site in Site.all {
       <option value={site.name}>"{site.title} (simulated)"</option>

@@ -1,2 +1,3 @@
 .keyed.recorded::before { height: 0; border-top: 2px dotted; border-radius: 0 }
 .agreed { --phase: #fff }
+.plots { display: flex; flex: 1; min-height: 0 }

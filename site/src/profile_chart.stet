@@ -1,12 +1,16 @@
 // The dive by depth: temperature and salinity side by side, with the layers behind them.
+import extra/gestures { Motion }
 import ./charts/axis { Axis, Span }
 import ./charts/measured { measured }
 import ./charts/traces
+import ./overview { Overview }
 import ./profile_parts { Backdrop, LayerLabels, SensorPanel }
 import ./rules/phases { Phase }
 import ./rules/profile
 import ./session
+import ./viewport
 import ./words
+import ./zoom_buttons { ZoomButtons }
 
 const left_margin = 48.0
 const right_margin = 14.0
@@ -28,8 +32,18 @@ pub view ProfileChart() {
         />
         "Correct a lag of {words.seconds(session.lag_setting)}"
       </label>
+      <ZoomButtons
+        subject="depths"
+        shown={viewport.depths}
+        limits={viewport.all_depths}
+        shortest={viewport.fewest_metres}
+        on.show={viewport.show_depths(value)}
+      />
     </header>
-    <Plot/>
+    <div class="plots">
+      <Overview top={top_margin} bottom={bottom_margin}/>
+      <Plot/>
+    </div>
     <footer>
       for phase in Phase.all { <span class="keyed {phase.name}">{phase.label}</span> }
       <span class="keyed agreed">"Both ways agree"</span>
@@ -41,7 +55,7 @@ pub view ProfileChart() {
 view Plot() {
   live size = measured("#profile")
   live depths = Axis {
-    span: Span { from: 370.0, to: 660.0 },
+    span: viewport.depths,
     start: top_margin,
     length: @size.height - top_margin - bottom_margin,
   }
@@ -68,8 +82,31 @@ view Plot() {
     length: @width - @temperatures.length,
   }
 
+  var pointers = gestures.Pointers.new()
+
+  fn follow(motion: Motion) {
+    viewport.show_depths(
+      @depths.following(motion.y, motion.dy, motion.scale, viewport.fewest_metres)
+    )
+  }
+
   <div class="chart">
-    <svg id="profile" role="img" aria-label="Temperature and salinity against depth">
+    <svg
+      id="profile"
+      role="img"
+      aria-label="Temperature and salinity against depth"
+      tabindex="0"
+      on.pointerdown={if event.button == 0 { @pointers.press(event) }}
+      on.pointermove={if @pointers.move(event) is some(motion) { follow(motion) }}
+      on.pointerup={@pointers.lift(event)}
+      on.pointercancel={@pointers.cancel(event)}
+      on.wheel.prevent={follow(gestures.wheel(event, always_zooms: true))}
+      on.keydown={
+        motion = gestures.key(event, @size.width, @size.height) else return
+        event.prevent_default()
+        follow(motion)
+      }
+    >
       <Backdrop depths={@depths} left={left_margin} right={@salinities.end()}/>
       <SensorPanel sensor={:temperature} values={@temperatures} depths={@depths}/>
       <SensorPanel sensor={:salinity} values={@salinities} depths={@depths}/>

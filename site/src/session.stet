@@ -5,10 +5,9 @@ import ./rules/layers
 import ./rules/mixing { Criteria }
 import ./rules/survey { Source, Survey }
 import ./samples/simulator
-import ./samples/sites { Site }
+import ./samples/sites
 
-pub var site: Site? = Site.japan_trench
-pub var study = Survey(simulator.run(Site.japan_trench.plan()))
+pub var study = Survey(simulator.run(sites.first.plan()))
 
 pub var is_correcting = true
 pub var source = Source.whole_dive
@@ -29,12 +28,7 @@ pub live column = @study.column(@source, @applied_lag)
 pub live mixed = layers.find(@column, @criteria)
 pub live boundaries = @mixed.boundaries(@column, @criteria)
 
-pub fn open_sample(chosen: Site) {
-  open(simulator.run(chosen.plan()))
-  @site = chosen
-}
-
-fn open(record: Dive) {
+pub fn start(record: Dive) {
   @study = Survey(record)
   @is_correcting = true
   @source = :whole_dive

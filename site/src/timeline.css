@@ -1,2 +1,5 @@
 .phase-bar { fill: var(--phase) }
 text.phase-name { fill: var(--phase); font-weight: 600; text-anchor: middle }
+
+/* A finger that moves up or down the timeline still scrolls the page. */
+#timeline { cursor: grab; touch-action: pan-y }

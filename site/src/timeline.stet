@@ -1,9 +1,12 @@
 // The dive by time: depth against the clock, in the colours of its phases.
-import ./charts/axis { Axis, Span }
+import extra/gestures { Motion }
+import ./charts/axis { Axis }
 import ./charts/measured { measured }
 import ./charts/track
 import ./rules/phases { Phase }
 import ./session
+import ./viewport
+import ./zoom_buttons { ZoomButtons }
 
 const left_margin = 54.0
 const right_margin = 14.0
@@ -13,7 +16,7 @@ const bottom_margin = 24.0
 pub view Timeline() {
   live size = measured("#timeline")
   live times = Axis {
-    span: Span { from: F64(session.study.record.start()), to: F64(session.study.record.end()) },
+    span: viewport.times,
     start: left_margin,
     length: @size.width - left_margin - right_margin,
   }
@@ -24,12 +27,40 @@ pub view Timeline() {
     length: @size.height - top_margin - bottom_margin,
   }
 
+  var pointers = gestures.Pointers.new()
+
+  fn follow(motion: Motion) {
+    viewport.show_times(@times.following(motion.x, motion.dx, motion.scale, viewport.shortest_time))
+  }
+
   <section class="panel timeline" aria-label="By time">
     <header>
       <h2>"By time"</h2>
+      <ZoomButtons
+        subject="times"
+        shown={viewport.times}
+        limits={viewport.all_times}
+        shortest={viewport.shortest_time}
+        on.show={viewport.show_times(value)}
+      />
     </header>
     <div class="chart">
-      <svg id="timeline" role="img" aria-label="Depth against time">
+      <svg
+        id="timeline"
+        role="img"
+        aria-label="Depth against time"
+        tabindex="0"
+        on.pointerdown={if event.button == 0 { @pointers.press(event) }}
+        on.pointermove={if @pointers.move(event) is some(motion) { follow(motion) }}
+        on.pointerup={@pointers.lift(event)}
+        on.pointercancel={@pointers.cancel(event)}
+        on.wheel.prevent={follow(gestures.wheel(event, always_zooms: true))}
+        on.keydown={
+          motion = gestures.key(event, @size.width, @size.height) else return
+          event.prevent_default()
+          follow(motion)
+        }
+      >
         <Grid times={@times} depths={@depths}/>
         for phase in Phase.all {
           <PhaseTrack phase={phase} times={@times} depths={@depths}/>

@@ -1,5 +1,8 @@
 // The stretch of values that an axis shows, and where they fall on the screen.
 
+// A scale of zero asks for everything, and this is small enough to give it.
+const least_scale = 0.000_000_1
+
 pub data Span { from: F64, to: F64 }
 
 pub fn Span.size(self) -> F64 { @to - @from }
@@ -9,6 +12,12 @@ pub fn Span.has(self, value: F64) -> Bool { @from <= value <= @to }
 pub fn Span.around(low: F64, high: F64, margin: F64, least: F64) -> Span {
   half = max((high - low) * (1.0 + 2.0 * margin), least) / 2.0
   Span { from: (low + high) / 2.0 - half, to: (low + high) / 2.0 + half }
+}
+
+pub fn Span.middle(self) -> F64 { (@from + @to) / 2.0 }
+
+pub fn Span.centred_on(self, value: F64) -> Span {
+  Span { from: value - @size() / 2.0, to: value + @size() / 2.0 }
 }
 
 // Slides the span until it's within the limits, and shrinks it if it's too long for them.
@@ -32,6 +41,14 @@ pub fn Axis.edge(self, value: F64) -> F64 { @pixel(value).clamp(@start, @end()) 
 
 pub fn Axis.value(self, pixel: F64) -> F64 {
   @span.from + (pixel - @start) / @length * @span.size()
+}
+
+// The span after a gesture that slid by `shift` pixels to `pixel`, and magnified by `scale` there.
+// It stops magnifying when it's `shortest`.
+pub fn Axis.following(self, pixel: F64, shift: F64, scale: F64, shortest: F64) -> Span {
+  size = max(@span.size() / max(scale, least_scale), shortest)
+  from = @value(pixel - shift) - (pixel - @start) / @length * size
+  Span { from, to: from + size }
 }
 
 pub data Tick { key label: Text, pixel: F64 }

@@ -27,3 +27,10 @@ test "a span is kept inside its limits" {
   expect Span { from: -5.0, to: 5.0 }.inside(limits) == Span { from: 0.0, to: 10.0 }
   expect Span { from: 50.0, to: 500.0 }.inside(limits) == limits
 }
+
+test "what's under a gesture stays under it" {
+  axis = axis_over(100.0, 200.0)
+  expect axis.following(175.0, 0.0, 2.0, 10.0) == Span { from: 112.5, to: 162.5 }
+  expect axis.following(175.0, 50.0, 1.0, 10.0) == Span { from: 90.0, to: 190.0 }
+  expect axis.following(175.0, 0.0, 1000.0, 10.0) == Span { from: 122.5, to: 132.5 }
+}

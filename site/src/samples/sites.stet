@@ -8,6 +8,9 @@ pub table Site   | title: Str {
   sagami_bay     | "Sagami Bay"
 }
 
+// The dive that the page opens with.
+pub const first = Site.japan_trench
+
 // The depths that are worth a first look, and a band among them to select.
 pub table Site.first_look(self) -> (Band, Band) {
   :japan_trench   => (Band { top: 370, bottom: 660 }, Band { top: 475, bottom: 503 })

@@ -1,0 +1,19 @@
+// Opens a dive, and clears away what belonged to the last one.
+import ./rules/dive { Dive }
+import ./samples/simulator
+import ./samples/sites { Site }
+import ./session
+import ./viewport
+
+pub var site: Site? = sites.first
+
+pub fn open_sample(chosen: Site) {
+  open(simulator.run(chosen.plan()))
+  @site = chosen
+  viewport.show_depths(viewport.span_of(chosen.first_look().0))
+}
+
+fn open(record: Dive) {
+  session.start(record)
+  viewport.show_everything()
+}

@@ -1,0 +1,1 @@
+.zoom { display: flex; margin-left: auto }
