@@ -1,10 +1,11 @@
 // The dive by depth: temperature and salinity side by side, with the layers behind them.
-import extra/gestures { Motion }
+import extra/gestures
 import ./charts/axis { Axis, Span }
 import ./charts/measured { measured }
 import ./charts/traces
 import ./overview { Overview }
-import ./profile_parts { Backdrop, LayerLabels, SensorPanel }
+import ./profile_parts { Backdrop, LayerLabels, SelectedBand, SensorPanel }
+import ./profile_pointer { Tool, profile_pointer }
 import ./rules/phases { Phase }
 import ./rules/profile
 import ./session
@@ -20,6 +21,8 @@ const panel_gap = 14.0
 const temperature_share = 0.62
 
 pub view ProfileChart() {
+  var tool = Tool.select
+
   <section class="panel profile" aria-label="By depth">
     <header>
       <h2>"By depth"</h2>
@@ -32,6 +35,13 @@ pub view ProfileChart() {
         />
         "Correct a lag of {words.seconds(session.lag_setting)}"
       </label>
+      <div class="segmented tools" role="group" aria-label="What dragging does">
+        for choice in Tool.all {
+          <button class="small" aria-pressed={choice == @tool} on.click={@tool = choice}>
+            {choice.label}
+          </button>
+        }
+      </div>
       <ZoomButtons
         subject="depths"
         shown={viewport.depths}
@@ -42,7 +52,7 @@ pub view ProfileChart() {
     </header>
     <div class="plots">
       <Overview top={top_margin} bottom={bottom_margin}/>
-      <Plot/>
+      <Plot tool={@tool}/>
     </div>
     <footer>
       for phase in Phase.all { <span class="keyed {phase.name}">{phase.label}</span> }
@@ -52,7 +62,7 @@ pub view ProfileChart() {
   </section>
 }
 
-view Plot() {
+view Plot(tool: Tool) {
   live size = measured("#profile")
   live depths = Axis {
     span: viewport.depths,
@@ -82,32 +92,24 @@ view Plot() {
     length: @width - @temperatures.length,
   }
 
-  var pointers = gestures.Pointers.new()
-
-  fn follow(motion: Motion) {
-    viewport.show_depths(
-      @depths.following(motion.y, motion.dy, motion.scale, viewport.fewest_metres)
-    )
-  }
+  live pointer = profile_pointer(@depths, tool)
 
   <div class="chart">
     <svg
       id="profile"
+      class={tool.name}
       role="img"
       aria-label="Temperature and salinity against depth"
       tabindex="0"
-      on.pointerdown={if event.button == 0 { @pointers.press(event) }}
-      on.pointermove={if @pointers.move(event) is some(motion) { follow(motion) }}
-      on.pointerup={@pointers.lift(event)}
-      on.pointercancel={@pointers.cancel(event)}
-      on.wheel.prevent={follow(gestures.wheel(event, always_zooms: true))}
-      on.keydown={
-        motion = gestures.key(event, @size.width, @size.height) else return
-        event.prevent_default()
-        follow(motion)
-      }
+      on.pointerdown={@pointer.press(event)}
+      on.pointermove={@pointer.move(event)}
+      on.pointerup={@pointer.lift(event)}
+      on.pointercancel={@pointer.cancel(event)}
+      on.wheel.prevent={@pointer.follow(gestures.wheel(event, always_zooms: true))}
+      on.keydown={@pointer.press_key(event)}
     >
       <Backdrop depths={@depths} left={left_margin} right={@salinities.end()}/>
+      <SelectedBand depths={@depths} left={left_margin} right={@salinities.end()}/>
       <SensorPanel sensor={:temperature} values={@temperatures} depths={@depths}/>
       <SensorPanel sensor={:salinity} values={@salinities} depths={@depths}/>
       <LayerLabels temperatures={@temperatures} depths={@depths}/>

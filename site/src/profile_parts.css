@@ -16,3 +16,6 @@ text.boundary-label { fill: var(--foreground); fill-opacity: 0.8 }
 
 path.trace { stroke-width: 2 }
 path.trace.recorded { stroke-width: 1.25; stroke-dasharray: 1 4 }
+
+.band-edge { stroke: var(--selected) }
+.band-grip { fill: var(--selected); cursor: ns-resize }

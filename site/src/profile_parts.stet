@@ -3,6 +3,7 @@ import ./charts/axis { Axis }
 import ./charts/traces { Sensor }
 import ./rules/band { Band }
 import ./rules/layers { Layer }
+import ./selection
 import ./session
 import ./words
 
@@ -33,6 +34,19 @@ pub view Backdrop(depths: Axis, left: F64, right: F64) {
     if bottom - top > label_height {
       <text class="blank-label" x={left + 10.0} y={(top + bottom) / 2.0}>"Not measured"</text>
     }
+  }
+}
+
+pub view SelectedBand(depths: Axis, left: F64, right: F64) {
+  chosen = selection.depths else return
+  (top, bottom) = edges(chosen, depths)
+
+  <rect class="band" x={left} y={top} width={right - left} height={bottom - top}/>
+  for i, metre in [chosen.top, chosen.bottom] key i {
+    if not depths.span.has(F64(metre)) { continue }
+    y = depths.pixel(F64(metre))
+    <line class="band-edge" x1={left} x2={right} y1={y} y2={y}/>
+    <rect class="band-grip" x={right - 34.0} y={y - 3.0} width="26" height="6" rx="3"/>
   }
 }
 

@@ -3,3 +3,5 @@ text.phase-name { fill: var(--phase); font-weight: 600; text-anchor: middle }
 
 /* A finger that moves up or down the timeline still scrolls the page. */
 #timeline { cursor: grab; touch-action: pan-y }
+
+.caption { margin: 0; color: var(--selected) }

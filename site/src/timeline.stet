@@ -4,8 +4,11 @@ import ./charts/axis { Axis }
 import ./charts/measured { measured }
 import ./charts/track
 import ./rules/phases { Phase }
+import ./selection
 import ./session
+import ./timeline_marks { Visits }
 import ./viewport
+import ./words
 import ./zoom_buttons { ZoomButtons }
 
 const left_margin = 54.0
@@ -36,6 +39,11 @@ pub view Timeline() {
   <section class="panel timeline" aria-label="By time">
     <header>
       <h2>"By time"</h2>
+      <p class="caption" role="status">
+        if selection.depths is some(chosen) {
+          "{selection.all_visits.size.with_noun("visit", "visits")} to {words.depths(chosen)}"
+        }
+      </p>
       <ZoomButtons
         subject="times"
         shown={viewport.times}
@@ -65,6 +73,7 @@ pub view Timeline() {
         for phase in Phase.all {
           <PhaseTrack phase={phase} times={@times} depths={@depths}/>
         }
+        <Visits times={@times} depths={@depths}/>
       </svg>
     </div>
   </section>

@@ -27,7 +27,7 @@ test "the buttons zoom the profile, as far as there's anything to see" {
 test "the keys, the wheel and the overview move the profile" {
   tab = open_tab("/")
 
-  // Each press moves a tenth of the chart, which is 31 m.
+  // Each press moves a tenth of the chart, which is 33 m.
   tab.press_in(profile, "down")
   expect depths_shown(tab) == ("450", "650")
   tab.press("down")
