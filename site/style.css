@@ -19,6 +19,14 @@
   --bottom: light-dark(#7755cc, #b8a2ff);
   --ascent: light-dark(#d4502a, #ff9470);
   --selected: light-dark(#946b00, #ffdf6e);
+  --muted: light-dark(#eef3f7, #14283b);
+  --secondary: light-dark(#e6edf3, #1b3349);
+  --accent: light-dark(#e6edf3, #1b3349);
+  --background: light-dark(#fff, #050d17);
+  --card: var(--panel);
+  --popover: var(--panel);
+  --border: var(--rule);
+  --muted-foreground: var(--faint);
   --mixed: light-dark(#16876b, #74e3c0);
 
   display: grid;
@@ -27,7 +35,7 @@
   height: 100dvh;
   min-height: 680px;
   padding: 10px 14px 14px;
-  background: light-dark(#fff, #050d17);
+  background: var(--background);
   font-variant-numeric: tabular-nums;
 }
 
@@ -70,6 +78,7 @@ dd { margin: 0; font-size: 15px; font-weight: 600; white-space: nowrap }
 
 .profile { grid-area: profile }
 .timeline { grid-area: timeline }
+.details { grid-area: details }
 
 .panel {
   display: flex;
@@ -82,6 +91,26 @@ dd { margin: 0; font-size: 15px; font-weight: 600; white-space: nowrap }
 .panel > header { display: flex; flex-wrap: wrap; align-items: center; gap: 6px 12px; padding: 8px 10px 4px 14px }
 .panel > footer { display: flex; flex-wrap: wrap; gap: 2px 14px; padding: 4px 14px 8px; color: var(--faint); font-size: 12px }
 .panel h2 { margin: 0; font-size: 15px }
+
+/* What the tabs share */
+
+.details > [role="tablist"] { flex: none; padding: 0 10px }
+.details > [role="tabpanel"] { display: flex; flex: 1; flex-direction: column; gap: 10px; min-height: 0; margin: 0; padding: 10px 14px; overflow: auto }
+.details p { margin: 0 }
+
+.controls { display: flex; flex-flow: row wrap; align-items: end; gap: 6px 8px; max-width: none }
+.controls label { gap: 2px; color: var(--faint); font-size: 12px; font-weight: 400 }
+.controls input:not([type="range"]) { width: 6.5rem; font-size: 14px }
+.controls > button { align-self: end; margin-block: 0 }
+.controls .end { margin-left: auto }
+
+.figures { display: flex; flex-wrap: wrap; gap: 6px 22px; margin: 0 }
+
+.rows { flex: 1 1 0; min-height: 9rem; --row-background: var(--panel) }
+.rows :is(td, th) { padding-inline: 8px; font-size: 13px }
+.rows td { padding-block: 5px; vertical-align: baseline }
+.rows small { display: block; color: var(--faint) }
+.rows .prose { white-space: normal }
 
 /* What the charts share */
 

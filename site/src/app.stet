@@ -1,4 +1,5 @@
 import icons { Icon }
+import ./details { Details }
 import ./opening
 import ./profile_chart { ProfileChart }
 import ./rules/phases { Phase }
@@ -17,6 +18,7 @@ view Page() {
     <main>
       <ProfileChart/>
       <Timeline/>
+      <Details/>
     </main>
   </div>
 }

@@ -26,7 +26,7 @@ fn drag(tab: BrowserTab, from: Int, to: Int) {
 // The crew went down to 530 m, back up to 455 m, down again, and up at the end.
 test "dragging selects a band either way up, and its edges can be moved" {
   tab = open_tab("/")
-  expect caption(tab) == "4 visits to 475–503 m" and tab.count(css(".visit")) == 4
+  expect caption(tab) == "4 visits to 476–503 m" and tab.count(css(".visit")) == 4
   drag(tab, 600, 550)
   expect caption(tab) == "2 visits to 550–600 m" and tab.count(css(".visit")) == 2
   drag(tab, 551, 440)
@@ -53,7 +53,7 @@ test "Escape gives up a drag, and then clears the band" {
   tab.press("escape")
   point_at_depth(tab, 450)
   tab.pointer_up()
-  expect caption(tab) == "4 visits to 475–503 m"
+  expect caption(tab) == "4 visits to 476–503 m"
   tab.press("escape")
   expect caption(tab) == ""
 }
@@ -62,9 +62,9 @@ test "an interrupted touch, a pinch and the Move tool all leave the band as it w
   tab = open_tab("/")
   tab.finger_down(profile, 200.0, 80.0)
   tab.finger_move(profile, 200.0, 180.0)
-  expect caption(tab) != "4 visits to 475–503 m"
+  expect caption(tab) != "4 visits to 476–503 m"
   tab.cancel_touch()
-  expect caption(tab) == "4 visits to 475–503 m"
+  expect caption(tab) == "4 visits to 476–503 m"
 
   tab.click("Move")
   drag(tab, 600, 400)
@@ -77,5 +77,5 @@ test "an interrupted touch, a pinch and the Move tool all leave the band as it w
   tab.finger_up(finger: 2)
   tab.finger_up()
   expect tab.texts(css("#profile .tick.depth")).last() != "850"
-  expect caption(tab) == "4 visits to 475–503 m"
+  expect caption(tab) == "4 visits to 476–503 m"
 }

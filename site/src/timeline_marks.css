@@ -1,4 +1,4 @@
-.visit { fill: var(--selected); fill-opacity: 0.24 }
+.visit { fill: var(--selected); fill-opacity: 0.18 }
 path.visited { stroke: var(--selected); stroke-width: 4 }
 
 .visit-badge rect { fill: var(--selected) }

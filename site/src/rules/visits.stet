@@ -87,7 +87,8 @@ fn crossing(record: Dive, depths: Band, step: Int, end: Int) -> Time {
   record.time_at_depth(step, Int(reading.depth).clamp(depths.top_mm(), depths.bottom_mm()))
 }
 
-pub fn Visit.duration(self) -> Int { @left - @entered }
+// Both times are rounded to the second first, so that this agrees with the times that are listed.
+pub fn Visit.duration(self) -> Int { ((@left + 500) / 1000 - (@entered + 500) / 1000) * 1000 }
 
 // Whether part of the visit is missing from the record, which makes its times less sure.
 pub fn Visit.has_gap(self, record: Dive) -> Bool {
@@ -99,3 +100,35 @@ pub fn Visit.has_gap(self, record: Dive) -> Bool {
 }
 
 pub fn Visit.has(self, note: Note) -> Bool { @entered <= note.time <= @left }
+
+// How a visit ended, which is on the far side of the band unless the submersible turned round.
+pub table Course | label: Str {
+  down           | "passing down"
+  up             | "passing up"
+  back_up        | "down and back up"
+  back_down      | "up and back down"
+  first          | "as the record starts"
+  last           | "as the record ends"
+  throughout     | "the whole record"
+}
+
+type Side = above | inside | below
+
+pub fn Visit.course(self, record: Dive, depths: Band) -> Course {
+  course_between(side(record, depths, @first_step), side(record, depths, @last_step + 1))
+}
+
+fn side(record: Dive, depths: Band, reading: Int) -> Side {
+  if is_inside(record, depths, reading) { return :inside }
+  if record.readings[reading].depth < depths.top_mm() { :above } else { :below }
+}
+
+table course_between(from: Side, to: Side) -> Course {
+  :above  | :below  => :down
+  :below  | :above  => :up
+  :above  | :above  => :back_up
+  :below  | :below  => :back_down
+  :inside | :inside => :throughout
+  :inside | _       => :first
+  _       | :inside => :last
+}

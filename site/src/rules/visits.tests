@@ -32,6 +32,12 @@ test "a visit during a gap is listed, and marked" {
   expect visits.map(visit => visit.has_gap(record)) == [true, false]
 }
 
+test "a visit's course says where it came from and where it went" {
+  (record, depths) = (dive_through([20, 0, 20, 0, 40, 20, 40, 0, 20]), Band { top: 10, bottom: 30 })
+  expect find(record, depths).map(visit => visit.course(record, depths))
+    == [:first, :back_up, :down, :back_down, :up, :last]
+}
+
 type Shallow = Int where 0 <= it <= 12
 
 // The depth is worked out afresh for each tenth of a second, without the code under test.

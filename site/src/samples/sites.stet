@@ -13,7 +13,7 @@ pub const first = Site.japan_trench
 
 // The depths that are worth a first look, and a band among them to select.
 pub table Site.first_look(self) -> (Band, Band) {
-  :japan_trench   => (Band { top: 370, bottom: 660 }, Band { top: 475, bottom: 503 })
+  :japan_trench   => (Band { top: 370, bottom: 660 }, Band { top: 476, bottom: 503 })
   :okinawa_trough => (Band { top: 1150, bottom: 1540 }, Band { top: 1296, bottom: 1352 })
   :sagami_bay     => (Band { top: 380, bottom: 860 }, Band { top: 700, bottom: 764 })
 }

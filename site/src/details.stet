@@ -1,0 +1,27 @@
+import widgets/tabs
+import ./panels/band_panel { BandPanel }
+
+table Topic | label: Str {
+  band      | "Band and visits"
+}
+
+pub view Details() {
+  var topic = Topic.band
+
+  <section class="panel details" aria-label="Details">
+    <tabs.Tabs
+      id="topics"
+      aria-label="Details"
+      items={Topic.all}
+      selected={@topic}
+      on.select={@topic = value}
+    >
+      view label(tab) { {tab.label} }
+    </tabs.Tabs>
+    <tabs.Panel id="topics">
+      match @topic {
+        :band => <BandPanel/>
+      }
+    </tabs.Panel>
+  </section>
+}
