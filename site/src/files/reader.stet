@@ -1,0 +1,175 @@
+// Reads a dive from pasted text or a file. A row that can't be used is left out and reported.
+import csv
+import ../rules/dive {
+  Dive, Millimetres, Note, Reading, Salinity, Temperature, Time, Water, mm_per_metre,
+  parts_per_unit,
+}
+import ./columns { Columns, HeaderProblem }
+import ./stamps
+
+// A pressure gauge at the surface can read a little above it.
+const highest_surface_reading = -5 * mm_per_metre
+
+pub type Problem =
+  | header(HeaderProblem)
+  | malformed(line: Int)
+  | too_few_readings(first_skip: Skip?)
+  | too_long
+
+pub table Fault | label: Str {
+  time          | "its time can’t be read"
+  depth         | "its depth isn’t a number from 0 to 12,000 m"
+  temperature   | "its temperature isn’t a number from −5 to 60 °C"
+  salinity      | "its salinity isn’t a number from 0 to 50"
+  repeated      | "it has the same time as another reading"
+}
+
+pub data Skip { line: Int, fault: Fault }
+pub data Loaded { record: Dive, skips: List<Skip> }
+
+// A row's cells, and the line that it starts on.
+data Row { line: Int, cells: List<Text> }
+
+// The times aren't yet counted from the dive's first midnight.
+data Entry { line: Int, time: Int, sample: (Millimetres, Water)?, note: Text }
+
+pub fn read(text: Str) -> Loaded {
+  (rows, separator) = split(text)
+  first = rows.first() else fail Problem.too_few_readings(none)
+  has_header = stamps.read(first.cells[0], none) is none
+  layout = (if has_header {
+    columns.from_header(first.cells)
+  } else {
+    columns.usual
+  }) catch problem {
+    fail Problem.header(problem)
+  }
+
+  var entries = List<Entry>(), skips = List<Skip>()
+  for row in rows[if has_header { 1 } else { 0 }..] {
+    entry = read_row(row, layout, separator, entries.last()?.time, edit skips) else continue
+    entries.push(entry)
+  }
+
+  assemble(entries.sorted_by(entry => entry.time), skips)
+}
+
+// Lines that start with # are blanked and not removed, so that the others keep their numbers.
+fn split(text: Str) -> (List<Row>, csv.Separator) {
+  lines = text.replace("\r\n", "\n").replace("\r", "\n").lines().map(line => {
+    if line.is_blank() or line.starts_with("#") { "" } else { Text(line) }
+  })
+
+  separator = separator_of(lines)
+  tidy = if separator == ' ' { lines.map(line => single_spaced(line)) } else { lines }
+  leniency = csv.Leniency { quotes: :allow_stray, trim_around_quotes: separator != ' ' }
+  repaired = csv.repair(tidy.join("\n"), separator, leniency)
+  var reader = csv.reader(repaired, separator), rows = List<Row>()
+  while reader.next() catch problem { fail Problem.malformed(problem.line) } {
+    cells = reader.row.map(cell => Text(cell.trim()))
+    if cells.any(cell => not cell.is_empty()) { rows.push(Row { line: reader.line, cells }) }
+  }
+
+  (rows, separator)
+}
+
+// The first line decides. Commas come last, since they may also be decimal points.
+fn separator_of(lines: [Text]) -> csv.Separator {
+  first = lines.first_where(line => not line.is_empty()) else return ','
+  candidates: [csv.Separator] = ['\t', ';', ',']
+  candidates.first_where(mark => first.bytes.count(byte => byte == mark) >= 2) else ' '
+}
+
+fn single_spaced(line: Str) -> Text {
+  line.replace("\t", " ").split(' ').list().filter(word => not word.is_empty()).join(" ")
+}
+
+// A row's note is kept even if its numbers aren't, and a note may have a row to itself.
+fn read_row(
+  row: Row,
+  layout: Columns,
+  separator: csv.Separator,
+  previous: Int?,
+  edit skips: List<Skip>,
+) -> Entry? {
+  time = stamps.read(number_text(row, layout.time, separator), previous) else {
+    skips.push(Skip { line: row.line, fault: :time })
+    return none
+  }
+
+  note = note_of(row, layout, separator)
+  cells =
+    [layout.depth, layout.temperature, layout.salinity].map(at => number_text(row, at, separator))
+  var sample: (Millimetres, Water)? = none
+  if note.is_empty() or cells.any(cell => not cell.is_empty()) {
+    sample = some(read_sample(cells[0], cells[1], cells[2])) catch fault {
+      skips.push(Skip { line: row.line, fault })
+      none
+    }
+  }
+
+  if sample is none and note.is_empty() { return none }
+  Entry { line: row.line, time, sample, note }
+}
+
+// Spreadsheets that separate cells with semicolons write a comma for the decimal point.
+fn number_text(row: Row, at: Size, separator: csv.Separator) -> Text {
+  cell = row.cells.get(at) else return ""
+  if separator == ';' { cell.replace(",", ".") } else { cell }
+}
+
+// A note in the last column may have separators in it, without being quoted.
+fn note_of(row: Row, layout: Columns, separator: csv.Separator) -> Text {
+  at = layout.note else return ""
+  if at + 1 < layout.count or at >= row.cells.size { return row.cells.get(at) else "" }
+  row.cells[at..]
+    .filter(cell => not cell.is_empty())
+    .join(if separator == ',' { ", " } else { " " })
+}
+
+fn read_sample(depth: Str, temperature: Str, salinity: Str) -> (Millimetres, Water) {
+  measured = scaled(depth, mm_per_metre) else fail Fault.depth
+  if measured < highest_surface_reading { fail Fault.depth }
+  millimetres = Millimetres.of(max(measured, 0)) else fail Fault.depth
+  warmth = Temperature.of(scaled(temperature, parts_per_unit) else fail Fault.temperature)
+    else fail Fault.temperature
+  salt =
+    Salinity.of(scaled(salinity, parts_per_unit) else fail Fault.salinity) else fail Fault.salinity
+  (millimetres, Water { temperature: warmth, salinity: salt })
+}
+
+fn scaled(cell: Str, parts: Int) -> Int? { ((try cell.to_float()) * F64(parts)).round().to_int() }
+
+// The entries are in order of time.
+fn assemble(entries: [Entry], take skips: List<Skip>) -> Loaded {
+  midnight = (entries.first()?.time else 0).floor_div(stamps.day) * stamps.day
+  var readings = List<Reading>(), notes = List<Note>()
+  for entry in entries {
+    time = Time.of(entry.time - midnight) else fail Problem.too_long
+    if not entry.note.is_empty() { notes.push(Note { time, text: entry.note }) }
+    (depth, water) = entry.sample else continue
+    if readings.last()?.time == time {
+      skips.push(Skip { line: entry.line, fault: :repeated })
+    } else {
+      readings.push(Reading { time, depth, water })
+    }
+  }
+
+  skips.sort_by(skip => skip.line)
+  record = Dive.of(readings, notes) else fail Problem.too_few_readings(skips.first())
+  Loaded { record, skips }
+}
+
+pub fn Skip.sentence(self) -> Text { "Line {@line} is left out, as {@fault.label}." }
+
+pub fn Problem.sentence(self) -> Text {
+  match self {
+    :header(:missing(field)) =>
+      "The first line names no {field.name} column. It needs time, depth, temperature and salinity."
+    :header(:foreign_unit(heading)) => "“{heading}” is in another unit. Use seconds, metres and °C."
+    :malformed(line) => "Line {line} has a quotation mark that isn’t closed."
+    :too_few_readings(none) => "A dive needs at least two readings."
+    :too_few_readings(some(skip)) => "A dive needs at least two readings. {skip.sentence()}"
+    :too_long => "The times span 30 days or more, so one of them is probably mistyped."
+  }
+}

@@ -1,0 +1,79 @@
+const header = "time,depth,temperature,salinity,note\n"
+
+fn track(text: Str) -> List<(Int, Int)> {
+  read(text).record.readings.map(reading => (Int(reading.time), Int(reading.depth)))
+}
+
+test "the same dive reads the same in each layout" {
+  text = each(
+    "{header}0,1.5,20.25,34.5\n10,12,-1.5,35\n",
+    "0,1.5,20.25,34.5\r\n10,12,-1.5,35",
+    "\u{feff}# Dive 1500\n\nSalinity (PSU)\tTemp [°C]\tdepth_m\tTime (s)\n34.5\t20.25\t1.5\t0\n35\t-1.5\t12\t10",
+    "時刻;深度（m）;水温;塩分\n0:00:00;1,5;20,25;34,5\n0:00:10;12;-1,5;35",
+    "  time  depth  temp  sal\n  10  12  -1.5  35\n  0  1.5  20.25  34.5",
+    "{header}2027-01-08T00:00:00Z, 1.5, 20.25, 34.5\n2027-01-08T00:00:10Z, 12, -1.5, 35",
+  )
+
+  loaded = read(text)
+  expect loaded.skips == []
+  expect loaded.record.readings == [
+    Reading { time: 0, depth: 1500, water: Water { temperature: 202_500, salinity: 345_000 } },
+    Reading {
+      time: 10_000,
+      depth: 12_000,
+      water: Water { temperature: -15_000, salinity: 350_000 },
+    },
+  ]
+}
+
+test "a dive can run past midnight, and bob above the surface" {
+  expect track("23:59:59,-0.3,9,34\n00:00:01,2,9,34") == [(86_399_000, 0), (86_401_000, 2000)]
+}
+
+test "a note may have commas, quotes or a row of its own" {
+  loaded = read(
+    "{header}0,1,9,34,Vents open, going down\n9,2,9,34,\"A \"\"big\"\" jelly\"\n5,,,,A 6\" fish"
+  )
+  expect loaded.skips == []
+  expect loaded.record.notes.map(note => (Int(note.time), note.text))
+    == [(0, "Vents open, going down"), (5000, `A 6" fish`), (9000, `A "big" jelly`)]
+}
+
+test "each bad row is reported by its line, and its note is kept" {
+  loaded =
+    read("{header}0,1,9,34\n\nsoon,2,9,34\n2,-999,9,34\n3,2,NaN,34,Odd\n4,2,9\n0,5,9,34\n6,3,9,34")
+  expect loaded.skips.map(skip => (skip.line, skip.fault))
+    == [(4, :time), (5, :depth), (6, :temperature), (7, :salinity), (8, :repeated)]
+  expect loaded.record.readings.map(reading => Int(reading.depth)) == [1000, 3000]
+  expect loaded.record.notes == [Note { time: 3000, text: "Odd" }]
+}
+
+test "text that isn't a dive is refused, with the reason" {
+  expect read("") fails Problem.too_few_readings(none)
+  expect read("{header}0,1,9,34") fails Problem.too_few_readings(none)
+  expect read("time,depth,temp\n0,1,9") fails Problem.header(:missing(:salinity))
+  expect read("time,Depth (ft),temp,sal") fails Problem.header(:foreign_unit("Depth (ft)"))
+  expect read("{header}0,1,9,34,\"Oh\n1,2,9,34") fails Problem.malformed(2)
+  expect read("0,1,9,34\n9999999,2,9,34") fails Problem.too_long
+}
+
+test "no cells make the reader panic" (picks: [(u8, u8)], junk: Text) {
+  cells = [
+    "",
+    "0",
+    "7.5",
+    "-3",
+    "1e308",
+    "23:59",
+    "0:01",
+    "2027-01-08 9:00",
+    "99999999999",
+    "\"",
+    junk,
+  ]
+  text = picks.map(((cell, mark)) => cells[cell % 11] + if mark % 5 == 0 { "\n" } else { "," })
+  _ = read(header + text.join("")) catch problem {
+    expect not problem.sentence().is_empty()
+    return
+  }
+}
