@@ -1,5 +1,6 @@
 import icons { Icon }
 import ./details { Details }
+import ./open_dialog { OpenDialog }
 import ./opening
 import ./profile_chart { ProfileChart }
 import ./rules/phases { Phase }
@@ -24,15 +25,14 @@ view Page() {
 }
 
 view DivePicker() {
-  <select
-    aria-label="Dive"
-    value={opening.site}
-    on.change={if value is some(site) { opening.open_sample(site) }}
-  >
-    for site in Site.all {
-      <option value={site.name}>"{site.title} (simulated)"</option>
-    }
+  var is_opening = false
+
+  <select aria-label="Dive" value={opening.site} on.change={opening.pick(value)}>
+    for site in Site.all { <option value={site.name}>"{site.title} (simulated)"</option> }
+    if opening.own is some((title, _)) { <option value="">{title}</option> }
   </select>
+  <button on.click={@is_opening = true}><Icon name={icons.clipboard_paste}/>"Paste a dive"</button>
+  if @is_opening { <OpenDialog on.close={@is_opening = false}/> }
 }
 
 view Summary() {

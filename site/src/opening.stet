@@ -6,11 +6,28 @@ import ./selection
 import ./session
 import ./viewport
 
+// The simulated dive that's open, or none while it's the person's own.
 pub var site: Site? = sites.first
 
-pub fn open_sample(chosen: Site) {
-  open(simulator.run(chosen.plan()))
+// The person's latest dive, which stays in the list while they look at the simulated ones.
+pub var own: (Text, Dive)? = none
+
+pub fn open_own(title: Str, record: Dive) {
+  @own = (title, record)
+  pick(none)
+}
+
+pub fn pick(chosen: Site?) {
   @site = chosen
+  if chosen is some(sample) {
+    open_sample(sample)
+  } else if @own is some((_, record)) {
+    open(record)
+  }
+}
+
+fn open_sample(chosen: Site) {
+  open(simulator.run(chosen.plan()))
   (shown, selected) = chosen.first_look()
   viewport.show_depths(viewport.span_of(shown))
   selection.select(selected)

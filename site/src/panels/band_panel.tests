@@ -1,4 +1,5 @@
 import test_tabs { css, open_tab }
+import ../steps { open_example, paste_dive, select_band }
 
 with test_tabs
 
@@ -42,4 +43,35 @@ test "a band below the dive has no water and no visits" {
   expect tab.is_visible("The submersible was never in this band.")
   tab.click("Clear")
   expect tab.value("From (m)") == "" and tab.count(css(".figures")) == 0
+}
+
+test "every visit is listed once, with the times that were worked out by hand" {
+  tab = open_example()
+  select_band(tab, 48, 72)
+  expect tab.texts(css(".visits tbody tr:has(button)")) == [
+    "1 · Descent passing down 09:00:48 09:02:12 1 min 24 s 09:00:50 Stopping to film a jelly",
+    "2 · Descent up and back down 09:02:28 09:02:52 24 s 09:02:40 Back up for a second look",
+    "3 · Ascent passing up 09:05:18 09:05:42 24 s",
+  ]
+  expect tab.texts(css(".figures dd")) == ["24 m", "15.000 °C", "34.500", "0.000 °C", "2 min 12 s"]
+}
+
+// From 30 to 50 m there are 6 metres at 18 °C, 4 that average 16.5 °C, and 11 at 15 °C, which makes
+// 339 / 21. By time, the minute at 50 m would pull the mean down to about 15.5 °C.
+test "a minute's hover has no extra weight in the mean" {
+  tab = open_example()
+  select_band(tab, 30, 50)
+  expect tab.texts(css(".figures dd"))[..4] == ["20 m", "16.143 °C", "34.538", "−3.000 °C"]
+}
+
+test "a gap is blank and adds nothing to the mean, but is still a visit" {
+  tab = open_tab("/")
+  paste_dive(tab, "0,0,20,34\n5,5,20,34\n10,10,20,34\n200,30,10,34\n205,35,10,34\n210,40,10,34")
+  select_band(tab, 5, 40)
+  expect tab.texts(css(".figures dd"))
+    == ["35 m", "13.529 °C", "34.000", "−10.000 °C", "19 m", "3 min 25 s"]
+  expect tab.texts(css(".blank-label")) == ["Not measured", "Not measured"]
+  expect tab.attribute(css(".temperature .trace.descent"), "d")?.bytes.count(byte => byte == 'M')
+    == 2
+  expect tab.has_text(css(".visits"), "The record has a gap here")
 }

@@ -1,0 +1,30 @@
+// Steps that several page tests take.
+import test_tabs { BrowserTab, open_tab }
+
+// The example's rows are 5 s and 5 m apart, and its times are easy to work out:
+//
+//   09:00:00    0 m    09:02:20   80 m    09:04:30  120 m
+//   09:00:50   50 m    09:02:40   60 m    09:06:30    0 m
+//   09:01:50   50 m    09:03:40  120 m
+//
+// The water is 18 °C down to 35 m, 15 °C from 40 to 85 m, and 11 °C from 90 m.
+pub fn open_example() -> BrowserTab {
+  tab = open_tab("/")
+  tab.click("Paste a dive")
+  tab.click("Fill in an example")
+  tab.click("Open dive")
+  tab
+}
+
+pub fn paste_dive(tab: BrowserTab, text: Str) {
+  tab.click("Paste a dive")
+  tab.type("Dive record", "")
+  tab.paste("Dive record", text)
+  tab.click("Open dive")
+}
+
+pub fn select_band(tab: BrowserTab, from: Int, to: Int) {
+  tab.type("From (m)", "{from}")
+  tab.type("To (m)", "{to}")
+  tab.click("Select band")
+}
