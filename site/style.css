@@ -97,10 +97,12 @@ dd { margin: 0; font-size: 15px; font-weight: 600; white-space: nowrap }
 .details > [role="tablist"] { flex: none; padding: 0 10px }
 .details > [role="tabpanel"] { display: flex; flex: 1; flex-direction: column; gap: 10px; min-height: 0; margin: 0; padding: 10px 14px; overflow: auto }
 .details p { margin: 0 }
+.hint { color: var(--faint); font-size: 12px }
 
 .controls { display: flex; flex-flow: row wrap; align-items: end; gap: 6px 8px; max-width: none }
 .controls label { gap: 2px; color: var(--faint); font-size: 12px; font-weight: 400 }
 .controls input:not([type="range"]) { width: 6.5rem; font-size: 14px }
+.controls select { width: auto; min-width: 7rem; font-size: 14px }
 .controls > button { align-self: end; margin-block: 0 }
 .controls .end { margin-left: auto }
 
@@ -108,8 +110,13 @@ dd { margin: 0; font-size: 15px; font-weight: 600; white-space: nowrap }
 
 .rows { flex: 1 1 0; min-height: 9rem; --row-background: var(--panel) }
 .rows :is(td, th) { padding-inline: 8px; font-size: 13px }
-.rows td { padding-block: 5px; vertical-align: baseline }
+.rows tbody tr:has(td + td) { height: auto }
+.rows tbody tr:has(td + td) > td { height: auto; padding-block: 5px; vertical-align: baseline }
 .rows small { display: block; color: var(--faint) }
+.rows tr:has(.boundary) { color: var(--faint) }
+.rows tr:has([aria-current="true"]) { --row-background: color-mix(in srgb, var(--selected) 16%, var(--panel)) }
+.rows .link { text-decoration: none }
+.rows .boundary { margin-left: 14px; color: inherit }
 .rows .prose { white-space: normal }
 
 /* What the charts share */

@@ -1,8 +1,10 @@
 import widgets/tabs
 import ./panels/band_panel { BandPanel }
+import ./panels/layers_panel { LayersPanel }
 
 table Topic | label: Str {
   band      | "Band and visits"
+  layers | "Layers"
 }
 
 pub view Details() {
@@ -21,6 +23,7 @@ pub view Details() {
     <tabs.Panel id="topics">
       match @topic {
         :band => <BandPanel/>
+        :layers => <LayersPanel/>
       }
     </tabs.Panel>
   </section>

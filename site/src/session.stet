@@ -35,3 +35,5 @@ pub fn start(record: Dive) {
 }
 
 pub fn set_correcting(is_on: Bool) { @is_correcting = is_on }
+pub fn set_source(chosen: Source) { @source = chosen }
+pub fn set_criteria(chosen: Criteria) { @criteria = chosen }

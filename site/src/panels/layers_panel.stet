@@ -1,0 +1,107 @@
+// The layers that were found, and the settings that decide what counts as one.
+import extra/data_table { column }
+import ../rules/mixing { Criteria }
+import ../rules/survey { Source }
+import ../selection
+import ../session
+import ../viewport
+import ../words
+import ./layer_rows { LayerRow, layer_rows }
+
+const spreads = [20, 50, 100, 200, 500, 1000, 2000]
+const thicknesses = [3, 5, 10, 20, 50]
+
+pub view LayersPanel() {
+  live rows = layer_rows(session.mixed, session.boundaries)
+  live columns = [
+    column("name", "Name", sortable: false, width: 132),
+    column("depths", "Depths", sortable: false, width: 116, numeric: true, has_data: false),
+    column("thickness", "Thickness", sortable: false),
+    column("temperature", "Temperature", sortable: false),
+    column("salinity", "Salinity", sortable: false),
+  ]
+  live table = data_table.table(@rows, row => row.name, @columns, is_paged: false)
+
+  <Settings/>
+  <data_table.Table
+    table={@table}
+    label="Layers and boundaries"
+    class="rows layers"
+    empty="No water is that well mixed. Try a wider spread, or a thinner layer."
+  >
+    view cell(row, field) { <Cell row={row} field={field}/> }
+  </data_table.Table>
+  <p class="hint">
+    "A layer has its mean, in which each metre counts once. A boundary has the change across it."
+  </p>
+}
+
+view Settings() {
+  now = session.criteria
+
+  <div class="controls">
+    <label>
+      "Temperature spread"
+      <select
+        value={now.temperature}
+        on.change={session.set_criteria(Criteria { ..now, temperature: value })}
+      >
+        for spread in spreads { <option value="{spread}">{words.degrees(spread)}</option> }
+      </select>
+    </label>
+    <label>
+      "Salinity spread"
+      <select
+        value={now.salinity}
+        on.change={session.set_criteria(Criteria { ..now, salinity: value })}
+      >
+        for spread in spreads { <option value="{spread}">{words.quantity(spread)}</option> }
+      </select>
+    </label>
+    <label>
+      "Thinnest layer"
+      <select
+        value={now.thinnest}
+        on.change={session.set_criteria(Criteria { ..now, thinnest: value })}
+      >
+        for thickness in thicknesses {
+          <option value="{thickness}">{words.metres(thickness)}</option>
+        }
+      </select>
+    </label>
+    <label>
+      "Measured from"
+      <select value={session.source} on.change={session.set_source(value)}>
+        for source in Source.all { <option value={source.name}>{source.label}</option> }
+      </select>
+    </label>
+  </div>
+}
+
+view Cell(row: LayerRow, field: Str) {
+  fn show() {
+    selection.select(row.depths)
+    viewport.frame_depths(row.depths)
+  }
+
+  match field {
+    "name" => {
+      <button
+        class="link"
+        class.boundary={row.is_boundary}
+        aria-current={selection.depths == row.depths}
+        on.click={show()}
+      >
+        {row.name}
+      </button>
+    }
+    "depths" => "{words.depths(row.depths)}"
+    "thickness" => "{words.metres(row.thickness)}"
+    "temperature" => "{amount(row, row.temperature)} °C"
+    else => "{amount(row, row.salinity)}"
+  }
+}
+
+fn amount(row: LayerRow, parts: Int) -> Text {
+  if row.is_boundary { words.change(parts) } else { words.quantity(parts) }
+}
