@@ -1,10 +1,12 @@
 import widgets/tabs
 import ./panels/band_panel { BandPanel }
+import ./panels/lag_panel { LagPanel }
 import ./panels/layers_panel { LayersPanel }
 
 table Topic | label: Str {
   band      | "Band and visits"
   layers | "Layers"
+  lag | "Thermometer lag"
 }
 
 pub view Details() {
@@ -24,6 +26,7 @@ pub view Details() {
       match @topic {
         :band => <BandPanel/>
         :layers => <LayersPanel/>
+        :lag => <LagPanel/>
       }
     </tabs.Panel>
   </section>

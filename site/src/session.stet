@@ -1,6 +1,6 @@
 // The dive that's open, the settings that the person has chosen, and what follows from them.
 import ./rules/dive { Dive }
-import ./rules/lag
+import ./rules/lag { Lag }
 import ./rules/layers
 import ./rules/mixing { Criteria }
 import ./rules/survey { Source, Survey }
@@ -9,12 +9,14 @@ import ./samples/sites
 
 pub var study = Survey(simulator.run(sites.first.plan()))
 
+// None stands for the estimate.
+var chosen_lag: Lag? = none
 pub var is_correcting = true
 pub var source = Source.whole_dive
 pub var criteria = Criteria {}
 
 pub live estimate = lag.estimate(@study)
-pub live lag_setting = @estimate.lag() else 0
+pub live lag_setting: Lag = @chosen_lag else @estimate.lag() else 0
 live applied_lag = if @is_correcting { @lag_setting } else { 0 }
 
 pub live descent = @study.profile_of(:descent, @applied_lag)
@@ -30,8 +32,13 @@ pub live boundaries = @mixed.boundaries(@column, @criteria)
 
 pub fn start(record: Dive) {
   @study = Survey(record)
-  @is_correcting = true
+  set_lag(none)
   @source = :whole_dive
+}
+
+pub fn set_lag(chosen: Lag?) {
+  @chosen_lag = chosen
+  @is_correcting = true
 }
 
 pub fn set_correcting(is_on: Bool) { @is_correcting = is_on }

@@ -27,7 +27,7 @@ pub fn Span.inside(self, limits: Span) -> Span {
   Span { from, to: min(from + @size(), limits.to) }
 }
 
-// A span laid along `length` pixels, which begin at `start`.
+// A span laid along `length` pixels, which begin at `start`. A negative length runs backward.
 pub data Axis { span: Span, start: F64, length: F64 }
 
 pub fn Axis.end(self) -> F64 { @start + @length }
@@ -37,7 +37,7 @@ pub fn Axis.pixel(self, value: F64) -> F64 {
 }
 
 // Like `pixel`, but a value that's out of view is put at the edge.
-pub fn Axis.edge(self, value: F64) -> F64 { @pixel(value).clamp(@start, @end()) }
+pub fn Axis.edge(self, value: F64) -> F64 { @pixel(value.clamp(@span.from, @span.to)) }
 
 pub fn Axis.value(self, pixel: F64) -> F64 {
   @span.from + (pixel - @start) / @length * @span.size()
@@ -55,7 +55,7 @@ pub data Tick { key label: Text, pixel: F64 }
 
 // Ticks at round numbers, which are at least `spacing` pixels apart.
 pub fn Axis.ticks(self, spacing: F64) -> List<Tick> {
-  least = @span.size() * spacing / @length
+  least = @span.size() * spacing / @length.abs()
   power = 10.0.pow(least.log10().floor())
   step = ([1.0, 2.0, 5.0].first_where(digit => digit * power >= least) else 10.0) * power
   places = (-step.log10() - 0.01).ceil().to_int_clamped(0, 6)

@@ -1,0 +1,33 @@
+import test_tabs { css, open_tab }
+import ../steps { open_example, paste_dive }
+
+with test_tabs
+
+// As recorded, the two ways are 10 m apart at a step of 3 °C and at one of 4 °C. That's 70 °C over
+// 121 metres. With 2.5 s corrected they're half as far apart, over the 118 that both still reach.
+test "the slider tries another lag, and the estimate can be brought back" {
+  tab = open_example()
+  tab.click("Thermometer lag")
+  expect tab.has_text(css(".verdict"), "5.0 s late") and tab.is_disabled("Use the estimate")
+  expect tab.texts(css(".figures dd")) == ["0.5785 °C", "0.0000 °C"]
+  lowest = tab.bounding_box(css("circle.chosen"))
+
+  tab.click("Correct a lag of 5.0 s")
+  tab.type("Lag to correct", "2500")
+  expect tab.is_checked("Correct a lag of 2.5 s")
+  expect tab.texts(css(".figures dd")) == ["0.5785 °C", "0.2966 °C"]
+  moved = tab.bounding_box(css("circle.chosen"))
+  expect moved.x < lowest.x and moved.y < lowest.y
+
+  tab.click("Use the estimate")
+  expect tab.is_checked("Correct a lag of 5.0 s")
+}
+
+test "a lag that was set by hand doesn't carry over to a dive that has no estimate" {
+  tab = open_tab("/")
+  tab.click("Thermometer lag")
+  tab.type("Lag to correct", "20000")
+  paste_dive(tab, "0,0,20,34\n10,20,15,34\n20,40,10,34")
+  expect tab.has_text(css(".verdict"), "too few depths") and tab.value("Lag to correct") == "0"
+  expect tab.texts(css(".summary dd")) == ["40 m", "20 s", "none", "none", "unknown"]
+}
