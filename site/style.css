@@ -133,3 +133,6 @@ dd { margin: 0; font-size: 15px; font-weight: 600; white-space: nowrap }
 .tick.depth { text-anchor: end; dominant-baseline: central }
 .trace { fill: none; stroke: var(--phase); stroke-width: 1.75; stroke-linecap: round; stroke-linejoin: round }
 .band { fill: var(--selected); fill-opacity: 0.16 }
+
+/* Text that may cross a line has a dark outline. */
+.haloed { stroke: var(--panel); stroke-width: 4; stroke-opacity: 0.75; stroke-linejoin: round; paint-order: stroke }

@@ -1,4 +1,5 @@
 import icons { Icon }
+import widgets/tooltips
 import ./details { Details }
 import ./open_dialog { OpenDialog }
 import ./opening
@@ -21,6 +22,7 @@ view Page() {
       <Timeline/>
       <Details/>
     </main>
+    <tooltips.Tooltips delay={100ms}/>
   </div>
 }
 

@@ -2,11 +2,13 @@ import widgets/tabs
 import ./panels/band_panel { BandPanel }
 import ./panels/lag_panel { LagPanel }
 import ./panels/layers_panel { LayersPanel }
+import ./panels/notes_panel { NotesPanel }
 
 table Topic | label: Str {
   band      | "Band and visits"
   layers | "Layers"
   lag | "Thermometer lag"
+  notes | "Crew’s notes"
 }
 
 pub view Details() {
@@ -27,6 +29,7 @@ pub view Details() {
         :band => <BandPanel/>
         :layers => <LayersPanel/>
         :lag => <LagPanel/>
+        :notes => <NotesPanel/>
       }
     </tabs.Panel>
   </section>

@@ -7,7 +7,7 @@ text.title { fill: var(--foreground); font-size: 12px; font-weight: 600; text-an
 .blank-label { font-style: italic }
 text.layer-label { fill: var(--mixed); font-size: 12px; font-weight: 600 }
 
-text.boundary-label { fill: var(--foreground); stroke: var(--panel); stroke-width: 3; stroke-opacity: 0.6; paint-order: stroke }
+text.boundary-label { fill: var(--foreground) }
 
 /* The two colours add up to white, which shows where descent and ascent agree. */
 @media screen {

@@ -104,7 +104,7 @@ pub view LayerLabels(temperatures: Axis, depths: Axis) {
     if not has_room(upper, depths) or not has_room(lower, depths) { continue }
     (top, bottom) = edges(boundary.depths, depths)
     <SideLabel
-      class="boundary-label"
+      class="boundary-label haloed"
       beside={upper}
       temperatures={temperatures}
       y={(top + bottom) / 2.0}

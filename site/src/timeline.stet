@@ -6,7 +6,7 @@ import ./charts/track
 import ./rules/phases { Phase }
 import ./selection
 import ./session
-import ./timeline_marks { Visits }
+import ./timeline_marks { Notes, Visits }
 import ./viewport
 import ./words
 import ./zoom_buttons { ZoomButtons }
@@ -74,6 +74,7 @@ pub view Timeline() {
           <PhaseTrack phase={phase} times={@times} depths={@depths}/>
         }
         <Visits times={@times} depths={@depths}/>
+        <Notes times={@times} depths={@depths}/>
       </svg>
     </div>
   </section>

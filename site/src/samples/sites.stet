@@ -76,10 +76,10 @@ const trench_dive: List<Order> = [
   :note("Holding to check trim and the underwater telephone."),
   :hover(6.0),
   :transit(492.0),
-  :note("The water shimmers outside the port. Something long drifted past."),
+  :note("Something long just drifted past the port."),
   :transit(530.0),
   :manoeuvre(488.0),
-  :note("Back up for it: a siphonophore, about four metres. Filming."),
+  :note("Back up for it: a siphonophore, 4 m long."),
   :hover(9.0),
   :manoeuvre(455.0),
   :note("Lost it in the marine snow. Carrying on down."),
@@ -107,7 +107,7 @@ const trench_dive: List<Order> = [
   :note("Holding while the ship moves clear."),
   :hover(8.0),
   :transit(494.0),
-  :note("Water bottle 2 closed, where the siphonophore was."),
+  :note("Water bottle 2 closed, in the same layer."),
   :hover(3.0),
   :transit(1.0),
   :note("Surfaced. Swimmers in the water."),
