@@ -71,8 +71,8 @@ dd { margin: 0; font-size: 15px; font-weight: 600; white-space: nowrap }
 .app > main {
   display: grid;
   grid-template:
-    "profile timeline" minmax(250px, 2fr)
-    "profile details" minmax(0, 3fr) / minmax(0, 10fr) minmax(0, 11fr);
+    "profile timeline" minmax(290px, 4fr)
+    "profile details" minmax(0, 5fr) / minmax(0, 10fr) minmax(0, 11fr);
   gap: 10px;
 }
 

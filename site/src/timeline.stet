@@ -1,7 +1,8 @@
-// The dive by time: depth against the clock, in the colours of its phases.
+// The dive by time: depth against the clock, with what each sensor read below it.
 import extra/gestures { Motion }
 import ./charts/axis { Axis }
 import ./charts/measured { measured }
+import ./charts/traces { Sensor }
 import ./charts/track
 import ./rules/phases { Phase }
 import ./selection
@@ -15,6 +16,8 @@ const left_margin = 54.0
 const right_margin = 14.0
 const top_margin = 24.0
 const bottom_margin = 24.0
+const lane_height = 24.0
+const lane_gap = 4.0
 
 pub view Timeline() {
   live size = measured("#timeline")
@@ -25,9 +28,9 @@ pub view Timeline() {
   }
 
   live depths = Axis {
-    span: track.depths_during(session.study.record, @times.span),
+    span: track.fit(session.study.record, :depth, @times.span),
     start: top_margin,
-    length: @size.height - top_margin - bottom_margin,
+    length: @size.height - top_margin - bottom_margin - 2.0 * (lane_gap + lane_height),
   }
 
   var pointers = gestures.Pointers.new()
@@ -56,7 +59,7 @@ pub view Timeline() {
       <svg
         id="timeline"
         role="img"
-        aria-label="Depth against time"
+        aria-label="Depth, temperature and salinity against time"
         tabindex="0"
         on.pointerdown={if event.button == 0 { @pointers.press(event) }}
         on.pointermove={if @pointers.move(event) is some(motion) { follow(motion) }}
@@ -69,18 +72,21 @@ pub view Timeline() {
           follow(motion)
         }
       >
-        <Grid times={@times} depths={@depths}/>
+        <Grid times={@times} depths={@depths} bottom={@size.height - bottom_margin}/>
+        for i, sensor in Sensor.all key i {
+          <Lane sensor={sensor} times={@times} bottom={@depths.end() + F64(i + 1) * (lane_gap + lane_height)}/>
+        }
         for phase in Phase.all {
           <PhaseTrack phase={phase} times={@times} depths={@depths}/>
         }
-        <Visits times={@times} depths={@depths}/>
+        <Visits times={@times} depths={@depths} bottom={@size.height - bottom_margin}/>
         <Notes times={@times} depths={@depths}/>
       </svg>
     </div>
   </section>
 }
 
-view Grid(times: Axis, depths: Axis) {
+view Grid(times: Axis, depths: Axis, bottom: F64) {
   <defs>
     <linearGradient id="sea" x2="0" y2="1">
       <stop offset="0" class="shallows"/>
@@ -88,13 +94,13 @@ view Grid(times: Axis, depths: Axis) {
     </linearGradient>
   </defs>
   <rect class="sea" x={times.start} y={depths.start} width={times.length} height={depths.length}/>
-  for tick in depths.ticks(34.0) {
+  for tick in depths.ticks(28.0) {
     <line class="grid" x1={times.start} x2={times.end()} y1={tick.pixel} y2={tick.pixel}/>
     <text class="tick depth" x={times.start - 7.0} y={tick.pixel}>{tick.label}</text>
   }
   for tick in times.clock_ticks(72.0) {
     <line class="grid" x1={tick.pixel} x2={tick.pixel} y1={depths.start} y2={depths.end()}/>
-    <text class="tick time" x={tick.pixel} y={depths.end() + 16.0}>{tick.label}</text>
+    <text class="tick time" x={tick.pixel} y={bottom + 16.0}>{tick.label}</text>
   }
   <text class="tick depth" x={times.start - 7.0} y="10">"metres"</text>
 }
@@ -108,6 +114,16 @@ view PhaseTrack(phase: Phase, times: Axis, depths: Axis) {
     if right - left > 84.0 {
       <text class="phase-name" x={(left + right) / 2.0} y={depths.start - 9.0}>{phase.label}</text>
     }
-    <path class="trace" d={track.path(session.study.record, from, to, times, depths)}/>
+    <path class="trace" d={track.path(session.study.record, :depth, from, to, times, depths)}/>
   </g>
+}
+
+// A sensor as it was recorded, with higher values further up.
+view Lane(sensor: Sensor, times: Axis, bottom: F64) {
+  record = session.study.record
+  values = Axis { span: track.fit(record, :water(sensor), times.span), start: bottom, length: -lane_height }
+
+  <rect class="lane" x={times.start} y={values.end()} width={times.length} height={lane_height}/>
+  <text class="lane-name" x={times.start - 7.0} y={bottom - lane_height / 2.0}>{sensor.short}</text>
+  <path class="trace sensor" d={track.path(record, :water(sensor), record.start(), record.end(), times, values)}/>
 }

@@ -13,17 +13,17 @@ const thinnest_mark = 2.0
 const first_lane = 36.0
 const lane_height = 16.0
 
-pub view Visits(times: Axis, depths: Axis) {
+pub view Visits(times: Axis, depths: Axis, bottom: F64) {
   chosen = selection.depths else return
-  (top, bottom) = (depths.edge(F64(chosen.top)), depths.edge(F64(chosen.bottom)))
+  (upper, lower) = (depths.edge(F64(chosen.top)), depths.edge(F64(chosen.bottom)))
 
   if F64(chosen.bottom) >= depths.span.from and F64(chosen.top) <= depths.span.to {
     <rect
       class="band"
       x={times.start}
-      y={top}
+      y={upper}
       width={times.length}
-      height={max(bottom - top, thinnest_mark)}
+      height={max(lower - upper, thinnest_mark)}
     />
   }
   for visit in selection.all_visits key visit.first_step {
@@ -34,11 +34,11 @@ pub view Visits(times: Axis, depths: Axis) {
       x={left}
       y={depths.start}
       width={max(right - left, thinnest_mark)}
-      height={depths.length}
+      height={bottom - depths.start}
     />
     <path
       class="trace visited"
-      d={track.path(session.study.record, visit.entered, visit.left, times, depths)}
+      d={track.path(session.study.record, :depth, visit.entered, visit.left, times, depths)}
     />
   }
   for badge in badges.place(selection.all_visits, times) {

@@ -6,9 +6,9 @@ import ./axis { Axis, Span }
 import ./pen { Pen }
 
 // A panel never shows less than `narrowest`, or sensor noise would look like structure.
-pub table Sensor | title: Str         | narrowest: F64 {
-  temperature    | "Temperature (°C)" | 0.06
-  salinity       | "Salinity"         | 0.03
+pub table Sensor | title: Str         | short: Str | narrowest: F64 {
+  temperature    | "Temperature (°C)" | "temp." | 0.06
+  salinity       | "Salinity"         | "salinity" | 0.03
 }
 
 pub fn Sensor.value(self, water: Water) -> F64 {

@@ -1,21 +1,38 @@
-// The submersible's depth over time, as the timeline draws it.
-import ../rules/dive { Dive, mm_per_metre }
+// The record against time, as the timeline draws it.
+import ../rules/dive { Dive, Reading, mm_per_metre }
 import ./axis { Axis, Span }
 import ./pen { Pen }
+import ./traces { Sensor }
+
+pub type Channel = depth | water(Sensor)
+
+pub fn Channel.value(self, reading: Reading) -> F64 {
+  match self {
+    :depth => in_metres(reading.depth)
+    :water(sensor) => sensor.value(reading.water)
+  }
+}
 
 pub fn in_metres(millimetres: Int) -> F64 { F64(millimetres) / F64(mm_per_metre) }
 
-// The depths that are reached during some times, with room round them.
-pub fn depths_during(record: Dive, times: Span) -> Span {
+// The values that are reached during some times, with room round them.
+pub fn fit(record: Dive, channel: Channel, times: Span) -> Span {
   first = record.step_at(times.from.to_int_clamped())
   last = record.step_at(times.to.to_int_clamped()) + 1
-  depths = record.readings[first..=last].map(reading => in_metres(reading.depth))
-  fitted = Span.around(depths.min() else 0.0, depths.max() else 0.0, 0.07, 10.0)
-  Span { ..fitted, from: max(fitted.from, -0.03 * fitted.size()) }
+  values = record.readings[first..=last].map(reading => channel.value(reading))
+  narrowest = if channel is :water(sensor) { sensor.narrowest } else { 10.0 }
+  fitted = Span.around(values.min() else 0.0, values.max() else 0.0, 0.07, narrowest)
+
+  // There's no need for much room above the surface.
+  if channel == :depth {
+    Span { ..fitted, from: max(fitted.from, -0.03 * fitted.size()) }
+  } else {
+    fitted
+  }
 }
 
-// The part of the track from one time to another that's in view. It breaks at each gap.
-pub fn path(record: Dive, from: Int, to: Int, times: Axis, depths: Axis) -> Text {
+// The part of a channel from one time to another that's in view. It breaks at each gap.
+pub fn path(record: Dive, channel: Channel, from: Int, to: Int, times: Axis, values: Axis) -> Text {
   start = max(from, times.span.from.floor().to_int_clamped())
   end = min(to, times.span.to.ceil().to_int_clamped())
   if start > end { return "" }
@@ -29,8 +46,8 @@ pub fn path(record: Dive, from: Int, to: Int, times: Axis, depths: Axis) -> Text
 
     for reading in record.readings[step..=step + 1] {
       time = Int(reading.time).clamp(start, end)
-      depth = if time == reading.time { reading.depth } else { record.depth_at(time) }
-      line.draw_to(times.pixel(F64(time)), depths.pixel(in_metres(depth)))
+      shown = if time == reading.time { reading } else { record.reading_at(time) else continue }
+      line.draw_to(times.pixel(F64(time)), values.pixel(channel.value(shown)))
     }
   }
 

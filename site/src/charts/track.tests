@@ -6,7 +6,13 @@ const metres = Axis { span: Span { from: 0.0, to: 100.0 }, start: 0.0, length: 1
 
 test "the track is cut at the times asked for, and broken at a gap" {
   record = dive_along([(0, 0), (10, 20), (20, 30), (200, 40), (210, 20)])
-  expect path(record, 5000, 205_000, seconds, metres)
+  expect path(record, :depth, 5000, 205_000, seconds, metres)
     == "M5.0 10.0h0L10.0 20.0L20.0 30.0M200.0 40.0h0L205.0 30.0"
-  expect path(record, 50_000, 60_000, seconds, metres) == ""
+  expect path(record, :depth, 50_000, 60_000, seconds, metres) == ""
+}
+
+test "a sensor's line is drawn from that sensor" {
+  record = dive_along([(0, 0), (10, 50)])
+  expect path(record, :water(:temperature), 0, 10_000, seconds, metres) == "M0.0 20.0h0L10.0 19.5"
+  expect path(record, :water(:salinity), 0, 4000, seconds, metres) == "M0.0 34.0h0L4.0 34.0"
 }
