@@ -4,6 +4,7 @@ import ./charts/axis { Axis, Span }
 import ./charts/measured { measured }
 import ./charts/traces
 import ./overview { Overview }
+import ./probe
 import ./profile_parts { Backdrop, LayerLabels, SelectedBand, SensorPanel }
 import ./profile_pointer { Tool, profile_pointer }
 import ./rules/phases { Phase }
@@ -103,6 +104,7 @@ view Plot(tool: Tool) {
       tabindex="0"
       on.pointerdown={@pointer.press(event)}
       on.pointermove={@pointer.move(event)}
+      on.pointerleave={probe.point(none)}
       on.pointerup={@pointer.lift(event)}
       on.pointercancel={@pointer.cancel(event)}
       on.wheel.prevent={@pointer.follow(gestures.wheel(event, always_zooms: true))}
@@ -113,6 +115,8 @@ view Plot(tool: Tool) {
       <SensorPanel sensor={:temperature} values={@temperatures} depths={@depths}/>
       <SensorPanel sensor={:salinity} values={@salinities} depths={@depths}/>
       <LayerLabels temperatures={@temperatures} depths={@depths}/>
+      <probe.DepthLine depths={@depths} left={left_margin} right={@salinities.end()}/>
+      <probe.DepthReadout depths={@depths} right={@salinities.end()}/>
     </svg>
   </div>
 }

@@ -1,6 +1,7 @@
 // What a mouse, a finger and the keys do in the profile.
 import extra/gestures { Motion }
 import ./charts/axis { Axis }
+import ./probe
 import ./rules/band { Band, Metre }
 import ./rules/dive { deepest_metre }
 import ./selection
@@ -30,6 +31,7 @@ pub helper profile_pointer(depths: Axis, tool: Tool) {
   }
 
   pub fn move(event: PointerEvent) {
+    probe.point(:metre(metre_at(event.y)))
     motion = @pointers.move(event) else return
     match @drag {
       :moving => follow(motion)

@@ -4,6 +4,7 @@ import ./charts/axis { Axis }
 import ./charts/measured { measured }
 import ./charts/traces { Sensor }
 import ./charts/track
+import ./probe
 import ./rules/phases { Phase }
 import ./selection
 import ./session
@@ -21,6 +22,7 @@ const lane_gap = 4.0
 
 pub view Timeline() {
   live size = measured("#timeline")
+  live floor = @size.height - bottom_margin
   live times = Axis {
     span: viewport.times,
     start: left_margin,
@@ -30,7 +32,7 @@ pub view Timeline() {
   live depths = Axis {
     span: track.fit(session.study.record, :depth, @times.span),
     start: top_margin,
-    length: @size.height - top_margin - bottom_margin - 2.0 * (lane_gap + lane_height),
+    length: @floor - top_margin - 2.0 * (lane_gap + lane_height),
   }
 
   var pointers = gestures.Pointers.new()
@@ -62,7 +64,11 @@ pub view Timeline() {
         aria-label="Depth, temperature and salinity against time"
         tabindex="0"
         on.pointerdown={if event.button == 0 { @pointers.press(event) }}
-        on.pointermove={if @pointers.move(event) is some(motion) { follow(motion) }}
+        on.pointermove={
+          if @pointers.move(event) is some(motion) { follow(motion) }
+          probe.point(:moment(@times.value(event.x).to_int_clamped()))
+        }
+        on.pointerleave={probe.point(none)}
         on.pointerup={@pointers.lift(event)}
         on.pointercancel={@pointers.cancel(event)}
         on.wheel.prevent={follow(gestures.wheel(event, always_zooms: true))}
@@ -72,15 +78,17 @@ pub view Timeline() {
           follow(motion)
         }
       >
-        <Grid times={@times} depths={@depths} bottom={@size.height - bottom_margin}/>
+        <Grid times={@times} depths={@depths} bottom={@floor}/>
         for i, sensor in Sensor.all key i {
           <Lane sensor={sensor} times={@times} bottom={@depths.end() + F64(i + 1) * (lane_gap + lane_height)}/>
         }
         for phase in Phase.all {
           <PhaseTrack phase={phase} times={@times} depths={@depths}/>
         }
-        <Visits times={@times} depths={@depths} bottom={@size.height - bottom_margin}/>
+        <Visits times={@times} depths={@depths} bottom={@floor}/>
         <Notes times={@times} depths={@depths}/>
+        <probe.DepthLine depths={@depths} left={@times.start} right={@times.end()}/>
+        <probe.TimeReadout times={@times} depths={@depths} bottom={@floor}/>
       </svg>
     </div>
   </section>
