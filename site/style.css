@@ -132,6 +132,7 @@ dd { margin: 0; font-size: 15px; font-weight: 600; white-space: nowrap }
 .tick { text-anchor: middle }
 .tick.depth { text-anchor: end; dominant-baseline: central }
 .trace { fill: none; stroke: var(--phase); stroke-width: 1.75; stroke-linecap: round; stroke-linejoin: round }
+.blank { fill: var(--panel) }
 .band { fill: var(--selected); fill-opacity: 0.16 }
 
 /* Text that may cross a line has a dark outline. */

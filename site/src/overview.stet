@@ -33,6 +33,7 @@ pub view Overview(top: F64, bottom: F64) {
       on.pointercancel={@is_held = false}
     >
       <Colours depths={@depths}/>
+      <Blanks depths={@depths}/>
       (from, to) = (@depths.pixel(viewport.depths.from), @depths.pixel(viewport.depths.to))
       <rect class="frame" x="9" y={from} width="24" height={max(to - from, thinnest_frame)} rx="3"/>
     </svg>
@@ -59,5 +60,13 @@ view Colours(depths: Axis) {
       height={@height + 0.5}
       fill="oklch({0.2 + 0.7 * warmth} 0.14 {215.0 + 230.0 * warmth})"
     />
+  }
+}
+
+// A slice of colour may reach into water that wasn't measured, so that's painted out again.
+view Blanks(depths: Axis) {
+  for i, blank in traces.blanks(session.column, depths.span) key i {
+    (top, bottom) = (depths.edge(blank.from), depths.edge(blank.to))
+    <rect class="blank" x="12" y={top} width="18" height={bottom - top}/>
   }
 }

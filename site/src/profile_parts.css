@@ -1,5 +1,4 @@
 .layer { fill: var(--mixed); fill-opacity: 0.11 }
-.blank { fill: var(--panel) }
 .edge { stroke: var(--faint); stroke-opacity: 0.4 }
 
 text.title { fill: var(--foreground); font-size: 12px; font-weight: 600; text-anchor: middle }

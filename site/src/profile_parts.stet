@@ -92,7 +92,7 @@ pub view LayerLabels(temperatures: Axis, depths: Axis) {
     if bottom - top < label_height { continue }
     <SideLabel
       class="layer-label"
-      beside={layer}
+      beside={Sensor.temperature.value(layer.mean)}
       temperatures={temperatures}
       y={(top + bottom) / 2.0}
     >
@@ -105,7 +105,7 @@ pub view LayerLabels(temperatures: Axis, depths: Axis) {
     (top, bottom) = edges(boundary.depths, depths)
     <SideLabel
       class="boundary-label haloed"
-      beside={upper}
+      beside={(Sensor.temperature.value(upper.mean) + Sensor.temperature.value(lower.mean)) / 2.0}
       temperatures={temperatures}
       y={(top + bottom) / 2.0}
     >
@@ -114,10 +114,9 @@ pub view LayerLabels(temperatures: Axis, depths: Axis) {
   }
 }
 
-// A label goes on the side of the panel that's further from its layer's trace.
-view SideLabel(beside: Layer, temperatures: Axis, y: F64, children: view(), ...text) {
-  share = (temperatures.pixel(Sensor.temperature.value(beside.mean)) - temperatures.start)
-    / temperatures.length
+// A label goes on the side of the panel that's further from the temperature that it's `beside`.
+view SideLabel(beside: F64, temperatures: Axis, y: F64, children: view(), ...text) {
+  share = (temperatures.pixel(beside) - temperatures.start) / temperatures.length
 
   <text
     x={if share > 0.5 { temperatures.start + 10.0 } else { temperatures.end() - 4.0 }}

@@ -11,15 +11,14 @@ import ../words
 // A note selects this many metres above it and below it.
 const reach = 10
 
-// A note from before or after the record has no depth.
+// A note that was written while nothing was being recorded has no depth.
 data NoteRow { number: Int, time: Int, depth: Int?, text: Text }
 NoteRow is fields.Fields
 
 fn note_rows(record: Dive) -> List<NoteRow> {
   List.filled_by(record.notes.size, number => {
     note = record.notes[number]
-    is_recorded = record.start() <= note.time <= record.end()
-    depth: Int? = if is_recorded { record.depth_at(note.time) } else { none }
+    depth: Int? = record.reading_at(note.time)?.depth
     NoteRow { number, time: note.time, depth, text: note.text }
   })
 }

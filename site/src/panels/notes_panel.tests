@@ -18,10 +18,11 @@ test "each note has its depth, which selects the water round it" {
   expect tab.texts(css(".callout")) == ["Stopping to film a jelly", "Back up for a second look"]
 }
 
-test "a note from before the record has no depth" {
+test "a note from before the record, or from a gap in it, has no depth" {
   tab = open_tab("/")
-  paste_dive(tab, "0,,,,Hatch closed\n60,0,20,34\n70,20,15,34")
+  paste_dive(tab, "0,,,,Hatch closed\n60,0,20,34\n70,20,15,34\n90,,,,Rebooting\n900,30,15,34")
   tab.click("Crew’s notes")
-  expect tab.texts(css(".notes tbody tr:has(td + td)")) == ["00:00:00 unknown Hatch closed"]
-  expect tab.count(css(".note")) == 0
+  expect tab.texts(css(".notes tbody tr:has(td + td)"))
+    == ["00:00:00 unknown Hatch closed", "00:01:30 unknown Rebooting"]
+  expect tab.count(css(".note")) == 1
 }

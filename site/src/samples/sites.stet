@@ -153,6 +153,7 @@ const trough_dive: List<Order> = [
   :hover(6.0),
   :transit(1.0),
   :note("Surfaced."),
+  :hover(1.0),
 ]
 
 const bay_water: List<Knot> = layer(0.0, 85.0, 15.6, 34.6)
@@ -197,4 +198,5 @@ const bay_dive: List<Order> = [
   :logger(true),
   :transit(1.0),
   :note("Surfaced."),
+  :hover(1.0),
 ]
