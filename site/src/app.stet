@@ -1,6 +1,7 @@
 import icons { Icon }
 import widgets/tooltips
 import ./details { Details }
+import ./downloads { Downloads }
 import ./open_dialog { OpenDialog }
 import ./opening
 import ./profile_chart { ProfileChart }
@@ -15,6 +16,7 @@ view Page() {
     <header class="masthead">
       <h1><Icon name={icons.waves}/>"Water Column"</h1>
       <DivePicker/>
+      <Downloads/>
       <Summary/>
     </header>
     <main>

@@ -1,0 +1,68 @@
+// The CSV files that can be downloaded.
+import csv
+import ../panels/layer_rows { LayerRow }
+import ../panels/visit_rows { VisitRow }
+import ../rules/dive { Dive, Water, mm_per_metre, parts_per_unit }
+import ../words
+
+pub fn layers(rows: [LayerRow]) -> Text {
+  header: List<Text> = [
+    "name", "top_m", "bottom_m", "mean_temperature_c", "mean_salinity", "temperature_change_c",
+    "salinity_change",
+  ]
+  as_csv(header, rows.map(row => {
+    amounts: List<Text> = [quantity(row.temperature), quantity(row.salinity)]
+    place: List<Text> = [row.name.replace("–", "-"), "{row.depths.top}", "{row.depths.bottom}"]
+    if row.is_boundary { place + ["", ""] + amounts } else { place + amounts + ["", ""] }
+  }))
+}
+
+pub fn visits(rows: [VisitRow]) -> Text {
+  header: List<Text> = [
+    "visit", "entered", "left", "seconds", "phase", "course", "has_gap", "notes",
+  ]
+  as_csv(header, rows.map(row => [
+    "{row.number}",
+    words.clock(row.entered),
+    words.clock(row.left),
+    "{row.duration / 1000}",
+    row.phase,
+    row.course,
+    if row.has_gap { "yes" } else { "no" },
+    row.notes.map(note => "{words.clock(note.time)} {note.text}").join(" / "),
+  ]))
+}
+
+// A blank metre has a row, with empty cells.
+pub fn profile(column: [Water?]) -> Text {
+  as_csv(["depth_m", "temperature_c", "salinity"], List.filled_by(column.size, metre => {
+    water = column[metre] else return ["{metre}", "", ""]
+    ["{metre}", quantity(water.temperature), quantity(water.salinity)]
+  }))
+}
+
+// The page can open this again.
+pub fn record(whole: Dive) -> Text {
+  readings: List<List<Text>> = whole.readings.map(reading => [
+    seconds(reading.time),
+    (F64(reading.depth) / F64(mm_per_metre)).to_fixed(3),
+    quantity(reading.water.temperature),
+    quantity(reading.water.salinity),
+    "",
+  ])
+
+  notes: List<List<Text>> = whole.notes.map(note => [seconds(note.time), "", "", "", note.text])
+  as_csv(["time_s", "depth_m", "temperature_c", "salinity", "note"], readings + notes)
+}
+
+fn seconds(time: Int) -> Text { (F64(time) / 1000.0).without_exponent() }
+fn quantity(parts: Int) -> Text { (F64(parts) / F64(parts_per_unit)).to_fixed(4) }
+
+// A note may have come from anyone, so a spreadsheet mustn't run it as a formula.
+fn as_csv(header: [Text], rows: [List<Text>]) -> Text {
+  has_notes = header.any(name => name.starts_with("note"))
+  var out = if has_notes { csv.Writer.for_people(',') } else { csv.Writer.for_programs(',') }
+  out.write_row(header)
+  for row in rows { out.write_row(row) }
+  out.take_text()
+}

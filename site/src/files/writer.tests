@@ -1,0 +1,24 @@
+import ../rules/dive { Millimetres, Note, Reading }
+import ./reader
+
+test "a record that's written reads back the same" (samples: [(u16, Millimetres, Water)]) {
+  var readings = List<Reading>(), time = 86_000_000
+  for (wait, depth, water) in samples {
+    time += Int(wait) + 1
+    readings.push(Reading { time, depth, water })
+  }
+
+  written = Dive.of(readings, [Note { time: 86_000_000, text: "クラゲ, \"big\"" }]) else return
+  loaded = reader.read(record(written))
+  expect loaded.record == written and loaded.skips == []
+}
+
+test "a blank metre stays blank in the file" {
+  expect profile([none, Water { temperature: -15_000, salinity: 345_000 }])
+    == "depth_m,temperature_c,salinity\r\n0,,\r\n1,-1.5000,34.5000\r\n"
+}
+
+test "a note can't run as a formula" {
+  loaded = reader.read("0,0,9,34,=1+1\n5,5,9,34")
+  expect record(loaded.record).contains("'=1+1")
+}
