@@ -57,12 +57,12 @@
 
 /* The frame */
 
-.masthead { display: flex; flex-wrap: wrap; align-items: center; gap: 8px 12px }
-.masthead h1 { display: flex; align-items: center; gap: 8px; margin: 0 8px 0 2px; font-size: 19px }
+.masthead { display: flex; flex-wrap: wrap; align-items: center; gap: 8px 6px }
+.masthead h1 { display: flex; align-items: center; gap: 8px; margin: 0 12px 0 2px; font-size: 19px }
 .masthead h1 svg { color: var(--descent) }
 .masthead select { width: auto; max-width: 16rem }
 
-.summary { display: flex; flex-wrap: wrap; gap: 6px 24px; margin: 0 4px 0 auto }
+.summary { display: flex; flex-wrap: wrap; gap: 6px 20px; margin: 0 4px 0 auto }
 
 dl > div { display: block }
 dt { color: var(--faint); font-size: 12px; font-weight: 400 }
@@ -94,7 +94,7 @@ dd { margin: 0; font-size: 15px; font-weight: 600; white-space: nowrap }
 
 /* What the tabs share */
 
-.details > [role="tablist"] { flex: none; padding: 0 10px }
+.details > [role="tablist"] { flex: none; padding: 0 14px }
 .details > [role="tabpanel"] { display: flex; flex: 1; flex-direction: column; gap: 10px; min-height: 0; margin: 0; padding: 10px 14px; overflow: auto }
 .details p { margin: 0 }
 .hint { color: var(--faint); font-size: 12px }
@@ -109,9 +109,14 @@ dd { margin: 0; font-size: 15px; font-weight: 600; white-space: nowrap }
 .figures { display: flex; flex-wrap: wrap; gap: 6px 22px; margin: 0 }
 
 .rows { flex: 1 1 0; min-height: 9rem; --row-background: var(--panel) }
-.rows :is(td, th) { padding-inline: 8px; font-size: 13px }
-.rows tbody tr:has(td + td) { height: auto }
-.rows tbody tr:has(td + td) > td { height: auto; padding-block: 5px; vertical-align: baseline }
+
+/* On a phone the rows become cards, which keep their own spacing. */
+@media (width > 40rem) {
+  .rows :is(td, th) { padding-inline: 8px; font-size: 13px }
+  .rows tbody tr:has(td + td) { height: auto }
+  .rows tbody tr:has(td + td) > td { height: auto; padding-block: 5px; vertical-align: baseline }
+}
+
 .rows small { display: block; color: var(--faint) }
 .rows tr:has(.boundary) { color: var(--faint) }
 .rows tr:has([aria-current="true"]) { --row-background: color-mix(in srgb, var(--selected) 16%, var(--panel)) }
@@ -137,3 +142,21 @@ dd { margin: 0; font-size: 15px; font-weight: 600; white-space: nowrap }
 
 /* Text that may cross a line has a dark outline. */
 .haloed { stroke: var(--panel); stroke-width: 4; stroke-opacity: 0.75; stroke-linejoin: round; paint-order: stroke }
+
+@media (width < 1240px) {
+  .summary { column-gap: 12px }
+  .summary dd { font-size: 13px }
+}
+
+/* A narrow window has the panels one above another, and scrolls. */
+
+@media (width < 1100px) {
+  .app { height: auto; padding-inline: 8px }
+  .summary { flex-basis: 100%; justify-content: space-between; column-gap: 6px; margin: 0 4px }
+  .masthead select { flex: 1 1 9rem; min-width: 0 }
+  .app > main { grid-template: "profile" max(500px, 72dvh) "timeline" 340px "details" auto / minmax(0, 1fr) }
+  .details > [role="tablist"] { overflow-x: auto }
+  .details > [role="tabpanel"] { flex: none }
+  .details .rows { flex: none; min-height: 0; max-height: 70dvh }
+  .details .chart { flex: 0 0 200px }
+}

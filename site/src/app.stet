@@ -2,6 +2,7 @@ import icons { Icon }
 import widgets/tooltips
 import ./details { Details }
 import ./downloads { Downloads }
+import ./help { Help }
 import ./open_dialog { OpenDialog }
 import ./opening
 import ./profile_chart { ProfileChart }
@@ -17,6 +18,7 @@ view Page() {
       <h1><Icon name={icons.waves}/>"Water Column"</h1>
       <DivePicker/>
       <Downloads/>
+      <Help/>
       <Summary/>
     </header>
     <main>
@@ -32,7 +34,9 @@ view DivePicker() {
   var is_opening = false
 
   <select aria-label="Dive" value={opening.site} on.change={opening.pick(value)}>
-    for site in Site.all { <option value={site.name}>"{site.title} (simulated)"</option> }
+    for site in Site.all {
+      <option value={site.name}>"{site.title} (simulated)"</option>
+    }
     if opening.own is some((title, _)) { <option value="">{title}</option> }
   </select>
   <button on.click={@is_opening = true}><Icon name={icons.clipboard_paste}/>"Paste a dive"</button>
@@ -52,7 +56,7 @@ view Summary() {
       </div>
     }
     <div>
-      <dt>"Estimated lag"</dt>
+      <dt>"Sensor lag"</dt>
       <dd>
         if session.estimate.lag() is some(lag) { {words.seconds(lag)} } else { "unknown" }
       </dd>

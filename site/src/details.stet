@@ -5,10 +5,10 @@ import ./panels/layers_panel { LayersPanel }
 import ./panels/notes_panel { NotesPanel }
 
 table Topic | label: Str {
-  band      | "Band and visits"
-  layers | "Layers"
-  lag | "Thermometer lag"
-  notes | "Crew’s notes"
+  band      | "Visits"
+  layers    | "Layers"
+  lag       | "Thermometer lag"
+  notes     | "Crew’s notes"
 }
 
 pub view Details() {

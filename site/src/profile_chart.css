@@ -3,3 +3,5 @@
 .plots { display: flex; flex: 1; min-height: 0 }
 #profile.select { cursor: crosshair }
 #profile.move { cursor: grab }
+.tools { display: flex; flex-basis: 100%; align-items: center; gap: 10px; margin-top: 4px }
+.segmented { flex: none }

@@ -36,13 +36,6 @@ pub view ProfileChart() {
         />
         "Correct a lag of {words.seconds(session.lag_setting)}"
       </label>
-      <div class="segmented tools" role="group" aria-label="What dragging does">
-        for choice in Tool.all {
-          <button class="small" aria-pressed={choice == @tool} on.click={@tool = choice}>
-            {choice.label}
-          </button>
-        }
-      </div>
       <ZoomButtons
         subject="depths"
         shown={viewport.depths}
@@ -59,8 +52,22 @@ pub view ProfileChart() {
       for phase in Phase.all { <span class="keyed {phase.name}">{phase.label}</span> }
       <span class="keyed agreed">"Both ways agree"</span>
       if session.is_shifted { <span class="keyed recorded">"As recorded"</span> }
+      <ToolChoice tool={edit @tool}/>
     </footer>
   </section>
+}
+
+view ToolChoice(edit tool: Tool) {
+  <div class="tools">
+    <div class="segmented" role="group" aria-label="What dragging does">
+      for choice in Tool.all {
+        <button class="small" aria-pressed={choice == @tool} on.click={@tool = choice}>
+          {choice.label}
+        </button>
+      }
+    </div>
+    {@tool.hint}
+  </div>
 }
 
 view Plot(tool: Tool) {

@@ -9,6 +9,7 @@ import ./words
 
 // Text is left out of a strip that has fewer pixels than this.
 const label_height = 15.0
+const width_for_boundary_labels = 240.0
 
 // The depth scale, the layers and the blanks, which run behind both panels.
 pub view Backdrop(depths: Axis, left: F64, right: F64) {
@@ -101,8 +102,10 @@ pub view LayerLabels(temperatures: Axis, depths: Axis) {
   }
   for boundary in session.boundaries key boundary.above {
     (upper, lower) = (session.mixed.all[boundary.above], session.mixed.all[boundary.above + 1])
-    if not has_room(upper, depths) or not has_room(lower, depths) { continue }
+    if temperatures.length < width_for_boundary_labels { continue }
     (top, bottom) = edges(boundary.depths, depths)
+    is_clear = bottom - top >= label_height or (has_room(upper, depths) and has_room(lower, depths))
+    if not is_clear { continue }
     <SideLabel
       class="boundary-label haloed"
       beside={(Sensor.temperature.value(upper.mean) + Sensor.temperature.value(lower.mean)) / 2.0}

@@ -10,9 +10,9 @@ import ./viewport
 // A press this many pixels from an edge of the band takes hold of that edge.
 const edge_reach = 7.0
 
-pub table Tool | label: Str {
-  select       | "Select"
-  move         | "Move"
+pub table Tool | label: Str | hint: Str {
+  select       | "Select"   | "Drag to select a band, or click a layer. Scroll or pinch to zoom."
+  move         | "Move"     | "Drag to move up and down. Scroll or pinch to zoom."
 }
 
 // A selection that's being dragged out from `anchor`, and what to go back to if it's interrupted.

@@ -80,7 +80,11 @@ pub view Timeline() {
       >
         <Grid times={@times} depths={@depths} bottom={@floor}/>
         for i, sensor in Sensor.all key i {
-          <Lane sensor={sensor} times={@times} bottom={@depths.end() + F64(i + 1) * (lane_gap + lane_height)}/>
+          <Lane
+            sensor={sensor}
+            times={@times}
+            bottom={@depths.end() + F64(i + 1) * (lane_gap + lane_height)}
+          />
         }
         for phase in Phase.all {
           <PhaseTrack phase={phase} times={@times} depths={@depths}/>
@@ -129,9 +133,16 @@ view PhaseTrack(phase: Phase, times: Axis, depths: Axis) {
 // A sensor as it was recorded, with higher values further up.
 view Lane(sensor: Sensor, times: Axis, bottom: F64) {
   record = session.study.record
-  values = Axis { span: track.fit(record, :water(sensor), times.span), start: bottom, length: -lane_height }
+  values = Axis {
+    span: track.fit(record, :water(sensor), times.span),
+    start: bottom,
+    length: -lane_height,
+  }
 
   <rect class="lane" x={times.start} y={values.end()} width={times.length} height={lane_height}/>
   <text class="lane-name" x={times.start - 7.0} y={bottom - lane_height / 2.0}>{sensor.short}</text>
-  <path class="trace sensor" d={track.path(record, :water(sensor), record.start(), record.end(), times, values)}/>
+  <path
+    class="trace sensor"
+    d={track.path(record, :water(sensor), record.start(), record.end(), times, values)}
+  />
 }

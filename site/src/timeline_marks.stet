@@ -52,20 +52,9 @@ pub view Visits(times: Axis, depths: Axis, bottom: F64) {
 
 // Every note has a marker on the track, and those that were written in the band are spelled out.
 pub view Notes(times: Axis, depths: Axis) {
-  live in_band = session.study.record.notes.filter(note => selection.all_visits.any(visit => visit.has(note)))
+  live in_band =
+    session.study.record.notes.filter(note => selection.all_visits.any(visit => visit.has(note)))
 
-  for i, callout in callouts.place(@in_band, times) key i {
-    (x, y) = position(callout.time, times, depths)
-    lane_y = depths.start + first_lane + lane_height * F64(callout.lane)
-    is_leftward = x > (callout.left + callout.right) / 2.0
-    <line class="leader" x1={x} x2={x} y1={y} y2={lane_y}/>
-    <text
-      class="callout haloed"
-      x={if is_leftward { x - 5.0 } else { x + 5.0 }}
-      y={lane_y}
-      text-anchor={if is_leftward { "end" } else { "start" }}
-    >{callout.text}</text>
-  }
   for i, note in session.study.record.notes key i {
     if not times.span.has(F64(note.time)) { continue }
     (x, y) = position(note.time, times, depths)
@@ -77,6 +66,20 @@ pub view Notes(times: Axis, depths: Axis) {
       r="3.5"
       data-tip="{words.clock(note.time)} {note.text}"
     />
+  }
+  for i, callout in callouts.place(@in_band, times) key i {
+    (x, y) = position(callout.time, times, depths)
+    lane_y = depths.start + first_lane + lane_height * F64(callout.lane)
+    is_leftward = x > (callout.left + callout.right) / 2.0
+    <line class="leader" x1={x} x2={x} y1={y} y2={lane_y}/>
+    <text
+      class="callout haloed"
+      x={if is_leftward { x - 5.0 } else { x + 5.0 }}
+      y={lane_y}
+      text-anchor={if is_leftward { "end" } else { "start" }}
+    >
+      {callout.text}
+    </text>
   }
 }
 

@@ -64,7 +64,9 @@ pub fn Axis.ticks(self, spacing: F64) -> List<Tick> {
   })
 }
 
-const round_seconds = [1, 2, 5, 10, 15, 30, 60, 120, 300, 600, 900, 1800, 3600, 7200, 21_600]
+const round_seconds = [
+  1, 2, 5, 10, 15, 30, 60, 120, 300, 600, 900, 1800, 3600, 7200, 10_800, 21_600,
+]
 
 // The same for an axis of milliseconds.
 pub fn Axis.clock_ticks(self, spacing: F64) -> List<Tick> {

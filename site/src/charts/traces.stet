@@ -7,7 +7,7 @@ import ./pen { Pen }
 
 // A panel never shows less than `narrowest`, or sensor noise would look like structure.
 pub table Sensor | title: Str         | short: Str | narrowest: F64 {
-  temperature    | "Temperature (°C)" | "temp." | 0.06
+  temperature    | "Temperature (°C)" | "temp."    | 0.06
   salinity       | "Salinity"         | "salinity" | 0.03
 }
 

@@ -4,7 +4,14 @@ import ../rules/band { Band }
 import ../rules/layers { Boundary, Layers }
 
 // A layer has its means, and a boundary has the changes across it.
-pub data LayerRow { name: Text, is_boundary: Bool, depths: Band, thickness: Int, temperature: Int, salinity: Int }
+pub data LayerRow {
+  name: Text,
+  is_boundary: Bool,
+  depths: Band,
+  thickness: Int,
+  temperature: Int,
+  salinity: Int,
+}
 
 pub LayerRow is fields.Fields
 

@@ -16,9 +16,9 @@ pub view LayersPanel() {
   live columns = [
     column("name", "Name", sortable: false, width: 132),
     column("depths", "Depths", sortable: false, width: 116, numeric: true, has_data: false),
-    column("thickness", "Thickness", sortable: false),
-    column("temperature", "Temperature", sortable: false),
-    column("salinity", "Salinity", sortable: false),
+    column("thickness", "Thickness", sortable: false, width: 88),
+    column("temperature", "Temperature", sortable: false, width: 104),
+    column("salinity", "Salinity", sortable: false, width: 76),
   ]
   live table = data_table.table(@rows, row => row.name, @columns, is_paged: false)
 

@@ -43,7 +43,9 @@ view Cell(row: VisitRow, field: Str) {
     "left" => "{words.clock(row.left)}"
     "duration" => "{words.duration(row.duration)}"
     else => {
-      for i, note in row.notes key i { <p><span class="muted">{words.clock(note.time)}</span> " {note.text}"</p> }
+      for i, note in row.notes key i {
+        <p><span class="muted">{words.clock(note.time)}</span> " {note.text}"</p>
+      }
       if row.has_gap {
         <small>"The record has a gap here, so the times may be estimates."</small>
       }

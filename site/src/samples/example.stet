@@ -35,7 +35,7 @@ pub fn text() -> Text {
 }
 
 table water_at(depth: Int) -> (Str, Str) {
-  0..=35 => ("18.00", "34.60")
+  0..=35  => ("18.00", "34.60")
   36..=85 => ("15.00", "34.50")
-  else => ("11.00", "34.30")
+  else    => ("11.00", "34.30")
 }
