@@ -84,8 +84,10 @@ pub fn Dive.step_at(self, time: Int) -> Int {
 }
 
 // What the sensors said at `time`. It's none in a gap, and outside the record.
-pub fn Dive.reading_at(self, time: Int) -> Reading? {
-  step = @step_at(time)
+pub fn Dive.reading_at(self, time: Int) -> Reading? { @reading_during(@step_at(time), time) }
+
+// The same without the search, for a caller that knows the step.
+pub fn Dive.reading_during(self, step: Int, time: Int) -> Reading? {
   (from, to) = (@readings[step], @readings[step + 1])
   if time == from.time { return from }
   if time == to.time { return to }

@@ -15,7 +15,7 @@ pub fn along(record: Dive, cast: [Pass?], lag: Int) -> List<Water?> {
 }
 
 fn water_passed(record: Dive, pass: Pass, lag: Int) -> Water? {
-  now = try record.reading_at(pass.time)
+  now = try record.reading_during(pass.step, pass.time)
   later = try record.reading_at(pass.time + lag)
   Water { temperature: later.water.temperature, salinity: now.water.salinity }
 }
