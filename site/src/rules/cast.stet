@@ -16,7 +16,14 @@ pub spec fn passes(record: Dive, step: Int, metre: Int) -> Bool {
 pub fn first_passes(record: Dive, steps: Steps, metre_count: Size) -> List<Pass?> {
   require steps.to <= record.step_count()
   claim result.size == metre_count
-  claim every metre, found in result { is_first_pass(record, steps.from, steps.to, metre, found) }
+  claim is_cast_of(record, steps, result)
+
+  // Nothing is taken from a step that stays where the one before it had already arrived.
+  claim every found in result {
+    if found is some(pass) and pass.step > steps.from and not record.is_gap(pass.step - 1) {
+      record.readings[pass.step].depth != record.readings[pass.step + 1].depth
+    }
+  }
 
   var cast = List<Pass?>.filled(metre_count, none)
   for step in steps.from..steps.to {
@@ -32,6 +39,10 @@ pub fn first_passes(record: Dive, steps: Steps, metre_count: Size) -> List<Pass?
   }
 
   cast
+}
+
+pub spec fn is_cast_of(record: Dive, steps: Steps, cast: [Pass?]) -> Bool {
+  every metre, found in cast { is_first_pass(record, steps.from, steps.to, metre, found) }
 }
 
 spec fn is_first_pass(record: Dive, from: Int, to: Int, metre: Int, found: Pass?) -> Bool {

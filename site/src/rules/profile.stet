@@ -11,6 +11,14 @@ pub fn along(record: Dive, cast: [Pass?], lag: Int) -> List<Water?> {
     if pass is none { result[metre] is none }
   }
 
+  // Each metre's water comes from its own pass, and from no other time that was spent there.
+  claim every metre, found in cast {
+    if found is some(pass) and result[metre] is some(water) {
+      record.reading_at(pass.time + lag)?.water.temperature == water.temperature
+        and record.reading_during(pass.step, pass.time)?.water.salinity == water.salinity
+    }
+  }
+
   cast.map(pass => water_passed(record, try pass, lag))
 }
 
@@ -23,6 +31,10 @@ fn water_passed(record: Dive, pass: Pass, lag: Int) -> Water? {
 // Descent and ascent count equally. Bottom work only fills in what neither of them measured.
 pub fn blend(down: Water?, bottom: Water?, up: Water?) -> Water? {
   claim (result is none) == (down is none and bottom is none and up is none)
+  claim if down is some(one) and up is some(other) and result is some(both) {
+    is_mean(both.temperature, one.temperature + other.temperature, 2)
+      and is_mean(both.salinity, one.salinity + other.salinity, 2)
+  }
 
   (some(one), some(other)) = (down, up) else return [down, up, bottom].filter_map(it => it).first()
   Water {

@@ -26,7 +26,11 @@ pub type Survey {
   bottom: List<Pass?>,
   up: List<Pass?>,
 }
+  claim @phases.last == @record.step_count()
   claim @down.size == @bottom.size == @up.size
+  claim cast.is_cast_of(@record, @phases.steps(:descent), @down)
+  claim cast.is_cast_of(@record, @phases.steps(:bottom), @bottom)
+  claim cast.is_cast_of(@record, @phases.steps(:ascent), @up)
   claim has_only_visited(@record, @down)
   claim has_only_visited(@record, @bottom)
   claim has_only_visited(@record, @up)
