@@ -1,4 +1,5 @@
 import test_tabs { css, open_tab }
+import ./steps { paste_dive, select_band }
 
 with test_tabs
 
@@ -29,4 +30,26 @@ test "every tab fits a phone, and no table is cut off on a small laptop" {
       expect not tab.overflows_horizontally(css("html, .rows"))
     }
   }
+}
+
+// A panic in any view would fail the test.
+test "an odd dive can be looked at in every tab" {
+  set_time_limit(120s)
+  tab = open_tab("/")
+  for (text, deepest) in [
+    ("0,0,9,34\n0.001,0,9,34", "0 m"),
+    ("0,12000,-5,0\n2000000,0,60,50", "12,000 m"),
+    ("0,30,9,34\n10,20,9,34\n20,0.4,9,34", "30 m"),
+  ] {
+    paste_dive(tab, text)
+    expect tab.texts(css(".summary dd")).first() == deepest
+    select_band(tab, 0, 12_000)
+    expect tab.is_visible("1 visit to 0–12,000 m")
+    for topic in ["Layers", "Thermometer lag", "Crew’s notes", "Visits"] { tab.click(topic) }
+  }
+}
+
+test "random use doesn't break the page" {
+  set_time_limit(180s)
+  open_tab("/").run_random_steps(50)
 }

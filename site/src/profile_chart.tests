@@ -1,4 +1,5 @@
-import test_tabs { css, open_tab }
+import test_tabs { BrowserTab, css, open_tab }
+import ./steps { open_example, select_band }
 
 with test_tabs
 
@@ -21,4 +22,35 @@ test "without the correction, the traces are those that were recorded" {
   tab.click("Correct a lag of 6.0 s")
   expect tab.attribute(descent, "d") == recorded and tab.count(css(".recorded")) == 0
   expect tab.attribute(css(".salinity .trace.descent"), "d") == salinity
+}
+
+// The depths at which each shape begins and ends. The example's profile shows 0 to 133.6 m.
+fn extents(tab: BrowserTab, shapes: Str) -> List<(F64, F64)> {
+  plot = tab.bounding_box(css("#profile .sea"))
+  tab.bounding_boxes(css("#profile {shapes}")).map(box => {
+    top = (box.y - plot.y) / plot.height * 133.6
+    (top.round(), (top + box.height / plot.height * 133.6).round())
+  })
+}
+
+fn middle_of_tick(tab: BrowserTab, label: Str) -> F64 {
+  box = tab.bounding_box(css("#profile .tick:not(.depth)", text: label))
+  box.x + box.width / 2.0
+}
+
+test "the layers, the band and the traces are drawn at their depths and values" {
+  tab = open_example()
+  select_band(tab, 48, 72)
+  expect extents(tab, ".layer") == [(0.0, 35.0), (40.0, 85.0), (90.0, 120.0)]
+  expect extents(tab, ".band") == [(48.0, 72.0)]
+  expect extents(tab, ".blank") == [(120.0, 134.0)]
+
+  // The record ends before the late thermometer has reported the ascent's last five metres.
+  expect extents(tab, ".temperature .ascent") == [(0.0, 120.0), (5.0, 120.0)]
+
+  salinity = tab.bounding_box(css(".salinity .descent"))
+  expect salinity.x.is_near(middle_of_tick(tab, "34.3"), 1.0)
+  expect (salinity.x + salinity.width).is_near(middle_of_tick(tab, "34.6"), 1.0)
+  temperature = tab.bounding_box(css(".temperature .descent:not(.recorded)"))
+  expect (temperature.x + temperature.width).is_near(middle_of_tick(tab, "18"), 1.0)
 }

@@ -58,6 +58,14 @@ test "Escape gives up a drag, and then clears the band" {
   expect caption(tab) == ""
 }
 
+test "a drag with Shift held moves the profile" {
+  tab = open_tab("/")
+  tab.key_down("shift")
+  drag(tab, 600, 400)
+  expect tab.texts(css("#profile .tick.depth")).last() == "850"
+  expect caption(tab) == "4 visits to 476–503 m"
+}
+
 test "an interrupted touch, a pinch and the Move tool all leave the band as it was" {
   tab = open_tab("/")
   tab.finger_down(profile, 200.0, 80.0)

@@ -37,6 +37,17 @@ test "an average leaves out blank metres, and those below the dive" {
   expect profile.average(profile.within(column, Band { top: 21, bottom: 99 })) is none
 }
 
+test "with no lag, just the metres that were visited are filled in" (metres: [u8]) {
+  if metres.size < 2 { return }
+  record = dive_through(metres.map(depth => Int(depth)))
+  for metre, water in Survey(record).column(:whole_dive, 0) {
+    was_passed = List
+      .filled_by(metres.size - 1, i => (Int(metres[i]), Int(metres[i + 1])))
+      .any(((from, to)) => (to - from).abs() <= 50 and min(from, to) <= metre <= max(from, to))
+    expect (water is not none) == was_passed
+  }
+}
+
 // The hover bobs through water that's already been passed, and reads a quite different temperature.
 test "a hover changes nothing in the profile" (seconds: u8) {
   at = each(1, 4, 7, 12, 15)
