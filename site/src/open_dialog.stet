@@ -49,6 +49,9 @@ pub view OpenDialog(on.close) {
   fn open() {
     :ready(loaded) = @preview else return
     opening.open_own(@file?.0 else "Pasted dive", loaded.record)
+
+    // A dive that was left in the box would be mixed up with the next one pasted there.
+    @typed = ""
     forget_file()
     on.close()
   }

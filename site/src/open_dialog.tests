@@ -1,5 +1,5 @@
 import test_tabs { css, open_tab }
-import ./steps { open_example }
+import ./steps { open_example, paste_dive }
 
 with test_tabs
 
@@ -14,6 +14,12 @@ test "the example opens with its phases and its lag, and stays in the list" {
   expect tab.texts(css(".summary dd")) != summary
   tab.type("Dive", "Pasted dive")
   expect tab.texts(css(".summary dd")) == summary
+}
+
+test "a second paste replaces the first" {
+  tab = open_example()
+  paste_dive(tab, "0,0,9,34\n10,20,9,34")
+  expect tab.texts(css(".summary dd"))[..2] == ["20 m", "10 s"]
 }
 
 test "a paste is explained before it's opened, and outlasts closing the dialog" {

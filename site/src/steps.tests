@@ -18,7 +18,6 @@ pub fn open_example() -> BrowserTab {
 
 pub fn paste_dive(tab: BrowserTab, text: Str) {
   tab.click("Paste a dive")
-  tab.type("Dive record", "")
   tab.paste("Dive record", text)
   tab.click("Open dive")
 }
