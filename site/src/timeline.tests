@@ -1,5 +1,5 @@
-import test_tabs { BrowserTab, css }
-import ./steps { open_example, select_band }
+import test_tabs { BrowserTab, css, open_tab }
+import ./steps { open_example, paste_dive, select_band }
 
 with test_tabs
 
@@ -27,4 +27,13 @@ test "the phases, the visits and the notes are drawn at their times" {
   (band, crossing) =
     (tab.bounding_box(css("#timeline .band")), tab.bounding_boxes(css(".trace.visited"))[0])
   expect crossing.y.is_near(band.y, 0.5) and crossing.height.is_near(band.height, 0.5)
+}
+
+test "each lane draws its own sensor" {
+  tab = open_tab("/")
+  paste_dive(tab, "0,0,20,34\n10,20,15,34\n20,40,10,34")
+  expect tab.texts(css(".lane-name")) == ["temp.", "salinity"]
+  lanes = tab.bounding_boxes(css(".lane"))
+  falling = tab.bounding_boxes(css(".trace.sensor"))[0]
+  expect falling.overlaps(lanes[0]) and falling.height > lanes[0].height * 0.8
 }

@@ -14,6 +14,13 @@ pub fn find(record: Dive, depths: Band) -> List<Visit> {
     }
   }
 
+  // In particular, no reading that was taken in the band is missed.
+  claim every at, reading in record.readings {
+    if depths.top * 1000 <= reading.depth <= depths.bottom * 1000 {
+      any visit in result { visit.first_step <= at <= visit.last_step + 1 }
+    }
+  }
+
   // Each visit is one whole stay, with the times at which it crossed the band's edges.
   claim every visit in result { is_whole_stay(record, depths, visit) }
 
@@ -82,6 +89,15 @@ fn touches(record: Dive, depths: Band, step: Int) -> Bool {
 // When a step crosses the edge of the band that faces `end`, which is one of its two readings. If
 // that reading is in the band, as at the start or the end of the record, it's the reading's time.
 fn crossing(record: Dive, depths: Band, step: Int, end: Int) -> Time {
+  spec depth = record.readings[end].depth
+  claim if depth < depths.top * 1000 {
+    result == record.time_at_depth(step, depths.top * 1000)
+  } else if depth > depths.bottom * 1000 {
+    result == record.time_at_depth(step, depths.bottom * 1000)
+  } else {
+    result == record.readings[end].time
+  }
+
   reading = record.readings[end]
   if is_inside(record, depths, end) { return reading.time }
   record.time_at_depth(step, Int(reading.depth).clamp(depths.top_mm(), depths.bottom_mm()))
