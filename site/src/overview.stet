@@ -1,6 +1,6 @@
 // The whole water column as a strip of colour, with a frame round the part that the profile shows.
 import ./charts/axis { Axis, Span }
-import ./charts/measured { measured }
+import ./measured { measured }
 import ./charts/traces { Sensor }
 import ./rules/profile
 import ./session

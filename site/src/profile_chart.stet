@@ -1,7 +1,7 @@
 // The dive by depth: temperature and salinity side by side, with the layers behind them.
 import extra/gestures
 import ./charts/axis { Axis, Span }
-import ./charts/measured { measured }
+import ./measured { measured }
 import ./charts/traces
 import ./overview { Overview }
 import ./probe

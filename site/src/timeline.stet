@@ -1,7 +1,7 @@
 // The dive by time: depth against the clock, with what each sensor read below it.
 import extra/gestures { Motion }
 import ./charts/axis { Axis }
-import ./charts/measured { measured }
+import ./measured { measured }
 import ./charts/traces { Sensor }
 import ./charts/track
 import ./probe

@@ -1,6 +1,6 @@
 // The thermometer's lag: how it was estimated, and a slider to try another.
 import ../charts/axis { Axis, Span }
-import ../charts/measured { measured }
+import ../measured { measured }
 import ../charts/pen { Pen }
 import ../rules/dive { parts_per_unit }
 import ../rules/lag { Trial, Verdict }
