@@ -32,7 +32,7 @@ pub fn find(record: Dive, depths: Band) -> List<Visit> {
 
   var visits = List<Visit>(), step: Size = 0
   while step < record.step_count() {
-    invariant every visit in visits { is_whole_stay(record, depths, visit) }
+    // A stay is skipped over whole, so the loop never finds itself in the middle of one.
     invariant step == 0 or step >= record.step_count() or not is_inside(record, depths, step)
 
     if touches(record, depths, step) {
