@@ -27,7 +27,8 @@ A pasted dive looks like this. The dialog can fill in a longer example.
 Cells are separated by commas, tabs, semicolons or spaces. With a header, in English or Japanese,
 the columns may be in any order. Times are seconds, times of day, or dates with times, whose zone is
 ignored. Depths are 0 to 12,000 m, and up to 5 m above the surface counts as 0. A row that can't be
-used is left out, and the dialog says so before the dive is opened.
+used is left out, as is a lone reading whose depth leaps over 50 m at more than 10 m a second. The
+dialog says so before the dive is opened.
 
 ## The rules, and what's proved
 

@@ -10,6 +10,9 @@ import ./stamps
 // A pressure gauge at the surface can read a little above it.
 const highest_surface_reading = -5 * mm_per_metre
 
+// In metres a second, which is the same as millimetres a millisecond.
+const impossible_speed = 10
+
 pub type Problem =
   | header(HeaderProblem)
   | malformed(line: Int)
@@ -22,6 +25,7 @@ pub table Fault | label: Str {
   temperature   | "its temperature isn’t a number from −5 to 60 °C"
   salinity      | "its salinity isn’t a number from 0 to 50"
   repeated      | "it has the same time as another reading"
+  spike         | "its depth leaps away from the readings on both sides"
 }
 
 pub data Skip { line: Int, fault: Fault }
@@ -37,14 +41,7 @@ pub fn read(text: Str) -> Loaded {
   (rows, separator) = split(text)
   first = rows.first() else fail Problem.too_few_readings(none)
   has_header = stamps.read(first.cells[0], none) is none
-  layout = (if has_header {
-    columns.from_header(first.cells)
-  } else {
-    columns.usual
-  }) catch problem {
-    fail Problem.header(problem)
-  }
-
+  layout = if has_header { read_header(first) } else { columns.usual }
   var entries = List<Entry>(), skips = List<Skip>()
   for row in rows[if has_header { 1 } else { 0 }..] {
     entry = read_row(row, layout, separator, entries.last()?.time, edit skips) else continue
@@ -52,6 +49,10 @@ pub fn read(text: Str) -> Loaded {
   }
 
   assemble(entries.sorted_by(entry => entry.time), skips)
+}
+
+fn read_header(row: Row) -> Columns {
+  columns.from_header(row.cells) catch problem { fail Problem.header(problem) }
 }
 
 // Lines that start with # are blanked and not removed, so that the others keep their numbers.
@@ -143,7 +144,7 @@ fn scaled(cell: Str, parts: Int) -> Int? { ((try cell.to_float()) * F64(parts)).
 // The entries are in order of time.
 fn assemble(entries: [Entry], take skips: List<Skip>) -> Loaded {
   midnight = (entries.first()?.time else 0).floor_div(stamps.day) * stamps.day
-  var readings = List<Reading>(), notes = List<Note>()
+  var readings = List<Reading>(), lines = List<Int>(), notes = List<Note>()
   for entry in entries {
     time = Time.of(entry.time - midnight) else fail Problem.too_long
     if not entry.note.is_empty() { notes.push(Note { time, text: entry.note }) }
@@ -152,12 +153,38 @@ fn assemble(entries: [Entry], take skips: List<Skip>) -> Loaded {
       skips.push(Skip { line: entry.line, fault: :repeated })
     } else {
       readings.push(Reading { time, depth, water })
+      lines.push(entry.line)
     }
   }
 
+  steady = without_spikes(readings, lines, edit skips)
   skips.sort_by(skip => skip.line)
-  record = Dive.of(readings, notes) else fail Problem.too_few_readings(skips.first())
+  record = Dive.of(steady, notes) else fail Problem.too_few_readings(skips.first())
   Loaded { record, skips }
+}
+
+// One glitch of the depth gauge would otherwise be taken for the bottom, and for a visit to every
+// depth on the way there.
+fn without_spikes(readings: [Reading], lines: [Int], edit skips: List<Skip>) -> List<Reading> {
+  var steady = List<Reading>()
+  for i, reading in readings {
+    if 0 < i < readings.size - 1 and is_spike(readings[i - 1], reading, readings[i + 1]) {
+      skips.push(Skip { line: lines[i], fault: :spike })
+    } else {
+      steady.push(reading)
+    }
+  }
+
+  steady
+}
+
+fn is_spike(before: Reading, reading: Reading, after: Reading) -> Bool {
+  is_leap(before, reading) and is_leap(reading, after) and not is_leap(before, after)
+}
+
+fn is_leap(from: Reading, to: Reading) -> Bool {
+  distance = (to.depth - from.depth).abs()
+  distance > dive.longest_stride and distance > impossible_speed * (to.time - from.time)
 }
 
 pub fn Skip.sentence(self) -> Text { "Line {@line} is left out, as {@fault.label}." }

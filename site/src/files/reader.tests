@@ -48,6 +48,13 @@ test "each bad row is reported by its line, and its note is kept" {
   expect loaded.record.notes == [Note { time: 3000, text: "Odd" }]
 }
 
+test "a glitch in depth is left out, but a slow trip to the same depth isn't" {
+  glitch = read("0,500,9,34\n1,501,9,34\n2,0,9,34\n3,503,9,34\n4,6000,9,34\n5,505,9,34\n6,506,9,34")
+  expect glitch.skips.map(skip => (skip.line, skip.fault)) == [(3, :spike), (5, :spike)]
+  expect track("0,0,0,0\n0.001,50.001,0,0\n0.002,0,0,0") == [(0, 0), (2, 0)]
+  expect track("0,0,9,34\n600,500,9,34\n1200,0,9,34").size == 3
+}
+
 test "text that isn't a dive is refused, with the reason" {
   expect read("") fails Problem.too_few_readings(none)
   expect read("{header}0,1,9,34") fails Problem.too_few_readings(none)

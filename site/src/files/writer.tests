@@ -4,7 +4,8 @@ import ./reader
 test "a record that's written reads back the same" (samples: [(u16, Millimetres, Water)]) {
   var readings = List<Reading>(), time = 86_000_000
   for (wait, depth, water) in samples {
-    time += Int(wait) + 1
+    // The reader leaves out impossible leaps, so each move gets time enough at 10 m a second.
+    time += Int(wait) + 1 + (depth - (readings.last()?.depth else depth)).abs() / 10
     readings.push(Reading { time, depth, water })
   }
 
