@@ -72,7 +72,9 @@ back the figures, tables and drawings of a small dive, whose answers were worked
   metre that was passed within the lag of a gap, or of the record's end, is blank for that phase.
 - **A layer** stays within the chosen spreads of temperature and salinity, and has no trend from top
   to bottom, so a gentle slope isn't cut into layers. Temperatures are used as they were measured,
-  with no allowance for pressure. **A boundary** is at most 20 m thick.
+  with no allowance for pressure. In the whole dive, descent and ascent must also agree on its
+  mean, or a step that moved between them would look like a layer. **A boundary** is at most 20 m
+  thick.
 - **Hours** keep counting past midnight, as in 25:10:00.
 
 ## The code

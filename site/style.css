@@ -120,7 +120,7 @@ dd { margin: 0; font-size: 15px; font-weight: 600; white-space: nowrap }
 .rows small { display: block; color: var(--faint) }
 .rows tr:has(.boundary) { color: var(--faint) }
 .rows tr:has([aria-current="true"]) { --row-background: color-mix(in srgb, var(--selected) 16%, var(--panel)) }
-.rows .link { text-decoration: none }
+.rows .link { text-align: start; text-decoration: none; white-space: inherit }
 .rows .boundary { margin-left: 14px; color: inherit }
 .rows .prose { white-space: normal }
 

@@ -27,7 +27,9 @@ pub live recorded_ascent = @study.profile_of(:ascent, 0)
 pub live is_shifted = @applied_lag > 0
 
 pub live column = @study.column(@source, @applied_lag)
-pub live mixed = layers.find(@column, @criteria)
+live found = layers.find(@column, @criteria)
+pub live mixed = if @source == :whole_dive { @found.confirmed(@descent, @ascent, @criteria) } else { @found }
+pub live disputed_count = @found.all.size - @mixed.all.size
 pub live boundaries = @mixed.boundaries(@column, @criteria)
 
 pub fn start(record: Dive) {

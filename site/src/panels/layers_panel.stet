@@ -23,6 +23,12 @@ pub view LayersPanel() {
   live table = data_table.table(@rows, row => row.name, @columns, is_paged: false)
 
   <Settings/>
+  if session.disputed_count > 0 {
+    <p class="warning">
+      "Descent and ascent disagree about {session.disputed_count.with_noun("possible layer", "possible layers")}, not listed here. "
+      "Check the lag, or measure from just one of them."
+    </p>
+  }
   <data_table.Table
     table={@table}
     label="Layers and boundaries"

@@ -1,5 +1,5 @@
-import test_tabs { css }
-import ../steps { open_example }
+import test_tabs { css, open_tab }
+import ../steps { open_example, paste_dive }
 
 with test_tabs
 
@@ -44,4 +44,29 @@ test "the settings decide what counts as a layer" {
   tab.type("Salinity spread", "0.002")
   expect tab.count(rows) == 5
   expect [tab.value("Temperature spread"), tab.value("Salinity spread")] == ["2000", "20"]
+}
+
+// The step is between 20 and 40 m going down, and between 60 and 80 m coming up.
+test "a step that moved during the dive doesn't make a layer of its own" {
+  tab = open_tab("/")
+  paste_dive(tab, """
+    0,0,20,35
+    600,20,20,35
+    1200,40,10,34
+    1800,60,10,34
+    2400,80,10,34
+    3000,100,10,34
+    3600,80,10,34
+    4200,60,20,35
+    4800,40,20,35
+    5400,20,20,35
+    6000,0,20,35
+    """)
+  tab.click("Layers")
+  expect tab.texts(rows)
+    == ["Layer 1 0–20 m 20 m 20.000 °C 35.000", "Layer 2 80–100 m 20 m 10.000 °C 34.000"]
+  expect tab.has_text(css(".details .warning"), "disagree about 1 possible layer,")
+  tab.type("Measured from", "descent")
+  expect tab.texts(rows).last() == "Layer 2 40–100 m 60 m 10.000 °C 34.000"
+  expect tab.count(css(".details .warning")) == 0
 }

@@ -9,7 +9,7 @@ import ./visit_rows { VisitRow, visit_rows }
 pub view VisitTable(depths: Band) {
   live rows = visit_rows(session.study, depths, selection.all_visits)
   live columns = [
-    column("phase", "Visit", sortable: false, width: 124),
+    column("phase", "Visit", sortable: false, width: 124, cell_class: "prose"),
     column("entered", "Entered", width: 80),
     column("left", "Left", width: 76),
     column("duration", "Stayed", width: 96),

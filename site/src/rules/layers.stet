@@ -50,6 +50,20 @@ fn measure(column: [Water?], criteria: Criteria, depths: Band) -> Layer? {
   Layer { depths, mean: try profile.average(metres) }
 }
 
+// If a step is at one depth going down and another coming up, the mean of the two has a plateau
+// between them, of water that nobody saw. This keeps the layers on which both ways agree.
+pub fn Layers.confirmed(self, down: [Water?], up: [Water?], criteria: Criteria) -> Layers {
+  claim every layer in result.all { @all.has(layer) }
+
+  Layers { all: @all.filter(layer => do_agree(down, up, layer.depths, criteria)) }
+}
+
+fn do_agree(down: [Water?], up: [Water?], depths: Band, criteria: Criteria) -> Bool {
+  one = profile.average(profile.within(down, depths)) else return true
+  other = profile.average(profile.within(up, depths)) else return true
+  Spread.of(one).including(other).meets(criteria)
+}
+
 // A boundary is thin, was measured all the way, and has a bigger change than a layer may hold.
 pub fn Layers.boundaries(self, column: [Water?], criteria: Criteria) -> List<Boundary> {
   var found = List<Boundary>()
