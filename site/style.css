@@ -114,7 +114,7 @@ dd { margin: 0; font-size: 15px; font-weight: 600; white-space: nowrap }
 @media (width > 40rem) {
   .rows :is(td, th) { padding-inline: 8px; font-size: 13px }
   .rows tbody tr:has(td + td) { height: auto }
-  .rows tbody tr:has(td + td) > td { height: auto; padding-block: 5px; vertical-align: baseline }
+  .rows tbody tr:has(td + td) > td { height: auto; padding-block: 5px; vertical-align: top }
 }
 
 .rows small { display: block; color: var(--faint) }

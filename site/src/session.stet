@@ -28,7 +28,13 @@ pub live is_shifted = @applied_lag > 0
 
 pub live column = @study.column(@source, @applied_lag)
 live found = layers.find(@column, @criteria)
-pub live mixed = if @source == :whole_dive { @found.confirmed(@descent, @ascent, @criteria) } else { @found }
+
+pub live mixed = if @source == :whole_dive {
+  @found.confirmed(@descent, @ascent, @criteria)
+} else {
+  @found
+}
+
 pub live disputed_count = @found.all.size - @mixed.all.size
 pub live boundaries = @mixed.boundaries(@column, @criteria)
 

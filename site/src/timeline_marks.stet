@@ -41,9 +41,13 @@ pub view Visits(times: Axis, depths: Axis, bottom: F64) {
       d={track.path(session.study.record, :depth, visit.entered, visit.left, times, depths)}
     />
   }
+
+  // The badges stand clear of a band that's at the foot of the chart.
+  badge_y = depths.end() - if lower > depths.end() - 26.0 { 38.0 } else { 13.0 }
+
   for badge in badges.place(selection.all_visits, times) {
     width = 10.0 + 6.5 * F64(badge.label().char_count())
-    <g class="visit-badge" transform="translate({badge.pixel} {depths.end() - 13.0})">
+    <g class="visit-badge" transform="translate({badge.pixel} {badge_y})">
       <rect x={-width / 2.0} y="-8" width={width} height="16" rx="8"/>
       <text>{badge.label()}</text>
     </g>
