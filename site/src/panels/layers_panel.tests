@@ -70,3 +70,17 @@ test "a step that moved during the dive doesn't make a layer of its own" {
   expect tab.texts(rows).last() == "Layer 2 40–100 m 60 m 10.000 °C 34.000"
   expect tab.count(css(".details .warning")) == 0
 }
+
+test "a layer with a rounded edge is listed" {
+  tab = open_tab("/")
+  paste_dive(tab, """
+    time,depth,temperature,salinity
+    0,0,16.000,34.5
+    10,10,15.020,34.5
+    16,16,15.000,34.5
+    36,36,15.000,34.5
+    46,46,14.000,34.5
+    """)
+  tab.click("Layers")
+  expect tab.texts(rows) == ["Layer 1 15–36 m 21 m 15.000 °C 34.500"]
+}

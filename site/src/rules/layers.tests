@@ -1,3 +1,7 @@
+import ./dive { Reading }
+import ./helpers { dive_of }
+import ./survey { Survey }
+
 // A run of metres whose temperature starts at `from`, and changes by `slope` with each.
 fn run(count: Int, from: Int, slope: Int = 0, salinity: Int = 340_000) -> List<Water?> {
   List.filled_by(count, i => some(Water { temperature: from + i * slope, salinity }))
@@ -60,4 +64,53 @@ test "every tread of a noisy staircase is found" (treads: [Tread], noise: [u8]) 
   }
 
   expect extents(column) == expected
+}
+
+// The profile of a descent at a metre a second, from rows of depth, temperature and salinity.
+fn descent(rows: [(Int, Int, Int)]) -> List<Water?> {
+  readings = rows.map(((metre, temperature, salinity)) => {
+    Reading { time: metre * 1000, depth: metre * 1000, water: Water { temperature, salinity } }
+  })
+
+  Survey(dive_of(readings)).column(:whole_dive, 0)
+}
+
+fn thermal_descent(rows: [(Int, Int)]) -> List<Water?> {
+  descent(rows.map(((metre, temperature)) => (metre, temperature, 345_000)))
+}
+
+test "level water under a rounded edge is a layer, at every temperature spread" {
+  column =
+    thermal_descent([(0, 160_000), (10, 150_200), (16, 150_000), (36, 150_000), (46, 140_000)])
+  [layer] = find(column, Criteria {}).all else panic("there's one layer")
+  expect 10 <= layer.depths.top <= 16 and layer.depths.bottom == 36
+  expect 150_000 <= layer.mean.temperature <= 150_030
+  expect extents(column, Criteria { temperature: each(20, 50, 100, 500, 1000, 2000) }).size == 1
+}
+
+test "level water over a rounded edge in salinity is a layer" {
+  rows = [(0, 340_000), (10, 345_000), (30, 345_000), (36, 345_100), (46, 350_000)]
+  column = descent(rows.map(((metre, salinity)) => (metre, 150_000, salinity)))
+  [(top, bottom)] = extents(column) else panic("there's one layer")
+  expect top == 10 and 30 <= bottom <= 36
+}
+
+test "a tread with two rounded edges keeps its place in a staircase" {
+  column = thermal_descent([
+    (0, 160_000), (20, 160_000), (24, 150_100), (32, 150_000), (52, 150_000), (60, 149_900),
+    (64, 140_000), (84, 140_000),
+  ])
+  [upper, middle, lower] = find(column, Criteria {}).all else panic("there are three layers")
+  expect upper.depths == Band { top: 0, bottom: 20 } and upper.mean.temperature == 160_000
+  expect 24 <= middle.depths.top <= 32 and 52 <= middle.depths.bottom <= 60
+  expect (middle.mean.temperature - 150_000).abs() <= 20
+  expect lower.depths == Band { top: 64, bottom: 84 } and lower.mean.temperature == 140_000
+
+  changes = boundaries_of(column).map(boundary => boundary.temperature_change)
+  expect changes.size == 2 and changes.all(change => (change + 10_000).abs() <= 20)
+}
+
+test "a long, gentle slope between two steps has no layer" {
+  slope = List.filled_by(11, i => (10 + 20 * i, 150_000 - 60 * i))
+  expect extents(thermal_descent([(0, 160_000)] + slope + [(220, 140_000)])) == []
 }
