@@ -42,8 +42,9 @@ steps together, are only tested. One test adds hovers to a dive and gets the ver
 
 **Layers stay in depth order without overlapping.** That's proved of every list of layers. The
 search for layers isn't proved. What it proposes is checked on every call, and each layer that's
-kept is proved to be thick enough, within the chosen spreads, and free of blank metres. That the
-search finds the layers that are there, and the boundaries between them, is only tested.
+kept is proved to be thick enough, within the chosen spreads, and free of blank metres. That a layer
+has no trend, and that the search finds the layers that are there and the boundaries between them,
+is only tested. The tests draw level water with edges of any shape, and slopes of any gradient.
 
 **Depths never visited stay blank.** It's proved that a profile has water at a metre only if a
 recorded step passed through it, whatever the lag. That visited depths are filled in, which steps
@@ -75,6 +76,14 @@ back the figures, tables and drawings of a small dive, whose answers were worked
   with no allowance for pressure. In the whole dive, descent and ascent must also agree on its
   mean, or a step that moved between them would look like a layer. **A boundary** is at most 20 m
   thick.
+- **Level water** is listed as one layer, whatever the shape of its edges, if it's thick enough and
+  set off above and below: within 20 m the water differs from its mean by more than a spread, or the
+  measured water ends. The layer may take in some of a rounded edge.
+- **Level enough** means that from highest to lowest, temperature and salinity each vary by at most a
+  quarter of their spread, which is 0.005 °C and 0.0025 at the usual settings. That has to be noise
+  and not slope, so water that isn't exactly level is passed over if allowing as much noise again
+  on each side makes it over half as thick again, or if it lies on one straight slope with the water
+  round it, to within the noise. That can lose a thin layer whose edges are gentle beside its noise.
 - **Hours** keep counting past midnight, as in 25:10:00.
 
 ## The code

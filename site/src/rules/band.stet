@@ -13,3 +13,5 @@ pub fn Band.thickness(self) -> Int { @bottom - @top }
 pub fn Band.top_mm(self) -> Int { @top * mm_per_metre }
 pub fn Band.bottom_mm(self) -> Int { @bottom * mm_per_metre }
 pub fn Band.has(self, metre: Int) -> Bool { @top <= metre <= @bottom }
+pub fn Band.covers(self, other: Band) -> Bool { @top <= other.top and other.bottom <= @bottom }
+pub fn Band.overlaps(self, other: Band) -> Bool { @top <= other.bottom and other.top <= @bottom }

@@ -1,6 +1,7 @@
 // Looks for well-mixed layers. Nothing here is proved: layers.stet checks each one that's proposed.
 import ./band { Band }
 import ./dive { Water }
+import ./level_water
 import ./mixing { Criteria, Spread }
 import ./profile
 
@@ -8,22 +9,54 @@ import ./profile
 // a steady slope differ by two thirds of it.
 const steepest_trend_percent = 25
 
-// Where two candidates overlap, the thicker one keeps the water. They come back in order of depth.
+// The layers come back in order of depth.
 pub fn propose(column: [Water?], criteria: Criteria) -> List<Band> {
-  candidates = longest_runs(column, criteria).filter(run => {
-    run.thickness() >= criteria.thinnest and is_level(profile.within(column, run), criteria)
+  level = level_stretches(column, criteria)
+  runs = longest_runs(column, criteria).filter(run => is_layer(column, run, criteria))
+
+  // A well-mixed run may have level water inside it, but gives way if it has just a part of any.
+  whole = runs.filter(run => level.all(stretch => run.covers(stretch) or not run.overlaps(stretch)))
+  share_out(column, thickest_first(whole) + level + thickest_first(runs), criteria)
+}
+
+// A run that takes in a rounded edge may have a trend, so level water is also looked for by itself.
+fn level_stretches(column: [Water?], criteria: Criteria) -> List<Band> {
+  runs = level_water.noise_percents.flat_map(noise => {
+    longest_runs(column, criteria.share(noise)).filter(run => {
+      run.thickness() >= criteria.thinnest and level_water.stands_out(column, run, noise, criteria)
+    })
   })
 
+  // Noise cuts one stretch short in several ways, so runs that overlap are first tried as one.
+  var joined = List<Band>()
+  for run in runs.sorted_by(run => run.top) {
+    if edit joined.last() is some(last) and last.overlaps(run) {
+      last = Band { top: last.top, bottom: max(last.bottom, run.bottom) }
+    } else {
+      joined.push(run)
+    }
+  }
+
+  share_out(column, joined + thickest_first(runs), criteria)
+}
+
+fn thickest_first(runs: [Band]) -> List<Band> { runs.sorted_by(run => -run.thickness()) }
+
+// Gives each run in turn the water that's still free, if that makes a layer. The layers come back
+// in order of depth.
+fn share_out(column: [Water?], runs: [Band], criteria: Criteria) -> List<Band> {
   var is_taken = List.filled(column.size, false), chosen = List<Band>()
-  for run in candidates.sorted_by(run => -run.thickness()) {
+  for run in runs {
     var top: Int = run.top, bottom: Int = run.bottom
     while top <= bottom and is_taken[top] { top += 1 }
     while top <= bottom and is_taken[bottom] { bottom -= 1 }
 
     // What's left of a run that was mostly taken is the fringe of that layer, and not another.
-    if bottom - top < max(criteria.thinnest, run.thickness() / 2) { continue }
+    if bottom - top < run.thickness() / 2 or is_taken[top..=bottom].has(true) { continue }
+    rest = Band { top, bottom }
+    if not is_layer(column, rest, criteria) { continue }
     is_taken[top..=bottom].fill(true)
-    chosen.push(Band { top, bottom })
+    chosen.push(rest)
   }
 
   chosen.sorted_by(run => run.top)
@@ -67,15 +100,17 @@ fn extend(
   end
 }
 
+fn is_layer(column: [Water?], run: Band, criteria: Criteria) -> Bool {
+  metres = profile.within(column, run)
+  run.thickness() >= criteria.thinnest
+    and has_no_trend(metres, criteria)
+    and mixing.is_mixed(metres, criteria)
+}
+
 // A short enough piece of any slope meets the criteria, so a layer must also have no trend.
-fn is_level(metres: [Water?], criteria: Criteria) -> Bool {
+fn has_no_trend(metres: [Water?], criteria: Criteria) -> Bool {
   third = metres.size / 3
   parts = [metres[..third], metres[third..metres.size - third], metres[metres.size - third..]]
   means = parts.filter_map(part => profile.average(part))
-  var spread = Spread.of(means[0])
-  for mean in means { spread = spread.including(mean) }
-  spread.meets(Criteria {
-    temperature: criteria.temperature * steepest_trend_percent / 100,
-    salinity: criteria.salinity * steepest_trend_percent / 100,
-  })
+  Spread.over(means).meets(criteria.share(steepest_trend_percent))
 }

@@ -147,5 +147,5 @@ test "noise doesn't make a layer in a steady slope" {
   criteria = Criteria { thinnest: each(3, 5, 10) }
   tenths = each(3, 15, 30, 40, 50, 60, 80, 120)
   clean = List.filled_by(1000, metre => water(criteria, -metre * tenths / 10, 0))
-  expect propose(with_noise(clean, criteria, each(2, 5, 10, 20), tenths), criteria) == []
+  expect propose(with_noise(clean, criteria, each(2, 5, 10, 20, 35), tenths), criteria) == []
 }

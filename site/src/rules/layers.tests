@@ -114,3 +114,12 @@ test "a long, gentle slope between two steps has no layer" {
   slope = List.filled_by(11, i => (10 + 20 * i, 150_000 - 60 * i))
   expect extents(thermal_descent([(0, 160_000)] + slope + [(220, 140_000)])) == []
 }
+
+// The edge uses up a run's spread, so that the slightest noise would end the run.
+test "noise at the bottom of level water isn't left out in favour of the edge at its top" {
+  step = run(5, 90_000)
+  expect extents(run(8, 100_200) + run(100, 100_000) + run(3, 99_995) + step) == [(8, 110)]
+
+  edge = run(6, 100_200, slope: -20) + run(3, 100_045)
+  expect extents(edge + run(20, 100_000) + run(1, 99_980) + step) == [(6, 29)]
+}

@@ -4,12 +4,25 @@ import ./dive { Water }
 // The widest spread of temperature and of salinity in a layer, and its least thickness in metres.
 pub data Criteria { temperature: Int = 200, salinity: Int = 100, thinnest: Int = 10 }
 
+// The same criteria, with a share of each spread.
+pub fn Criteria.share(self, percent: Int) -> Criteria {
+  Criteria { ..self, temperature: @temperature * percent / 100, salinity: @salinity * percent / 100 }
+}
+
 // The extremes of some water.
 pub data Spread { coldest: Int, warmest: Int, freshest: Int, saltiest: Int }
 
 pub fn Spread.of(water: Water) -> Spread {
   (temperature, salinity) = (water.temperature, water.salinity)
   Spread { coldest: temperature, warmest: temperature, freshest: salinity, saltiest: salinity }
+}
+
+pub fn Spread.over(waters: [Water]) -> Spread {
+  require not waters.is_empty()
+
+  var spread = Spread.of(waters[0])
+  for water in waters { spread = spread.including(water) }
+  spread
 }
 
 pub fn Spread.including(self, water: Water) -> Spread {
