@@ -1,5 +1,5 @@
 import test_tabs { css, open_tab }
-import ./steps { open_example, paste_dive }
+import ./steps { open_example, paste_dive, select_band }
 
 with test_tabs
 
@@ -53,4 +53,38 @@ test "a dropped file opens under its name, unless it isn't text" {
   tab.click("Open dive")
   expect tab.has_text(css("select"), "dive-1500.csv")
   expect tab.texts(css(".summary dd")).first() == "120 m"
+}
+
+test "a dive with AM and PM is shown on the 24-hour clock" {
+  tab = open_tab("/")
+  for (times, visit) in [
+    (
+      ["2027-01-08 12:59:50 PM", "2027-01-08 1:00:00 PM", "2027-01-08 1:00:10 PM"],
+      "12:59:55 13:00:05",
+    ),
+    (["11:59:50 pm", "12:00:00 am", "12:00:10 am"], "23:59:55 24:00:05"),
+  ] {
+    paste_dive(tab, "{times[0]},0,18,34\n{times[1]},10,17,34\n{times[2]},20,16,34")
+    expect tab.texts(css(".summary dd"))[..4] == ["20 m", "20 s", "none", "none"]
+    select_band(tab, 5, 15)
+    expect tab.texts(css(".visits tbody tr:has(button)"))
+      == ["1 · Descent passing down {visit} 10 s"]
+  }
+}
+
+test "an hour that can't go with AM or PM is reported" {
+  tab = open_tab("/")
+  tab.click("Paste a dive")
+  tab.paste(
+    "Dive record",
+    """
+      2027-01-08 11:59:50 AM,0,18,34
+      2027-01-08 12:00:10 PM,20,17,34
+      2027-01-08 13:00:00 AM,30,16,34
+      """,
+  )
+  expect tab.texts(findings) == [
+    "2 readings and 0 notes, over 20 s and down to 20 m.",
+    "Line 3 is left out, as its time can’t be read.",
+  ]
 }
