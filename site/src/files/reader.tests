@@ -84,3 +84,61 @@ test "no cells make the reader panic" (picks: [(u8, u8)], junk: Text) {
     return
   }
 }
+
+type Second = Int where 0 <= it < 86_400
+
+// One way to write a time. Each number picks from a list.
+data Style { date: u8, halves: u8?, gap: u8, zone: u8, is_padded: Bool }
+
+fn Style.write(self, second: Int) -> Text {
+  date = ["", "2027-01-08 ", "2027/01/08 ", "2027-01-08T"][@date % 4]
+  zone =
+    ["", " JST", "+09:00", " -0500", "Z", " AMT", " PMST", " America/Lima", " (UTC+9)"][@zone % 9]
+  hour = if @halves is none { second / 3600 } else { (second / 3600 + 11) % 12 + 1 }
+  clock = "{hour.zero_pad(if @is_padded { 2 } else { 1 })}:{(second / 60 % 60).zero_pad(2)}:{(second % 60).zero_pad(2)}"
+  choice = @halves else return if date.is_empty() { clock } else { "{date}{clock}{zone}" }
+  (before, after) = [("AM", "PM"), ("am", "pm"), ("Am", "Pm"), ("a.m.", "p.m.")][choice % 4]
+  gap = [" ", "", "  ", "\u{a0}", "\u{202f}"][@gap % 5]
+  "{date}{clock}{gap}{if second < 43_200 { before } else { after }}{zone}"
+}
+
+test "a time is read as it was meant, however it's written" (second: Second, style: Style) {
+  start = each(Int(second), 0, 3595, 43_195, 46_795, 86_389) % 86_390
+  text = "{style.write(start)},0,9,34\n{style.write(start + 10)},5,9,34"
+  expect track(text) == [(start * 1000, 0), (start * 1000 + 10_000, 5000)]
+}
+
+test "a PM that falls in the next cell isn't lost" {
+  text = each(
+    "1:00:00 PM 0 9 34\n1:00:10 PM 5 9 34",
+    "depth temp sal time\n0 9 34 1:00:00 PM\n5 9 34 1:00:10 PM",
+    "depth temp sal time note\n0 9 34 1:00:00 PM\n5 9 34 1:00:10 PM",
+    "time,half,depth,temp,sal\n1:00:00,PM,0,9,34\n1:00:10,PM,5,9,34",
+    "time,note,depth,temp,sal\n13:00:00,PM,0,9,34\n13:00:10,AM,5,9,34",
+  )
+
+  expect track(text) == [(46_800_000, 0), (46_810_000, 5000)]
+}
+
+test "a time whose meaning isn't clear is reported, on any line" {
+  date = each("", "2027-01-08 ")
+  unclear = each(
+    "0:30:00 AM",
+    "00:30 pm",
+    "13:00:00 AM",
+    "13:00 PM",
+    "24:00 am",
+    "1:00 AM PM",
+    "1:00 p",
+    "1:00 p. m.",
+    "1:00 nachm.",
+    "1:00:00 午後",
+    "1:00 PM 2027-01-09",
+  )
+
+  at = each(0..3)
+  var lines: List<Text> = ["{date}11:00:00,0,9,34", "{date}11:00:10,5,9,34"]
+  lines.insert(at, "{date}{unclear},9,9,34")
+  loaded = read(lines.join("\n"))
+  expect loaded.skips == [Skip { line: at + 1, fault: :time }] and loaded.record.readings.size == 2
+}
