@@ -25,10 +25,14 @@ A pasted dive looks like this. The dialog can fill in a longer example.
     09:00:05,5,18.00,34.60
 
 Cells are separated by commas, tabs, semicolons or spaces. With a header, in English or Japanese,
-the columns may be in any order. Times are seconds, times of day, or dates with times, whose zone is
-ignored. Depths are 0 to 12,000 m, and up to 5 m above the surface counts as 0. A row that can't be
-used is left out, as is a lone reading whose depth leaps over 50 m at more than 10 m a second. The
-dialog says so before the dive is opened.
+the columns may be in any order. Depths are 0 to 12,000 m, and up to 5 m above the surface counts
+as 0. A row that can't be used is left out, as is a lone reading whose depth leaps over 50 m at more
+than 10 m a second. The dialog says so before the dive is opened.
+
+Times are seconds, times of day, or dates with times. AM or PM may follow an hour from 1 to 12, in
+capitals or not, and even in the next cell. 12 AM is midnight and 12 PM is noon. A zone is ignored
+if the time has a date, or AM or PM. A row with anything else after its time, such as 午後, is left
+out. The page shows times on the 24-hour clock.
 
 ## The rules, and what's proved
 

@@ -40,11 +40,12 @@ data Entry { line: Int, time: Int, sample: (Millimetres, Water)?, note: Text }
 pub fn read(text: Str) -> Loaded {
   (rows, separator) = split(text)
   first = rows.first() else fail Problem.too_few_readings(none)
-  has_header = stamps.read(first.cells[0], none) is none
+  has_header = not stamps.looks_like_time(first.cells[0])
   layout = if has_header { read_header(first) } else { columns.usual }
   var entries = List<Entry>(), skips = List<Skip>()
   for row in rows[if has_header { 1 } else { 0 }..] {
-    entry = read_row(row, layout, separator, entries.last()?.time, edit skips) else continue
+    whole = with_whole_time(row, layout, separator)
+    entry = read_row(whole, layout, separator, entries.last()?.time, edit skips) else continue
     entries.push(entry)
   }
 
@@ -83,6 +84,16 @@ fn separator_of(lines: [Text]) -> csv.Separator {
 
 fn single_spaced(line: Str) -> Text {
   line.replace("\t", " ").split(' ').list().filter(word => not word.is_empty()).join(" ")
+}
+
+// AM or PM may be in a column of its own, and spaces cut it off into a cell that's in no column.
+fn with_whole_time(take row: Row, layout: Columns, separator: csv.Separator) -> Row {
+  next = layout.time + 1
+  if next >= row.cells.size or not stamps.is_am_or_pm(row.cells[next]) { return row }
+  if separator != ' ' and layout.note == next { return row }
+  row.cells[layout.time] += " {row.cells[next]}"
+  if separator == ' ' { _ = row.cells.remove(next) }
+  row
 }
 
 // A row's note is kept even if its numbers aren't, and a note may have a row to itself.

@@ -108,12 +108,13 @@ test "a time is read as it was meant, however it's written" (second: Second, sty
   expect track(text) == [(start * 1000, 0), (start * 1000 + 10_000, 5000)]
 }
 
-test "a PM that falls in the next cell isn't lost" {
+test "a PM in the next cell is read, unless it's a note or another time" {
   text = each(
     "1:00:00 PM 0 9 34\n1:00:10 PM 5 9 34",
     "depth temp sal time\n0 9 34 1:00:00 PM\n5 9 34 1:00:10 PM",
     "depth temp sal time note\n0 9 34 1:00:00 PM\n5 9 34 1:00:10 PM",
     "time,half,depth,temp,sal\n1:00:00,PM,0,9,34\n1:00:10,PM,5,9,34",
+    "time,local,depth,temp,sal\n13:00:00,10 PM,0,9,34\n13:00:10,10 PM,5,9,34",
     "time,note,depth,temp,sal\n13:00:00,PM,0,9,34\n13:00:10,AM,5,9,34",
   )
 
