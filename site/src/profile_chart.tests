@@ -54,3 +54,14 @@ test "the layers, the band and the traces are drawn at their depths and values" 
   temperature = tab.bounding_box(css(".temperature .descent:not(.recorded)"))
   expect (temperature.x + temperature.width).is_near(middle_of_tick(tab, "18"), 1.0)
 }
+
+test "on a phone, each scale has two numbers or more, and none overlaps another" {
+  tab = open_tab("/")
+  tab.resize(390, 800)
+  for site in ["japan_trench", "okinawa_trough", "sagami_bay"] {
+    tab.type("Dive", site)
+    expect tab.count(css(".temperature .tick")) >= 2 and tab.count(css(".salinity .tick")) >= 2
+    boxes = tab.bounding_boxes(css("#profile .tick:not(.depth)"))
+    for i in 1..boxes.size { expect boxes[i - 1].x + boxes[i - 1].width < boxes[i].x }
+  }
+}
