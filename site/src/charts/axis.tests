@@ -34,3 +34,31 @@ test "what's under a gesture stays under it" {
   expect axis.following(175.0, 50.0, 1.0, 10.0) == Span { from: 90.0, to: 190.0 }
   expect axis.following(175.0, 0.0, 1000.0, 10.0) == Span { from: 122.5, to: 132.5 }
 }
+
+// The salinity scale is 72 pixels long on the narrowest phone.
+type Length = Int where 70 <= it <= 400
+type Thousandths = Int where 0 <= it <= 50_000
+
+// A digit is 6.1 pixels wide.
+fn expect_legible(ticks: [Tick]) {
+  expect ticks.size >= 2
+  for i in 1..ticks.size {
+    (left, right) = (ticks[i - 1], ticks[i])
+    expect right.pixel - left.pixel > F64(left.label.size + right.label.size) * 6.1 / 2.0
+  }
+}
+
+test "any scale can be read" (from: Thousandths, size: Thousandths, length: Length) {
+  span = Span { from: F64(from) / 1000.0, to: F64(from + 30 + size / each(1, 50, 1000)) / 1000.0 }
+  axis = Axis { span, start: 50.0, length: F64(length) }
+  ticks = axis.ticks(46.0)
+  expect_legible(ticks)
+  for tick in ticks {
+    expect axis.value(tick.pixel).is_near(tick.label.to_float() else panic("it's a number"), 1e-6)
+  }
+}
+
+test "any clock can be read" (from: u16, seconds: u16, length: Length) {
+  span = Span { from: F64(from) * 1000.0, to: (F64(from) + F64(seconds) + 20.0) * 1000.0 }
+  expect_legible(Axis { span, start: 50.0, length: F64(length + 100) }.clock_ticks(72.0))
+}
