@@ -11,6 +11,9 @@ import ./words
 const label_height = 15.0
 const width_for_boundary_labels = 240.0
 
+// This is under half of the gap between the panels, so that their numbers can't meet.
+const tick_overhang = 6.0
+
 // The depth scale, the layers and the blanks, which run behind both panels.
 pub view Backdrop(depths: Axis, left: F64, right: F64) {
   live blanks = traces.blanks(session.column, depths.span)
@@ -56,7 +59,7 @@ pub view SensorPanel(sensor: Sensor, values: Axis, depths: Axis) {
     <text class="title" x={values.start + values.length / 2.0} y={depths.start - 24.0}>
       {sensor.title}
     </text>
-    for tick in values.ticks(46.0) {
+    for tick in values.ticks(46.0, overhang: tick_overhang) {
       <line class="grid" x1={tick.pixel} x2={tick.pixel} y1={depths.start} y2={depths.end()}/>
       <text class="tick" x={tick.pixel} y={depths.start - 7.0}>{tick.label}</text>
     }

@@ -51,16 +51,34 @@ pub fn Axis.following(self, pixel: F64, shift: F64, scale: F64, shortest: F64) -
   Span { from, to: from + size }
 }
 
+// In pixels. No character of a tick's label is wider than a digit.
+const digit_width = 6.2
+const easy_gap = 10.0
+const least_gap = 2.0
+
 pub data Tick { key label: Text, pixel: F64 }
 
-// Ticks at round numbers, which are at least `spacing` pixels apart.
-pub fn Axis.ticks(self, spacing: F64) -> List<Tick> {
+fn Tick.half_width(self) -> F64 { F64(@label.size) * digit_width / 2.0 }
+
+fn Tick.gap_to(self, other: Tick) -> F64 {
+  (other.pixel - @pixel).abs() - @half_width() - other.half_width()
+}
+
+// Ticks at round numbers, which are at least `spacing` pixels apart unless that gives under two.
+// One is left out if its label would reach past an end of the axis by more than `overhang`.
+pub fn Axis.ticks(self, spacing: F64, overhang: F64? = none) -> List<Tick> {
   least = @span.size() * spacing / @length.abs()
   power = 10.0.pow(least.log10().floor())
-  step = ([1.0, 2.0, 5.0].first_where(digit => digit * power >= least) else 10.0) * power
-  places = (-step.log10() - 0.01).ceil().to_int_clamped(0, 6)
-  @ticks_every(step, value => {
-    if places > 0 { value.to_fixed(places) } else { value.round().to_int_clamped().with_commas() }
+  usual = [1.0, 2.0, 5.0].first_where(digit => digit * power >= least) else 10.0
+  digits = [10.0, 5.0, 2.0, 1.0, 0.5, 0.2, 0.1].filter(digit => digit <= usual)
+  at_least_two(digits.map(digit => digit * power), step => {
+    places = (-step.log10() - 0.01).ceil().to_int_clamped(0, 6)
+    ticks = @ticks_every(step, value => {
+      if places > 0 { value.to_fixed(places) } else { value.round().to_int_clamped().with_commas() }
+    })
+
+    room = overhang else return ticks
+    ticks.filter(tick => min(tick.pixel - @start, @end() - tick.pixel) + room >= tick.half_width())
   })
 }
 
@@ -71,13 +89,31 @@ const round_seconds = [
 // The same for an axis of milliseconds.
 pub fn Axis.clock_ticks(self, spacing: F64) -> List<Tick> {
   least = (@span.size() * spacing / @length / 1000.0).ceil().to_int_clamped(1)
-  step =
+  usual =
     round_seconds.first_where(seconds => seconds >= least) else (least.ceil_div(43_200) * 43_200)
-  @ticks_every(F64(step) * 1000.0, value => {
-    total = (value / 1000.0).round().to_int_clamped(0)
-    minute = "{(total / 3600).zero_pad(2)}:{(total / 60 % 60).zero_pad(2)}"
-    if step < 60 { "{minute}:{(total % 60).zero_pad(2)}" } else { minute }
+  steps = [usual] + round_seconds.filter(seconds => seconds < usual).reversed()
+  at_least_two(steps.map(seconds => F64(seconds) * 1000.0), step => {
+    @ticks_every(step, value => {
+      total = (value / 1000.0).round().to_int_clamped(0)
+      minute = "{(total / 3600).zero_pad(2)}:{(total / 60 % 60).zero_pad(2)}"
+      if step < 60_000.0 { "{minute}:{(total % 60).zero_pad(2)}" } else { minute }
+    })
   })
+}
+
+// No value can be read from a single number, so this goes on to finer steps if the first gives
+// under two. Where their labels would crowd, it keeps just the outermost.
+fn at_least_two(steps: [F64], ticks_at: fn(F64) -> List<Tick>) -> List<Tick> {
+  usual = ticks_at(steps[0])
+  if usual.size >= 2 { return usual }
+  for step in steps[1..] {
+    ticks = ticks_at(step)
+    [first, .., last] = ticks else continue
+    if min(first.gap_to(ticks[1]), last.gap_to(ticks[ticks.size - 2])) >= easy_gap { return ticks }
+    if first.gap_to(last) >= least_gap { return [first, last] }
+  }
+
+  usual
 }
 
 fn Axis.ticks_every(self, step: F64, label: fn(F64) -> Text) -> List<Tick> {

@@ -51,14 +51,23 @@ fn expect_legible(ticks: [Tick]) {
 test "any scale can be read" (from: Thousandths, size: Thousandths, length: Length) {
   span = Span { from: F64(from) / 1000.0, to: F64(from + 30 + size / each(1, 50, 1000)) / 1000.0 }
   axis = Axis { span, start: 50.0, length: F64(length) }
-  ticks = axis.ticks(46.0)
+  ticks = axis.ticks(46.0, overhang: 6.0)
   expect_legible(ticks)
   for tick in ticks {
     expect axis.value(tick.pixel).is_near(tick.label.to_float() else panic("it's a number"), 1e-6)
+    half_width = F64(tick.label.size) * 6.1 / 2.0
+    expect 44.0 <= tick.pixel - half_width and tick.pixel + half_width <= axis.end() + 6.0
   }
 }
 
 test "any clock can be read" (from: u16, seconds: u16, length: Length) {
   span = Span { from: F64(from) * 1000.0, to: (F64(from) + F64(seconds) + 20.0) * 1000.0 }
   expect_legible(Axis { span, start: 50.0, length: F64(length + 100) }.clock_ticks(72.0))
+}
+
+test "a short scale has finer steps, or just its outermost numbers if those would crowd" {
+  short = Axis { span: Span { from: 5.7, to: 13.5 }, start: 0.0, length: 160.0 }
+  expect short.ticks(46.0).map(it => it.label) == ["6", "8", "10", "12"]
+  shortest = Axis { span: Span { from: 9.996, to: 10.03 }, start: 0.0, length: 70.0 }
+  expect shortest.ticks(46.0, overhang: 6.0).map(it => it.label) == ["10.003", "10.023"]
 }
