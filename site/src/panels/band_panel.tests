@@ -75,3 +75,11 @@ test "a gap is blank and adds nothing to the mean, but is still a visit" {
     == 2
   expect tab.has_text(css(".visits"), "The record has a gap here")
 }
+
+test "on a phone, the list says that there's more until its last visit is in view" {
+  tab = open_tab("/")
+  tab.resize(390, 800)
+  expect tab.is_visible("4 visits to 476–503 m") and tab.is_visible("Scroll for more")
+  tab.scroll_by(css(".visits"), 0.0, 1000.0)
+  expect not tab.is_visible("Scroll for more")
+}
