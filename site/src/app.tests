@@ -1,4 +1,4 @@
-import test_tabs { css, open_tab }
+import test_tabs { BrowserTab, css, open_tab }
 import ./steps { paste_dive, select_band }
 
 with test_tabs
@@ -30,6 +30,27 @@ test "every tab fits a phone, and no table is cut off on a small laptop" {
       expect not tab.overflows_horizontally(css("html, .rows"))
     }
   }
+}
+
+fn is_cut_short(tab: BrowserTab) -> Bool {
+  (box, list) = (tab.bounding_box(css(".rows")), tab.bounding_box(css(".rows table")))
+  list.y + list.height > box.y + box.height + 1.0
+}
+
+test "in any window, a list says that there's more just when some of it is out of view" {
+  set_time_limit(120s)
+  tab = open_tab("/")
+  var seen = Set<Bool>()
+  for (width, height) in [(390, 800), (800, 1000), (1280, 720), (1920, 1000)] {
+    tab.resize(width, height)
+    for topic in ["Layers", "Crew’s notes", "Visits"] {
+      tab.click(topic)
+      expect tab.is_visible("Scroll for more") == is_cut_short(tab)
+      seen.add(is_cut_short(tab))
+    }
+  }
+
+  expect seen.size == 2
 }
 
 // A panic in any view would fail the test.
