@@ -88,7 +88,7 @@ back the figures, tables and drawings of a small dive, whose answers were worked
   and not slope, so water that isn't exactly level is passed over if allowing as much noise again
   on each side makes it over half as thick again, or if it lies on one straight slope with the water
   round it, to within the noise. That can lose a thin layer whose edges are gentle beside its noise.
-- **A scale** has at least two numbers, even on a phone.
+- **A scale** has at least two numbers, even on a phone. **A list** says when more of it is below.
 - **Hours** keep counting past midnight, as in 25:10:00.
 
 ## The code

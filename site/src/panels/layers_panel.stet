@@ -7,6 +7,7 @@ import ../session
 import ../viewport
 import ../words
 import ./layer_rows { LayerRow, layer_rows }
+import ./more_below { MoreBelow }
 
 const spreads = [20, 50, 100, 200, 500, 1000, 2000]
 const thicknesses = [3, 5, 10, 20, 50]
@@ -37,6 +38,7 @@ pub view LayersPanel() {
   >
     view cell(row, field) { <Cell row={row} field={field}/> }
   </data_table.Table>
+  <MoreBelow/>
   <p class="hint">
     "A layer has its mean, in which each metre counts once. A boundary has the change across it."
   </p>

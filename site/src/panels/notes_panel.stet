@@ -7,6 +7,7 @@ import ../selection
 import ../session
 import ../viewport
 import ../words
+import ./more_below { MoreBelow }
 
 // A note selects this many metres above it and below it.
 const reach = 10
@@ -57,5 +58,6 @@ pub view NotesPanel() {
       }
     }
   </data_table.Table>
+  <MoreBelow/>
   <p class="hint">"Click a note’s depth to select the water round it."</p>
 }

@@ -4,6 +4,7 @@ import ../selection
 import ../session
 import ../viewport
 import ../words
+import ./more_below { MoreBelow }
 import ./visit_rows { VisitRow, visit_rows }
 
 pub view VisitTable(depths: Band) {
@@ -25,6 +26,7 @@ pub view VisitTable(depths: Band) {
   >
     view cell(row, field) { <Cell row={row} field={field}/> }
   </data_table.Table>
+  <MoreBelow/>
 }
 
 view Cell(row: VisitRow, field: Str) {
