@@ -31,3 +31,15 @@ test "a lag that was set by hand doesn't carry over to a dive that has no estima
   expect tab.has_text(css(".verdict"), "too few depths") and tab.value("Lag to correct") == "0"
   expect tab.texts(css(".summary dd")) == ["40 m", "20 s", "none", "none", "unknown"]
 }
+
+test "with no estimate, the switch says that no lag is corrected until one is chosen" {
+  tab = open_tab("/")
+  paste_dive(tab, "0,0,20,34\n10,20,15,34\n20,40,10,34")
+  expect tab.is_disabled("No lag is being corrected")
+  expect not tab.is_checked("No lag is being corrected")
+  tab.click("Thermometer lag")
+  tab.type("Lag to correct", "2500")
+  expect tab.is_checked("Correct a lag of 2.5 s") and tab.is_enabled("Correct a lag of 2.5 s")
+  tab.type("Lag to correct", "0")
+  expect tab.is_checked("Correct a lag of 0.0 s")
+}
