@@ -43,3 +43,19 @@ test "with no estimate, the switch says that no lag is corrected until one is ch
   tab.type("Lag to correct", "0")
   expect tab.is_checked("Correct a lag of 0.0 s")
 }
+
+// The first dive never comes back, the second has no features, and the third has the same slope
+// both ways.
+test "a lag of 0.0 s shows nowhere unless it was measured" {
+  tab = open_tab("/")
+  tab.click("Thermometer lag")
+  for (text, is_measured) in [
+    ("0,0,20,34\n200,20,15,34\n400,40,10,34", false),
+    ("0,0,20,34\n200,20,20,34\n400,40,20,34\n600,20,20,34\n800,0,20,34", false),
+    ("0,0,20,34\n200,20,15,34\n400,40,10,34\n600,20,15,34\n800,0,20,34", true),
+  ] {
+    paste_dive(tab, text)
+    expect tab.has_text(css("body"), "0.0 s") == is_measured
+    expect (tab.attribute("Lag to correct", "aria-valuetext") == "0.0 s") == is_measured
+  }
+}
