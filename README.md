@@ -73,8 +73,9 @@ back the figures, tables and drawings of a small dive, whose answers were worked
   but a long stop within about 5% of the greatest depth counts as the start of bottom work. The
   ascent is found in the same way, backward. Bottom work only fills metres that both of them missed.
 - **The lag** is a plain delay of 0 to 60 s: the one that makes descent and ascent agree best. If
-  the dive can't show one, the page says why and corrects nothing. Salinity isn't recomputed. A
-  metre that was passed within the lag of a gap, or of the record's end, is blank for that phase.
+  the dive can't show one, the page says why, and the switch stays off until one is chosen with the
+  slider. Salinity isn't recomputed. A metre that was passed within the lag of a gap, or of the
+  record's end, is blank for that phase.
 - **A layer** stays within the chosen spreads of temperature and salinity, and has no trend from top
   to bottom, so a gentle slope isn't cut into layers. Temperatures are used as they were measured,
   with no allowance for pressure. In the whole dive, descent and ascent must also agree on its

@@ -31,10 +31,14 @@ pub view ProfileChart() {
         <input
           type="checkbox"
           role="switch"
-          checked={session.is_correcting}
+          checked={session.is_correcting and session.lag_setting is not none}
+          disabled={session.lag_setting is none}
           on.change={session.set_correcting(checked)}
         />
-        "Correct a lag of {words.seconds(session.lag_setting)}"
+        match session.lag_setting {
+          some(lag) => "Correct a lag of {words.seconds(lag)}"
+          none => "No lag is being corrected"
+        }
       </label>
       <ZoomButtons
         subject="depths"

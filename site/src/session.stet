@@ -16,8 +16,10 @@ pub var source = Source.whole_dive
 pub var criteria = Criteria {}
 
 pub live estimate = lag.estimate(@study)
-pub live lag_setting: Lag = @chosen_lag else @estimate.lag() else 0
-live applied_lag = if @is_correcting { @lag_setting } else { 0 }
+
+// None means that there's no lag to correct, as none was chosen and the dive doesn't show one.
+pub live lag_setting: Lag? = if @chosen_lag is none { @estimate.lag() } else { @chosen_lag }
+live applied_lag = if @is_correcting { @lag_setting else 0 } else { 0 }
 
 pub live descent = @study.profile_of(:descent, @applied_lag)
 pub live bottom_work = @study.profile_of(:bottom, @applied_lag)

@@ -8,8 +8,9 @@ import ../session
 import ../words
 
 pub view LagPanel() {
+  live slider_lag = session.lag_setting else 0
   live as_recorded = lag.mismatch(session.study, 0)
-  live as_corrected = lag.mismatch(session.study, session.lag_setting)
+  live as_corrected = lag.mismatch(session.study, @slider_lag)
 
   <p class="verdict">{explanation(session.estimate.verdict)}</p>
   <div class="controls">
@@ -20,8 +21,8 @@ pub view LagPanel() {
         min="0"
         max={lag.longest}
         step={lag.finest_step}
-        aria-valuetext={words.seconds(session.lag_setting)}
-        value={session.lag_setting}
+        aria-valuetext={session.lag_setting.map(it => words.seconds(it)) else "none"}
+        value={@slider_lag}
         on.input={session.set_lag(value)}
       />
     </label>
@@ -35,15 +36,14 @@ pub view LagPanel() {
   if @as_recorded is some(before) and @as_corrected is some(after) {
     <dl class="figures">
       <div><dt>"Disagreement as recorded"</dt><dd>{in_degrees(before).to_fixed(4)} " °C"</dd></div>
-      <div>
-        <dt>"With {words.seconds(session.lag_setting)} corrected"</dt>
-        <dd>{in_degrees(after).to_fixed(4)} " °C"</dd>
-      </div>
+      if session.lag_setting is some(setting) {
+        <div>
+          <dt>"With {words.seconds(setting)} corrected"</dt>
+          <dd>{in_degrees(after).to_fixed(4)} " °C"</dd>
+        </div>
+      }
     </dl>
-    <Curve
-      trials={session.estimate.trials}
-      chosen={Trial { lag: session.lag_setting, mismatch: after }}
-    />
+    <Curve trials={session.estimate.trials} chosen={Trial { lag: @slider_lag, mismatch: after }}/>
   }
 }
 
