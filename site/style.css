@@ -115,6 +115,9 @@ dd { margin: 0; font-size: 15px; font-weight: 600; white-space: nowrap }
   .rows :is(td, th) { padding-inline: 8px; font-size: 13px }
   .rows tbody tr:has(td + td) { height: auto }
   .rows tbody tr:has(td + td) > td { height: auto; padding-block: 5px; vertical-align: top }
+
+  /* A table gives all its spare width to its last column, whose figures would stand far off. */
+  .layers table { max-width: 530px }
 }
 
 .rows small { display: block; color: var(--faint) }

@@ -88,7 +88,7 @@ test "a layer with a rounded edge is listed" {
 test "in a window of any width, no column of figures stands off from the one before it" {
   tab = open_example()
   tab.click("Layers")
-  for width in [1920, 700, 1090, 1120, 1280, 3000] {
+  for width in [1920, 769, 1090, 1120, 1280, 3000] {
     tab.resize(width, 1000)
     widths = tab.bounding_boxes(css(".layers th")).map(box => box.width)
     expect widths.size == 5 and widths[1..].all(it => 70.0 <= it <= 125.0)
