@@ -94,3 +94,15 @@ test "in a window of any width, no column of figures stands off from the one bef
     expect widths.size == 5 and widths[1..].all(it => 70.0 <= it <= 125.0)
   }
 }
+
+// A card's labels are drawn in its cells' padding, so the wide table's padding would hide them.
+test "a layer's card is laid out the same in every window that has cards" {
+  tab = open_example()
+  tab.click("Layers")
+  tab.resize(390, 1000)
+  on_phone = tab.bounding_boxes(rows)[0].height
+  for width in [640, 641, 768] {
+    tab.resize(width, 1000)
+    expect not tab.is_visible(css(".layers th")) and tab.bounding_boxes(rows)[0].height == on_phone
+  }
+}
