@@ -110,8 +110,8 @@ dd { margin: 0; font-size: 15px; font-weight: 600; white-space: nowrap }
 
 .rows { flex: 1 1 0; min-height: 9rem; --row-background: var(--panel) }
 
-/* On a phone the rows become cards, which keep their own spacing. */
-@media (width > 40rem) {
+/* Up to this width data_table makes the rows into cards, which keep their own spacing. */
+@media (width > 48rem) {
   .rows :is(td, th) { padding-inline: 8px; font-size: 13px }
   .rows tbody tr:has(td + td) { height: auto }
   .rows tbody tr:has(td + td) > td { height: auto; padding-block: 5px; vertical-align: top }
