@@ -88,7 +88,9 @@ back the figures, tables and drawings of a small dive, whose answers were worked
   quarter of their spread, which is 0.005 °C and 0.0025 at the usual settings. That has to be noise
   and not slope, so water that isn't exactly level is passed over if allowing as much noise again
   on each side makes it over half as thick again, or if it lies on one straight slope with the water
-  round it, to within the noise. That can lose a thin layer whose edges are gentle beside its noise.
+  round it, to within the noise. That can lose a layer whose edges are gentle beside its noise.
+  Where the noise is as large as a spread, a few metres of a slope can pass for a thin layer, and so
+  can readings that were rounded to a spread or more. Choose spreads that are well above both.
 - **A scale** has at least two numbers, even on a phone. **A list** says when more of it is below.
 - **Hours** keep counting past midnight, as in 25:10:00.
 

@@ -28,14 +28,16 @@ pub fn looks_like_time(cell: Str) -> Bool {
 pub fn is_am_or_pm(word: Str) -> Bool { hours_added_by(word) is not none }
 
 // A time zone is ignored, so that times are shown as the crew wrote them. Any other word might
-// change what the time means, so then it isn't read. "1:30 min" shows that a bare time has no zone.
+// change what the time means, so then it isn't read. It takes a date, or AM or PM, to rule out a
+// unit such as the one in "1:30 min".
 fn time_of_day(text: Str, is_dated: Bool) -> Int? {
-  end = text.bytes.find_where(byte => byte is not '0'..='9' | ':' | '.') else text.size
+  end = text.bytes.find_where(byte => byte is not '0'..='9' | ':' | '.')
+    else return clock_reading(text)
   clock = try clock_reading(text[..end])
   words = words_of(text[end..])
   if not words.all(word => is_am_or_pm(word) or is_zone(word)) { return none }
   match words.filter_map(word => hours_added_by(word)) {
-    [] if is_dated or words.is_empty() => clock
+    [] if is_dated => clock
     [added] if hour <= clock < 13 * hour => clock % (12 * hour) + added * hour
     else => none
   }

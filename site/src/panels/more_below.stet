@@ -19,6 +19,8 @@ pub view MoreBelow() {
   task follow_list { await page.watch_rect(list, _ => measure()) }
 
   <div class="more-below" aria-hidden="true">
-    if @is_cut_short { <span><Icon name={icons.chevrons_down}/>"Scroll for more"</span> }
+    if @is_cut_short {
+      <span><Icon name={icons.chevrons_down}/>"Scroll for more"</span>
+    }
   </div>
 }

@@ -33,7 +33,8 @@ pub fn stands_out(column: [Water?], run: Band, noise_percent: Int, criteria: Cri
   slack = criteria.share(if is_thin { max(most_noise_percent, 2 * noise_percent) } else { 0 })
   noise = criteria.share(most_noise_percent)
   metres = profile.within(column, around).filter_map(it => it)
-  (temperatures, salinities) = (metres.map(it => Int(it.temperature)), metres.map(it => Int(it.salinity)))
+  (temperatures, salinities) =
+    (metres.map(it => Int(it.temperature)), metres.map(it => Int(it.salinity)))
   not is_steady_slope(temperatures, noise.temperature, slack.temperature)
     and not is_steady_slope(salinities, noise.salinity, slack.salinity)
 }

@@ -6,7 +6,11 @@ pub data Criteria { temperature: Int = 200, salinity: Int = 100, thinnest: Int =
 
 // The same criteria, with a share of each spread.
 pub fn Criteria.share(self, percent: Int) -> Criteria {
-  Criteria { ..self, temperature: @temperature * percent / 100, salinity: @salinity * percent / 100 }
+  Criteria {
+    ..self,
+    temperature: @temperature * percent / 100,
+    salinity: @salinity * percent / 100,
+  }
 }
 
 // The extremes of some water.
