@@ -36,6 +36,13 @@ pub type Dive {
 
 // Returns none unless there are two readings or more, each later than the one before.
 pub fn Dive.of(take readings: List<Reading>, notes: [Note] = []) -> Dive? {
+  spec given = old readings
+  spec is_in_order = every i in 1..given.size { given[i - 1].time < given[i].time }
+  claim (result is not none) == (given.size >= 2 and is_in_order)
+  claim if result is some(record) {
+    record.readings == given and is_permutation(record.notes, notes)
+  }
+
   if readings.size < 2 { return none }
   for i in 1..readings.size {
     if readings[i - 1].time >= readings[i].time { return none }
@@ -67,7 +74,10 @@ pub fn Dive.start(self) -> Time { @readings[0].time }
 pub fn Dive.end(self) -> Time { @readings[@readings.size - 1].time }
 
 pub fn Dive.greatest_depth(self) -> Millimetres {
-  var greatest: Millimetres = 0
+  claim every reading in @readings { reading.depth <= result }
+  claim any reading in @readings { reading.depth == result }
+
+  var greatest = @readings[0].depth
   for reading in @readings { greatest = max(greatest, reading.depth) }
   greatest
 }
@@ -80,14 +90,37 @@ pub fn Dive.is_gap(self, step: Int) -> Bool {
 
 // The step that's under way at `time`, or the nearest one if that's outside the record.
 pub fn Dive.step_at(self, time: Int) -> Int {
+  claim 0 <= result < @step_count()
+  claim result == 0 or @readings[result].time <= time
+  claim result == @step_count() - 1 or time < @readings[result + 1].time
+
   (@readings.partition_point(reading => reading.time <= time) - 1).clamp(0, @readings.size - 2)
 }
 
 // What the sensors said at `time`. It's none in a gap, and outside the record.
-pub fn Dive.reading_at(self, time: Int) -> Reading? { @reading_during(@step_at(time), time) }
+pub fn Dive.reading_at(self, time: Int) -> Reading? {
+  claim if time < @start() or time > @end() { result is none }
+  claim every step in 0..@step_count() {
+    if @readings[step].time <= time <= @readings[step + 1].time {
+      result == @reading_during(step, time)
+    }
+  }
+
+  @reading_during(@step_at(time), time)
+}
 
 // The same without the search, for a caller that knows the step.
 pub fn Dive.reading_during(self, step: Int, time: Int) -> Reading? {
+  require 0 <= step < @step_count()
+  spec start = @readings[step]
+  spec end = @readings[step + 1]
+  spec is_covered = start.time < time < end.time and not @is_gap(step)
+  claim never panics
+  claim (result is not none) == (time == start.time or time == end.time or is_covered)
+  claim if result is some(reading) {
+    reading.time == time and is_interpolated(start, end, reading)
+  }
+
   (from, to) = (@readings[step], @readings[step + 1])
   if time == from.time { return from }
   if time == to.time { return to }
@@ -100,6 +133,20 @@ pub fn Dive.reading_during(self, step: Int, time: Int) -> Reading? {
   }
 
   Reading { time, depth: between(from.depth, to.depth, part, whole), water }
+}
+
+// Each sensor's value is on the straight line between two readings, to within one of its units.
+spec fn is_interpolated(from: Reading, to: Reading, found: Reading) -> Bool {
+  (part, whole) = (found.time - from.time, to.time - from.time)
+  is_on_line(from.depth, to.depth, part, whole, found.depth)
+    and is_on_line(
+      from.water.temperature, to.water.temperature, part, whole, found.water.temperature,
+    )
+    and is_on_line(from.water.salinity, to.water.salinity, part, whole, found.water.salinity)
+}
+
+spec fn is_on_line(from: Int, to: Int, part: Int, whole: Int, value: Int) -> Bool {
+  -whole < (value - from) * whole - (to - from) * part < whole
 }
 
 // Where the submersible was at `time`, or at the nearest end of the record. In a gap it's a guess.
@@ -131,6 +178,7 @@ spec fn is_moment_of_passing(from: Reading, to: Reading, depth: Int, time: Int) 
 fn between(from: Int, to: Int, part: Int, whole: Int) -> Int {
   require 0 <= part <= whole and whole > 0
   claim min(from, to) <= result <= max(from, to)
+  claim is_on_line(from, to, part, whole, result)
 
   from + (to - from) * part / whole
 }
