@@ -36,6 +36,10 @@ pub fn blend(down: Water?, bottom: Water?, up: Water?) -> Water? {
       and is_mean(both.salinity, one.salinity + other.salinity, 2)
   }
 
+  claim if down is not none and up is none { result == down }
+  claim if down is none and up is not none { result == up }
+  claim if down is none and up is none { result == bottom }
+
   (some(one), some(other)) = (down, up) else return [down, up, bottom].filter_map(it => it).first()
   Water {
     temperature: (one.temperature + other.temperature).floor_div(2),
@@ -45,6 +49,9 @@ pub fn blend(down: Water?, bottom: Water?, up: Water?) -> Water? {
 
 // The part of a profile that's in a band.
 pub fn within(column: [Water?], depths: Band) -> [Water?] {
+  claim result.size == max(min(depths.bottom + 1, column.size) - depths.top, 0)
+  claim every below_top, water in result { water == column[depths.top + below_top] }
+
   column[min(depths.top, column.size)..min(depths.bottom + 1, column.size)]
 }
 

@@ -23,6 +23,25 @@ test "a gap is blank, unless the other way measured it" {
   expect measured_metres(study.column(:whole_dive, 0)) == [0, 1, 2, 3, 4, 6, 7, 8, 9, 10]
 }
 
+// Each phase has its own water. The descent starts at 2 m, the ascent stops at 6 m, and the bottom
+// work creeps on from 20 to 22 m.
+test "a metre has the mean of both ways, or else one way's water, or else bottom work's" {
+  rows = [
+    (0, 2, 10), (100, 11, 10), (200, 20, 10), (600, 21, 30), (1000, 22, 30), (1400, 21, 30),
+    (1800, 20, 20), (1870, 13, 20), (1940, 6, 20),
+  ]
+  study = Survey(dive_of(rows.map(((seconds, metres, degrees)) => {
+    water = Water { temperature: degrees * 10_000, salinity: degrees * 1000 }
+    Reading { time: seconds * 1000, depth: metres * 1000, water }
+  })))
+
+  column = study.column(:whole_dive, 0)
+  expect column[5] == Water { temperature: 100_000, salinity: 10_000 }
+  expect column[6] == Water { temperature: 150_000, salinity: 15_000 }
+  expect column[20] == column[6] and study.profile_of(:bottom, 0)[20] is not none
+  expect column[21] == Water { temperature: 300_000, salinity: 30_000 }
+}
+
 test "the lag moves temperature and leaves salinity" {
   study = Survey(dive_through([0, 10, 20, 10, 0]))
   expect study.profile_of(:descent, 2000)[5] == Water { temperature: 199_300, salinity: 340_050 }
