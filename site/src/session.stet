@@ -1,6 +1,6 @@
 // The dive that's open, the settings that the person has chosen, and what follows from them.
-import ./rules/dive { Dive }
-import ./rules/lag { Lag }
+import ./rules/dive { Dive, Lag }
+import ./rules/lag
 import ./rules/layers
 import ./rules/mixing { Criteria }
 import ./rules/survey { Source, Survey }

@@ -2,7 +2,7 @@
 import ../charts/axis { Axis, Span }
 import ../measured { measured }
 import ../charts/pen { Pen }
-import ../rules/dive { parts_per_unit }
+import ../rules/dive { longest_lag, parts_per_unit }
 import ../rules/lag { Trial, Verdict }
 import ../session
 import ../words
@@ -19,7 +19,7 @@ pub view LagPanel() {
       <input
         type="range"
         min="0"
-        max={lag.longest}
+        max={longest_lag}
         step={lag.finest_step}
         aria-valuetext={session.lag_setting.map(it => words.seconds(it)) else "none"}
         value={@slider_lag}
@@ -65,7 +65,7 @@ view Curve(trials: [Trial], chosen: Trial) {
   live size = measured("#lag-curve")
   live worst = max(in_degrees(trials.map(trial => trial.mismatch).max() else 0.0), 0.001)
   live lags = Axis {
-    span: Span { from: 0.0, to: F64(lag.longest) / 1000.0 },
+    span: Span { from: 0.0, to: F64(longest_lag) / 1000.0 },
     start: 48.0,
     length: @size.width - 62.0,
   }

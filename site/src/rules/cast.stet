@@ -8,8 +8,23 @@ pub data Pass { step: Size, time: Time }
 
 // Whether a step was recorded, and takes the submersible to or through this depth.
 pub spec fn passes(record: Dive, step: Int, metre: Int) -> Bool {
+  if step < 0 or step >= record.step_count() { return false }
   (from, to) = (record.readings[step].depth, record.readings[step + 1].depth)
   not record.is_gap(step) and min(from, to) <= metre * mm_per_metre <= max(from, to)
+}
+
+// The earliest of some steps that passes a metre.
+pub spec fn first_step(record: Dive, steps: Steps, metre: Int) -> Int? {
+  claim match result {
+    none => every step in steps.from..steps.to { not passes(record, step, metre) }
+    some(first) => steps.from <= first < steps.to
+      and passes(record, first, metre)
+      and (every step in steps.from..first { not passes(record, step, metre) })
+  }
+
+  all = range_list(steps.from, steps.to)
+  prove every step in steps.from..steps.to { all[step - steps.from] == step }
+  all.first_where(step => passes(record, step, metre))
 }
 
 // Gives an entry for each metre from the surface down, which is none if the steps never pass it.
@@ -43,6 +58,16 @@ pub fn first_passes(record: Dive, steps: Steps, metre_count: Size) -> List<Pass?
 
 pub spec fn is_cast_of(record: Dive, steps: Steps, cast: [Pass?]) -> Bool {
   every metre, found in cast { is_first_pass(record, steps.from, steps.to, metre, found) }
+}
+
+pub proof fn has_first_steps(record: Dive, steps: Steps, cast: [Pass?]) {
+  require is_cast_of(record, steps, cast)
+  claim every metre, found in cast {
+    match found {
+      none => first_step(record, steps, metre) is none
+      some(pass) => first_step(record, steps, metre) == pass.step
+    }
+  }
 }
 
 spec fn is_first_pass(record: Dive, from: Int, to: Int, metre: Int, found: Pass?) -> Bool {

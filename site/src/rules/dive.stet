@@ -4,6 +4,7 @@
 pub const deepest_metre = 12_000
 pub const mm_per_metre = 1000
 pub const latest_time = 30 * 24 * 3600 * 1000
+pub const longest_lag = 60_000
 
 // Temperature and salinity are counted in ten-thousandths.
 pub const parts_per_unit = 10_000
@@ -19,6 +20,9 @@ pub type Time = Int where 0 <= it <= latest_time
 pub type Millimetres = Int where 0 <= it <= deepest_metre * mm_per_metre
 pub type Temperature = Int where -5 * parts_per_unit <= it <= 60 * parts_per_unit
 pub type Salinity = Int where 0 <= it <= 50 * parts_per_unit
+
+// How many milliseconds late a thermometer is.
+pub type Lag = Int where 0 <= it <= longest_lag
 
 pub data Water { temperature: Temperature, salinity: Salinity }
 pub data Reading { time: Time, depth: Millimetres, water: Water }

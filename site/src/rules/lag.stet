@@ -1,9 +1,8 @@
 // A slow thermometer reads too warm on the way down through cooling water, and too cold on the way
 // up. The lag is the delay that brings the two profiles closest together.
-import ./dive { Water }
+import ./dive { Lag, Water, longest_lag }
 import ./survey { Survey }
 
-pub const longest = 60_000
 pub const finest_step = 100
 
 // Each search looks between the neighbours of the best lag that the one before it found.
@@ -15,9 +14,6 @@ const fewest_shared_metres = 20
 // The worst lag has to be this many times as bad as the best, or the water has too few features.
 const least_contrast = 1.5
 
-// In milliseconds.
-pub type Lag = Int where 0 <= it <= longest
-
 pub data Trial { lag: Lag, mismatch: F64 }
 
 pub type Verdict = found(Lag) | too_little_overlap | featureless | out_of_range
@@ -25,7 +21,7 @@ pub type Verdict = found(Lag) | too_little_overlap | featureless | out_of_range
 pub data Estimate { verdict: Verdict, trials: List<Trial> }
 
 // The mean difference between descent and ascent, in ten-thousandths of a degree.
-pub fn mismatch(study: Survey, lag: Int) -> F64? {
+pub fn mismatch(study: Survey, lag: Lag) -> F64? {
   mean_difference(study.profile_of(:descent, lag), study.profile_of(:ascent, lag))
 }
 
@@ -42,7 +38,7 @@ fn mean_difference(down: [Water?], up: [Water?]) -> F64? {
 }
 
 pub fn estimate(study: Survey) -> Estimate {
-  var trials = List<Trial>(), from = 0, to = longest
+  var trials = List<Trial>(), from = 0, to = longest_lag
   for step in search_steps {
     for lag in from..=to by step {
       if trials.any(trial => trial.lag == lag) { continue }
@@ -51,7 +47,7 @@ pub fn estimate(study: Survey) -> Estimate {
 
     trials.sort_by(trial => trial.lag)
     best = trials.min_by(trial => trial.mismatch) else break
-    (from, to) = (max(best.lag - step, 0), min(best.lag + step, longest))
+    (from, to) = (max(best.lag - step, 0), min(best.lag + step, longest_lag))
   }
 
   Estimate { verdict: judge(trials), trials }

@@ -1,11 +1,11 @@
 // The water by depth, with one entry for each whole metre. A blank metre is none.
 import ./band { Band }
 import ./cast { Pass }
-import ./dive { Dive, Water }
+import ./dive { Dive, Lag, Water }
 
 // The water that a cast passed through. A thermometer that's `lag` milliseconds late reports a
 // depth's temperature that long after passing it, so that's when it's read.
-pub fn along(record: Dive, cast: [Pass?], lag: Int) -> List<Water?> {
+pub fn along(record: Dive, cast: [Pass?], lag: Lag) -> List<Water?> {
   claim result.size == cast.size
   claim every metre, pass in cast {
     if pass is none { result[metre] is none }
@@ -19,10 +19,18 @@ pub fn along(record: Dive, cast: [Pass?], lag: Int) -> List<Water?> {
     }
   }
 
+  // A metre that was passed is only blank if the record is missing when the thermometer reports it.
+  claim every metre, found in cast {
+    if found is some(pass) and result[metre] is none {
+      record.reading_at(pass.time + lag) is none
+        or record.reading_during(pass.step, pass.time) is none
+    }
+  }
+
   cast.map(pass => water_passed(record, try pass, lag))
 }
 
-fn water_passed(record: Dive, pass: Pass, lag: Int) -> Water? {
+fn water_passed(record: Dive, pass: Pass, lag: Lag) -> Water? {
   now = try record.reading_during(pass.step, pass.time)
   later = try record.reading_at(pass.time + lag)
   Water { temperature: later.water.temperature, salinity: now.water.salinity }

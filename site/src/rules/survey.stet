@@ -1,6 +1,6 @@
 // A dive, with all that can be worked out from it before anyone chooses a setting.
 import ./cast { Pass }
-import ./dive { Dive, Time, Water, mm_per_metre }
+import ./dive { Dive, Lag, Time, Water, mm_per_metre }
 import ./phases { Phase, Phases }
 import ./profile
 
@@ -19,6 +19,29 @@ spec fn has_only_visited<T>(record: Dive, metres: [T?]) -> Bool {
   every metre, entry in metres { entry is none or was_visited(record, metre) }
 }
 
+// A phase's water at a metre is the salinity at the moment when it first got there, and the
+// temperature `lag` later. No other time that it spent there is looked at.
+pub spec fn Survey.phase_water(self, phase: Phase, lag: Lag, metre: Int) -> Water? {
+  step = try cast.first_step(@record, @phases.steps(phase), metre)
+  arrival = @record.time_at_depth(step, metre * mm_per_metre)
+  Water {
+    temperature: (try @record.reading_at(arrival + lag)).water.temperature,
+    salinity: (try @record.reading_at(arrival)).water.salinity,
+  }
+}
+
+pub spec fn Survey.source_water(self, source: Source, lag: Lag, metre: Int) -> Water? {
+  (down, up) = (@phase_water(:descent, lag, metre), @phase_water(:ascent, lag, metre))
+  match source {
+    :descent => down
+    :ascent => up
+    :whole_dive => profile.blend(down, @phase_water(:bottom, lag, metre), up)
+  }
+}
+
+// A profile has an entry for each whole metre from the surface to the dive's greatest depth.
+pub spec fn metre_count(record: Dive) -> Int { record.greatest_depth() / 1000 + 1 }
+
 pub type Survey {
   pub readonly record: Dive,
   pub readonly phases: Phases,
@@ -27,7 +50,7 @@ pub type Survey {
   up: List<Pass?>,
 }
   claim @phases.last == @record.step_count()
-  claim @down.size == @bottom.size == @up.size
+  claim @down.size == @bottom.size == @up.size == metre_count(@record)
   claim cast.is_cast_of(@record, @phases.steps(:descent), @down)
   claim cast.is_cast_of(@record, @phases.steps(:bottom), @bottom)
   claim cast.is_cast_of(@record, @phases.steps(:ascent), @up)
@@ -39,10 +62,10 @@ pub fn Survey.new(take record: Dive) -> Survey {
   claim identical(result.record, record)
 
   split = phases.split(record)
-  metre_count = record.greatest_depth() / mm_per_metre + 1
-  down = cast.first_passes(record, split.steps(:descent), metre_count)
-  bottom = cast.first_passes(record, split.steps(:bottom), metre_count)
-  up = cast.first_passes(record, split.steps(:ascent), metre_count)
+  size = record.greatest_depth() / mm_per_metre + 1
+  down = cast.first_passes(record, split.steps(:descent), size)
+  bottom = cast.first_passes(record, split.steps(:bottom), size)
+  up = cast.first_passes(record, split.steps(:ascent), size)
   Survey { record, phases: split, down, bottom, up }
 }
 
@@ -53,9 +76,13 @@ pub fn Survey.times_of(self, phase: Phase) -> (Time, Time) {
 }
 
 // What one phase measured, corrected for a thermometer that's `lag` milliseconds late.
-pub fn Survey.profile_of(self, phase: Phase, lag: Int) -> List<Water?> {
-  claim result.size == @down.size and has_only_visited(@record, result)
+pub fn Survey.profile_of(self, phase: Phase, lag: Lag) -> List<Water?> {
+  claim result.size == metre_count(@record) and has_only_visited(@record, result)
+  claim every metre, water in result { water == @phase_water(phase, lag, metre) }
 
+  proof cast.has_first_steps(@record, @phases.steps(:descent), @down)
+  proof cast.has_first_steps(@record, @phases.steps(:bottom), @bottom)
+  proof cast.has_first_steps(@record, @phases.steps(:ascent), @up)
   match phase {
     :descent => profile.along(@record, @down, lag)
     :bottom => profile.along(@record, @bottom, lag)
@@ -64,8 +91,16 @@ pub fn Survey.profile_of(self, phase: Phase, lag: Int) -> List<Water?> {
 }
 
 // The profile in which layers are found and averages are taken.
-pub fn Survey.column(self, source: Source, lag: Int) -> List<Water?> {
-  claim has_only_visited(@record, result)
+pub fn Survey.column(self, source: Source, lag: Lag) -> List<Water?> {
+  claim result.size == metre_count(@record) and has_only_visited(@record, result)
+  claim every metre, water in result { water == @source_water(source, lag, metre) }
+
+  // With no lag to wait for, the whole dive leaves no depth blank that it visited.
+  claim if source == :whole_dive and lag == 0 {
+    every metre in 0..=dive.deepest_metre {
+      if was_visited(@record, metre) { metre < result.size and result[metre] is not none }
+    }
+  }
 
   match source {
     :descent => @profile_of(:descent, lag)
