@@ -53,12 +53,36 @@ fn measure(column: [Water?], criteria: Criteria, depths: Band) -> Layer? {
 // If a step is at one depth going down and another coming up, the mean of the two has a plateau
 // between them, of water that nobody saw. This keeps the layers on which both ways agree.
 pub fn Layers.confirmed(self, down: [Water?], up: [Water?], criteria: Criteria) -> Layers {
+  claim result.all == @all.filter(layer => not is_disputed(down, up, layer.depths, criteria))
   claim every layer in result.all { @all.has(layer) }
+
+  // A layer isn't lost for having been measured only one way.
+  claim every layer in @all {
+    if is_blank(down, layer.depths) or is_blank(up, layer.depths) { result.all.has(layer) }
+  }
 
   Layers { all: @all.filter(layer => do_agree(down, up, layer.depths, criteria)) }
 }
 
+// Both ways measured some of these depths, and their means are over a spread apart.
+pub spec fn is_disputed(down: [Water?], up: [Water?], depths: Band, criteria: Criteria) -> Bool {
+  profile.average(profile.within(down, depths)) is some(one)
+    and profile.average(profile.within(up, depths)) is some(other)
+    and are_unlike(one, other, criteria)
+}
+
+spec fn is_blank(column: [Water?], depths: Band) -> Bool {
+  every metre, water in column { water is none or not depths.has(metre) }
+}
+
+spec fn are_unlike(one: Water, other: Water, criteria: Criteria) -> Bool {
+  (one.temperature - other.temperature).abs() > criteria.temperature
+    or (one.salinity - other.salinity).abs() > criteria.salinity
+}
+
 fn do_agree(down: [Water?], up: [Water?], depths: Band, criteria: Criteria) -> Bool {
+  claim result == not is_disputed(down, up, depths, criteria)
+
   one = profile.average(profile.within(down, depths)) else return true
   other = profile.average(profile.within(up, depths)) else return true
   Spread.of(one).including(other).meets(criteria)

@@ -49,6 +49,29 @@ test "layers that are far apart have no boundary" {
   expect boundaries_of(column).size == if between == 19 { 1 } else { 0 }
 }
 
+test "a layer is confirmed if the two ways' means are within a spread, and not otherwise" {
+  (warmer, saltier, is_kept) = each(
+    (200, 100, true),
+    (-200, -100, true),
+    (201, 0, false),
+    (-201, 0, false),
+    (0, 101, false),
+    (0, -101, false),
+  )
+
+  (upper, lower) = (run(20, 100_000), run(20, 50_000))
+  down = upper + run(20, 80_000) + lower
+  up = upper + run(20, 80_000 + warmer, salinity: 340_000 + saltier) + lower
+  kept = find(down, Criteria {}).confirmed(down, up, Criteria {}).all
+  expect kept.map(layer => Int(layer.depths.top)) == if is_kept { [0, 20, 40] } else { [0, 40] }
+}
+
+test "a layer that only one way measured is confirmed" {
+  (column, blank) = (run(20, 100_000), List<Water?>.filled(20, none))
+  (down, up) = each((column, blank), (blank, column))
+  expect find(column, Criteria {}).confirmed(down, up, Criteria {}).all.size == 1
+}
+
 test "an empty profile has no layers" { expect extents([]) == [] and extents([none, none]) == [] }
 
 type Tread = Int where 11 <= it <= 60
