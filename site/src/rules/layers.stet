@@ -90,11 +90,20 @@ fn do_agree(down: [Water?], up: [Water?], depths: Band, criteria: Criteria) -> B
 
 // A boundary is thin, was measured all the way, and has a bigger change than a layer may hold.
 pub fn Layers.boundaries(self, column: [Water?], criteria: Criteria) -> List<Boundary> {
+  claim are_boundaries_of(@all, column, criteria, result)
+
+  // No boundary takes in a metre from inside a layer.
+  claim every boundary in result {
+    every layer in @all {
+      layer.depths.bottom <= boundary.depths.top or boundary.depths.bottom <= layer.depths.top
+    }
+  }
+
   var found = List<Boundary>()
   for below in 1..@all.size {
     (upper, lower) = (@all[below - 1], @all[below])
     depths = Band { top: upper.depths.bottom, bottom: lower.depths.top }
-    if depths.thickness() > thickest_boundary { continue }
+    if depths.thickness() > thickest_boundary or depths.bottom >= column.size { continue }
     if profile.within(column, depths).any(water => water is none) { continue }
     if Spread.of(upper.mean).including(lower.mean).meets(criteria) { continue }
     found.push(Boundary {
@@ -106,4 +115,41 @@ pub fn Layers.boundaries(self, column: [Water?], criteria: Criteria) -> List<Bou
   }
 
   found
+}
+
+// Every sharp step between neighbouring layers is listed once, from the top down, and nothing else.
+pub spec fn are_boundaries_of(
+  all: [Layer],
+  column: [Water?],
+  criteria: Criteria,
+  found: [Boundary],
+) -> Bool {
+  (every boundary in found {
+    boundary.above + 1 < all.size
+      and is_sharp(all[boundary.above], all[boundary.above + 1], column, criteria)
+      and joins(boundary, all[boundary.above], all[boundary.above + 1])
+  })
+    and (every below in 1..all.size {
+      if is_sharp(all[below - 1], all[below], column, criteria) {
+        any boundary in found { boundary.above == below - 1 }
+      }
+    })
+    and (every later in 0..found.size {
+      every earlier in 0..later { found[earlier].above < found[later].above }
+    })
+}
+
+spec fn is_sharp(upper: Layer, lower: Layer, column: [Water?], criteria: Criteria) -> Bool {
+  (top, bottom) = (upper.depths.bottom, lower.depths.top)
+  bottom - top <= 20
+    and bottom < column.size
+    and (every metre in top..=bottom { column[metre] is not none })
+    and are_unlike(upper.mean, lower.mean, criteria)
+}
+
+spec fn joins(boundary: Boundary, upper: Layer, lower: Layer) -> Bool {
+  boundary.depths.top == upper.depths.bottom
+    and boundary.depths.bottom == lower.depths.top
+    and upper.mean.temperature + boundary.temperature_change == lower.mean.temperature
+    and upper.mean.salinity + boundary.salinity_change == lower.mean.salinity
 }

@@ -43,6 +43,13 @@ test "neither a layer nor a boundary spans a blank" {
   expect boundaries_of(column) == []
 }
 
+test "a boundary needs a change of over a spread, in either sensor" {
+  (warmer, saltier, count) = each((200, 100, 0), (201, 0, 1), (-201, 0, 1), (0, -101, 1))
+  column =
+    run(20, 100_000) + run(1, 50_000) + run(20, 100_000 + warmer, salinity: 340_000 + saltier)
+  expect extents(column) == [(0, 19), (21, 40)] and boundaries_of(column).size == count
+}
+
 test "layers that are far apart have no boundary" {
   between = each(19, 20)
   column = run(20, 100_000) + run(between, 99_000, slope: -1000) + run(20, 70_000)
