@@ -1,7 +1,7 @@
 // The dive that's open, the settings that the person has chosen, and what follows from them.
 import ./rules/dive { Dive, Lag }
+import ./rules/findings { Findings }
 import ./rules/lag
-import ./rules/layers
 import ./rules/mixing { Criteria }
 import ./rules/survey { Source, Survey }
 import ./samples/simulator
@@ -21,24 +21,19 @@ pub live estimate = lag.estimate(@study)
 pub live lag_setting: Lag? = if @chosen_lag is none { @estimate.lag() } else { @chosen_lag }
 live applied_lag = if @is_correcting { @lag_setting else 0 } else { 0 }
 
-pub live descent = @study.profile_of(:descent, @applied_lag)
+live findings = Findings(@study, @source, @applied_lag, @criteria)
+
+pub live descent = @findings.descent
 pub live bottom_work = @study.profile_of(:bottom, @applied_lag)
-pub live ascent = @study.profile_of(:ascent, @applied_lag)
+pub live ascent = @findings.ascent
 pub live recorded_descent = @study.profile_of(:descent, 0)
 pub live recorded_ascent = @study.profile_of(:ascent, 0)
 pub live is_shifted = @applied_lag > 0
 
-pub live column = @study.column(@source, @applied_lag)
-live found = layers.find(@column, @criteria)
-
-pub live mixed = if @source == :whole_dive {
-  @found.confirmed(@descent, @ascent, @criteria)
-} else {
-  @found
-}
-
-pub live disputed_count = @found.all.size - @mixed.all.size
-pub live boundaries = @mixed.boundaries(@column, @criteria)
+pub live column = @findings.column
+pub live mixed = @findings.mixed
+pub live boundaries = @findings.boundaries
+pub live disputed_count = @findings.disputed_count
 
 pub fn start(record: Dive) {
   @study = Survey(record)

@@ -33,7 +33,7 @@ pub fn find(column: [Water?], criteria: Criteria) -> Layers {
 }
 
 // A layer is thick enough, has no blank metre, is well mixed, and has the mean of its own metres.
-spec fn is_sound(column: [Water?], criteria: Criteria, layer: Layer) -> Bool {
+pub spec fn is_sound(column: [Water?], criteria: Criteria, layer: Layer) -> Bool {
   (top, bottom) = (layer.depths.top, layer.depths.bottom)
   bottom < column.size
     and bottom - top >= criteria.thinnest

@@ -84,6 +84,6 @@ pub fn average(metres: [Water?]) -> Water? {
   Water { temperature: temperature.floor_div(count), salinity: salinity.floor_div(count) }
 }
 
-spec fn is_mean(mean: Int, total: Int, count: Int) -> Bool {
+pub spec fn is_mean(mean: Int, total: Int, count: Int) -> Bool {
   mean * count <= total < (mean + 1) * count
 }

@@ -1,0 +1,95 @@
+// All that the page says about a dive's water, for one choice of settings. The steps are put
+// together here, and not in the session, so that the claims reach from the record to what's listed.
+import ./band { Band }
+import ./dive { Lag, Water }
+import ./layers { Boundary, Layer, Layers }
+import ./mixing { Criteria }
+import ./profile
+import ./survey { Source, Survey }
+
+pub type Findings {
+  pub readonly descent: List<Water?>,
+  pub readonly ascent: List<Water?>,
+  pub readonly column: List<Water?>,
+  pub readonly mixed: Layers,
+  pub readonly boundaries: List<Boundary>,
+  pub readonly disputed_count: Int,
+}
+
+pub fn Findings.new(study: Survey, source: Source, lag: Lag, criteria: Criteria) -> Findings {
+  claim result.descent == study.profile_of(:descent, lag)
+  claim result.ascent == study.profile_of(:ascent, lag)
+  claim result.column.size == survey.metre_count(study.record)
+  claim every metre, water in result.column { water == study.source_water(source, lag, metre) }
+  claim every layer in result.mixed.all { layers.is_sound(result.column, criteria, layer) }
+  claim layers.are_boundaries_of(result.mixed.all, result.column, criteria, result.boundaries)
+
+  // In a layer's mean each metre counts once, with the water that was there on first passing it.
+  claim every layer in result.mixed.all {
+    is_plain_mean(layer.mean, first_waters(study, source, lag, layer.depths))
+  }
+
+  // Nothing is said about water that nobody was in.
+  claim every metre, water in result.column {
+    water is none or survey.was_visited(study.record, metre)
+  }
+
+  claim every layer in result.mixed.all { was_all_visited(study, layer.depths) }
+  claim every boundary in result.boundaries { was_all_visited(study, boundary.depths) }
+
+  // A layer that was found is listed unless the two ways dispute it, and then it's counted.
+  spec all = layers.find(result.column, criteria).all
+  claim result.disputed_count == all.size - result.mixed.all.size
+  claim if source == :whole_dive {
+    result.mixed.all == all.filter(
+      layer => not layers.is_disputed(result.descent, result.ascent, layer.depths, criteria)
+    )
+  } else {
+    result.mixed.all == all
+  }
+
+  (descent, ascent) = (study.profile_of(:descent, lag), study.profile_of(:ascent, lag))
+  column = study.column(source, lag)
+  found = layers.find(column, criteria)
+  mixed = if source == :whole_dive { found.confirmed(descent, ascent, criteria) } else { found }
+  prove every layer in mixed.all {
+    is_plain_mean(layer.mean, first_waters(study, source, lag, layer.depths))
+  } by {
+    averages_first_waters(study, source, lag, column, criteria, layer)
+  }
+
+  boundaries = mixed.boundaries(column, criteria)
+  disputed_count = found.all.size - mixed.all.size
+  Findings { descent, ascent, column, mixed, boundaries, disputed_count }
+}
+
+spec fn first_waters(study: Survey, source: Source, lag: Lag, depths: Band) -> [Water?] {
+  range_list(depths.top, depths.bottom + 1).map(metre => study.source_water(source, lag, metre))
+}
+
+spec fn is_plain_mean(mean: Water, metres: [Water?]) -> Bool {
+  profile.is_mean(mean.temperature, metres.sum(water => water?.temperature else 0), metres.size)
+    and profile.is_mean(mean.salinity, metres.sum(water => water?.salinity else 0), metres.size)
+}
+
+proof fn averages_first_waters(
+  study: Survey,
+  source: Source,
+  lag: Lag,
+  column: [Water?],
+  criteria: Criteria,
+  layer: Layer,
+) {
+  require every metre, water in column { water == study.source_water(source, lag, metre) }
+  require layers.is_sound(column, criteria, layer)
+  claim is_plain_mean(layer.mean, first_waters(study, source, lag, layer.depths))
+
+  metres = column[layer.depths.top..=layer.depths.bottom]
+  prove metres.count(water => water is not none) == metres.size
+  prove is_plain_mean(layer.mean, metres)
+  prove identical(metres, first_waters(study, source, lag, layer.depths))
+}
+
+spec fn was_all_visited(study: Survey, depths: Band) -> Bool {
+  every metre in depths.top..=depths.bottom { survey.was_visited(study.record, metre) }
+}
