@@ -16,6 +16,29 @@ pub data LayerRow {
 pub LayerRow is fields.Fields
 
 pub fn layer_rows(mixed: Layers, boundaries: [Boundary]) -> List<LayerRow> {
+  claim result.filter(row => not row.is_boundary).map(figures)
+    == mixed.all.map(layer => (layer.depths, Int(layer.mean.temperature), Int(layer.mean.salinity)))
+  claim every row in result { row.thickness == row.depths.bottom - row.depths.top }
+
+  // A boundary's row comes straight after that of the layer above it.
+  claim every at, row in result {
+    if row.is_boundary {
+      any boundary in boundaries {
+        shows(row, boundary)
+          and boundary.above < mixed.all.size
+          and at > 0
+          and result[at - 1].depths == mixed.all[boundary.above].depths
+      }
+    }
+  }
+
+  claim every boundary in boundaries {
+    if boundary.above < mixed.all.size
+        and (every other in boundaries { other.above != boundary.above or other == boundary }) {
+      any row in result { shows(row, boundary) }
+    }
+  }
+
   var rows = List<LayerRow>()
   for i, layer in mixed.all {
     rows.push(LayerRow {
@@ -39,4 +62,11 @@ pub fn layer_rows(mixed: Layers, boundaries: [Boundary]) -> List<LayerRow> {
   }
 
   rows
+}
+
+spec fn figures(row: LayerRow) -> (Band, Int, Int) { (row.depths, row.temperature, row.salinity) }
+
+spec fn shows(row: LayerRow, boundary: Boundary) -> Bool {
+  row.is_boundary
+    and figures(row) == (boundary.depths, boundary.temperature_change, boundary.salinity_change)
 }

@@ -20,6 +20,16 @@ pub data VisitRow {
 pub VisitRow is fields.Fields
 
 pub fn visit_rows(study: Survey, depths: Band, all: [Visit]) -> List<VisitRow> {
+  claim result.size == all.size
+  claim every i, row in result {
+    row.number == i + 1 and row.entered == all[i].entered and row.left == all[i].left
+  }
+
+  // A row has just the notes that were written during its visit.
+  claim every row in result {
+    row.notes == study.record.notes.filter(note => row.entered <= note.time <= row.left)
+  }
+
   List.filled_by(all.size, i => {
     visit = all[i]
     VisitRow {
