@@ -71,6 +71,24 @@ test "a step that moved during the dive doesn't make a layer of its own" {
   expect tab.count(css(".details .warning")) == 0
 }
 
+// The water is 18 °C down to 40 m and 12 °C from 45 m, but 0.014 °C warmer at 20 m, where the crew
+// stops for ten minutes. That fades out over 5 m each way, so it adds 0.07 °C over 41 metres. By
+// time, the layer's mean would be 18.012 °C. The thermometer is one row late.
+test "a hover has no extra weight in a layer's mean while a lag is corrected" {
+  metres = List.filled_by(33, row => 80 - (row - 16).abs() * 5)
+  track = metres[..4] + List.filled(120, 20) + metres[4..]
+  lines = List.filled_by(track.size, row => {
+    felt = track[max(row - 1, 0)]
+    "{row * 5},{track[row]},{if felt == 20 { "18.014" } else if felt <= 40 { "18" } else { "12" }},34"
+  })
+
+  tab = open_tab("/")
+  paste_dive(tab, lines.join("\n"))
+  tab.click("Layers")
+  expect tab.is_checked("Correct a lag of 5.0 s")
+  expect tab.texts(rows)[0] == "Layer 1 0–40 m 40 m 18.002 °C 34.000"
+}
+
 test "a layer with a rounded edge is listed" {
   tab = open_tab("/")
   paste_dive(tab, """

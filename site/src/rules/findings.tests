@@ -1,0 +1,94 @@
+// These add a hover to a dive whose thermometer lags, and look at what the page would list.
+import ./dive { Reading }
+import ./helpers { dive_of }
+import ./lag
+
+// There's a layer from 30 to 70 m, whose every tenth metre is warmer and saltier than the rest.
+fn ocean(metre: Int) -> Water {
+  if 30 <= metre <= 70 {
+    bump = if metre % 10 == 0 { 1 } else { 0 }
+    return Water { temperature: 150_000 + 164 * bump, salinity: 345_000 + 82 * bump }
+  }
+
+  Water { temperature: 200_000 - metre * 1000, salinity: 340_000 + metre * 100 }
+}
+
+const odd_water = Water { temperature: 500_000, salinity: 100_000 }
+
+// The hover starts `at` seconds into the dive, which goes down to 100 m and back at a metre a
+// second.
+data Hover { at: Int, seconds: Int, water: Water? = none }
+
+fn dive_with(hover: Hover, delay: Int) -> Survey {
+  var track = List<(Int, Water)>()
+  for second in 0..=200 {
+    metre = 100 - (second - 100).abs()
+    track.push((metre, ocean(metre)))
+    if second == hover.at {
+      track.grow_by(hover.seconds, (metre, hover.water else ocean(metre)))
+    }
+  }
+
+  // The logger runs on at the surface until the slowest thermometer has caught up.
+  track.grow_by(60, (0, ocean(0)))
+  Survey(dive_of(List.filled_by(track.size, second => {
+    ((metre, water), (_, felt)) = (track[second], track[max(second - delay, 0)])
+    Reading {
+      time: second * 1000,
+      depth: metre * 1000,
+      water: Water { ..water, temperature: felt.temperature },
+    }
+  })))
+}
+
+fn findings_with(hover: Hover, delay: Int, source: Source) -> Findings {
+  Findings(dive_with(hover, delay), source, delay * 1000, Criteria {})
+}
+
+// Five of the layer's 41 metres have the bump, which adds 20 and 10 to its means.
+test "a hover in a layer adds nothing to its mean, with the lag that the page estimates" {
+  (at, seconds, delay) = (each(30, 50, 69, 150), each(0, 4, 900), each(0, 6, 25))
+  study = dive_with(Hover { at, seconds }, delay)
+  estimate = lag.estimate(study).lag() else panic("a lag is found")
+  expect estimate == delay * 1000
+
+  mean = Water { temperature: 150_020, salinity: 345_010 }
+  for source in Source.all {
+    expect Findings(study, source, estimate, Criteria {}).mixed.all
+      == [Layer { depths: Band { top: 30, bottom: 70 }, mean }]
+  }
+}
+
+type Delay = Int where 0 <= it <= 60
+
+// A long stop in the last 7% of the depth is the start of bottom work, or its end.
+type Depth = Int where 1 <= it <= 93
+
+test "whatever water drifts past during a hover, nothing that's listed changes" (
+  metre: Depth,
+  is_going_up: Bool,
+  seconds: u8,
+  delay: Delay,
+  source: Source,
+) {
+  at = if is_going_up { 200 - metre } else { metre }
+  hovering = findings_with(Hover { at, seconds, water: odd_water }, delay, source)
+  steady = findings_with(Hover { at, seconds: 0 }, delay, source)
+  expect hovering.column == steady.column
+  expect hovering.mixed == steady.mixed and hovering.boundaries == steady.boundaries
+}
+
+// A lag that's too long reads on into the hover, just as it would read on into the water below.
+test "with the wrong lag, a hover counts no more for lasting longer than that lag" (
+  metre: Depth,
+  extra: u8,
+  delay: Delay,
+  chosen: Delay,
+  source: Source,
+) {
+  hover = Hover { at: metre, seconds: max(delay, chosen) }
+  (brief, long) =
+    (dive_with(hover, delay), dive_with(Hover { ..hover, seconds: hover.seconds + extra }, delay))
+  expect Findings(long, source, chosen * 1000, Criteria {})
+    == Findings(brief, source, chosen * 1000, Criteria {})
+}
