@@ -56,13 +56,13 @@ pub fn Dive.of(take readings: List<Reading>, notes: [Note] = []) -> Dive? {
   some(Dive { readings, notes: notes.sorted_by(note => note.time), longest_interval })
 }
 
-// The median time between readings. Only steps that reach new water count, so that a long hover
-// logged at another rate can't change which steps are gaps.
+// The median time between readings. A step only counts if it gains another metre of new water, so
+// that a long hover logged at another rate can't change which steps are gaps, even if it drifts.
 fn usual_interval(readings: [Reading]) -> Int {
   var intervals = List<Int>(), top = readings[0].depth, bottom = readings[0].depth
   for i in 1..readings.size {
     depth = readings[i].depth
-    if top <= depth <= bottom { continue }
+    if top - mm_per_metre < depth < bottom + mm_per_metre { continue }
     intervals.push(readings[i].time - readings[i - 1].time)
     top = min(top, depth)
     bottom = max(bottom, depth)

@@ -1,4 +1,4 @@
-import ./helpers { dive_along, dive_through, water_at }
+import ./helpers { dive_along, dive_of, dive_through, water_at }
 
 test "a dive needs two readings, in order of time" {
   first = Reading { time: 0, depth: 0, water: water_at(0) }
@@ -30,5 +30,17 @@ test "a long silence and a long stride are both gaps" {
 test "a hover that's logged faster doesn't turn the other steps into gaps" {
   hover = List.filled_by(100, i => (61 + i, 30))
   record = dive_along([(0, 0), (60, 30)] + hover + [(220, 60)])
+  expect not record.is_gap(0) and not record.is_gap(record.step_count() - 1)
+}
+
+test "nor does one in which the submersible sinks a little" {
+  hover = List.filled_by(90, i => (61 + i, 30_010 + i * 10))
+  track = [(0, 0), (60, 30_000)] + hover + [(210, 60_000)]
+  record = dive_of(track.map(((seconds, depth)) => Reading {
+    time: seconds * 1000,
+    depth,
+    water: water_at(depth),
+  }))
+
   expect not record.is_gap(0) and not record.is_gap(record.step_count() - 1)
 }
