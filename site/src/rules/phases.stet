@@ -1,5 +1,5 @@
 // Splits a dive into descent, bottom work and ascent.
-import ./dive { Dive, Reading }
+import ./dive { Dive, Reading, mm_per_metre }
 
 // New depth that's gained at less than this share of the usual speed isn't travel.
 const slowest_transit_percent = 25
@@ -84,10 +84,21 @@ fn end_of_transit(readings: [Reading], costliest_pause: Int) -> Size {
   all = advances(readings)
   slowest = usual_speed(all) * slowest_transit_percent / 100
   var score = 0, best_score = 0, best: Size = 0
+
+  // A pause whose depth wanders is many small advances. They share one allowance, until travel has
+  // earned it back or they've drifted a metre.
+  var allowance = costliest_pause, drift = 0
   for advance in all {
-    cost = min(i128(slowest) * advance.duration / 1_000_000, costliest_pause)
-    score += advance.distance - Int(cost)
+    cost = min(i128(slowest) * advance.duration / 1_000_000, allowance)
+    earned = advance.distance - Int(cost)
+    score += earned
     if score > best_score { (best_score, best) = (score, advance.at) }
+
+    allowance += earned
+    drift += advance.distance
+    if allowance >= costliest_pause or drift >= mm_per_metre {
+      (allowance, drift) = (costliest_pause, 0)
+    }
   }
 
   best

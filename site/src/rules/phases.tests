@@ -1,4 +1,5 @@
-import ./helpers { dive_along, dive_through }
+import random
+import ./helpers { dive_along, dive_of, dive_through, water_at }
 
 fn travel(from: Int, to: Int) -> List<Int> {
   stride = if to > from { 5 } else { -5 }
@@ -8,6 +9,14 @@ fn travel(from: Int, to: Int) -> List<Int> {
 fn depths_at_changes(metres: [Int]) -> (Int, Int) {
   phases = split(dive_through(metres))
   (metres[phases.landing], metres[phases.liftoff])
+}
+
+fn millimetres_at_landing(depths: [Int]) -> Int {
+  record = dive_of(List.filled_by(depths.size, i => {
+    Reading { time: i * 10_000, depth: depths[i], water: water_at(depths[i]) }
+  }))
+
+  depths[split(record).landing]
 }
 
 test "bottom work runs from the end of the descent to the start of the ascent" {
@@ -27,6 +36,13 @@ test "creeping down a slope and back up another is bottom work" {
   expect depths_at_changes(travel(0, 1000) + slopes + travel(800, 0)) == (1000, 800)
 }
 
+test "a creep that's logged by the centimetre is bottom work, however shallow the dive" {
+  floor = each(10, 1000)
+  creep = List.filled_by(floor * 2, i => floor * 1000 + (i + 1) * 50)
+  down = List.filled_by(floor + 1, i => i * 1000)
+  expect millimetres_at_landing(down + creep + down.reversed()) == floor * 1000
+}
+
 test "a slow dive is split as a fast one is" {
   record = dive_along([(0, 0), (600, 10), (1200, 20), (1800, 20), (2400, 10), (3000, 0)])
   expect split(record) == Phases { landing: 2, liftoff: 3, last: 5 }
@@ -42,4 +58,16 @@ test "the deepest point is always part of the bottom work" (metres: [u8]) {
   phases = split(record)
   bottom_work = record.readings[phases.landing..=phases.liftoff]
   expect bottom_work.any(reading => reading.depth == record.greatest_depth())
+}
+
+// The submersible settles, or the depth gauge flickers, so that now and then a reading in the pause
+// is the deepest yet.
+test "a pause in which the depth wanders doesn't end the descent" {
+  (settling, flicker) = each((1, 0), (0, 40))
+  var rng = random.new(each(0..10))
+  hover = List.filled_by(360, i => 880_000 + i * settling + rng.below(flicker + 1))
+  depths = travel(0, 880).map(it => it * 1000)
+    + hover
+    + (travel(880, 1000) + travel(1000, 0)).map(it => it * 1000)
+  expect millimetres_at_landing(depths) == 1_000_000
 }
