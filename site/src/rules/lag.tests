@@ -18,6 +18,27 @@ test "the lag is found to a tenth of a second" {
   expect estimate(lagging_dive(lag)).verdict == :found(lag)
 }
 
+// How much of a sudden step a thermometer with this time constant shows, some seconds after it.
+fn share_felt(elapsed: Int, seconds: F64) -> F64 { 1.0 - (-F64(max(elapsed, 0)) / seconds).exp() }
+
+// The water is 5 °C colder below 150 m, which the dive passes at 150 s and at 450 s. No delay
+// undoes the rounding of a step, and the one that comes closest is about 84% of the time constant.
+// The answers are from a separate calculation, which tried every tenth of a second.
+test "at a lone sharp step, the lag of a thermometer that relaxes comes out a little short" {
+  (seconds, expected) = each((3.0, 2700), (10.0, 8600), (40.0, 33_000))
+  readings = List.filled_by(601, second => {
+    share = share_felt(second - 150, seconds) - share_felt(second - 450, seconds)
+    temperature = 200_000 - (50_000.0 * share).round().to_int_clamped()
+    Reading {
+      time: second * 1000,
+      depth: (300 - (second - 300).abs()) * 1000,
+      water: Water { temperature, salinity: 340_000 },
+    }
+  })
+
+  expect estimate(Survey(dive_of(readings))).verdict == :found(expected)
+}
+
 test "the mismatch is the mean difference between the two ways" {
   // Ten seconds is 10 m one way and 5 m the other, which is 0.15 °C, except near the ends.
   uncorrected = mismatch(lagging_dive(10_000), 0) else panic("the two ways overlap")

@@ -1,4 +1,7 @@
 // The simulator knows the true lag and layers, so these check the whole analysis against them.
+import random
+import ../rules/dive { Dive, Reading, Water }
+import ../rules/findings { Findings }
 import ../rules/lag
 import ../rules/layers
 import ../rules/mixing { Criteria }
@@ -39,4 +42,60 @@ test "bottom work begins and ends where the crew's notes say" {
   study = Survey(simulator.run(site.plan()))
   expect (metres_at(study, study.phases.landing) - landing).abs() <= 3
   expect (metres_at(study, study.phases.liftoff) - liftoff).abs() <= 3
+}
+
+// The plan's dive, with a thermometer that closes on the water at a rate set by how far off it is.
+// It covers 63% of a sudden step in `seconds`. Its noise is added afresh, as relaxing smooths it.
+fn with_relaxing_thermometer(plan: Plan, seconds: F64) -> Survey {
+  prompt = simulator.run(Plan { ..plan, lag: 0.0 }).readings
+  var readings: List<Reading> = [prompt[0]]
+  var felt = F64(prompt[0].water.temperature), noise = random.new(plan.seed)
+  for i in 1..prompt.size {
+    (before, now) = (prompt[i - 1], prompt[i])
+    elapsed = F64(now.time - before.time) / 1000.0
+    (from, to) = (F64(before.water.temperature), F64(now.water.temperature))
+
+    // This is exact for water that changes steadily between the two readings.
+    trail = (to - from) / elapsed * seconds
+    felt = to - trail + (felt - from + trail) * (-elapsed / seconds).exp()
+    temperature = (felt + 6.0 * noise.normal()).round().to_int_clamped()
+    readings.push(Reading { ..now, water: Water { ..now.water, temperature } })
+  }
+
+  Survey(Dive.of(readings) else panic("the times haven't changed"))
+}
+
+// A delay puts each edge back in its place, but leaves it rounded. So layers come out thinner, and
+// some are lost: the three dives have 10, 6 and 5.
+test "a thermometer that relaxes has its lag found, and shows no layer that isn't there" {
+  set_time_limit(120s)
+  (site, seconds, fewest_layers) = each(
+    (Site.japan_trench, 1.0, 10),
+    (Site.japan_trench, 6.0, 5),
+    (Site.okinawa_trough, 2.0, 6),
+    (Site.okinawa_trough, 11.5, 5),
+    (Site.sagami_bay, 3.5, 5),
+    (Site.sagami_bay, 12.0, 1),
+    (Site.sagami_bay, 30.0, 0),
+  )
+
+  plan = site.plan()
+  study = with_relaxing_thermometer(plan, seconds)
+  found_lag = lag.estimate(study).lag() else panic("a lag is found")
+  expect (F64(found_lag) / 1000.0).is_near(seconds, seconds * 0.02)
+  (some(before), some(after)) =
+    (lag.mismatch(study, 0), lag.mismatch(study, found_lag)) else panic("the two ways overlap")
+  expect after < before / 5.0
+
+  found = Findings(study, :whole_dive, found_lag, Criteria {}).mixed.all
+  expect found.size >= fewest_layers
+  for layer in found {
+    middle = F64(layer.depths.top + layer.depths.bottom) / 2.0
+    below = plan.ocean.partition_point(knot => knot.depth <= middle)
+    (top, bottom) = (plan.ocean[below - 1], plan.ocean[below])
+    expect top.temperature == bottom.temperature
+    expect F64(layer.depths.top) >= top.depth - 3.0
+      and F64(layer.depths.bottom) <= bottom.depth + 3.0
+    expect (F64(layer.mean.temperature) / 10_000.0).is_near(top.temperature, 0.01)
+  }
 }
