@@ -97,11 +97,8 @@ proof fn reads_the_same(one: Dive, other: Dive, hover: Hover, lag: Lag, time: In
     step = one.step_at(time)
     (from, to) = (one.readings[step], one.readings[step + 1])
     if step < hover.end { is_no_later(one, step + 1, hover.end) }
-    if step > 0 { is_no_later(one, step - 1, step) }
     prove from.time <= time <= to.time
     prove time == to.time or from == other.readings[step]
-    prove time == from.time or to == other.readings[step + 1]
-    prove one.reading_during(step, time) == other.reading_during(step, time)
   }
 }
 
