@@ -31,6 +31,12 @@ test "a pause of any length and a small climb don't end the descent" (pause: u8)
   expect depths_at_changes(metres) == (1000, 1000)
 }
 
+test "a long stop is the start of bottom work only within about 7% of the greatest depth" {
+  (stop, landing) = each((930, 1000), (940, 940))
+  metres = travel(0, stop) + List.filled(360, stop) + travel(stop, 1000) + travel(1000, 0)
+  expect depths_at_changes(metres) == (landing, 1000)
+}
+
 test "creeping down a slope and back up another is bottom work" {
   slopes = List.filled_by(40, i => 1001 + i) + List.filled_by(240, i => 1039 - i)
   expect depths_at_changes(travel(0, 1000) + slopes + travel(800, 0)) == (1000, 800)
