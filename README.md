@@ -36,51 +36,88 @@ out. The page shows times on the 24-hour clock.
 
 ## The rules, and what's proved
 
-The claims are in site/src/rules.
+The claims are in site/src/rules, and in the two files in site/src/panels that make rows.
+findings.stet has those that reach from the record to the layers. They're about calls that return,
+so none says that the page can't panic. That the page passes them the chosen dive and settings, and
+shows their answers, is only tested.
 
-**Hovering at one depth never gives it extra weight in a layer's average.** It's proved that each
-phase keeps only its first pass through each whole metre, that the metre's water is read from that
-pass alone, and that a layer's average is the plain mean of its metres. Descent and ascent are
-proved to count equally where a metre has both. Interpolating between readings, and putting those
-steps together, are only tested. One test adds hovers to a dive and gets the very same profile.
+**Hovering at one depth never gives it extra weight in a layer's average.** For any lag, and for
+descent, ascent or the whole dive, it's proved that:
+
+- A listed layer's mean is the plain mean of its metres, rounded down to a ten-thousandth.
+- A phase's water at a metre is the salinity when it first got there, and the temperature one lag
+  later. Between two readings, each is on the straight line that joins them.
+- In the whole dive, descent and ascent count equally where a metre has both. Where it has just one,
+  it gets that one's water, and where it has neither, it gets bottom work's.
+- Once the lag has passed, nothing that the sensors say during a hover changes any metre. A hover
+  here stays in one phase, and less than a metre from a whole metre that it has reached.
+
+That last proof takes the track, the phases and the lag as given. That adding a hover, or making it
+longer, leaves the gaps, the phases, the lag's estimate and the layers as they were is only tested.
+A long stop near the bottom does change the phases, as described below.
+
+The first moments of a hover are read, since a late thermometer is then still reporting the way
+there. So **a lag that's set too long gives the hover's temperature to the metres just before it:**
+ten seconds too long, at a metre a second, is ten metres. It's tested that a hover which outlasts
+the lag counts no more for being longer still.
 
 **Layers stay in depth order without overlapping.** That's proved of every list of layers. The
 search for layers isn't proved. What it proposes is checked on every call, and each layer that's
 kept is proved to be thick enough, within the chosen spreads, and free of blank metres. That a layer
-has no trend, and that the search finds the layers that are there and the boundaries between them,
-is only tested. The tests draw level water with edges of any shape, and slopes of any gradient.
+has no trend, and that the search finds the layers that are there, is only tested. The tests draw
+level water with edges of any shape, and slopes of any gradient. Of the layers that it finds, it's
+proved that:
 
-**Depths never visited stay blank.** It's proved that a profile has water at a metre only if a
-recorded step passed through it, whatever the lag. That visited depths are filled in, which steps
-count as gaps, and that the drawing breaks at a blank are only tested.
+- In the whole dive, one is left out just when descent's and ascent's means over it are more than a
+  spread apart, and each one that's left out is counted. From one way alone, none is left out.
+- Two neighbours have a boundary just when they're within 20 m, have no blank metre between them,
+  and have means that are more than a spread apart. It's listed once, runs from the bottom of one to
+  the top of the other, and gives the lower one's means less the upper's.
+- The rows of the table and the download have the layers' depths and means, in order, and each
+  boundary's depths and changes under its upper layer.
+
+**Depths never visited stay blank.** It's proved that a profile has water at a metre, and that a
+layer or a boundary takes it in, only if a recorded step passed through it, whatever the lag. With
+no lag, the whole dive is proved to fill in every such metre. With one, a phase is proved to lose a
+metre only if the record is missing one lag after it got there. Which steps count as gaps, and that
+the drawing breaks at a blank, are only tested.
 
 **Every visit to a selected band is listed once, with its entry and exit times.** It's proved that
 each step that touches the band is in exactly one visit, that a visit is one whole stay, and that
-its times are those at which the track crosses the band's edges, to the millisecond. Turning the
-visits into rows and highlights is only tested.
+its times are those at which the track crosses the band's edges, to the millisecond. Each visit is
+proved to get one row, with its times and just the notes that were written during it. The rest of a
+row, the printing of its times and the highlights are only tested.
 
 The phases, the lag's estimate, reading and writing files, and all that's drawn are only tested. The
 simulator knows the lag and the layers that it put in, and a test finds them again. Page tests read
 back the figures, tables and drawings of a small dive, whose answers were worked out by hand.
+
+**A thermometer that relaxes** toward the water is tested too, though the simulated ones are plain
+delays. On the three dives, with time constants of 1 to 30 s, the estimate is within 2%. At a lone
+sharp step it's 10 to 18% short. A delay puts an edge back in its place but leaves it rounded, so
+layers come out thinner and some are lost: at 6 s the Japan Trench keeps 5 of its 10, and at 30 s
+Sagami Bay keeps none. In those tests no layer is made up, and each mean is within 0.01 °C.
 
 ## What the brief left open
 
 - **Between readings** the submersible is taken to move steadily, so a thin band is visited even if
   no reading falls in it. Bobbing across a band's edge makes a visit each time.
 - **A gap** is a silence of over five times the usual interval, or a jump of over 50 m. Its water is
-  blank. A visit that overlaps one is still listed, and says that its times may be estimates.
+  blank. A visit that overlaps one is still listed, and says that its times may be estimates. The
+  usual interval is taken from steps that gain a new metre, so a hover's readings don't set it.
 - **The descent ends** where steady travel to new depths does. Pauses and small climbs don't end it,
-  but a long stop within about 5% of the greatest depth counts as the start of bottom work. The
-  ascent is found in the same way, backward. Bottom work only fills metres that both of them missed.
+  even if the depth wanders by under a metre, but a long stop within about 7% of the greatest depth
+  counts as the start of bottom work. The ascent is found in the same way, backward. Bottom work
+  only fills metres that both of them missed.
 - **The lag** is a plain delay of 0 to 60 s: the one that makes descent and ascent agree best. If
   the dive can't show one, the page says why, and the switch stays off until one is chosen with the
-  slider. Salinity isn't recomputed. A metre that was passed within the lag of a gap, or of the
-  record's end, is blank for that phase.
+  slider. Salinity isn't recomputed. A metre is blank for a phase if the moment one lag after
+  passing it is in a gap, or past the record's end.
 - **A layer** stays within the chosen spreads of temperature and salinity, and has no trend from top
   to bottom, so a gentle slope isn't cut into layers. Temperatures are used as they were measured,
   with no allowance for pressure. In the whole dive, descent and ascent must also agree on its
   mean, or a step that moved between them would look like a layer. **A boundary** is at most 20 m
-  thick.
+  thick, and has a change of more than a spread.
 - **Level water** is listed as one layer, whatever the shape of its edges, if it's thick enough and
   set off above and below: within 20 m the water differs from its mean by more than a spread, or the
   measured water ends. The layer may take in some of a rounded edge.
