@@ -49,8 +49,9 @@ descent, ascent or the whole dive, it's proved that:
   later. Between two readings, each is on the straight line that joins them.
 - In the whole dive, descent and ascent count equally where a metre has both. Where it has just one,
   it gets that one's water, and where it has neither, it gets bottom work's.
-- Once the lag has passed, nothing that the sensors say during a hover changes any metre. A hover
-  here stays in one phase, and less than a metre from a whole metre that it has reached.
+- Nothing that the sensors say during a hover changes any metre, apart from the readings that cover
+  its first lag, and its last reading, which starts the next move. A hover here stays in one phase,
+  and less than a metre from a whole metre that it has reached.
 
 That last proof takes the track, the phases and the lag as given. That adding a hover, or making it
 longer, leaves the gaps, the phases, the lag's estimate and the layers as they were is only tested.
