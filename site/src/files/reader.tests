@@ -143,3 +143,23 @@ test "a time whose meaning isn't clear is reported, on any line" {
   loaded = read(lines.join("\n"))
   expect loaded.skips == [Skip { line: at + 1, fault: :time }] and loaded.record.readings.size == 2
 }
+
+// A dive to 300 m and back at a metre a second, with 100 s on the bottom.
+fn true_depth(second: Int) -> Int { min(min(second, 300), 700 - second) }
+
+test "a glitch is left out if it's under 50 m, lasts a few readings, or is at an end" {
+  (first, count, depth) =
+    each((350, 1, 345), (620, 1, 35), (100, 2, 6000), (700, 1, 9999), (0, 1, 9999))
+  lines = List.filled_by(701, second => {
+    "{second},{if first <= second < first + count { depth } else { true_depth(second) }},9,34"
+  })
+
+  loaded = read(lines.join("\n"))
+  expect loaded.skips == List.filled_by(count, i => Skip { line: first + i + 1, fault: :spike })
+  expect loaded.record.greatest_depth() == 300_000
+}
+
+test "a sound reading between two glitches is kept" {
+  expect track("0,500,9,34\n1,0,9,34\n2,502,9,34\n3,0,9,34\n4,504,9,34")
+    == [(0, 500_000), (2000, 502_000), (4000, 504_000)]
+}
