@@ -163,3 +163,27 @@ test "a sound reading between two glitches is kept" {
   expect track("0,500,9,34\n1,0,9,34\n2,502,9,34\n3,0,9,34\n4,504,9,34")
     == [(0, 500_000), (2000, 502_000), (4000, 504_000)]
 }
+
+type Speed = Int where -3 <= it <= 3
+type Count = Int where 0 <= it <= 20
+
+// The gauge gives whole metres. A glitch is off by more than a flicker and 10 m a second explain.
+test "a dive is read as it was flown, wherever the gauge glitched and by however much" (
+  speeds: [Speed],
+  place: u8,
+  count: Count,
+  excess: u8,
+  is_deeper: Bool,
+) {
+  (interval, first) = (each(50, 1000, 5000), each(0, place % (81 - count), 80 - count))
+  error = (4 + 13 * interval / 1000 + Int(excess)) * if is_deeper { 1 } else { -1 }
+  var lines = List<Text>(), flown = List<(Int, Int)>(), millimetres = 3_000_000
+  for i in 0..80 {
+    if not speeds.is_empty() { millimetres += speeds[i / 4 % speeds.size] * interval }
+    (metres, is_glitch) = (millimetres / 1000, first <= i < first + count)
+    lines.push("{F64(i * interval) / 1000.0},{metres + if is_glitch { error } else { 0 }},9,34")
+    if not is_glitch { flown.push((i * interval, metres * 1000)) }
+  }
+
+  expect track(lines.join("\n")) == flown and read(lines.join("\n")).skips.size == count
+}
