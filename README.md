@@ -26,8 +26,10 @@ A pasted dive looks like this. The dialog can fill in a longer example.
 
 Cells are separated by commas, tabs, semicolons or spaces. With a header, in English or Japanese,
 the columns may be in any order. Depths are 0 to 12,000 m, and up to 5 m above the surface counts
-as 0. A row that can't be used is left out, as is a lone reading whose depth leaps over 50 m at more
-than 10 m a second. The dialog says so before the dive is opened.
+as 0. A row that can't be used is left out, and so is a glitch: up to 20 readings whose depth leaps
+away from the track, by over 2 m and at over 10 m a second, and then leaps back. At an end of the
+record one leap is enough, if the track beside it has over twice as many readings. The dialog says
+what's left out before the dive is opened. A slower or longer glitch is taken for the track.
 
 Times are seconds, times of day, or dates with times. AM or PM may follow an hour from 1 to 12, in
 capitals or not, and even in the next cell. 12 AM is midnight and 12 PM is noon. A zone is ignored

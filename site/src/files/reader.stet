@@ -5,13 +5,11 @@ import ../rules/dive {
   parts_per_unit,
 }
 import ./columns { Columns, HeaderProblem }
+import ./glitches
 import ./stamps
 
 // A pressure gauge at the surface can read a little above it.
 const highest_surface_reading = -5 * mm_per_metre
-
-// In metres a second, which is the same as millimetres a millisecond.
-const impossible_speed = 10
 
 pub type Problem =
   | header(HeaderProblem)
@@ -25,7 +23,7 @@ pub table Fault | label: Str {
   temperature   | "its temperature isn’t a number from −5 to 60 °C"
   salinity      | "its salinity isn’t a number from 0 to 50"
   repeated      | "it has the same time as another reading"
-  spike         | "its depth leaps away from the readings on both sides"
+  spike         | "its depth leaps away from the rest of the track"
 }
 
 pub data Skip { line: Int, fault: Fault }
@@ -174,28 +172,17 @@ fn assemble(entries: [Entry], take skips: List<Skip>) -> Loaded {
   Loaded { record, skips }
 }
 
-// One glitch of the depth gauge would otherwise be taken for the bottom, and for a visit to every
-// depth on the way there.
 fn without_spikes(readings: [Reading], lines: [Int], edit skips: List<Skip>) -> List<Reading> {
   var steady = List<Reading>()
-  for i, reading in readings {
-    if 0 < i < readings.size - 1 and is_spike(readings[i - 1], reading, readings[i + 1]) {
+  for i, is_glitch in glitches.find(readings) {
+    if is_glitch {
       skips.push(Skip { line: lines[i], fault: :spike })
     } else {
-      steady.push(reading)
+      steady.push(readings[i])
     }
   }
 
   steady
-}
-
-fn is_spike(before: Reading, reading: Reading, after: Reading) -> Bool {
-  is_leap(before, reading) and is_leap(reading, after) and not is_leap(before, after)
-}
-
-fn is_leap(from: Reading, to: Reading) -> Bool {
-  distance = (to.depth - from.depth).abs()
-  distance > dive.longest_stride and distance > impossible_speed * (to.time - from.time)
 }
 
 pub fn Skip.sentence(self) -> Text { "Line {@line} is left out, as {@fault.label}." }

@@ -164,6 +164,11 @@ test "a sound reading between two glitches is kept" {
     == [(0, 500_000), (2000, 502_000), (4000, 504_000)]
 }
 
+test "a glitch may go both ways, but a clock that stutters isn't one" {
+  expect track("0,500,9,34\n1,6000,9,34\n2,0,9,34\n3,503,9,34") == [(0, 500_000), (3000, 503_000)]
+  expect read("0,0,9,34\n5,5,9,34\n5.1,10,9,34\n15,15,9,34\n15.1,20,9,34\n25,25,9,34").skips == []
+}
+
 type Speed = Int where -3 <= it <= 3
 type Count = Int where 0 <= it <= 20
 
