@@ -83,3 +83,30 @@ test "a hover changes nothing in the profile" (seconds: u8) {
   hovering = Survey(dive_of(steady[..=at] + hover + rest))
   expect hovering.column(:whole_dive, 0) == Survey(dive_of(steady)).column(:whole_dive, 0)
 }
+
+// Each leg has the depth that it ends at in metres, its number of steps, and a step's seconds.
+fn dive_in_legs(legs: [(Int, Int, Int)]) -> Survey {
+  var readings: List<Reading> = [Reading { time: 0, depth: 0, water: water_at(0) }]
+  for (metres, count, seconds) in legs {
+    (time, from) = (readings[readings.size - 1].time, readings[readings.size - 1].depth)
+    for i in 1..=count {
+      depth = from + (metres * 1000 - from) * i / count
+      readings.push(Reading { time: time + i * seconds * 1000, depth, water: water_at(depth) })
+    }
+  }
+
+  Survey(dive_of(readings))
+}
+
+test "a transit isn't blank for being logged more slowly than the rest of the dive" {
+  quick_bottom = dive_in_legs([(990, 22, 60), (1020, 3600, 1), (0, 23, 60)])
+  expect measured_metres(quick_bottom.column(:whole_dive, 0)).size == 1021
+
+  slow_ascent = dive_in_legs([(1000, 1400, 1), (1000, 600, 1), (0, 140, 10)])
+  expect measured_metres(slow_ascent.column(:ascent, 0)).size == 1001
+}
+
+test "a hover that's logged more slowly doesn't blank the metres before it" {
+  study = dive_in_legs([(50, 50, 1), (50, 10, 60), (100, 50, 1), (0, 100, 1)])
+  expect measured_metres(study.column(:descent, 6000)).size == 101
+}
