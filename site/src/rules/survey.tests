@@ -110,3 +110,30 @@ test "a hover that's logged more slowly doesn't blank the metres before it" {
   study = dive_in_legs([(50, 50, 1), (50, 10, 60), (100, 50, 1), (0, 100, 1)])
   expect measured_metres(study.column(:descent, 6000)).size == 101
 }
+
+type Interval = Int where 1 <= it <= 120
+type StepCount = Int where 4 <= it <= 40
+
+data Logging { count: StepCount, seconds: Interval }
+
+// The dive goes down, hovers, goes on down, creeps down a slope and comes up. The logger may then
+// be off for a step, after any leg but the last.
+test "whatever rate each leg is logged at, the only gap is where the logger was off" (
+  rates: [Logging; 5],
+  off_after: u8?,
+) {
+  var legs = List.filled_by(5, i => {
+    ([80, 80, 160, 190, 0][i], Int(rates[i].count), Int(rates[i].seconds))
+  })
+
+  var expected = List<Int>()
+  if off_after is some(choice) {
+    (leg, slowest) = (Int(choice % 4), legs.map(it => it.2).max() else panic("there are legs"))
+    expected.push(legs[..=leg].sum(it => it.1))
+    legs.insert(leg + 1, (legs[leg].0, 1, 5 * slowest + 1))
+  }
+
+  record = dive_in_legs(legs).record
+  expect List.filled_by(record.step_count(), step => step).filter(step => record.is_gap(step))
+    == expected
+}
