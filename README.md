@@ -108,6 +108,7 @@ Sagami Bay keeps none. In those tests no layer is made up, and each mean is with
 - **A gap** is a silence of over five times the usual interval, or a jump of over 50 m. Its water is
   blank. A visit that overlaps one is still listed, and says that its times may be estimates. The
   usual interval is taken from steps that gain a new metre, so a hover's readings don't set it.
+  Where four steps in a row are all longer than that, the shortest of them is the usual one there.
 - **The descent ends** where steady travel to new depths does. Pauses and small climbs don't end it,
   even if the depth wanders by under a metre, but a long stop within about 7% of the greatest depth
   counts as the start of bottom work. The ascent is found in the same way, backward. Bottom work

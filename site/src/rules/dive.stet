@@ -15,6 +15,9 @@ pub const longest_stride = 50 * mm_per_metre
 // A silence this many times the usual interval means that the logger was off.
 const intervals_in_a_gap = 5
 
+// This many slow steps in a row are a slower rate of logging, and not so many silences.
+const steps_in_a_rate = 4
+
 // Milliseconds since the record's clock read zero.
 pub type Time = Int where 0 <= it <= latest_time
 pub type Millimetres = Int where 0 <= it <= deepest_metre * mm_per_metre
@@ -33,9 +36,10 @@ pub data Note { time: Time, text: Text }
 pub type Dive {
   pub readonly readings: List<Reading>,
   pub readonly notes: List<Note>,
-  pub readonly longest_interval: Int,
+  // For each step, the longest that it can take without being a gap.
+  pub readonly longest_intervals: List<Int>,
 }
-  claim @readings.size >= 2
+  claim @readings.size >= 2 and @longest_intervals.size == @readings.size - 1
   claim every i in 1..@readings.size { @readings[i - 1].time < @readings[i].time }
 
 // Returns none unless there are two readings or more, each later than the one before.
@@ -52,8 +56,23 @@ pub fn Dive.of(take readings: List<Reading>, notes: [Note] = []) -> Dive? {
     if readings[i - 1].time >= readings[i].time { return none }
   }
 
-  longest_interval = intervals_in_a_gap * usual_interval(readings)
-  some(Dive { readings, notes: notes.sorted_by(note => note.time), longest_interval })
+  longest_intervals = expected_intervals(readings).map(interval => intervals_in_a_gap * interval)
+  some(Dive { readings, notes: notes.sorted_by(note => note.time), longest_intervals })
+}
+
+// For each step, the dive's usual interval, or a longer one that the logger was keeping to there.
+fn expected_intervals(readings: [Reading]) -> List<Int> {
+  require readings.size >= 2
+  claim result.size == readings.size - 1
+
+  intervals = List.filled_by(readings.size - 1, i => readings[i + 1].time - readings[i].time)
+  var expected = List.filled(intervals.size, usual_interval(readings))
+  for first in 0..=intervals.size - steps_in_a_rate {
+    shortest = intervals[first..first + steps_in_a_rate].min() else panic("a rate has steps")
+    for step in first..first + steps_in_a_rate { expected[step] = max(expected[step], shortest) }
+  }
+
+  expected
 }
 
 // The median time between readings. A step only counts if it gains another metre of new water, so
@@ -89,7 +108,7 @@ pub fn Dive.greatest_depth(self) -> Millimetres {
 // Whether the record is missing along this step.
 pub fn Dive.is_gap(self, step: Int) -> Bool {
   (from, to) = (@readings[step], @readings[step + 1])
-  to.time - from.time > @longest_interval or (to.depth - from.depth).abs() > longest_stride
+  to.time - from.time > @longest_intervals[step] or (to.depth - from.depth).abs() > longest_stride
 }
 
 // The step that's under way at `time`, or the nearest one if that's outside the record.

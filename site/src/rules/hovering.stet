@@ -21,7 +21,7 @@ spec fn is_hover(study: Survey, hover: Hover) -> Bool {
 // The two records have the same times and depths, and so the same gaps.
 spec fn have_same_track(one: Dive, other: Dive) -> Bool {
   one.readings.size == other.readings.size
-    and one.longest_interval == other.longest_interval
+    and one.longest_intervals == other.longest_intervals
     and (every at, reading in one.readings {
       reading.time == other.readings[at].time and reading.depth == other.readings[at].depth
     })
