@@ -77,3 +77,12 @@ test "a pause in which the depth wanders doesn't end the descent" {
     + (travel(880, 1000) + travel(1000, 0)).map(it => it * 1000)
   expect millimetres_at_landing(depths) == 1_000_000
 }
+
+// A submersible that isn't quite in trim goes on sinking while the crew watch something.
+test "an hour's pause in mid-water doesn't end the descent, though it sinks 10 m" {
+  hover = List.filled_by(360, i => 500_000 + (i + 1) * 10_000 / 360)
+  depths = travel(0, 500).map(it => it * 1000)
+    + hover
+    + (travel(510, 1000) + travel(1000, 0)).map(it => it * 1000)
+  expect millimetres_at_landing(depths) == 1_000_000
+}
