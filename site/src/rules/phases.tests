@@ -86,3 +86,30 @@ test "an hour's pause in mid-water doesn't end the descent, though it sinks 10 m
     + (travel(510, 1000) + travel(1000, 0)).map(it => it * 1000)
   expect millimetres_at_landing(depths) == 1_000_000
 }
+
+type Fives = Int where 1 <= it <= 170
+type Drift = Int where 0 <= it <= 9
+
+// It stops at `at` times 5 m, for ten readings times `length`, and drifts on `drift` times 5 m.
+data Pause { at: Fives, length: u8, drift: Drift }
+
+// The depths from the surface to 1,000 m, in millimetres.
+fn transit_with(pause: Pause) -> List<Int> {
+  (top, bottom, count) = (pause.at * 5, (pause.at + pause.drift) * 5, Int(pause.length) * 10 + 10)
+  travel(0, top).map(it => it * 1000)
+    + List.filled_by(count, i => top * 1000 + (bottom - top) * 1000 * (i + 1) / count)
+    + travel(bottom, 1000).map(it => it * 1000)
+}
+
+test "bottom work is the time on the floor, wherever the transits pause and drift" (
+  going: Pause,
+  coming: Pause,
+) {
+  (down, up) = (transit_with(going), transit_with(coming).reversed())
+  depths = down + List.filled(100, 1_000_000) + up
+  phases = split(dive_of(List.filled_by(depths.size, i => {
+    Reading { time: i * 10_000, depth: depths[i], water: water_at(depths[i]) }
+  })))
+
+  expect phases.landing == down.size - 1 and phases.liftoff == down.size + 100
+}
