@@ -86,7 +86,7 @@ fn end_of_transit(readings: [Reading], costliest_pause: Int) -> Size {
   var score = 0, best_score = 0, best: Size = 0
 
   // A pause whose depth wanders is many small advances. They share one allowance, until travel has
-  // earned it back or they've drifted a metre.
+  // earned it back or they've drifted as far as it's worth, and at least a metre.
   var allowance = costliest_pause, drift = 0
   for advance in all {
     cost = min(i128(slowest) * advance.duration / 1_000_000, allowance)
@@ -96,7 +96,7 @@ fn end_of_transit(readings: [Reading], costliest_pause: Int) -> Size {
 
     allowance += earned
     drift += advance.distance
-    if allowance >= costliest_pause or drift >= mm_per_metre {
+    if allowance >= costliest_pause or drift >= max(costliest_pause, mm_per_metre) {
       (allowance, drift) = (costliest_pause, 0)
     }
   }
