@@ -113,3 +113,14 @@ test "bottom work is the time on the floor, wherever the transits pause and drif
 
   expect phases.landing == down.size - 1 and phases.liftoff == down.size + 100
 }
+
+// Down to 1,000 m, stopping for some readings after every `spacing` metres.
+fn in_stages(spacing: Int, stop: Int) -> List<Int> {
+  travel(0, 1000).flat_map(metres => {
+    List.filled(if metres % spacing == 0 and metres < 1000 { stop + 1 } else { 1 }, metres)
+  })
+}
+
+test "a descent that stops for ten minutes every 50 m doesn't end at its first stop" {
+  expect depths_at_changes([0] + in_stages(50, 60) + travel(1000, 0)) == (1000, 1000)
+}
