@@ -124,3 +124,30 @@ fn in_stages(spacing: Int, stop: Int) -> List<Int> {
 test "a descent that stops for ten minutes every 50 m doesn't end at its first stop" {
   expect depths_at_changes([0] + in_stages(50, 60) + travel(1000, 0)) == (1000, 1000)
 }
+
+type Stage = Int where 1 <= it <= 40
+
+// Stops in the last stretch can't be told from work on a slope, so this only bounds where it
+// begins.
+test "however often and long a dive stops, bottom work is in its lower half" (
+  going: (Stage, u8),
+  coming: (Stage, u8),
+) {
+  (down, up) = (in_stages(going.0 * 5, going.1), in_stages(coming.0 * 5, coming.1).reversed())
+  (landing, liftoff) = depths_at_changes([0] + down + up + [0])
+  expect landing >= 500 and liftoff >= 500
+}
+
+test "bottom work is in the lower half of any track from the surface and back" (track: [(u8, u8)]) {
+  var seconds = 0, rows: List<(Int, Int)> = [(0, 0)]
+  for (wait, metres) in track + [(0, 0)] {
+    seconds += Int(wait) * Int(wait) / 64 + 1
+    rows.push((seconds, Int(metres)))
+  }
+
+  record = dive_along(rows)
+  phases = split(record)
+  for at in [phases.landing, phases.liftoff] {
+    expect 2 * record.readings[at].depth >= record.greatest_depth()
+  }
+}
