@@ -111,8 +111,9 @@ Sagami Bay keeps none. In those tests no layer is made up, and each mean is with
   Where four steps in a row are all longer than that, the shortest of them is the usual one there.
 - **The descent ends** where steady travel to new depths does. Pauses and small climbs don't end it,
   even if a pause sinks by up to 5% of the greatest depth. But a long stop within about 7% of that
-  depth counts as the start of bottom work. The ascent is found in the same way, backward. Bottom
-  work only fills metres that both of them missed.
+  depth counts as the start of bottom work, and so do long stops that close together in the
+  lower half of a dive. The descent always covers at least half of the depth. The ascent is found in
+  the same way, backward. Bottom work only fills metres that both of them missed.
 - **The lag** is a plain delay of 0 to 60 s: the one that makes descent and ascent agree best. If
   the dive can't show one, the page says why, and the switch stays off until one is chosen with the
   slider. Salinity isn't recomputed. A metre is blank for a phase if the moment one lag after

@@ -77,12 +77,27 @@ fn usual_speed(all: [Advance]) -> Int {
   0
 }
 
+fn end_of_transit(readings: [Reading], costliest_pause: Int) -> Size {
+  all = advances(readings)
+  deepest = all.last() else return 0
+  whole = Advance {
+    at: deepest.at,
+    distance: all.sum(advance => advance.distance),
+    duration: all.sum(advance => advance.duration),
+  }
+
+  end = end_of_travel(all, usual_speed(all), costliest_pause)
+  if 2 * (readings[end].depth - readings[0].depth) >= whole.distance { return end }
+
+  // Most of the depth can't be bottom work. This transit went in stages, so its pace takes them in.
+  end_of_travel(all, whole.speed(), costliest_pause)
+}
+
 // Each advance earns its distance, less what a slow transit would have covered in that time. The
 // transit ends where the total peaks. So a pause or a small climb is forgiven if the submersible
 // then travels on, and a creep down a slope is not.
-fn end_of_transit(readings: [Reading], costliest_pause: Int) -> Size {
-  all = advances(readings)
-  slowest = usual_speed(all) * slowest_transit_percent / 100
+fn end_of_travel(all: [Advance], pace: Int, costliest_pause: Int) -> Size {
+  slowest = pace * slowest_transit_percent / 100
   var score = 0, best_score = 0, best: Size = 0
 
   // A pause whose depth wanders is many small advances. They share one allowance, until travel has
