@@ -1,3 +1,4 @@
+import random
 import ../rules/dive { Water }
 import ./reader { Problem }
 
@@ -29,4 +30,69 @@ test "times that aren't in seconds are refused, and a date's mm isn't millimetre
   expect last_of(
     "time (yyyy/mm/dd hh:mm),depth,temp,sal\n2027/01/08 9:00,0,18,34\n2027/01/08 9:01,5,17,34"
   ) == expected
+}
+
+// A column has its heading and its cells in two rows.
+const wanted: [(Str, Str, Str, Str)] = [
+  ("time", "s", "0", "5"),
+  ("depth", "m", "0", "5"),
+  ("temp", "deg C", "18", "17"),
+  ("salinity", "PSU", "35", "34"),
+]
+
+const others: [Str] = [
+  "time_zone", "bottom_depth", "depth_qc", "depth (ft)", "air_temp", "temp (air)", "temp_flag",
+  "salinity_qc", "oxygen (ml/l)",
+]
+
+test "each column is found, in any order and among any others" (
+  picks: [u8],
+  styles: [u8; 4],
+  seed: u16,
+) {
+  var all: List<(Text, Text, Text)> = picks.map(pick => (Text(others[pick % 9]), "1", "2"))
+  for i, (name, unit, first, second) in wanted {
+    headings: List<Text> = [name, name.upper_ascii(), "{name} ({unit})", "{name} [{unit}]"]
+    all.push((headings[styles[i] % 4], first, second))
+  }
+
+  var rng = random.new(seed)
+  rng.shuffle(edit all)
+  separator = each(",", ";", "\t", " ")
+  rows = [all.map(it => it.0), all.map(it => it.1), all.map(it => it.2)]
+  text = rows.map(cells => cells.join(separator)).join("\n")
+  expect last_of(text) == expected and reader.read(text).record.end() == 5000
+}
+
+test "a column in another unit is refused" {
+  (at, unit) = each(
+    (0, "ms"),
+    (0, "msec"),
+    (0, "milliseconds"),
+    (0, "min"),
+    (0, "minute"),
+    (0, "hrs"),
+    (0, "days"),
+    (0, "mm:ss"),
+    (0, "min:sec"),
+    (0, "分"),
+    (1, "ft"),
+    (1, "feet, salt water"),
+    (1, "fathoms"),
+    (1, "km"),
+    (1, "cm"),
+    (1, "mm"),
+    (1, "dbar"),
+    (2, "°F"),
+    (2, "℉"),
+    (2, "deg F"),
+    (2, "Fahrenheit"),
+    (2, "K"),
+    (3, "mS/cm"),
+    (3, "%"),
+  )
+
+  var headings: List<Text> = wanted.map(it => Text(it.0))
+  headings[at] += " ({unit})"
+  expect reader.read(headings.join(each("\t", " "))) fails Problem.header(:foreign_unit(_))
 }
