@@ -25,7 +25,11 @@ A pasted dive looks like this. The dialog can fill in a longer example.
     09:00:05,5,18.00,34.60
 
 Cells are separated by commas, tabs, semicolons or spaces. With a header, in English or Japanese,
-the columns may be in any order. Depths are 0 to 12,000 m, and up to 5 m above the surface counts
+the columns may be in any order, and others are ignored. Where several have a quantity's name, as
+temp and temp_qc do, the one with just the name and its unit is read, and if none has, the dive is
+refused. So is one whose header names a well-known other unit, such as feet, dbar or mm:ss.
+
+Depths are 0 to 12,000 m, and up to 5 m above the surface counts
 as 0. A row that can't be used is left out, and so is a glitch: up to 20 readings whose depth leaps
 away from the track, by over 2 m and at over 10 m a second, and then leaps back. At an end of the
 record one leap is enough, if the track beside it has over twice as many readings. The dialog says

@@ -96,3 +96,11 @@ test "a column in another unit is refused" {
   headings[at] += " ({unit})"
   expect reader.read(headings.join(each("\t", " "))) fails Problem.header(:foreign_unit(_))
 }
+
+test "a longer name will do, unless another column could be meant" {
+  expect last_of("UTC time,local time,CTD depth,water temp,sal\n0,9,0,18,34\n5,14,5,17,34")
+    == expected
+  expect reader.read("time,depth,air temp,water temp,sal") fails Problem.header(
+    :unclear(:temperature)
+  )
+}

@@ -39,7 +39,7 @@ pub fn read(text: Str) -> Loaded {
   (rows, separator) = split(text)
   first = rows.first() else fail Problem.too_few_readings(none)
   has_header = not stamps.looks_like_time(first.cells[0])
-  layout = if has_header { read_header(first) } else { columns.usual }
+  layout = if has_header { read_header(first, separator) } else { columns.usual }
   var entries = List<Entry>(), skips = List<Skip>()
   for row in rows[if has_header { 1 } else { 0 }..] {
     whole = with_whole_time(row, layout, separator)
@@ -50,8 +50,9 @@ pub fn read(text: Str) -> Loaded {
   assemble(entries.sorted_by(entry => entry.time), skips)
 }
 
-fn read_header(row: Row) -> Columns {
-  columns.from_header(row.cells) catch problem { fail Problem.header(problem) }
+fn read_header(row: Row, separator: csv.Separator) -> Columns {
+  headings = if separator == ' ' { columns.with_units_joined(row.cells) } else { row.cells }
+  columns.from_header(headings) catch problem { fail Problem.header(problem) }
 }
 
 // Lines that start with # are blanked and not removed, so that the others keep their numbers.
@@ -191,6 +192,8 @@ pub fn Problem.sentence(self) -> Text {
   match self {
     :header(:missing(field)) =>
       "The first line names no {field.name} column. It needs time, depth, temperature and salinity."
+    :header(:unclear(field)) =>
+      "Several columns could be the {field.name}. Call the right one just “{field.name}”."
     :header(:foreign_unit(heading)) => "“{heading}” is in another unit. Use seconds, metres and °C."
     :malformed(line) => "Line {line} has a quotation mark that isn’t closed."
     :too_few_readings(none) => "A dive needs at least two readings."
