@@ -192,3 +192,20 @@ test "a dive is read as it was flown, wherever the gauge glitched and by however
 
   expect track(lines.join("\n")) == flown and read(lines.join("\n")).skips.size == count
 }
+
+test "a time of day that's 12 hours out doesn't put the end of the dive before its start" {
+  text = each(
+    "9:00:00 AM,0,9,34\n9:00:05 AM,5,9,34\n9:00:07 PM,,,,Jelly\n9:00:10 AM,10,9,34",
+    "9:00:00 AM,0,9,34\n9:00:05 PM,5,9,34\n9:00:10 AM,10,9,34",
+    "12:59:50,0,9,34\n12:59:55,5,9,34\n1:00:00,10,9,34",
+  )
+
+  // The rows with readings are in order, and go steadily down.
+  depths = (track(text) catch _ { return }).map(it => it.1)
+  expect depths == depths.sorted()
+}
+
+test "notes that follow a long dive's readings are put in the dive, and not a day later" {
+  loaded = read("08:00,0,9,34\n14:00,5,9,34\n21:00,0,9,34\n08:05,,,,Leaving\n14:00,,,,Floor")
+  expect loaded.record.notes.map(note => note.time / 60_000) == [8 * 60 + 5, 14 * 60]
+}
