@@ -209,3 +209,41 @@ test "notes that follow a long dive's readings are put in the dive, and not a da
   loaded = read("08:00,0,9,34\n14:00,5,9,34\n21:00,0,9,34\n08:05,,,,Leaving\n14:00,,,,Floor")
   expect loaded.record.notes.map(note => note.time / 60_000) == [8 * 60 + 5, 14 * 60]
 }
+
+fn on_the_clock(second: Int) -> Text {
+  "{second / 3600 % 24}:{(second / 60 % 60).zero_pad(2)}:{(second % 60).zero_pad(2)}"
+}
+
+type Hours = Int where 1 <= it <= 23
+
+// There's a reading every half hour, and a note ten seconds after each but the last.
+test "times of day are read as the times they were, wherever the notes' rows are" (
+  start: Second,
+  hours: Hours,
+  places: [u8],
+) {
+  seconds = List.filled_by(2 * hours + 1, i => start + i * 1800)
+  var lines = seconds.map(second => "{on_the_clock(second)},5,9,34")
+  for i, second in seconds[..seconds.size - 1] {
+    lines.insert(Int(places.get(i) else 0) % (lines.size + 1), "{on_the_clock(second + 10)},,,,Hi")
+  }
+
+  record = read(lines.join("\n")).record
+  expect record.readings.map(it => it.time / 1000) == seconds
+  expect record.notes.map(it => it.time / 1000 - 10) == seconds[..seconds.size - 1]
+}
+
+test "a dive whose readings' times jump by 12 hours is refused, with the line" (start: Second) {
+  (first, count) = (each(0..6), each(1..6))
+  lines = List.filled_by(6, i => {
+    "{on_the_clock(start + 60 * i + if first <= i < first + count { 43_200 } else { 0 })},5,9,34"
+  })
+
+  jump = if first == 0 { count } else { first }
+  _ = read(lines.join("\n")) catch problem {
+    expect problem.sentence().starts_with("Line {jump + 1}’s time")
+    return
+  }
+
+  panic("it was opened")
+}
