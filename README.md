@@ -38,7 +38,9 @@ what's left out before the dive is opened. A slower or longer glitch is taken fo
 Times are seconds, times of day, or dates with times. AM or PM may follow an hour from 1 to 12, in
 capitals or not, and even in the next cell. 12 AM is midnight and 12 PM is noon. A zone is ignored
 if the time has a date, or AM or PM. A row with anything else after its time, such as 午後, is left
-out. The page shows times on the 24-hour clock.
+out. A time of day goes on the day that's nearest to the reading before it, and a dive is refused if
+that's over 11 hours away, as when AM is typed for PM. A note may have a row of its own, anywhere,
+and goes on a day that puts it in the dive. The page shows times on the 24-hour clock.
 
 ## The rules, and what's proved
 

@@ -6,7 +6,7 @@ import ../rules/dive {
 }
 import ./columns { Columns, HeaderProblem }
 import ./glitches
-import ./stamps
+import ./stamps { Stamp }
 
 // A pressure gauge at the surface can read a little above it.
 const highest_surface_reading = -5 * mm_per_metre
@@ -16,6 +16,7 @@ pub type Problem =
   | malformed(line: Int)
   | too_few_readings(first_skip: Skip?)
   | too_long
+  | unclear_day(line: Int)
 
 pub table Fault | label: Str {
   time          | "its time can’t be read"
@@ -32,8 +33,7 @@ pub data Loaded { record: Dive, skips: List<Skip> }
 // A row's cells, and the line that it starts on.
 data Row { line: Int, cells: List<Text> }
 
-// The times aren't yet counted from the dive's first midnight.
-data Entry { line: Int, time: Int, sample: (Millimetres, Water)?, note: Text }
+data Entry { line: Int, stamp: Stamp, sample: (Millimetres, Water)?, note: Text }
 
 pub fn read(text: Str) -> Loaded {
   (rows, separator) = split(text)
@@ -43,11 +43,11 @@ pub fn read(text: Str) -> Loaded {
   var entries = List<Entry>(), skips = List<Skip>()
   for row in rows[if has_header { 1 } else { 0 }..] {
     whole = with_whole_time(row, layout, separator)
-    entry = read_row(whole, layout, separator, entries.last()?.time, edit skips) else continue
+    entry = read_row(whole, layout, separator, edit skips) else continue
     entries.push(entry)
   }
 
-  assemble(entries.sorted_by(entry => entry.time), skips)
+  assemble(entries, skips)
 }
 
 fn read_header(row: Row, separator: csv.Separator) -> Columns {
@@ -96,14 +96,8 @@ fn with_whole_time(take row: Row, layout: Columns, separator: csv.Separator) -> 
 }
 
 // A row's note is kept even if its numbers aren't, and a note may have a row to itself.
-fn read_row(
-  row: Row,
-  layout: Columns,
-  separator: csv.Separator,
-  previous: Int?,
-  edit skips: List<Skip>,
-) -> Entry? {
-  time = stamps.read(number_text(row, layout.time, separator), previous) else {
+fn read_row(row: Row, layout: Columns, separator: csv.Separator, edit skips: List<Skip>) -> Entry? {
+  stamp = stamps.read(number_text(row, layout.time, separator)) else {
     skips.push(Skip { line: row.line, fault: :time })
     return none
   }
@@ -120,7 +114,7 @@ fn read_row(
   }
 
   if sample is none and note.is_empty() { return none }
-  Entry { line: row.line, time, sample, note }
+  Entry { line: row.line, stamp, sample, note }
 }
 
 // Spreadsheets that separate cells with semicolons write a comma for the decimal point.
@@ -151,12 +145,44 @@ fn read_sample(depth: Str, temperature: Str, salinity: Str) -> (Millimetres, Wat
 
 fn scaled(cell: Str, parts: Int) -> Int? { ((try cell.to_float()) * F64(parts)).round().to_int() }
 
-// The entries are in order of time.
-fn assemble(entries: [Entry], take skips: List<Skip>) -> Loaded {
-  midnight = (entries.first()?.time else 0).floor_div(stamps.day) * stamps.day
-  var readings = List<Reading>(), lines = List<Int>(), notes = List<Note>()
+// Each entry's time, with any time of day put on its day. Each reading follows the one before it.
+// A note's row may be pasted anywhere, so it moves no reading, and goes in the dive if it can.
+fn times_of(entries: [Entry]) -> List<Int> {
+  var previous = entries.first()?.stamp.time else return []
+  var times = List<Int>(), of_readings = List<Int>()
   for entry in entries {
-    time = Time.of(entry.time - midnight) else fail Problem.too_long
+    if entry.sample is not none {
+      if not of_readings.is_empty() and not entry.stamp.has_clear_day(previous) {
+        fail Problem.unclear_day(entry.line)
+      }
+
+      previous = entry.stamp.near(previous)
+      of_readings.push(previous)
+    }
+
+    times.push(previous)
+  }
+
+  (some(start), some(end)) = (of_readings.min(), of_readings.max()) else return times
+  margin = min(stamps.day, end - start) / 2
+  for i, entry in entries {
+    if entry.sample is not none { continue }
+    times[i] = entry.stamp.near(times[i].clamp(start + margin, end - margin))
+
+    // A note that's 12 hours out would otherwise start the clock on the day before the dive.
+    if times[i] < start and not entry.stamp.has_clear_day(start) { times[i] += stamps.day }
+  }
+
+  times
+}
+
+fn assemble(entries: [Entry], take skips: List<Skip>) -> Loaded {
+  times = times_of(entries)
+  midnight = (times.min() else 0).floor_div(stamps.day) * stamps.day
+  var readings = List<Reading>(), lines = List<Int>(), notes = List<Note>()
+  for at in List.filled_by(times.size, i => i).sorted_by(i => times[i]) {
+    entry = entries[at]
+    time = Time.of(times[at] - midnight) else fail Problem.too_long
     if not entry.note.is_empty() { notes.push(Note { time, text: entry.note }) }
     (depth, water) = entry.sample else continue
     if readings.last()?.time == time {
@@ -198,6 +224,7 @@ pub fn Problem.sentence(self) -> Text {
     :malformed(line) => "Line {line} has a quotation mark that isn’t closed."
     :too_few_readings(none) => "A dive needs at least two readings."
     :too_few_readings(some(skip)) => "A dive needs at least two readings. {skip.sentence()}"
+    :unclear_day(line) => "Line {line}’s time is about 12 hours from the reading before it. Check AM and PM, or give dates."
     :too_long => "The times span 30 days or more, so one of them is probably mistyped."
   }
 }

@@ -194,15 +194,12 @@ test "a dive is read as it was flown, wherever the gauge glitched and by however
 }
 
 test "a time of day that's 12 hours out doesn't put the end of the dive before its start" {
-  text = each(
-    "9:00:00 AM,0,9,34\n9:00:05 AM,5,9,34\n9:00:07 PM,,,,Jelly\n9:00:10 AM,10,9,34",
-    "9:00:00 AM,0,9,34\n9:00:05 PM,5,9,34\n9:00:10 AM,10,9,34",
-    "12:59:50,0,9,34\n12:59:55,5,9,34\n1:00:00,10,9,34",
+  expect track("9:00:00 AM,0,9,34\n9:00:05 AM,5,9,34\n9:00:07 PM,,,,Jelly\n9:00:10 AM,10,9,34")
+    == [(32_400_000, 0), (32_405_000, 5000), (32_410_000, 10_000)]
+  expect read("9:00:00 AM,0,9,34\n9:00:05 PM,5,9,34\n9:00:10 AM,10,9,34") fails Problem.unclear_day(
+    2
   )
-
-  // The rows with readings are in order, and go steadily down.
-  depths = (track(text) catch _ { return }).map(it => it.1)
-  expect depths == depths.sorted()
+  expect read("12:59:50,0,9,34\n12:59:55,5,9,34\n1:00:00,10,9,34") fails Problem.unclear_day(3)
 }
 
 test "notes that follow a long dive's readings are put in the dive, and not a day later" {

@@ -7,17 +7,34 @@ pub const day = 24 * hour
 // This is more seconds than any Unix time for thousands of years, and keeps sums from overflowing.
 const most_seconds = 100_000_000_000.0
 
-// A time is a number of seconds, a time of day, or a date and a time of day. A time of day is put
-// on whichever day is nearest to `previous`, so that a dive can run past midnight.
-pub fn read(cell: Str, previous: Int?) -> Int? {
-  colon = cell.find(':') else return seconds(cell)
+// A time of day that's further than this from another is nearly as close on the day before or
+// after.
+const longest_sure_step = 11 * hour
+
+// A time of day could be on any day.
+pub data Stamp { time: Int, is_time_of_day: Bool = false }
+
+// A time is a number of seconds, a time of day, or a date and a time of day.
+pub fn read(cell: Str) -> Stamp? {
+  colon = cell.find(':') else return Stamp { time: try seconds(cell) }
   if cell.bytes[..colon].find_where(byte => byte is 'T' | ' ') is some(end) {
     date = try time.Date.parse(cell[..end].replace("/", "-"))
-    return date.day_number() * day + (try time_of_day(cell[end + 1..].trim(), is_dated: true))
+    clock = try time_of_day(cell[end + 1..].trim(), is_dated: true)
+    return Stamp { time: date.day_number() * day + clock }
   }
 
-  clock = try time_of_day(cell, is_dated: false)
-  clock + ((previous else clock) - clock + day / 2).floor_div(day) * day
+  Stamp { time: try time_of_day(cell, is_dated: false), is_time_of_day: true }
+}
+
+// A time of day is put on whichever day is nearest to `other`, so that a dive can run past
+// midnight.
+pub fn Stamp.near(self, other: Int) -> Int {
+  if not @is_time_of_day { return @time }
+  @time + (other - @time + day / 2).floor_div(day) * day
+}
+
+pub fn Stamp.has_clear_day(self, other: Int) -> Bool {
+  not @is_time_of_day or (@near(other) - other).abs() <= longest_sure_step
 }
 
 // Whether a cell is meant as a time, even if it can't be read as one.
@@ -83,16 +100,16 @@ fn seconds(cell: Str) -> Int? {
 }
 
 test "each way of writing a time is read" {
-  expect read("12.5", none) == 12_500
-  expect read("9:05", none) == 32_700_000
-  expect read("25:00:01.25", none) == day + 3_601_250
-  expect read("1970-01-03T00:00:02+09:00", none) == 2 * day + 2000
-  expect read("1970/01/03 00:01", none) == 2 * day + 60_000
+  expect read("12.5")?.time == 12_500
+  expect read("9:05")?.time == 32_700_000
+  expect read("25:00:01.25")?.time == day + 3_601_250
+  expect read("1970-01-03T00:00:02+09:00")?.time == 2 * day + 2000
+  expect read("1970/01/03 00:01")?.time == 2 * day + 60_000
 }
 
 test "12 AM is midnight, and 12 PM is noon" {
-  expect read("12:00 AM", none) == 0 and read("12:00 PM", none) == 12 * hour
-  expect read("9:00 PM", none) == 21 * hour
+  expect read("12:00 AM")?.time == 0 and read("12:00 PM")?.time == 12 * hour
+  expect read("9:00 PM")?.time == 21 * hour
 }
 
 test "a zone is ignored" {
@@ -104,16 +121,16 @@ test "a zone is ignored" {
     " America/Port-au-Prince",
     " GMT+0900 (日本標準時)",
   )
-  expect read("1970-01-01 13:00:00{zone}", none) == 13 * hour
+  expect read("1970-01-01 13:00:00{zone}")?.time == 13 * hour
 }
 
 test "a time of day goes on the nearest day" {
-  expect read("00:00:01", day - 1000) == day + 1000
-  expect read("23:59:59", day + 1000) == day - 1000
-  expect read("09:00", 17 * 3_600_000) == 9 * 3_600_000
+  expect read("00:00:01")?.near(day - 1000) == day + 1000
+  expect read("23:59:59")?.near(day + 1000) == day - 1000
+  expect read("09:00")?.near(17 * 3_600_000) == 9 * 3_600_000
 }
 
 test "what isn't a time is refused" {
   cell = each("", "noon", "9:75", "9:00:-1", "1:2:3:4", "1e300", "2027-02-30 09:00", "1:30 min")
-  expect read(cell, none) is none
+  expect read(cell) is none
 }
