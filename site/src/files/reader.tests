@@ -244,3 +244,24 @@ test "a dive whose readings' times jump by 12 hours is refused, with the line" (
 
   panic("it was opened")
 }
+
+fn notes_in(text: Str) -> List<Text> { read(text).record.notes.map(note => note.text) }
+
+test "punctuation in the first note doesn't get a dive refused" {
+  expect notes_in("0,0,9,34,Checks done; vents open; diving\n5,5,9,34")
+    == ["Checks done; vents open; diving"]
+  expect notes_in("0 0 9 34 Checks done, vents open, diving\n5 5 9 34")
+    == ["Checks done, vents open, diving"]
+}
+
+test "a note keeps its own punctuation" {
+  expect notes_in("0,0,9,34,Floor at 1,200 m\n5,5,9,34") == ["Floor at 1,200 m"]
+  expect notes_in("0;0;9;34;Jelly; red\n5;5;9;34") == ["Jelly; red"]
+}
+
+test "a quotation mark that isn't closed can't take in the readings below it" {
+  expect read(
+    "0,0,9,34,\"Big one\n5,5,9,34\n10,9,9,34,It is 6\"\n15,12,9,34"
+  ) fails Problem.malformed(1)
+  expect notes_in("0,0,9,34,\"Big one,\nand red\"\n5,5,9,34") == ["Big one,\nand red"]
+}

@@ -23,3 +23,9 @@ test "a note can't run as a formula" {
   loaded = reader.read("0,0,9,34,=1+1\n5,5,9,34")
   expect record(loaded.record).contains("'=1+1")
 }
+
+test "a note that was marked for a spreadsheet reads back as it was" {
+  written =
+    reader.read("0,0,9,34,{each("=1+1", "-2 °C at the vent", "@pilot look left")}\n5,5,9,34").record
+  expect reader.read(record(written)).record.notes == written.notes
+}
