@@ -265,3 +265,38 @@ test "a quotation mark that isn't closed can't take in the readings below it" {
   ) fails Problem.malformed(1)
   expect notes_in("0,0,9,34,\"Big one,\nand red\"\n5,5,9,34") == ["Big one,\nand red"]
 }
+
+const note_pieces: [Str] = [
+  "jelly",
+  "1,200",
+  ", red",
+  "; big",
+  ";",
+  " and",
+  ` said "look"`,
+  `, "look"`,
+  ` 6"`,
+  "クラゲ",
+  " #2",
+]
+
+test "each note is read as it was typed, and changes no reading" (picks: [[u8]; 3]) {
+  (separator, has_header) = (each(",", ";", "\t", " "), each(true, false))
+  notes = picks.map(chosen => "A" + chosen.map(pick => note_pieces[pick % 11]).join("") + ".")
+  var rows: List<List<Text>> = List.filled_by(3, i => ["{i}", "{i}", "9", "34", notes[i]])
+  if has_header { rows.insert(0, ["time", "depth", "temp", "sal", "note"]) }
+  text = rows.map(cells => cells.join(separator)).join("\n")
+  expect track(text) == [(0, 0), (1000, 1000), (2000, 2000)]
+  expect notes_in(text) == notes
+}
+
+test "wherever quotation marks are, every reading is kept or the dive is refused" (picks: [u8; 5]) {
+  (separator, notes) = (each(",", ";", "\t", " "), ["", `"`, `"Oh`, `6"`, `"Oh"`, `Oh, "no`])
+  lines = List.filled_by(5, i => ["{i}", "{i}", "9", "34", notes[picks[i] % 6]].join(separator))
+  loaded = read(lines.join("\n")) catch problem {
+    expect problem is :malformed(_)
+    return
+  }
+
+  expect loaded.record.readings.size == 5
+}
