@@ -35,6 +35,9 @@ away from the track, by over 2 m and at over 10 m a second, and then leaps back.
 record one leap is enough, if the track beside it has over twice as many readings. The dialog says
 what's left out before the dive is opened. A slower or longer glitch is taken for the track.
 
+A note in the last column may have separators in it. One that's quoted may run over several lines,
+but the dive is refused if one of them looks like a reading.
+
 Times are seconds, times of day, or dates with times. AM or PM may follow an hour from 1 to 12, in
 capitals or not, and even in the next cell. 12 AM is midnight and 12 PM is noon. A zone is ignored
 if the time has a date, or AM or PM. A row with anything else after its time, such as 午後, is left

@@ -30,8 +30,8 @@ pub table Fault | label: Str {
 pub data Skip { line: Int, fault: Fault }
 pub data Loaded { record: Dive, skips: List<Skip> }
 
-// A row's cells, and the line that it starts on.
-data Row { line: Int, cells: List<Text> }
+// A row's cells, the line that it starts on, and its text as it was written.
+data Row { line: Int, cells: List<Text>, text: Text }
 
 data Entry { line: Int, stamp: Stamp, sample: (Millimetres, Water)?, note: Text }
 
@@ -68,17 +68,39 @@ fn split(text: Str) -> (List<Row>, csv.Separator) {
   var reader = csv.reader(repaired, separator), rows = List<Row>()
   while reader.next() catch problem { fail Problem.malformed(problem.line) } {
     cells = reader.row.map(cell => Text(cell.trim()))
-    if cells.any(cell => not cell.is_empty()) { rows.push(Row { line: reader.line, cells }) }
+    if cells.all(cell => cell.is_empty()) { continue }
+    breaks = reader.row.sum(cell => cell.bytes.count(byte => byte == '\n'))
+    written = tidy[reader.line - 1..reader.line + breaks]
+
+    // A quoted note may have several lines, but one that takes in a reading wasn't meant to.
+    if written[1..].any(line => has_measurements(line, separator)) {
+      fail Problem.malformed(reader.line)
+    }
+
+    rows.push(Row { line: reader.line, cells, text: written.join("\n") })
   }
 
   (rows, separator)
 }
 
-// The first line decides. Commas come last, since they may also be decimal points.
+// The first line decides. Commas come last, since they may also be decimal points. If it's a
+// reading its note may have any of them, so then it's the one that follows the time.
 fn separator_of(lines: [Text]) -> csv.Separator {
   first = lines.first_where(line => not line.is_empty()) else return ','
-  candidates: [csv.Separator] = ['\t', ';', ',']
-  candidates.first_where(mark => first.bytes.count(byte => byte == mark) >= 2) else ' '
+  candidates: [csv.Separator] = ['\t', ';', ',', ' ']
+  marks = candidates.filter(mark => first.bytes.count(byte => byte == mark) >= 2)
+  marks.first_where(mark => is_entry(first, mark)) else (marks.first() else ' ')
+}
+
+// Spaces may be part of a time, and can't leave a note on a row by itself.
+fn is_entry(line: Str, separator: csv.Separator) -> Bool {
+  if separator == ' ' and not has_measurements(line, separator) { return false }
+  stamps.read(with_points(line.trim().cut(separator).0.trim(), separator)) is not none
+}
+
+fn has_measurements(line: Str, separator: csv.Separator) -> Bool {
+  cells = line.split(separator).list()
+  cells.count(cell => with_points(cell.trim(), separator).to_float() is not none) >= 3
 }
 
 fn single_spaced(line: Str) -> Text {
@@ -117,19 +139,28 @@ fn read_row(row: Row, layout: Columns, separator: csv.Separator, edit skips: Lis
   Entry { line: row.line, stamp, sample, note }
 }
 
-// Spreadsheets that separate cells with semicolons write a comma for the decimal point.
 fn number_text(row: Row, at: Size, separator: csv.Separator) -> Text {
-  cell = row.cells.get(at) else return ""
+  with_points(row.cells.get(at) else return "", separator)
+}
+
+// Spreadsheets that separate cells with semicolons write a comma for the decimal point.
+fn with_points(cell: Str, separator: csv.Separator) -> Text {
   if separator == ';' { cell.replace(",", ".") } else { cell }
 }
 
-// A note in the last column may have separators in it, without being quoted.
+// A note in the last column may have separators in it, without being quoted. It's then the rest of
+// the row as it was written.
 fn note_of(row: Row, layout: Columns, separator: csv.Separator) -> Text {
   at = layout.note else return ""
-  if at + 1 < layout.count or at >= row.cells.size { return row.cells.get(at) else "" }
-  row.cells[at..]
-    .filter(cell => not cell.is_empty())
-    .join(if separator == ',' { ", " } else { " " })
+  cell = row.cells.get(at) else return ""
+  if at + 1 < layout.count or row.cells[at + 1..].all(later => later.is_empty()) {
+    return csv.unescape_formula(cell)
+  }
+
+  inside_cells = row.cells[..at].sum(before => before.bytes.count(byte => byte == separator))
+  parts = row.text.split(separator).list()[at + inside_cells..]
+  filled = List.filled_by(parts.size, i => i).filter(i => not parts[i].trim().is_empty())
+  parts[filled[0]..=filled[filled.size - 1]].join("{Char(separator)}").trim()
 }
 
 fn read_sample(depth: Str, temperature: Str, salinity: Str) -> (Millimetres, Water) {

@@ -300,3 +300,33 @@ test "wherever quotation marks are, every reading is kept or the dive is refused
 
   expect loaded.record.readings.size == 5
 }
+
+test "a note's place in its row allows for quoted cells, AM or PM, and empty cells" {
+  text = each(
+    "ship,time,depth,temp,sal,note\n\"Yokosuka, JP\",0,0,9,34,Red, big,,\n,5,5,9,34",
+    "1:00:00 PM 0 9 34 Red, big\n1:00:05 PM 5 9 34",
+    "0, 0, 9, 34, , Red, big\n5, 5, 9, 34",
+    "0\t0\t9\t34\tRed, big\t\t\n5\t5\t9\t34",
+  )
+
+  expect notes_in(text) == ["Red, big"]
+}
+
+test "no mix of separators, quotation marks and line breaks makes the reader panic" (
+  picks: [[u8]],
+) {
+  pieces = `,|;| |"|""|#|PM|7|x`.split('|').list() + ["\t", "\n", "\r", "\u{feff}", "\u{a0}"]
+  separator = each(",", ";", "\t", " ")
+  lines = picks.map(chosen => {
+    note = chosen[..min(chosen.size, 6)].map(pick => pieces[pick % 14]).join("")
+    ["5", "9", "34", note].join(separator)
+  })
+
+  for line in lines {
+    _ = read("0{separator}{line}\n1{separator}{lines[0]}") catch _ { continue }
+  }
+}
+
+test "a last cell that only looks blank doesn't make the reader panic" {
+  expect track("0,5,9,34,,\u{feff}\n1,6,9,34,,\u{a0}") == [(0, 5000), (1000, 6000)]
+}
