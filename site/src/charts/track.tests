@@ -16,3 +16,9 @@ test "a sensor's line is drawn from that sensor" {
   expect path(record, :water(:temperature), 0, 10_000, seconds, metres) == "M0.0 20.0h0L10.0 19.5"
   expect path(record, :water(:salinity), 0, 4000, seconds, metres) == "M0.0 34.0h0L4.0 34.0"
 }
+
+test "a reading between two gaps is drawn as a dot" {
+  record = dive_along([(0, 0), (120, 84), (240, 0)])
+  expect path(record, :depth, 0, 240_000, seconds, metres) == "M0.0 0.0h0M120.0 84.0h0M240.0 0.0h0"
+  expect path(record, :depth, 1000, 120_000, seconds, metres) == "M120.0 84.0h0"
+}
