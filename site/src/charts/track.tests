@@ -22,3 +22,20 @@ test "a reading between two gaps is drawn as a dot" {
   expect path(record, :depth, 0, 240_000, seconds, metres) == "M0.0 0.0h0M120.0 84.0h0M240.0 0.0h0"
   expect path(record, :depth, 1000, 120_000, seconds, metres) == "M120.0 84.0h0"
 }
+
+test "every reading is drawn, and joined to the last unless there's a gap" (depths: [u8]) {
+  if depths.size < 2 { return }
+  record = dive_along(List.filled_by(depths.size, i => (i * 10, Int(depths[i]))))
+  whole = Axis {
+    span: Span { from: 0.0, to: F64(record.end()) },
+    start: 0.0,
+    length: F64(record.end()) / 1000.0,
+  }
+
+  expected = List.filled_by(depths.size, i => {
+    point = "{i * 10}.0 {depths[i]}.0"
+    if i == 0 or record.is_gap(i - 1) { "M{point}h0" } else { "L{point}" }
+  })
+
+  expect path(record, :depth, 0, record.end(), whole, metres) == expected.join("")
+}
