@@ -31,24 +31,26 @@ pub fn fit(record: Dive, channel: Channel, times: Span) -> Span {
   }
 }
 
-// The part of a channel from one time to another that's in view. It breaks at each gap.
+// The part of a channel from one time to another that's in view. It breaks at each gap, so a
+// reading between two gaps is a dot.
 pub fn path(record: Dive, channel: Channel, from: Int, to: Int, times: Axis, values: Axis) -> Text {
   start = max(from, times.span.from.floor().to_int_clamped())
   end = min(to, times.span.to.ceil().to_int_clamped())
   if start > end { return "" }
 
   var line = Pen()
-  for step in record.step_at(start)..=record.step_at(end) {
-    if record.is_gap(step) {
-      line.lift()
-      continue
+  for at in record.step_at(start)..record.readings.size {
+    if at > 0 and record.is_gap(at - 1) { line.lift() }
+    reading = record.readings[at]
+    time = Int(reading.time).clamp(start, end)
+
+    // The line is cut at `start` and `end`, either of which may be in a gap.
+    shown: Reading? = if time == reading.time { reading } else { record.reading_at(time) }
+    if shown is some(point) {
+      line.draw_to(times.pixel(F64(time)), values.pixel(channel.value(point)))
     }
 
-    for reading in record.readings[step..=step + 1] {
-      time = Int(reading.time).clamp(start, end)
-      shown = if time == reading.time { reading } else { record.reading_at(time) else continue }
-      line.draw_to(times.pixel(F64(time)), values.pixel(channel.value(shown)))
-    }
+    if reading.time >= end { break }
   }
 
   line.finish()
