@@ -88,3 +88,14 @@ test "an hour that can't go with AM or PM is reported" {
     "Line 3 is left out, as its time can’t be read.",
   ]
 }
+
+test "opening a file doesn't erase what was typed" {
+  tab = open_tab("/")
+  tab.add_file("dive-1500.csv", "text/csv", example.text().bytes)
+  tab.click("Paste a dive")
+  tab.paste("Dive record", "0,1,9,34,Half done")
+  tab.drop_files(css(".drop-zone"), ["dive-1500.csv"])
+  tab.click("Open dive")
+  tab.click("Paste a dive")
+  expect tab.value("Dive record") == "0,1,9,34,Half done"
+}
