@@ -99,3 +99,32 @@ test "opening a file doesn't erase what was typed" {
   tab.click("Paste a dive")
   expect tab.value("Dive record") == "0,1,9,34,Half done"
 }
+
+test "a draft lasts until it's opened, whatever else is done in the dialog" {
+  set_time_limit(120s)
+  tab = open_tab("/")
+  tab.add_file("photo.jpg", "image/jpeg", [255, 216, 255])
+  tab.add_file("dive-1500.csv", "text/csv", example.text().bytes)
+  draft = "0,0,9,34\n10,20,9,34"
+  tab.click("Paste a dive")
+  tab.paste("Dive record", draft)
+  ways_out: [(Str?, Str)] = [
+    (none, "Cancel"),
+    ("photo.jpg", "Cancel"),
+    ("dive-1500.csv", "Cancel"),
+    ("dive-1500.csv", "Open dive"),
+  ]
+
+  for (name, button) in ways_out {
+    if name is some(dropped) { tab.drop_files(css(".drop-zone"), [dropped]) }
+    tab.click(button)
+    tab.click("Paste a dive")
+    if tab.is_visible("Remove file") { tab.click("Remove file") }
+    expect tab.value("Dive record") == draft
+  }
+
+  tab.click("Open dive")
+  expect tab.texts(css(".summary dd")).first() == "20 m"
+  tab.click("Paste a dive")
+  expect tab.value("Dive record") == ""
+}
