@@ -51,7 +51,7 @@ pub view OpenDialog(on.close) {
     opening.open_own(@file?.0 else "Pasted dive", loaded.record)
 
     // A dive that was left in the box would be mixed up with the next one pasted there.
-    @typed = ""
+    if @file is none { @typed = "" }
     forget_file()
     on.close()
   }
