@@ -21,7 +21,8 @@ pub fn fit(record: Dive, channel: Channel, times: Span) -> Span {
   last = record.step_at(times.to.to_int_clamped()) + 1
   values = record.readings[first..=last].map(reading => channel.value(reading))
   narrowest = if channel is :water(sensor) { sensor.narrowest } else { 10.0 }
-  fitted = Span.around(values.min() else 0.0, values.max() else 0.0, 0.07, narrowest)
+  (some(least), some(most)) = (values.min(), values.max()) else panic("a step has two readings")
+  fitted = Span.around(least, most, 0.07, narrowest)
 
   // There's no need for much room above the surface.
   if channel == :depth {

@@ -25,8 +25,8 @@ pub fn find(column: [Water?], criteria: Criteria) -> Layers {
 
   var all = List<Layer>()
   for depths in layer_search.propose(column, criteria) {
-    if all.any(above => above.depths.bottom >= depths.top) { continue }
-    if measure(column, criteria, depths) is some(layer) { all.push(layer) }
+    if all.any(above => above.depths.bottom >= depths.top) { panic("layers are proposed in order") }
+    all.push(measure(column, criteria, depths) else panic("a layer that's proposed is sound"))
   }
 
   Layers { all }
