@@ -92,3 +92,16 @@ test "with the wrong lag, a hover counts no more for lasting longer than that la
   expect Findings(long, source, chosen * 1000, Criteria {})
     == Findings(brief, source, chosen * 1000, Criteria {})
 }
+
+// The dive goes at a metre a second. A lag that's too short leaves the thermometer still reporting
+// the hover in the metres after it, and one that's too long reads into it from the metres before.
+test "a hover's temperature only gets into as many metres as the lag is wrong by" (
+  delay: Delay,
+  chosen: Delay,
+) {
+  study = dive_with(Hover { at: 40, seconds: 600, water: odd_water }, delay)
+  for metre, water in study.column(:descent, chosen * 1000) {
+    is_misread = 40 - (chosen - delay) < metre <= 40 or 40 < metre <= 40 + (delay - chosen)
+    expect (water?.temperature == odd_water.temperature) == is_misread
+  }
+}
