@@ -21,6 +21,13 @@ pub fn find(record: Dive, depths: Band) -> List<Visit> {
     }
   }
 
+  // Nor is a pass right through it. And no visit is made up from a step that stays on one side.
+  claim every step in 0..record.step_count() {
+    (from, to) = (record.readings[step].depth, record.readings[step + 1].depth)
+    is_clear = max(from, to) < depths.top * 1000 or min(from, to) > depths.bottom * 1000
+    is_clear != (any visit in result { visit.first_step <= step <= visit.last_step })
+  }
+
   // Each visit is one whole stay, with the times at which it crossed the band's edges.
   claim every visit in result { is_whole_stay(record, depths, visit) }
 
