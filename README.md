@@ -9,6 +9,26 @@ are experimental, and it has only been tried in Chromium.
     stet test           # most page tests need Chromium
     stet release        # writes the site to site/dist
 
+## Open questions for the owner
+
+1. **Should bottom work stand in for a descent that ended early?** A long stop within about 7% of
+   the bottom ends the descent, and the metres below it then have only the ascent's water. If the
+   two ways differ by over half a spread, that leaves a step that can lose the bottom layer from the
+   whole dive, with no warning. A gap in one way does the same. Averaging in bottom work's first
+   pass would close the first case, but not the second.
+2. **Is a wrong lag allowed to give a hover weight?** It does, in as many metres as the lag is wrong
+   by, and switching the correction off is a wrong lag. The alternative is to blank the metres round
+   each hover, or to take the means with the estimate whatever the slider says.
+3. **Is a plain delay the right correction?** It loses layers with a thermometer that relaxes, and
+   water that rose 10 m during a dive at 0.7 m a second is reported as a lag of 7 s. The
+   alternatives are an inverse filter, and to match temperature against salinity.
+4. **Should layers use potential temperature?** Pressure warms mixed water by about 0.012 °C in each
+   100 m at 5,000 m, so a layer there that's 50 m thick is found, and one of 200 m isn't.
+5. **Should steps of over 50 m be filled in?** They're gaps, so a dive that's logged every two
+   minutes has a blank profile, and only dots on the timeline.
+6. **Should more be kept?** Opening a second dive of your own replaces the first, and a reload
+   forgets it. Neither asks first.
+
 ## Using it
 
 - Pick one of three simulated dives, whose measurements and notes are invented, or paste your own.
@@ -16,6 +36,8 @@ are experimental, and it has only been tried in Chromium.
 - Drag in the profile, click a layer or type two depths to select a band. Every visit to it is
   highlighted on the timeline, and listed with its times and the crew's notes.
 - Switch the lag's correction off to see descent and ascent part, or try another lag with the slider.
+- Point at either chart to read it out. From the keyboard, select a band of one depth, or download
+  the record for a moment's readings.
 - Download the layers, the visits, the profile or the record as CSV. Nothing is kept after a reload.
 
 A pasted dive looks like this. The dialog can fill in a longer example.
@@ -24,16 +46,17 @@ A pasted dive looks like this. The dialog can fill in a longer example.
     09:00:00,0,18.00,34.60,Leaving the surface
     09:00:05,5,18.00,34.60
 
-Cells are separated by commas, tabs, semicolons or spaces. With a header, in English or Japanese,
-the columns may be in any order, and others are ignored. Where several have a quantity's name, as
-temp and temp_qc do, the one with just the name and its unit is read, and if none has, the dive is
-refused. So is one whose header names a well-known other unit, such as feet, dbar or mm:ss.
+A file has to be in UTF-8. Cells are separated by commas, tabs, semicolons or spaces, though between
+spaces a date needs a heading of its own. With a header, in English or Japanese, the columns may be
+in any order, and others are ignored. Where several have a quantity's name, as temp and temp_qc do,
+the one with just the name and its unit is read, and if none has, the dive is refused. So is one
+whose header names a well-known other unit, such as feet, dbar or mm:ss.
 
-Depths are 0 to 12,000 m, and up to 5 m above the surface counts
-as 0. A row that can't be used is left out, and so is a glitch: up to 20 readings whose depth leaps
-away from the track, by over 2 m and at over 10 m a second, and then leaps back. At an end of the
-record one leap is enough, if the track beside it has over twice as many readings. The dialog says
-what's left out before the dive is opened. A slower or longer glitch is taken for the track.
+Depths are 0 to 12,000 m, and up to 5 m above the surface counts as 0. A row that can't be used is
+left out, and so is a glitch: up to 20 readings whose depth leaps away from the track, by over 2 m
+and at over 10 m a second, and then leaps back. At an end of the record one leap is enough, if the
+track beside it has over twice as many readings. The dialog says what's left out before the dive is
+opened. A slower or longer glitch is taken for the track.
 
 A note in the last column may have separators in it. One that's quoted may run over several lines,
 but the dive is refused if one of them looks like a reading.
@@ -69,9 +92,10 @@ longer, leaves the gaps, the phases, the lag's estimate and the layers as they w
 A long stop near the bottom does change the phases, as described below.
 
 The first moments of a hover are read, since a late thermometer is then still reporting the way
-there. So **a lag that's set too long gives the hover's temperature to the metres just before it:**
-ten seconds too long, at a metre a second, is ten metres. It's tested that a hover which outlasts
-the lag counts no more for being longer still.
+there. So **with a wrong lag, a hover does get extra weight.** One that's too long gives its
+temperature to the metres just before it, and one that's too short, or switched off, to those just
+after. Ten seconds, at a metre a second, is ten metres. It's tested that it gets into no more than
+that, and that a hover which outlasts the lag counts no more for being longer still.
 
 **Layers stay in depth order without overlapping.** That's proved of every list of layers. The
 search for layers isn't proved. What it proposes is checked on every call, and each layer that's
@@ -91,14 +115,14 @@ proved that:
 **Depths never visited stay blank.** It's proved that a profile has water at a metre, and that a
 layer or a boundary takes it in, only if a recorded step passed through it, whatever the lag. With
 no lag, the whole dive is proved to fill in every such metre. With one, a phase is proved to lose a
-metre only if the record is missing one lag after it got there. Which steps count as gaps, and that
-the drawing breaks at a blank, are only tested.
+metre only if the record is missing one lag after it got there. Which readings are glitches, which
+steps count as gaps, and that the drawing breaks at a blank, are only tested.
 
 **Every visit to a selected band is listed once, with its entry and exit times.** It's proved that
-each step that touches the band is in exactly one visit, that a visit is one whole stay, and that
-its times are those at which the track crosses the band's edges, to the millisecond. Each visit is
-proved to get one row, with its times and just the notes that were written during it. The rest of a
-row, the printing of its times and the highlights are only tested.
+each step that touches the band is in exactly one visit and no other step is in any, that a visit is
+one whole stay, and that its times are those at which the track crosses the band's edges, to the
+millisecond. Each visit is proved to get one row, with its times and just the notes that were
+written during it. The rest of a row, the printing of its times and the highlights are only tested.
 
 The phases, the lag's estimate, reading and writing files, and all that's drawn are only tested. The
 simulator knows the lag and the layers that it put in, and a test finds them again. Page tests read
@@ -120,9 +144,9 @@ Sagami Bay keeps none. In those tests no layer is made up, and each mean is with
   Where four steps in a row are all longer than that, the shortest of them is the usual one there.
 - **The descent ends** where steady travel to new depths does. Pauses and small climbs don't end it,
   even if a pause sinks by up to 5% of the greatest depth. But a long stop within about 7% of that
-  depth counts as the start of bottom work, and so do long stops that close together in the
-  lower half of a dive. The descent always covers at least half of the depth. The ascent is found in
-  the same way, backward. Bottom work only fills metres that both of them missed.
+  depth counts as the start of bottom work, and so do long stops in a row that are less than that
+  apart, in the lower half of a dive. The descent always covers at least half of the depth. The
+  ascent is found in the same way, backward. Bottom work only fills metres that both of them missed.
 - **The lag** is a plain delay of 0 to 60 s: the one that makes descent and ascent agree best. If
   the dive can't show one, the page says why, and the switch stays off until one is chosen with the
   slider. Salinity isn't recomputed. A metre is blank for a phase if the moment one lag after
