@@ -1,5 +1,6 @@
 // Builds a dive to the floor and back at a metre a second, with a reading every second. It spends 30
 // minutes on the floor, and a last minute at the surface.
+import random
 import ./band { Band }
 import ./dive { Dive, Reading, Water }
 import ./helpers { dive_of }
@@ -8,14 +9,17 @@ import ./helpers { dive_of }
 pub data Way { stop: Int? = none, gaps: List<Band> = [] }
 
 // The ocean has the water at each metre. From the middle of the time on the floor, the sensors read
-// `warmer` and `saltier`. The thermometer is `delay` seconds late.
+// `warmer` and `saltier`, and the water has `risen` so many metres. The thermometer is `delay`
+// seconds late, and has a range of `noise`.
 pub data RoundTrip {
   ocean: List<Water>,
   down: Way = Way {},
   up: Way = Way {},
   warmer: Int = 0,
   saltier: Int = 0,
+  risen: Int = 0,
   delay: Int = 0,
+  noise: Int = 0,
 }
 
 pub fn gap(top: Int, bottom: Int) -> Way { Way { gaps: [Band { top, bottom }] } }
@@ -31,16 +35,19 @@ pub fn RoundTrip.record(self) -> Dive {
   floor = @ocean.size - 1
   (down, up) = (@down.depths(floor), @up.depths(floor).reversed())
   track = down + List.filled(1799, floor) + up + List.filled(60, 0)
-  var readings = List<Reading>()
-  for second, metre in track {
-    (way, warmer, saltier) =
-      if second < down.size + 899 { (@down, 0, 0) } else { (@up, @warmer, @saltier) }
-    if way.gaps.any(it => it.top < metre < it.bottom) { continue }
-    water = Water {
-      temperature: @ocean[track[max(second - @delay, 0)]].temperature + warmer,
-      salinity: @ocean[metre].salinity + saltier,
-    }
+  turn = down.size + 899
+  waters = List.filled_by(track.size, second => {
+    if second < turn { return @ocean[track[second]] }
+    water = @ocean[(track[second] + @risen).clamp(0, floor)]
+    Water { temperature: water.temperature + @warmer, salinity: water.salinity + @saltier }
+  })
 
+  var readings = List<Reading>(), rng = random.new(@warmer)
+  for second, metre in track {
+    temperature = waters[max(second - @delay, 0)].temperature + rng.below(@noise + 1)
+    way = if second < turn { @down } else { @up }
+    if way.gaps.any(it => it.top < metre < it.bottom) { continue }
+    water = Water { ..waters[second], temperature }
     readings.push(Reading { time: second * 1000, depth: metre * 1000, water })
   }
 
