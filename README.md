@@ -11,22 +11,17 @@ are experimental, and it has only been tried in Chromium.
 
 ## Open questions for the owner
 
-1. **Should bottom work stand in for a descent that ended early?** A long stop within about 7% of
-   the bottom ends the descent, and the metres below it then have only the ascent's water. If the
-   two ways differ by over half a spread, that leaves a step that can lose the bottom layer from the
-   whole dive, with no warning. A gap in one way does the same. Averaging in bottom work's first
-   pass would close the first case, but not the second.
-2. **Is a wrong lag allowed to give a hover weight?** It does, in as many metres as the lag is wrong
+1. **Is a wrong lag allowed to give a hover weight?** It does, in as many metres as the lag is wrong
    by, and switching the correction off is a wrong lag. The alternative is to blank the metres round
    each hover, or to take the means with the estimate whatever the slider says.
-3. **Is a plain delay the right correction?** It loses layers with a thermometer that relaxes, and
+2. **Is a plain delay the right correction?** It loses layers with a thermometer that relaxes, and
    water that rose 10 m during a dive at 0.7 m a second is reported as a lag of 7 s. The
    alternatives are an inverse filter, and to match temperature against salinity.
-4. **Should layers use potential temperature?** Pressure warms mixed water by about 0.012 °C in each
+3. **Should layers use potential temperature?** Pressure warms mixed water by about 0.012 °C in each
    100 m at 5,000 m, so a layer there that's 50 m thick is found, and one of 200 m isn't.
-5. **Should steps of over 50 m be filled in?** They're gaps, so a dive that's logged every two
+4. **Should steps of over 50 m be filled in?** They're gaps, so a dive that's logged every two
    minutes has a blank profile, and only dots on the timeline.
-6. **Should more be kept?** Opening a second dive of your own replaces the first, and a reload
+5. **Should more be kept?** Opening a second dive of your own replaces the first, and a reload
    forgets it. Neither asks first.
 
 ## Using it
@@ -104,13 +99,20 @@ has no trend, and that the search finds the layers that are there, is only teste
 level water with edges of any shape, and slopes of any gradient. Of the layers that it finds, it's
 proved that:
 
-- In the whole dive, one is left out just when descent's and ascent's means over it are more than a
-  spread apart, and each one that's left out is counted. From one way alone, none is left out.
+- In the whole dive, one is left out only if descent's and ascent's means, over the metres of it
+  that both measured, are more than a spread apart. If both measured all of it, it always is then.
+  If they didn't, telling level water from an edge is only tested. Each one that's left out is
+  counted. From one way alone, none is left out.
 - Two neighbours have a boundary just when they're within 20 m, have no blank metre between them,
   and have means that are more than a spread apart. It's listed once, runs from the bottom of one to
   the top of the other, and gives the lower one's means less the upper's.
 - The rows of the table and the download have the layers' depths and means, in order, and each
   boundary's depths and changes under its upper layer.
+
+**A stop or a gap in one way doesn't lose a layer that the two ways agree on, or make one up.**
+That's only tested. The tests draw level water and slopes, in either sensor, with the ways any
+distance apart and stretches missed by either. Others add stops, noise and edges that moved. Its
+limits are under "A stretch that one way missed", below.
 
 **Depths never visited stay blank.** It's proved that a profile has water at a metre, and that a
 layer or a boundary takes it in, only if a recorded step passed through it, whatever the lag. With
@@ -147,6 +149,7 @@ Sagami Bay keeps none. In those tests no layer is made up, and each mean is with
   depth counts as the start of bottom work, and so do long stops in a row that are less than that
   apart, in the lower half of a dive. The descent always covers at least half of the depth. The
   ascent is found in the same way, backward. Bottom work only fills metres that both of them missed.
+  It doesn't stand in for one that's missing, as it may be in a vent's plume.
 - **The lag** is a plain delay of 0 to 60 s: the one that makes descent and ascent agree best. If
   the dive can't show one, the page says why, and the switch stays off until one is chosen with the
   slider. Salinity isn't recomputed. A metre is blank for a phase if the moment one lag after
@@ -166,6 +169,18 @@ Sagami Bay keeps none. In those tests no layer is made up, and each mean is with
   round it, to within the noise. That can lose a layer whose edges are gentle beside its noise.
   Where the noise is as large as a spread, a few metres of a slope can pass for a thin layer, and so
   can readings that were rounded to a spread or more. Choose spreads that are well above both.
+- **A stretch that one way missed** has the other's water, so the whole dive's profile has a step at
+  each end of it if they read apart. Layers are looked for with those steps taken out. Their spreads
+  and means are those of the profile as it is, so a layer may give up some of an edge, and is cut if
+  the steps and its noise together are over a spread. One way alone is noisier, and has all of any
+  lag or movement of the water. So there a layer may end a few metres from where both would put it,
+  and one that's thin or barely level enough may be lost. The steps stay in if taking them out needs
+  more than a sensor's whole scale, as it may with salinities from 0 to 50.
+- **The two ways disagree** about a layer that one partly missed if their means over the rest are
+  more than a spread apart, and they're that far apart on most of the level water that both
+  measured, or in over 20 m. It takes three metres in a row to show level water. Such a layer gets
+  one warning, and the missed part isn't listed. A disagreement that's over within 10 m of the
+  missed stretch is taken for a step that moved.
 - **A scale** has at least two numbers, even on a phone. **A list** says when more of it is below.
 - **Hours** keep counting past midnight, as in 25:10:00.
 

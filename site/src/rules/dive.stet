@@ -8,6 +8,9 @@ pub const longest_lag = 60_000
 
 // Temperature and salinity are counted in ten-thousandths.
 pub const parts_per_unit = 10_000
+pub const coldest = -5 * parts_per_unit
+pub const hottest = 60 * parts_per_unit
+pub const saltiest = 50 * parts_per_unit
 
 // Two readings that are further apart than this say nothing about the water between them.
 pub const longest_stride = 50 * mm_per_metre
@@ -21,8 +24,8 @@ const steps_in_a_rate = 4
 // Milliseconds since the record's clock read zero.
 pub type Time = Int where 0 <= it <= latest_time
 pub type Millimetres = Int where 0 <= it <= deepest_metre * mm_per_metre
-pub type Temperature = Int where -5 * parts_per_unit <= it <= 60 * parts_per_unit
-pub type Salinity = Int where 0 <= it <= 50 * parts_per_unit
+pub type Temperature = Int where coldest <= it <= hottest
+pub type Salinity = Int where 0 <= it <= saltiest
 
 // How many milliseconds late a thermometer is.
 pub type Lag = Int where 0 <= it <= longest_lag

@@ -5,7 +5,9 @@ import ./dive { Lag, Water }
 import ./layers { Boundary, Layer, Layers }
 import ./mixing { Criteria }
 import ./profile
+import ./seams { Profiles }
 import ./survey { Source, Survey }
+import ./whole_dive
 
 pub type Findings {
   pub readonly descent: List<Water?>,
@@ -38,20 +40,26 @@ pub fn Findings.new(study: Survey, source: Source, lag: Lag, criteria: Criteria)
   claim every boundary in result.boundaries { was_all_visited(study, boundary.depths) }
 
   // A layer that was found is listed unless the two ways dispute it, and then it's counted.
-  spec all = layers.find(result.column, criteria).all
-  claim result.disputed_count == all.size - result.mixed.all.size
   claim if source == :whole_dive {
-    result.mixed.all == all.filter(
-      layer => not layers.is_disputed(result.descent, result.ascent, layer.depths, criteria)
-    )
+    (down, up) = (result.descent, result.ascent)
+    all = whole_dive.propose(Profiles { whole: result.column, down, up }, criteria)
+    result.mixed.all.map(layer => layer.depths)
+        == all.filter(depths => not layers.is_disputed(down, up, depths, criteria))
+      and result.disputed_count == all.size - result.mixed.all.size
   } else {
-    result.mixed.all == all
+    result.mixed.all == layers.find(result.column, criteria).all and result.disputed_count == 0
   }
 
   (descent, ascent) = (study.profile_of(:descent, lag), study.profile_of(:ascent, lag))
   column = study.column(source, lag)
-  found = layers.find(column, criteria)
-  mixed = if source == :whole_dive { found.confirmed(descent, ascent, criteria) } else { found }
+  (mixed, disputed_count) = if source == :whole_dive {
+    all = whole_dive.propose(Profiles { whole: column, down: descent, up: ascent }, criteria)
+    kept = layers.confirmed(all, descent, ascent, criteria)
+    (Layers.at(kept, column, criteria), all.size - kept.size)
+  } else {
+    (layers.find(column, criteria), 0)
+  }
+
   prove every layer in mixed.all {
     is_plain_mean(layer.mean, first_waters(study, source, lag, layer.depths))
   } by {
@@ -59,7 +67,6 @@ pub fn Findings.new(study: Survey, source: Source, lag: Lag, criteria: Criteria)
   }
 
   boundaries = mixed.boundaries(column, criteria)
-  disputed_count = found.all.size - mixed.all.size
   Findings { descent, ascent, column, mixed, boundaries, disputed_count }
 }
 

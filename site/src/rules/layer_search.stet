@@ -4,6 +4,7 @@ import ./dive { Water }
 import ./level_water
 import ./mixing { Criteria, Spread }
 import ./profile
+import ./seams
 
 // The means of a layer's three thirds may differ by this share of what the criteria allow. Those of
 // a steady slope differ by two thirds of it.
@@ -16,7 +17,35 @@ pub fn propose(column: [Water?], criteria: Criteria) -> List<Band> {
 
   // A well-mixed run may have level water inside it, but gives way if it has just a part of any.
   whole = runs.filter(run => level.all(stretch => run.covers(stretch) or not run.overlaps(stretch)))
-  share_out(column, thickest_first(whole) + level + thickest_first(runs), criteria)
+  ranked = thickest_first(whole) + level + thickest_first(runs)
+  share_out(column.size, ranked, run => is_layer(column, run, criteria))
+}
+
+// A layer of the seamless profile may be outside the spreads once its seams are back. These are its
+// parts that aren't, in order of depth. Its edges give way before its level water does.
+pub fn mixed_parts(
+  column: [Water?],
+  seamless: [Water?],
+  layer: Band,
+  criteria: Criteria,
+) -> List<Band> {
+  metres = profile.within(seamless, layer).filter_map(it => it)
+  temperature = seams.median(metres.map(it => Int(it.temperature)))
+  salinity = seams.median(metres.map(it => Int(it.salinity)))
+  nearness = metres.map(it => {
+    1.0 / F64(1 + (it.temperature - temperature).abs() + (it.salinity - salinity).abs())
+  })
+
+  runs = longest_runs(profile.within(column, layer), criteria)
+  ranked = runs.sorted_by(run => -nearness[run.top..=run.bottom].sum())
+
+  // What the best part leaves may be just an edge, so it has to be a layer by itself.
+  parts = share_out(metres.size, ranked, run => {
+    (run == ranked[0] and run.thickness() >= criteria.thinnest)
+      or is_layer(profile.within(seamless, layer), run, criteria)
+  })
+
+  parts.map(part => Band { top: layer.top + part.top, bottom: layer.top + part.bottom })
 }
 
 // A run that takes in a rounded edge may have a trend, so level water is also looked for by itself.
@@ -37,15 +66,15 @@ fn level_stretches(column: [Water?], criteria: Criteria) -> List<Band> {
     }
   }
 
-  share_out(column, joined + thickest_first(runs), criteria)
+  share_out(column.size, joined + thickest_first(runs), run => is_layer(column, run, criteria))
 }
 
 fn thickest_first(runs: [Band]) -> List<Band> { runs.sorted_by(run => -run.thickness()) }
 
 // Gives each run in turn the water that's still free, if that makes a layer. The layers come back
 // in order of depth.
-fn share_out(column: [Water?], runs: [Band], criteria: Criteria) -> List<Band> {
-  var is_taken = List.filled(column.size, false), chosen = List<Band>()
+fn share_out(metre_count: Int, runs: [Band], makes_layer: fn(Band) -> Bool) -> List<Band> {
+  var is_taken = List.filled(metre_count, false), chosen = List<Band>()
   for run in runs {
     var top: Int = run.top, bottom: Int = run.bottom
     while top <= bottom and is_taken[top] { top += 1 }
@@ -54,7 +83,7 @@ fn share_out(column: [Water?], runs: [Band], criteria: Criteria) -> List<Band> {
     // What's left of a run that was mostly taken is the fringe of that layer, and not another.
     if bottom - top < run.thickness() / 2 or is_taken[top..=bottom].has(true) { continue }
     rest = Band { top, bottom }
-    if not is_layer(column, rest, criteria) { continue }
+    if not makes_layer(rest) { continue }
     is_taken[top..=bottom].fill(true)
     chosen.push(rest)
   }

@@ -4,6 +4,7 @@ import ./dive { Water }
 import ./layer_search
 import ./mixing { Criteria, Spread }
 import ./profile
+import ./level_water
 
 // Two layers that are further apart than this, in metres, have a slope between them.
 pub const thickest_boundary = 20
@@ -23,8 +24,15 @@ pub type Layers { pub readonly all: List<Layer> }
 pub fn find(column: [Water?], criteria: Criteria) -> Layers {
   claim every layer in result.all { is_sound(column, criteria, layer) }
 
+  Layers.at(layer_search.propose(column, criteria), column, criteria)
+}
+
+pub fn Layers.at(proposed: [Band], column: [Water?], criteria: Criteria) -> Layers {
+  claim result.all.map(layer => layer.depths) == proposed
+  claim every layer in result.all { is_sound(column, criteria, layer) }
+
   var all = List<Layer>()
-  for depths in layer_search.propose(column, criteria) {
+  for depths in proposed {
     if all.any(above => above.depths.bottom >= depths.top) { panic("layers are proposed in order") }
     all.push(measure(column, criteria, depths) else panic("a layer that's proposed is sound"))
   }
@@ -52,23 +60,42 @@ fn measure(column: [Water?], criteria: Criteria, depths: Band) -> Layer? {
 
 // If a step is at one depth going down and another coming up, the mean of the two has a plateau
 // between them, of water that nobody saw. This keeps the layers on which both ways agree.
-pub fn Layers.confirmed(self, down: [Water?], up: [Water?], criteria: Criteria) -> Layers {
-  claim result.all == @all.filter(layer => not is_disputed(down, up, layer.depths, criteria))
-  claim every layer in result.all { @all.has(layer) }
+pub fn confirmed(all: [Band], down: [Water?], up: [Water?], criteria: Criteria) -> List<Band> {
+  claim result == all.filter(depths => not is_disputed(down, up, depths, criteria))
 
   // A layer isn't lost for having been measured only one way.
-  claim every layer in @all {
-    if is_blank(down, layer.depths) or is_blank(up, layer.depths) { result.all.has(layer) }
+  claim every depths in all {
+    if is_blank(down, depths) or is_blank(up, depths) { result.has(depths) }
   }
 
-  Layers { all: @all.filter(layer => do_agree(down, up, layer.depths, criteria)) }
+  all.filter(depths => compare(down, up, depths, criteria) != :disputed)
 }
 
-// Both ways measured some of these depths, and their means are over a spread apart.
+// Over the metres that both ways measured, their means are more than a spread apart. If either
+// missed some, an edge that moved can outweigh what's left, so they have to differ on more than
+// that.
 pub spec fn is_disputed(down: [Water?], up: [Water?], depths: Band, criteria: Criteria) -> Bool {
-  profile.average(profile.within(down, depths)) is some(one)
-    and profile.average(profile.within(up, depths)) is some(other)
+  (going, coming) = (profile.in_common(down, up, depths), profile.in_common(up, down, depths))
+  profile.average(going) is some(one)
+    and profile.average(coming) is some(other)
     and are_unlike(one, other, criteria)
+    and (not going.has(none) or differ_beyond_edges(going, coming, criteria))
+}
+
+// Where nothing was missed, only the two ways' means count.
+pub proof fn is_disputed_by_means(down: [Water?], up: [Water?], depths: Band, criteria: Criteria) {
+  require depths.bottom < down.size and depths.bottom < up.size
+  require every metre in depths.top..=depths.bottom {
+    down[metre] is not none and up[metre] is not none
+  }
+
+  claim is_disputed(down, up, depths, criteria)
+    == (profile.average(profile.within(down, depths)) is some(one)
+      and profile.average(profile.within(up, depths)) is some(other)
+      and are_unlike(one, other, criteria))
+
+  prove identical(profile.in_common(down, up, depths)[..], profile.within(down, depths))
+  prove identical(profile.in_common(up, down, depths)[..], profile.within(up, depths))
 }
 
 spec fn is_blank(column: [Water?], depths: Band) -> Bool {
@@ -80,12 +107,37 @@ spec fn are_unlike(one: Water, other: Water, criteria: Criteria) -> Bool {
     or (one.salinity - other.salinity).abs() > criteria.salinity
 }
 
-fn do_agree(down: [Water?], up: [Water?], depths: Band, criteria: Criteria) -> Bool {
-  claim result == not is_disputed(down, up, depths, criteria)
+pub type Verdict = agreed | disputed | unknown
 
-  one = profile.average(profile.within(down, depths)) else return true
-  other = profile.average(profile.within(up, depths)) else return true
-  Spread.of(one).including(other).meets(criteria)
+pub fn compare(down: [Water?], up: [Water?], depths: Band, criteria: Criteria) -> Verdict {
+  claim (result == :disputed) == is_disputed(down, up, depths, criteria)
+
+  (going, coming) = (profile.in_common(down, up, depths), profile.in_common(up, down, depths))
+  one = profile.average(going) else return :unknown
+  other = profile.average(coming) else return :unknown
+  if Spread.of(one).including(other).meets(criteria) { return :agreed }
+  if going.has(none) and not differ_beyond_edges(going, coming, criteria) { return :unknown }
+  :disputed
+}
+
+// Whether the two ways are over a spread apart on most of the water that both found level, or in
+// more metres than a boundary has. A metre is level if it's like the two beside it.
+fn differ_beyond_edges(going: [Water?], coming: [Water?], criteria: Criteria) -> Bool {
+  noise = criteria.share(level_water.most_noise_percent)
+  var apart = 0, level = 0, level_and_apart = 0
+  for at, water in going {
+    (some(one), some(other)) = (water, coming[at]) else continue
+    is_apart = not Spread.of(one).including(other).meets(criteria)
+    is_level = [going, coming].all(way => {
+      way.slice(at - 1, at + 2) is some(three) and mixing.is_mixed(three, noise)
+    })
+
+    if is_apart { apart += 1 }
+    if is_level { level += 1 }
+    if is_apart and is_level { level_and_apart += 1 }
+  }
+
+  2 * level_and_apart > level or apart > thickest_boundary
 }
 
 // A boundary is thin, was measured all the way, and has a bigger change than a layer may hold.

@@ -69,14 +69,28 @@ test "a layer is confirmed if the two ways' means are within a spread, and not o
   (upper, lower) = (run(20, 100_000), run(20, 50_000))
   down = upper + run(20, 80_000) + lower
   up = upper + run(20, 80_000 + warmer, salinity: 340_000 + saltier) + lower
-  kept = find(down, Criteria {}).confirmed(down, up, Criteria {}).all
-  expect kept.map(layer => Int(layer.depths.top)) == if is_kept { [0, 20, 40] } else { [0, 40] }
+  kept = confirmed(layer_search.propose(down, Criteria {}), down, up, Criteria {})
+  expect kept.map(depths => Int(depths.top)) == if is_kept { [0, 20, 40] } else { [0, 40] }
 }
 
 test "a layer that only one way measured is confirmed" {
   (column, blank) = (run(20, 100_000), List<Water?>.filled(20, none))
   (down, up) = each((column, blank), (blank, column))
-  expect find(column, Criteria {}).confirmed(down, up, Criteria {}).all.size == 1
+  expect confirmed(layer_search.propose(column, Criteria {}), down, up, Criteria {}).size == 1
+}
+
+// The descent's own mean has an edge in it, which the ascent missed.
+test "the two ways are compared on just the metres that both measured" {
+  down = run(2, 100_200) + run(18, 100_000)
+  up = List<Water?>.filled(2, none) + run(18, 99_800)
+  expect confirmed([Band { top: 0, bottom: 19 }], down, up, Criteria {}).size == 1
+}
+
+test "a layer that one way partly missed is disputed on level water, or on over 20 m of any" {
+  (shared, slope, is_kept) = each((2, 0, true), (3, 0, false), (20, 30, true), (21, 30, false))
+  down = run(shared, 100_300, slope: slope) + List<Water?>.filled(40 - shared, none)
+  kept = confirmed([Band { top: 0, bottom: 39 }], down, run(40, 100_000), Criteria {})
+  expect kept.size == if is_kept { 1 } else { 0 }
 }
 
 test "an empty profile has no layers" { expect extents([]) == [] and extents([none, none]) == [] }

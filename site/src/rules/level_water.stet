@@ -5,7 +5,7 @@ import ./mixing { Criteria, Spread }
 import ./profile
 
 // Level water's noise has a range of at most this share of the spreads.
-const most_noise_percent = 25
+pub const most_noise_percent = 25
 
 // The search tries each of these amounts of noise, since quieter water shows gentler edges.
 pub const noise_percents = [most_noise_percent, 12, 6, 3, 0]
@@ -47,7 +47,7 @@ fn widen(column: [Water?], run: Band, mean: Water, limit: Criteria) -> Band {
   Band { top, bottom }
 }
 
-fn is_alike(column: [Water?], metre: Int, mean: Water, limit: Criteria) -> Bool {
+pub fn is_alike(column: [Water?], metre: Int, mean: Water, limit: Criteria) -> Bool {
   column.get(metre) is some(some(water)) and Spread.of(mean).including(water).meets(limit)
 }
 

@@ -186,6 +186,14 @@ test "a layer is whole with noise, and with the lag that the page estimates" {
   expect layer.depths.top <= 400 and layer.depths.bottom >= 500
 }
 
+test "a disagreement gets one warning with noise, and with the lag that the page estimates" {
+  missed = each(gap(380, 450), gap(440, 470), gap(450, 520))
+  (down, up) = each((missed, Way {}), (Way {}, missed))
+  warmer = each(-1000, -500, -300, 230, 500, 1000)
+  found = findings_of(RoundTrip { ..mid_water(), down, up, warmer, noise: each(0, 40) })
+  expect (found.mixed.all.size, found.disputed_count) == (0, 1)
+}
+
 // Where an edge moved during the dive, the ways are far apart, though they agree on the layer.
 test "a layer isn't lost to a gap that begins where its edge moved" {
   set_time_limit(120s)
@@ -207,4 +215,14 @@ test "two layers aren't lost to a gap that begins where the step between them mo
   expect (all.size, disputed_count) == (2, 0)
   expect all[0].covers(Band { top: 0, bottom: 99 })
     and all[1].covers(Band { top: 105, bottom: 200 })
+}
+
+test "a step that moved a long way is still disputed, and the layer under it still listed" {
+  ocean = List.filled_by(201, metre => {
+    Water { temperature: if metre < 60 { 110_000 } else { 100_000 }, salinity: 345_000 }
+  })
+
+  (all, disputed_count) = listed(RoundTrip { ocean, up: gap(90, 120), risen: -40 })
+  expect all == [Band { top: 0, bottom: 59 }, Band { top: 91, bottom: 200 }]
+  expect disputed_count == 1
 }

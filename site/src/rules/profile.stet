@@ -63,6 +63,21 @@ pub fn within(column: [Water?], depths: Band) -> [Water?] {
   column[min(depths.top, column.size)..min(depths.bottom + 1, column.size)]
 }
 
+// One profile's water at each metre of a band, but blank wherever another profile is.
+pub fn in_common(one: [Water?], other: [Water?], depths: Band) -> List<Water?> {
+  claim result.size == depths.bottom - depths.top + 1
+  claim every below_top, water in result {
+    metre = depths.top + below_top
+    is_shared = metre < one.size and metre < other.size and other[metre] is not none
+    if is_shared { water == one[metre] } else { water is none }
+  }
+
+  List.filled_by(depths.thickness() + 1, below_top => {
+    metre = depths.top + below_top
+    if other.get(metre) is some(some(_)) { try one.get(metre) } else { none }
+  })
+}
+
 // The mean of the metres that were measured, each of which counts once.
 pub fn average(metres: [Water?]) -> Water? {
   claim (result is none) == metres.all(water => water is none)

@@ -1,5 +1,5 @@
-// Builds a dive to the floor and back at a metre a second, with a reading every second. It spends 30
-// minutes on the floor, and a last minute at the surface.
+// Builds a dive to the floor and back at a metre a second, with a reading every second. It spends
+// 30 minutes on the floor, and a last minute at the surface.
 import random
 import ./band { Band }
 import ./dive { Dive, Reading, Water }
@@ -56,6 +56,9 @@ pub fn RoundTrip.record(self) -> Dive {
 
 fn Way.depths(self, floor: Int) -> List<Int> {
   var depths = List<Int>()
-  for metre in 0..=floor { depths.grow_by(if metre == @stop { 901 } else { 1 }, metre) }
+  for metre in 0..=floor {
+    depths.grow_by(if metre == @stop { 901 } else { 1 }, metre)
+  }
+
   depths
 }
