@@ -11,17 +11,14 @@ are experimental, and it has only been tried in Chromium.
 
 ## Open questions for the owner
 
-1. **Is a wrong lag allowed to give a hover weight?** It does, in as many metres as the lag is wrong
-   by, and switching the correction off is a wrong lag. The alternative is to blank the metres round
-   each hover, or to take the means with the estimate whatever the slider says.
-2. **Is a plain delay the right correction?** It loses layers with a thermometer that relaxes, and
+1. **Is a plain delay the right correction?** It loses layers with a thermometer that relaxes, and
    water that rose 10 m during a dive at 0.7 m a second is reported as a lag of 7 s. The
    alternatives are an inverse filter, and to match temperature against salinity.
-3. **Should layers use potential temperature?** Pressure warms mixed water by about 0.012 °C in each
+2. **Should layers use potential temperature?** Pressure warms mixed water by about 0.012 °C in each
    100 m at 5,000 m, so a layer there that's 50 m thick is found, and one of 200 m isn't.
-4. **Should steps of over 50 m be filled in?** They're gaps, so a dive that's logged every two
+3. **Should steps of over 50 m be filled in?** They're gaps, so a dive that's logged every two
    minutes has a blank profile, and only dots on the timeline.
-5. **Should more be kept?** Opening a second dive of your own replaces the first, and a reload
+4. **Should more be kept?** Opening a second dive of your own replaces the first, and a reload
    forgets it. Neither asks first.
 
 ## Using it
@@ -90,7 +87,10 @@ The first moments of a hover are read, since a late thermometer is then still re
 there. So **with a wrong lag, a hover does get extra weight.** One that's too long gives its
 temperature to the metres just before it, and one that's too short, or switched off, to those just
 after. Ten seconds, at a metre a second, is ten metres. It's tested that it gets into no more than
-that, and that a hover which outlasts the lag counts no more for being longer still.
+that, and that a hover which outlasts the lag counts no more for being longer still. The record
+can't tell that from a thermometer that's really so late, so the means follow the lag in use, and
+nothing is blanked. Whenever there's an estimate and the lag in use differs from it, the Layers tab
+gives both. With the correction off, the lag in use is 0 s.
 
 **Layers stay in depth order without overlapping.** That's proved of every list of layers. The
 search for layers isn't proved. What it proposes is checked on every call, and each layer that's

@@ -19,7 +19,7 @@ pub live estimate = lag.estimate(@study)
 
 // None means that there's no lag to correct, as none was chosen and the dive doesn't show one.
 pub live lag_setting: Lag? = if @chosen_lag is none { @estimate.lag() } else { @chosen_lag }
-live applied_lag = if @is_correcting { @lag_setting else 0 } else { 0 }
+pub live applied_lag = if @is_correcting { @lag_setting else 0 } else { 0 }
 
 live findings = Findings(@study, @source, @applied_lag, @criteria)
 

@@ -1,5 +1,5 @@
 // Steps that several page tests take.
-import test_tabs { BrowserTab, open_tab }
+import test_tabs { BrowserTab, css, open_tab }
 
 // The example's rows are 5 s and 5 m apart, and its times are easy to work out:
 //
@@ -19,6 +19,14 @@ pub fn open_example() -> BrowserTab {
 pub fn paste_dive(tab: BrowserTab, text: Str) {
   tab.click("Paste a dive")
   tab.paste("Dive record", text)
+  tab.click("Open dive")
+}
+
+// A long dive is quicker to drop than to paste.
+pub fn open_file(tab: BrowserTab, text: Str) {
+  tab.add_file("dive.csv", "text/csv", text.bytes)
+  tab.click("Paste a dive")
+  tab.drop_files(css(".drop-zone"), ["dive.csv"])
   tab.click("Open dive")
 }
 

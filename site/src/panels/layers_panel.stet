@@ -24,6 +24,12 @@ pub view LayersPanel() {
   live table = data_table.table(@rows, row => row.name, @columns, is_paged: false)
 
   <Settings/>
+  if session.estimate.lag() is some(estimate) and estimate != session.applied_lag {
+    <p class="warning">
+      "The layers use a lag of {words.seconds(session.applied_lag)}, but the estimate is {words.seconds(estimate)}. "
+      "A wrong lag can carry a hover’s temperature into the metres beside it."
+    </p>
+  }
   if session.disputed_count > 0 {
     <p class="warning">
       "Descent and ascent disagree about {session.disputed_count.with_noun("possible layer", "possible layers")}, not listed here. "

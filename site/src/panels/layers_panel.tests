@@ -1,9 +1,12 @@
 import test_tabs { css, open_tab }
-import ../steps { open_example, paste_dive }
+import ../files/writer
+import ../rules/round_trip { RoundTrip, level_between }
+import ../steps { open_example, open_file, paste_dive }
 
 with test_tabs
 
 const rows = css(".layers tbody tr:has(button)")
+const warnings = css(".details .warning")
 
 test "the example's layers and boundaries are listed from the top down" {
   tab = open_example()
@@ -32,6 +35,50 @@ test "an uncorrected lag smears the boundaries" {
   expect tab.texts(rows)[1] == "Boundary 1–2 35–45 m 10 m −3.000 °C −0.100"
   tab.type("Measured from", "ascent")
   expect tab.texts(rows)[1] == "Boundary 1–2 30–40 m 10 m −3.000 °C −0.100"
+}
+
+test "a lag that isn't the estimate is given beside it, for as long as it's in use" {
+  set_time_limit(120s)
+  trip = RoundTrip { ocean: level_between(400, 500, 100_000), delay: 6 }
+  tab = open_tab("/")
+  open_file(tab, writer.record(trip.record()))
+  tab.click("Layers")
+  expect tab.count(warnings) == 0
+
+  risk = "A wrong lag can carry a hover’s temperature into the metres beside it."
+  tab.click("Correct a lag of 6.0 s")
+  expect tab.texts(warnings) == ["The layers use a lag of 0.0 s, but the estimate is 6.0 s. {risk}"]
+
+  tab.click("Thermometer lag")
+  tab.type("Lag to correct", "10000")
+  tab.click("Layers")
+  expect tab.texts(warnings)
+    == ["The layers use a lag of 10.0 s, but the estimate is 6.0 s. {risk}"]
+
+  tab.click("Thermometer lag")
+  tab.click("Use the estimate")
+  tab.click("Layers")
+  expect tab.count(warnings) == 0
+}
+
+test "with no estimate, the layers say nothing of a lag that was chosen" {
+  tab = open_tab("/")
+  paste_dive(tab, "0,0,20,34\n10,20,15,34\n20,40,10,34")
+  tab.click("Thermometer lag")
+  tab.type("Lag to correct", "2500")
+  tab.click("Layers")
+  expect tab.is_checked("Correct a lag of 2.5 s") and tab.count(warnings) == 0
+}
+
+test "an estimate of no lag is in use while the correction is off" {
+  tab = open_tab("/")
+  paste_dive(tab, "0,0,20,34\n200,20,15,34\n400,40,10,34\n600,20,15,34\n800,0,20,34")
+  tab.click("Thermometer lag")
+  tab.type("Lag to correct", "100")
+  tab.click("Layers")
+  expect tab.has_text(warnings, "a lag of 0.1 s, but the estimate is 0.0 s.")
+  tab.click("Correct a lag of 0.1 s")
+  expect tab.count(warnings) == 0
 }
 
 test "the settings decide what counts as a layer" {
@@ -65,10 +112,10 @@ test "a step that moved during the dive doesn't make a layer of its own" {
   tab.click("Layers")
   expect tab.texts(rows)
     == ["Layer 1 0–20 m 20 m 20.000 °C 35.000", "Layer 2 80–100 m 20 m 10.000 °C 34.000"]
-  expect tab.has_text(css(".details .warning"), "disagree about 1 possible layer,")
+  expect tab.has_text(warnings, "disagree about 1 possible layer,")
   tab.type("Measured from", "descent")
   expect tab.texts(rows).last() == "Layer 2 40–100 m 60 m 10.000 °C 34.000"
-  expect tab.count(css(".details .warning")) == 0
+  expect tab.count(warnings) == 0
 }
 
 // The water is 18 °C down to 40 m and 12 °C from 45 m, but 0.014 °C warmer at 20 m, where the crew
