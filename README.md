@@ -16,9 +16,7 @@ are experimental, and it has only been tried in Chromium.
    alternatives are an inverse filter, and to match temperature against salinity.
 2. **Should layers use potential temperature?** Pressure warms mixed water by about 0.012 °C in each
    100 m at 5,000 m, so a layer there that's 50 m thick is found, and one of 200 m isn't.
-3. **Should steps of over 50 m be filled in?** They're gaps, so a dive that's logged every two
-   minutes has a blank profile, and only dots on the timeline.
-4. **Should more be kept?** Opening a second dive of your own replaces the first, and a reload
+3. **Should more be kept?** Opening a second dive of your own replaces the first, and a reload
    forgets it. Neither asks first.
 
 ## Using it
@@ -144,6 +142,8 @@ Sagami Bay keeps none. In those tests no layer is made up, and each mean is with
   blank. A visit that overlaps one is still listed, and says that its times may be estimates. The
   usual interval is taken from steps that gain a new metre, so a hover's readings don't set it.
   Where four steps in a row are all longer than that, the shortest of them is the usual one there.
+  A dive that's logged every two minutes may be nearly all gaps, with a blank profile and only dots
+  on the timeline. Before a dive with gaps is opened, the dialog counts and explains them.
 - **The descent ends** where steady travel to new depths does. Pauses and small climbs don't end it,
   even if a pause sinks by up to 5% of the greatest depth. But a long stop within about 7% of that
   depth counts as the start of bottom work, and so do long stops in a row that are less than that

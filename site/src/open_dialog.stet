@@ -3,6 +3,7 @@ import uploads
 import widgets/dialog
 import ./files/reader { Loaded }
 import ./opening
+import ./rules/dive { longest_stride }
 import ./samples/example
 import ./words
 
@@ -118,6 +119,13 @@ view Findings() {
           "{record.readings.size.with_noun("reading", "readings")} and {record.notes.size.with_noun("note", "notes")}, "
           "over {words.duration(record.end() - record.start())} and down to {words.depth(record.greatest_depth())}."
         </p>
+        gaps = record.gap_count()
+        if gaps > 0 {
+          <p class="warning">
+            "{gaps.with_noun("step is a gap", "steps are gaps")}. "
+            "A gap is a long silence or a move of over {words.depth(longest_stride)}, and its water is left blank."
+          </p>
+        }
         for skip in loaded.skips[..min(loaded.skips.size, skips_to_list)] key skip.line {
           <p class="warning">{skip.sentence()}</p>
         }

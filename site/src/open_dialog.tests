@@ -41,6 +41,27 @@ test "a paste is explained before it's opened, and outlasts closing the dialog" 
   ]
 }
 
+fn every_two_minutes(depths: [Int]) -> Text {
+  List.filled_by(depths.size, row => "{row * 120},{depths[row]},{18 - row},34").join("\n")
+}
+
+test "a dive's gaps are counted and explained, and it can still be opened" {
+  meaning = "A gap is a long silence or a move of over 50 m, and its water is left blank."
+  summary = "4 readings and 0 notes, over 6 min 00 s and down to 130 m."
+  tab = open_tab("/")
+  tab.click("Paste a dive")
+  tab.type("Dive record", every_two_minutes([0, 50, 100, 130]))
+  expect tab.texts(findings) == [summary]
+
+  tab.type("Dive record", "0,0,18,34\n1,1,18,34\n2,2,18,34\n60,3,18,34")
+  expect tab.texts(findings)[1..] == ["1 step is a gap. {meaning}"]
+
+  tab.type("Dive record", every_two_minutes([0, 60, 120, 130]))
+  expect tab.texts(findings) == [summary, "2 steps are gaps. {meaning}"]
+  tab.click("Open dive")
+  expect tab.texts(css(".summary dd")).first() == "130 m"
+}
+
 test "a dropped file opens under its name, unless it isn't text" {
   tab = open_tab("/")
   tab.add_file("photo.jpg", "image/jpeg", [255, 216, 255])

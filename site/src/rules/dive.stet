@@ -114,6 +114,10 @@ pub fn Dive.is_gap(self, step: Int) -> Bool {
   to.time - from.time > @longest_intervals[step] or (to.depth - from.depth).abs() > longest_stride
 }
 
+pub fn Dive.gap_count(self) -> Int {
+  List.filled_by(@step_count(), step => step).count(step => @is_gap(step))
+}
+
 // The step that's under way at `time`, or the nearest one if that's outside the record.
 pub fn Dive.step_at(self, time: Int) -> Int {
   claim 0 <= result < @step_count()
