@@ -1,6 +1,6 @@
 import test_tabs { css, open_tab }
 import ../files/writer
-import ../rules/round_trip { RoundTrip, level_between }
+import ../rules/round_trip { RoundTrip, Way, gap, level_between }
 import ../steps { open_example, open_file, paste_dive }
 
 with test_tabs
@@ -116,6 +116,26 @@ test "a step that moved during the dive doesn't make a layer of its own" {
   tab.type("Measured from", "descent")
   expect tab.texts(rows).last() == "Layer 2 40–100 m 60 m 10.000 °C 34.000"
   expect tab.count(warnings) == 0
+}
+
+test "a layer that the descent partly missed is listed whole, or else warned of" {
+  set_time_limit(120s)
+  stopped = RoundTrip {
+    ocean: level_between(900, 1000, 40_000),
+    down: Way { stop: 940 },
+    warmer: 160,
+  }
+
+  tab = open_tab("/")
+  open_file(tab, writer.record(stopped.record()))
+  tab.click("Layers")
+  expect tab.texts(css(".summary dd"))[1] == "15 min 40 s"
+  expect tab.texts(rows) == ["Layer 1 898–1,000 m 102 m 4.013 °C 34.500"]
+  expect tab.count(warnings) == 0
+
+  apart = RoundTrip { ocean: level_between(400, 500, 100_000), down: gap(450, 520), warmer: 300 }
+  open_file(tab, writer.record(apart.record()))
+  expect tab.count(rows) == 0 and tab.has_text(warnings, "disagree about 1 possible layer,")
 }
 
 // The water is 18 °C down to 40 m and 12 °C from 45 m, but 0.014 °C warmer at 20 m, where the crew
