@@ -9,19 +9,10 @@ are experimental, and it has only been tried in Chromium.
     stet test           # most page tests need Chromium
     stet release        # writes the site to site/dist
 
-## Open questions for the owner
-
-1. **Is a plain delay the right correction?** It loses layers with a thermometer that relaxes, and
-   water that rose 10 m during a dive at 0.7 m a second is reported as a lag of 7 s. The
-   alternatives are an inverse filter, and to match temperature against salinity.
-2. **Should layers use potential temperature?** Pressure warms mixed water by about 0.012 °C in each
-   100 m at 5,000 m, so a layer there that's 50 m thick is found, and one of 200 m isn't.
-3. **Should more be kept?** Opening a second dive of your own replaces the first, and a reload
-   forgets it. Neither asks first.
-
 ## Using it
 
 - Pick one of three simulated dives, whose measurements and notes are invented, or paste your own.
+  A second dive of your own replaces the first, and a reload forgets it. Neither asks first.
 - Scroll or pinch to zoom either chart. Drag the coloured strip to move up and down the column.
 - Drag in the profile, click a layer or type two depths to select a band. Every visit to it is
   highlighted on the timeline, and listed with its times and the crew's notes.
@@ -153,12 +144,15 @@ Sagami Bay keeps none. In those tests no layer is made up, and each mean is with
 - **The lag** is a plain delay of 0 to 60 s: the one that makes descent and ascent agree best. If
   the dive can't show one, the page says why, and the switch stays off until one is chosen with the
   slider. Salinity isn't recomputed. A metre is blank for a phase if the moment one lag after
-  passing it is in a gap, or past the record's end.
+  passing it is in a gap, or past the record's end. A plain delay loses layers with a thermometer
+  that relaxes, as described above. Water that rose 10 m during a dive at 0.7 m a second is reported
+  as a lag of 7 s, and an ascent that reads colder can pass for a lag too.
 - **A layer** stays within the chosen spreads of temperature and salinity, and has no trend from top
   to bottom, so a gentle slope isn't cut into layers. Temperatures are used as they were measured,
-  with no allowance for pressure. In the whole dive, descent and ascent must also agree on its
-  mean, or a step that moved between them would look like a layer. **A boundary** is at most 20 m
-  thick, and has a change of more than a spread.
+  with no allowance for pressure, which warms mixed water by about 0.012 °C in each 100 m at
+  5,000 m. So a layer there that's 50 m thick is found, and one of 200 m isn't. In the whole dive,
+  descent and ascent must also agree on its mean, or a step that moved between them would look like
+  a layer. **A boundary** is at most 20 m thick, and has a change of more than a spread.
 - **Level water** is listed as one layer, whatever the shape of its edges, if it's thick enough and
   set off above and below: within 20 m the water differs from its mean by more than a spread, or the
   measured water ends. The layer may take in some of a rounded edge.
