@@ -16,6 +16,7 @@ are experimental, and it has only been tried in Chromium.
 - Scroll or pinch to zoom either chart. Drag the coloured strip to move up and down the column.
 - Drag in the profile, click a layer or type two depths to select a band. Every visit to it is
   highlighted on the timeline, and listed with its times and the crew's notes.
+- Choose "As measured" or "Potential temperature", and have the profile draw salinity or density.
 - Switch the lag's correction off to see descent and ascent part, or try another lag with the slider.
 - Point at either chart to read it out. From the keyboard, select a band of one depth, or download
   the record for a moment's readings.
@@ -31,7 +32,11 @@ A file has to be in UTF-8. Cells are separated by commas, tabs, semicolons or sp
 spaces a date needs a heading of its own. With a header, in English or Japanese, the columns may be
 in any order, and others are ignored. Where several have a quantity's name, as temp and temp_qc do,
 the one with just the name and its unit is read, and if none has, the dive is refused. So is one
-whose header names a well-known other unit, such as feet, dbar or mm:ss.
+whose header names a well-known other unit, such as feet, kPa or mm:ss.
+
+Where there's no depth column, one headed pressure, pres or 圧力 is read as decibars, with 0 at the
+surface. So is a depth column whose unit is dbar, db or decibars. It's turned into depth before any
+other rule applies, and the dialog says so. Beside a depth in metres, pressure is ignored.
 
 Depths are 0 to 12,000 m, and up to 5 m above the surface counts as 0. A row that can't be used is
 left out, and so is a glitch: up to 20 readings whose depth leaps away from the track, by over 2 m
@@ -48,6 +53,33 @@ if the time has a date, or AM or PM. A row with anything else after its time, su
 out. A time of day goes on the day that's nearest to the reading before it, and a dive is refused if
 that's over 11 hours away, as when AM is typed for PM. A note may have a row of its own, anywhere,
 and goes on a day that puts it in the dive. The page shows times on the 24-hour clock.
+
+## Potential temperature and density
+
+Pressure warms water, so a layer that's really well mixed reads as a slope. Potential temperature (θ)
+takes that warming out. A phase's temperature at a metre is corrected for lag, and then converted
+with that phase's salinity there and that metre's pressure. The phases are combined after that. A
+result below −5 °C is kept.
+
+- **The choice** governs the profile, its readout, the band's figures, and the layers and boundaries,
+  with their spreads, means and warnings. The timeline, the lag's tab and the record's download stay
+  as measured.
+- **Your own dive** opens as measured. The Layers tab then says how many layers potential temperature
+  would add, if any: those that share no metre with a listed one. The simulated seas are warmed by
+  pressure, and open with potential temperature.
+- **Density** is sigma-theta (σθ), in kg/m³ less 1,000. A metre's comes from its potential temperature
+  and salinity, whichever temperature is chosen. A layer or a band has the plain mean of its measured
+  metres, and a boundary has the lower layer's less the upper's. It has no part in finding layers.
+- **The layers' download** ends with `mean_sigma_theta` and `sigma_theta_change`, and its temperature
+  headings say when they're potential. **The profile's** has the measured temperatures under either
+  choice, and ends with `potential_temperature_c` and `sigma_theta`.
+
+The formulas are Saunders's (1981), Bryden's (1973) and UNESCO's (1981), and they're used for all the
+water that a record may hold. There are three limits:
+
+- Pressure and depth are always related as at latitude 35°.
+- A record's temperatures are never taken to be potential already.
+- The lag is estimated from measured temperatures, under either choice.
 
 ## The rules, and what's proved
 
@@ -148,11 +180,11 @@ Sagami Bay keeps none. In those tests no layer is made up, and each mean is with
   that relaxes, as described above. Water that rose 10 m during a dive at 0.7 m a second is reported
   as a lag of 7 s, and an ascent that reads colder can pass for a lag too.
 - **A layer** stays within the chosen spreads of temperature and salinity, and has no trend from top
-  to bottom, so a gentle slope isn't cut into layers. Temperatures are used as they were measured,
-  with no allowance for pressure, which warms mixed water by about 0.012 °C in each 100 m at
-  5,000 m. So a layer there that's 50 m thick is found, and one of 200 m isn't. In the whole dive,
-  descent and ascent must also agree on its mean, or a step that moved between them would look like
-  a layer. **A boundary** is at most 20 m thick, and has a change of more than a spread.
+  to bottom, so a gentle slope isn't cut into layers. Pressure warms mixed water by about 0.012 °C
+  in each 100 m at 5,000 m. So as measured, a layer there that's 50 m thick is found, and one of
+  200 m needs potential temperature. In the whole dive, descent and ascent must also agree on its
+  mean, or a step that moved between them would look like a layer.
+  **A boundary** is at most 20 m thick, and has a change of more than a spread.
 - **Level water** is listed as one layer, whatever the shape of its edges, if it's thick enough and
   set off above and below: within 20 m the water differs from its mean by more than a spread, or the
   measured water ends. The layer may take in some of a rounded edge.
@@ -176,6 +208,8 @@ Sagami Bay keeps none. In those tests no layer is made up, and each mean is with
   one warning, and the missed part isn't listed. A disagreement that's over within 10 m of the
   missed stretch is taken for a step that moved.
 - **A scale** has at least two numbers, even on a phone. **A list** says when more of it is below.
+- **A layer's label** keeps clear of the traces. Where there's no room for all of it, it gives just
+  the layer's name or its number, or is left out.
 - **Hours** keep counting past midnight, as in 25:10:00.
 
 ## The code
