@@ -1,12 +1,14 @@
-import ../rules/dive { Millimetres, Note, Reading }
+import ../rules/dive { Millimetres, Note, Reading, Salinity, Temperature }
 import ./reader
 
-test "a record that's written reads back the same" (samples: [(u16, Millimetres, Water)]) {
+test "a record that's written reads back the same" (
+  samples: [(u16, Millimetres, Temperature, Salinity)],
+) {
   var readings = List<Reading>(), time = 86_000_000
-  for (wait, depth, water) in samples {
+  for (wait, depth, temperature, salinity) in samples {
     // The reader leaves out impossible leaps, so each move gets time enough at 10 m a second.
     time += Int(wait) + 1 + (depth - (readings.last()?.depth else depth)).abs() / 10
-    readings.push(Reading { time, depth, water })
+    readings.push(Reading { time, depth, water: Water { temperature, salinity } })
   }
 
   written = Dive.of(readings, [Note { time: 86_000_000, text: "クラゲ, \"big\"" }]) else return

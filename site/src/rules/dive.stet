@@ -12,6 +12,9 @@ pub const coldest = -5 * parts_per_unit
 pub const hottest = 60 * parts_per_unit
 pub const saltiest = 50 * parts_per_unit
 
+// The coldest reading has a potential temperature of −6.45 °C at the greatest depth.
+const coldest_potential = -7 * parts_per_unit
+
 // Two readings that are further apart than this say nothing about the water between them.
 pub const longest_stride = 50 * mm_per_metre
 
@@ -25,13 +28,15 @@ const steps_in_a_rate = 4
 pub type Time = Int where 0 <= it <= latest_time
 pub type Millimetres = Int where 0 <= it <= deepest_metre * mm_per_metre
 pub type Temperature = Int where coldest <= it <= hottest
+pub type AnyTemperature = Int where coldest_potential <= it <= hottest
 pub type Salinity = Int where 0 <= it <= saltiest
 
 // How many milliseconds late a thermometer is.
 pub type Lag = Int where 0 <= it <= longest_lag
 
-pub data Water { temperature: Temperature, salinity: Salinity }
-pub data Reading { time: Time, depth: Millimetres, water: Water }
+// A profile's water may have its potential temperature. A reading's is always as measured.
+pub data Water { temperature: AnyTemperature, salinity: Salinity }
+pub data Reading { time: Time, depth: Millimetres, water: Water } where water.temperature >= coldest
 pub data Note { time: Time, text: Text }
 
 // Between two readings the submersible is taken to move steadily. Step `i` is its move from reading
