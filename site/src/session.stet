@@ -21,13 +21,13 @@ pub live estimate = lag.estimate(@study)
 pub live lag_setting: Lag? = if @chosen_lag is none { @estimate.lag() } else { @chosen_lag }
 pub live applied_lag = if @is_correcting { @lag_setting else 0 } else { 0 }
 
-live findings = Findings(@study, @source, @applied_lag, @criteria)
+live findings = Findings(@study, @source, @applied_lag, :as_measured, @criteria)
 
 pub live descent = @findings.descent
-pub live bottom_work = @study.profile_of(:bottom, @applied_lag)
+pub live bottom_work = @study.profile_of(:bottom, @applied_lag, :as_measured)
 pub live ascent = @findings.ascent
-pub live recorded_descent = @study.profile_of(:descent, 0)
-pub live recorded_ascent = @study.profile_of(:ascent, 0)
+pub live recorded_descent = @study.profile_of(:descent, 0, :as_measured)
+pub live recorded_ascent = @study.profile_of(:ascent, 0, :as_measured)
 pub live is_shifted = @applied_lag > 0
 
 pub live column = @findings.column

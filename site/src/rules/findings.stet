@@ -6,6 +6,7 @@ import ./layers { Boundary, Layer, Layers }
 import ./mixing { Criteria }
 import ./profile
 import ./seams { Profiles }
+import ./seawater { TemperatureKind }
 import ./survey { Source, Survey }
 import ./whole_dive
 
@@ -18,17 +19,26 @@ pub type Findings {
   pub readonly disputed_count: Int,
 }
 
-pub fn Findings.new(study: Survey, source: Source, lag: Lag, criteria: Criteria) -> Findings {
-  claim result.descent == study.profile_of(:descent, lag)
-  claim result.ascent == study.profile_of(:ascent, lag)
+pub fn Findings.new(
+  study: Survey,
+  source: Source,
+  lag: Lag,
+  kind: TemperatureKind,
+  criteria: Criteria,
+) -> Findings {
+  claim result.descent == study.profile_of(:descent, lag, kind)
+  claim result.ascent == study.profile_of(:ascent, lag, kind)
   claim result.column.size == survey.metre_count(study.record)
-  claim every metre, water in result.column { water == study.source_water(source, lag, metre) }
+  claim every metre, water in result.column {
+    water == study.source_water(source, lag, kind, metre)
+  }
+
   claim every layer in result.mixed.all { layers.is_sound(result.column, criteria, layer) }
   claim layers.are_boundaries_of(result.mixed.all, result.column, criteria, result.boundaries)
 
   // In a layer's mean each metre counts once, with the water that was there on first passing it.
   claim every layer in result.mixed.all {
-    is_plain_mean(layer.mean, first_waters(study, source, lag, layer.depths))
+    is_plain_mean(layer.mean, first_waters(study, source, lag, kind, layer.depths))
   }
 
   // Nothing is said about water that nobody was in.
@@ -50,8 +60,8 @@ pub fn Findings.new(study: Survey, source: Source, lag: Lag, criteria: Criteria)
     result.mixed.all == layers.find(result.column, criteria).all and result.disputed_count == 0
   }
 
-  (descent, ascent) = (study.profile_of(:descent, lag), study.profile_of(:ascent, lag))
-  column = study.column(source, lag)
+  (descent, ascent) = (study.profile_of(:descent, lag, kind), study.profile_of(:ascent, lag, kind))
+  column = study.column(source, lag, kind)
   (mixed, disputed_count) = if source == :whole_dive {
     all = whole_dive.propose(Profiles { whole: column, down: descent, up: ascent }, criteria)
     kept = layers.confirmed(all, descent, ascent, criteria)
@@ -61,17 +71,24 @@ pub fn Findings.new(study: Survey, source: Source, lag: Lag, criteria: Criteria)
   }
 
   prove every layer in mixed.all {
-    is_plain_mean(layer.mean, first_waters(study, source, lag, layer.depths))
+    is_plain_mean(layer.mean, first_waters(study, source, lag, kind, layer.depths))
   } by {
-    averages_first_waters(study, source, lag, column, criteria, layer)
+    averages_first_waters(study, source, lag, kind, column, criteria, layer)
   }
 
   boundaries = mixed.boundaries(column, criteria)
   Findings { descent, ascent, column, mixed, boundaries, disputed_count }
 }
 
-spec fn first_waters(study: Survey, source: Source, lag: Lag, depths: Band) -> [Water?] {
-  range_list(depths.top, depths.bottom + 1).map(metre => study.source_water(source, lag, metre))
+spec fn first_waters(
+  study: Survey,
+  source: Source,
+  lag: Lag,
+  kind: TemperatureKind,
+  depths: Band,
+) -> [Water?] {
+  range_list(depths.top, depths.bottom + 1)
+    .map(metre => study.source_water(source, lag, kind, metre))
 }
 
 spec fn is_plain_mean(mean: Water, metres: [Water?]) -> Bool {
@@ -83,18 +100,19 @@ proof fn averages_first_waters(
   study: Survey,
   source: Source,
   lag: Lag,
+  kind: TemperatureKind,
   column: [Water?],
   criteria: Criteria,
   layer: Layer,
 ) {
-  require every metre, water in column { water == study.source_water(source, lag, metre) }
+  require every metre, water in column { water == study.source_water(source, lag, kind, metre) }
   require layers.is_sound(column, criteria, layer)
-  claim is_plain_mean(layer.mean, first_waters(study, source, lag, layer.depths))
+  claim is_plain_mean(layer.mean, first_waters(study, source, lag, kind, layer.depths))
 
   metres = column[layer.depths.top..=layer.depths.bottom]
   prove metres.count(water => water is not none) == metres.size
   prove is_plain_mean(layer.mean, metres)
-  prove identical(metres, first_waters(study, source, lag, layer.depths))
+  prove identical(metres, first_waters(study, source, lag, kind, layer.depths))
 }
 
 spec fn was_all_visited(study: Survey, depths: Band) -> Bool {

@@ -41,8 +41,8 @@ fn dive_with(hover: Hover, delay: Int) -> Survey {
   })))
 }
 
-fn findings_with(hover: Hover, delay: Int, source: Source) -> Findings {
-  Findings(dive_with(hover, delay), source, delay * 1000, Criteria {})
+fn findings_with(hover: Hover, delay: Int, source: Source, kind: TemperatureKind) -> Findings {
+  Findings(dive_with(hover, delay), source, delay * 1000, kind, Criteria {})
 }
 
 // Five of the layer's 41 metres have the bump, which adds 20 and 10 to its means.
@@ -54,7 +54,7 @@ test "a hover in a layer adds nothing to its mean, with the lag that the page es
 
   mean = Water { temperature: 150_020, salinity: 345_010 }
   for source in Source.all {
-    expect Findings(study, source, estimate, Criteria {}).mixed.all
+    expect Findings(study, source, estimate, :as_measured, Criteria {}).mixed.all
       == [Layer { depths: Band { top: 30, bottom: 70 }, mean }]
   }
 }
@@ -70,10 +70,11 @@ test "whatever water drifts past during a hover, nothing that's listed changes" 
   seconds: u8,
   delay: Delay,
   source: Source,
+  kind: TemperatureKind,
 ) {
   at = if is_going_up { 200 - metre } else { metre }
-  hovering = findings_with(Hover { at, seconds, water: odd_water }, delay, source)
-  steady = findings_with(Hover { at, seconds: 0 }, delay, source)
+  hovering = findings_with(Hover { at, seconds, water: odd_water }, delay, source, kind)
+  steady = findings_with(Hover { at, seconds: 0 }, delay, source, kind)
   expect hovering.column == steady.column
   expect hovering.mixed == steady.mixed and hovering.boundaries == steady.boundaries
 }
@@ -85,12 +86,13 @@ test "with the wrong lag, a hover counts no more for lasting longer than that la
   delay: Delay,
   chosen: Delay,
   source: Source,
+  kind: TemperatureKind,
 ) {
   hover = Hover { at: metre, seconds: max(delay, chosen) }
   (brief, long) =
     (dive_with(hover, delay), dive_with(Hover { ..hover, seconds: hover.seconds + extra }, delay))
-  expect Findings(long, source, chosen * 1000, Criteria {})
-    == Findings(brief, source, chosen * 1000, Criteria {})
+  expect Findings(long, source, chosen * 1000, kind, Criteria {})
+    == Findings(brief, source, chosen * 1000, kind, Criteria {})
 }
 
 // The dive goes at a metre a second. A lag that's too short leaves the thermometer still reporting
@@ -100,7 +102,7 @@ test "a hover's temperature only gets into as many metres as the lag is wrong by
   chosen: Delay,
 ) {
   study = dive_with(Hover { at: 40, seconds: 600, water: odd_water }, delay)
-  for metre, water in study.column(:descent, chosen * 1000) {
+  for metre, water in study.column(:descent, chosen * 1000, :as_measured) {
     is_misread = 40 - (chosen - delay) < metre <= 40 or 40 < metre <= 40 + (delay - chosen)
     expect (water?.temperature == odd_water.temperature) == is_misread
   }

@@ -3,6 +3,7 @@
 import ./cast
 import ./dive { Dive, Lag, mm_per_metre }
 import ./phases { Phase }
+import ./seawater { TemperatureKind }
 import ./survey { Source, Survey }
 
 // Step `arrival` gets to a whole metre, and the submersible then stays less than a metre from it
@@ -43,11 +44,12 @@ pub proof fn a_hovers_water_is_ignored(
   hover: Hover,
   source: Source,
   lag: Lag,
+  kind: TemperatureKind,
   metre: Int,
 ) {
   require have_same_track(one.record, other.record) and one.phases == other.phases
   require is_hover(one, hover) and differ_only_in(one.record, other.record, hover, lag)
-  claim one.source_water(source, lag, metre) == other.source_water(source, lag, metre)
+  claim one.source_water(source, lag, kind, metre) == other.source_water(source, lag, kind, metre)
 
   is_ignored_by(:descent, one, other, hover, lag, metre)
   is_ignored_by(:bottom, one, other, hover, lag, metre)

@@ -1,5 +1,6 @@
 // A slow thermometer reads too warm on the way down through cooling water, and too cold on the way
-// up. The lag is the delay that brings the two profiles closest together.
+// up. The lag is the delay that brings the two profiles closest together. They're always compared
+// as measured, so the choice of temperature can't change it.
 import ./dive { Lag, Water, longest_lag }
 import ./survey { Survey }
 
@@ -22,7 +23,10 @@ pub data Estimate { verdict: Verdict, trials: List<Trial> }
 
 // The mean difference between descent and ascent, in ten-thousandths of a degree.
 pub fn mismatch(study: Survey, lag: Lag) -> F64? {
-  mean_difference(study.profile_of(:descent, lag), study.profile_of(:ascent, lag))
+  mean_difference(
+    study.profile_of(:descent, lag, :as_measured),
+    study.profile_of(:ascent, lag, :as_measured),
+  )
 }
 
 fn mean_difference(down: [Water?], up: [Water?]) -> F64? {

@@ -116,7 +116,7 @@ fn descent(rows: [(Int, Int, Int)]) -> List<Water?> {
     Reading { time: metre * 1000, depth: metre * 1000, water: Water { temperature, salinity } }
   })
 
-  Survey(dive_of(readings)).column(:whole_dive, 0)
+  Survey(dive_of(readings)).column(:whole_dive, 0, :as_measured)
 }
 
 fn thermal_descent(rows: [(Int, Int)]) -> List<Water?> {

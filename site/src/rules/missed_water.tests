@@ -11,7 +11,7 @@ import ./survey { Survey }
 // As the page finds them at first, with the lag that it estimates.
 fn findings_of(trip: RoundTrip) -> Findings {
   study = Survey(trip.record())
-  Findings(study, :whole_dive, lag.estimate(study).lag() else 0, Criteria {})
+  Findings(study, :whole_dive, lag.estimate(study).lag() else 0, :as_measured, Criteria {})
 }
 
 fn only_layer(trip: RoundTrip) -> Layer {
@@ -64,7 +64,7 @@ test "a gap in a gentle slope gives no layer and no warning" {
 
 // The rest draw whole kinds of dive. Their thermometers have no lag, and none is corrected.
 fn listed(trip: RoundTrip) -> (List<Band>, Int) {
-  found = Findings(Survey(trip.record()), :whole_dive, 0, Criteria {})
+  found = Findings(Survey(trip.record()), :whole_dive, 0, :as_measured, Criteria {})
   (found.mixed.all.map(layer => layer.depths), found.disputed_count)
 }
 

@@ -5,8 +5,8 @@ import ./band { Band }
 import ./dive { Dive, Reading, Water }
 import ./helpers { dive_of }
 
-// One way may stop at a depth for 15 minutes, and have no readings between the two ends of a gap.
-pub data Way { stop: Int? = none, gaps: List<Band> = [] }
+// One way may stop at a depth for some minutes, and have no readings between the two ends of a gap.
+pub data Way { stop: Int? = none, minutes: Int = 15, gaps: List<Band> = [] }
 
 // The ocean has the water at each metre. From the middle of the time on the floor, the sensors read
 // `warmer` and `saltier`, and the water has `risen` so many metres. The thermometer is `delay`
@@ -57,8 +57,28 @@ pub fn RoundTrip.record(self) -> Dive {
 fn Way.depths(self, floor: Int) -> List<Int> {
   var depths = List<Int>()
   for metre in 0..=floor {
-    depths.grow_by(if metre == @stop { 901 } else { 1 }, metre)
+    depths.grow_by(if metre == @stop { @minutes * 60 + 1 } else { 1 }, metre)
   }
 
   depths
+}
+
+// 6,500 m of water with three well-mixed layers, each of which pressure warms into a slope.
+pub fn warmed_sea() -> List<Water> {
+  knots = [
+    (0, 180_000, 347_000), (200, 180_350, 347_000), (210, 160_000, 346_000),
+    (1000, 40_000, 343_000), (5790, 19_000, 346_600), (5795, 17_090, 346_800),
+    (5995, 17_380, 346_800), (6000, 15_830, 347_000), (6500, 16_580, 347_000),
+  ]
+
+  List.filled_by(6501, metre => {
+    below = max(knots.partition_point(knot => knot.0 < metre), 1)
+    (upper, lower) = (knots[below - 1], knots[below])
+    share = F64(metre - upper.0) / F64(lower.0 - upper.0)
+    Water { temperature: mix(upper.1, lower.1, share), salinity: mix(upper.2, lower.2, share) }
+  })
+}
+
+fn mix(from: Int, to: Int, share: F64) -> Int {
+  (F64(from) + F64(to - from) * share).round().to_int_clamped()
 }

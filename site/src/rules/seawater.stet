@@ -9,6 +9,22 @@ const compression = 2.21e-6
 // Beyond this pressure the formula turns back toward the surface.
 const greatest_decibars = metres_per_decibar / (2.0 * compression)
 
+pub table TemperatureKind | label: Str {
+  as_measured             | "As measured"
+  potential               | "Potential temperature"
+}
+
+// The water that was measured at a metre, with this kind of temperature.
+pub fn TemperatureKind.convert(self, measured: Water?, metre: Int) -> Water? {
+  claim (result is none) == (measured is none) and result?.salinity == measured?.salinity
+  claim if self == :as_measured { result == measured }
+
+  match self {
+    :as_measured => measured
+    :potential => potential(try measured, metre)
+  }
+}
+
 // The depth in metres, or none for a pressure that's far beyond any sea's.
 pub fn depth_at(decibars: F64) -> F64? {
   if decibars > greatest_decibars { return none }
@@ -31,8 +47,7 @@ pub fn warming(t: F64, s: F64, decibars: F64) -> F64 {
     - b * b * b * (1.6056e-10 - 5.0484e-12 * t)
 }
 
-// The water that was measured at a metre, with its potential temperature.
-pub fn potential(measured: Water, metre: Int) -> Water {
+fn potential(measured: Water, metre: Int) -> Water {
   claim result.salinity == measured.salinity
 
   (t, s) = (in_units(measured.temperature), in_units(measured.salinity))

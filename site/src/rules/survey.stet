@@ -3,6 +3,7 @@ import ./cast { Pass }
 import ./dive { Dive, Lag, Time, Water, mm_per_metre }
 import ./phases { Phase, Phases }
 import ./profile
+import ./seawater { TemperatureKind }
 
 // Which part of the dive a profile is measured from.
 pub table Source | label: Str {
@@ -30,12 +31,21 @@ pub spec fn Survey.phase_water(self, phase: Phase, lag: Lag, metre: Int) -> Wate
   }
 }
 
-pub spec fn Survey.source_water(self, source: Source, lag: Lag, metre: Int) -> Water? {
-  (down, up) = (@phase_water(:descent, lag, metre), @phase_water(:ascent, lag, metre))
+// Each phase's water is converted by itself, at that metre's depth, before the phases are combined.
+pub spec fn Survey.source_water(
+  self,
+  source: Source,
+  lag: Lag,
+  kind: TemperatureKind,
+  metre: Int,
+) -> Water? {
+  down = kind.convert(@phase_water(:descent, lag, metre), metre)
+  bottom = kind.convert(@phase_water(:bottom, lag, metre), metre)
+  up = kind.convert(@phase_water(:ascent, lag, metre), metre)
   match source {
     :descent => down
     :ascent => up
-    :whole_dive => profile.blend(down, @phase_water(:bottom, lag, metre), up)
+    :whole_dive => profile.blend(down, bottom, up)
   }
 }
 
@@ -76,24 +86,29 @@ pub fn Survey.times_of(self, phase: Phase) -> (Time, Time) {
 }
 
 // What one phase measured, corrected for a thermometer that's `lag` milliseconds late.
-pub fn Survey.profile_of(self, phase: Phase, lag: Lag) -> List<Water?> {
+pub fn Survey.profile_of(self, phase: Phase, lag: Lag, kind: TemperatureKind) -> List<Water?> {
   claim result.size == metre_count(@record) and has_only_visited(@record, result)
-  claim every metre, water in result { water == @phase_water(phase, lag, metre) }
+  claim every metre, water in result {
+    water == kind.convert(@phase_water(phase, lag, metre), metre)
+  }
 
   proof cast.has_first_steps(@record, @phases.steps(:descent), @down)
   proof cast.has_first_steps(@record, @phases.steps(:bottom), @bottom)
   proof cast.has_first_steps(@record, @phases.steps(:ascent), @up)
-  match phase {
+  measured = match phase {
     :descent => profile.along(@record, @down, lag)
     :bottom => profile.along(@record, @bottom, lag)
     :ascent => profile.along(@record, @up, lag)
   }
+
+  if kind == :as_measured { return measured }
+  List.filled_by(measured.size, metre => kind.convert(measured[metre], metre))
 }
 
 // The profile in which layers are found and averages are taken.
-pub fn Survey.column(self, source: Source, lag: Lag) -> List<Water?> {
+pub fn Survey.column(self, source: Source, lag: Lag, kind: TemperatureKind) -> List<Water?> {
   claim result.size == metre_count(@record) and has_only_visited(@record, result)
-  claim every metre, water in result { water == @source_water(source, lag, metre) }
+  claim every metre, water in result { water == @source_water(source, lag, kind, metre) }
 
   // With no lag to wait for, the whole dive leaves no depth blank that it visited.
   claim if source == :whole_dive and lag == 0 {
@@ -103,11 +118,11 @@ pub fn Survey.column(self, source: Source, lag: Lag) -> List<Water?> {
   }
 
   match source {
-    :descent => @profile_of(:descent, lag)
-    :ascent => @profile_of(:ascent, lag)
+    :descent => @profile_of(:descent, lag, kind)
+    :ascent => @profile_of(:ascent, lag, kind)
     :whole_dive => {
-      (down, up) = (@profile_of(:descent, lag), @profile_of(:ascent, lag))
-      bottom = @profile_of(:bottom, lag)
+      (down, up) = (@profile_of(:descent, lag, kind), @profile_of(:ascent, lag, kind))
+      bottom = @profile_of(:bottom, lag, kind)
       List.filled_by(down.size, metre => profile.blend(down[metre], bottom[metre], up[metre]))
     }
   }

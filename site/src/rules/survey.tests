@@ -7,7 +7,7 @@ fn measured_metres(column: [Water?]) -> List<Int> {
 }
 
 test "each metre on the way gets the water at that depth" {
-  column = Survey(dive_through([2, 9, 20, 3])).column(:whole_dive, 0)
+  column = Survey(dive_through([2, 9, 20, 3])).column(:whole_dive, 0, :as_measured)
   expect column.size == 21 and column[0] is none and column[1] is none
   for metre in 2..=20 {
     water = column[metre] else panic("that metre was passed")
@@ -18,9 +18,10 @@ test "each metre on the way gets the water at that depth" {
 
 test "a gap is blank, unless the other way measured it" {
   study = Survey(dive_along([(0, 0), (10, 2), (20, 4), (200, 8), (210, 10), (220, 8), (230, 6)]))
-  expect measured_metres(study.column(:descent, 0)) == [0, 1, 2, 3, 4, 8, 9, 10]
-  expect measured_metres(study.column(:ascent, 0)) == [6, 7, 8, 9, 10]
-  expect measured_metres(study.column(:whole_dive, 0)) == [0, 1, 2, 3, 4, 6, 7, 8, 9, 10]
+  expect measured_metres(study.column(:descent, 0, :as_measured)) == [0, 1, 2, 3, 4, 8, 9, 10]
+  expect measured_metres(study.column(:ascent, 0, :as_measured)) == [6, 7, 8, 9, 10]
+  expect measured_metres(study.column(:whole_dive, 0, :as_measured))
+    == [0, 1, 2, 3, 4, 6, 7, 8, 9, 10]
 }
 
 // Each phase has its own water. The descent starts at 2 m, the ascent stops at 6 m, and the bottom
@@ -35,22 +36,24 @@ test "a metre has the mean of both ways, or else one way's water, or else bottom
     Reading { time: seconds * 1000, depth: metres * 1000, water }
   })))
 
-  column = study.column(:whole_dive, 0)
+  column = study.column(:whole_dive, 0, :as_measured)
   expect column[5] == Water { temperature: 100_000, salinity: 10_000 }
   expect column[6] == Water { temperature: 150_000, salinity: 15_000 }
-  expect column[20] == column[6] and study.profile_of(:bottom, 0)[20] is not none
+  expect column[20] == column[6] and study.profile_of(:bottom, 0, :as_measured)[20] is not none
   expect column[21] == Water { temperature: 300_000, salinity: 30_000 }
 }
 
 test "the lag moves temperature and leaves salinity" {
   study = Survey(dive_through([0, 10, 20, 10, 0]))
-  expect study.profile_of(:descent, 2000)[5] == Water { temperature: 199_300, salinity: 340_050 }
-  expect study.profile_of(:ascent, 2000)[5] == Water { temperature: 199_700, salinity: 340_050 }
-  expect study.column(:whole_dive, 2000)[5] == water_at(5000)
+  expect study.profile_of(:descent, 2000, :as_measured)[5]
+    == Water { temperature: 199_300, salinity: 340_050 }
+  expect study.profile_of(:ascent, 2000, :as_measured)[5]
+    == Water { temperature: 199_700, salinity: 340_050 }
+  expect study.column(:whole_dive, 2000, :as_measured)[5] == water_at(5000)
 }
 
 test "an average leaves out blank metres, and those below the dive" {
-  column = Survey(dive_through([10, 20, 10])).column(:whole_dive, 0)
+  column = Survey(dive_through([10, 20, 10])).column(:whole_dive, 0, :as_measured)
   expect profile.average(profile.within(column, Band { top: 0, bottom: 99 })) == water_at(15_000)
   expect profile.average(profile.within(column, Band { top: 12, bottom: 14 })) == water_at(13_000)
   expect profile.average(profile.within(column, Band { top: 21, bottom: 99 })) is none
@@ -59,7 +62,7 @@ test "an average leaves out blank metres, and those below the dive" {
 test "with no lag, just the metres that were visited are filled in" (metres: [u8]) {
   if metres.size < 2 { return }
   record = dive_through(metres.map(depth => Int(depth)))
-  for metre, water in Survey(record).column(:whole_dive, 0) {
+  for metre, water in Survey(record).column(:whole_dive, 0, :as_measured) {
     was_passed = List
       .filled_by(metres.size - 1, i => (Int(metres[i]), Int(metres[i + 1])))
       .any(((from, to)) => (to - from).abs() <= 50 and min(from, to) <= metre <= max(from, to))
@@ -81,7 +84,8 @@ test "a hover changes nothing in the profile" (seconds: u8) {
   delay = (hover.size + 1) * 1000
   rest = steady[at..].map(reading => Reading { ..reading, time: reading.time + delay })
   hovering = Survey(dive_of(steady[..=at] + hover + rest))
-  expect hovering.column(:whole_dive, 0) == Survey(dive_of(steady)).column(:whole_dive, 0)
+  expect hovering.column(:whole_dive, 0, :as_measured)
+    == Survey(dive_of(steady)).column(:whole_dive, 0, :as_measured)
 }
 
 // Each leg has the depth that it ends at in metres, its number of steps, and a step's seconds.
@@ -100,15 +104,15 @@ fn dive_in_legs(legs: [(Int, Int, Int)]) -> Survey {
 
 test "a transit isn't blank for being logged more slowly than the rest of the dive" {
   quick_bottom = dive_in_legs([(990, 22, 60), (1020, 3600, 1), (0, 23, 60)])
-  expect measured_metres(quick_bottom.column(:whole_dive, 0)).size == 1021
+  expect measured_metres(quick_bottom.column(:whole_dive, 0, :as_measured)).size == 1021
 
   slow_ascent = dive_in_legs([(1000, 1400, 1), (1000, 600, 1), (0, 140, 10)])
-  expect measured_metres(slow_ascent.column(:ascent, 0)).size == 1001
+  expect measured_metres(slow_ascent.column(:ascent, 0, :as_measured)).size == 1001
 }
 
 test "a hover that's logged more slowly doesn't blank the metres before it" {
   study = dive_in_legs([(50, 50, 1), (50, 10, 60), (100, 50, 1), (0, 100, 1)])
-  expect measured_metres(study.column(:descent, 6000)).size == 101
+  expect measured_metres(study.column(:descent, 6000, :as_measured)).size == 101
 }
 
 type Interval = Int where 1 <= it <= 120

@@ -16,7 +16,7 @@ test "the lag and the layers that were put into each dive are found again" {
   found_lag = lag.estimate(study).lag() else panic("a lag is found")
   expect F64(found_lag) == plan.lag * 1000.0
 
-  column = study.column(:whole_dive, found_lag)
+  column = study.column(:whole_dive, found_lag, :as_measured)
   found = layers.find(column, Criteria {}).all
   tops = List
     .filled_by(plan.ocean.size - 1, i => i)
@@ -87,7 +87,7 @@ test "a thermometer that relaxes has its lag found, and shows no layer that isn'
     (lag.mismatch(study, 0), lag.mismatch(study, found_lag)) else panic("the two ways overlap")
   expect after < before / 5.0
 
-  found = Findings(study, :whole_dive, found_lag, Criteria {}).mixed.all
+  found = Findings(study, :whole_dive, found_lag, :as_measured, Criteria {}).mixed.all
   expect found.size >= fewest_layers
   for layer in found {
     middle = F64(layer.depths.top + layer.depths.bottom) / 2.0
