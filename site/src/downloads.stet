@@ -16,13 +16,18 @@ fn download_visits() {
   download("visits-{chosen.top}-{chosen.bottom}m.csv", writer.visits(rows))
 }
 
+fn download_profile() {
+  measured = session.study.column(session.source, session.applied_lag, :as_measured)
+  download("profile.csv", writer.profile(measured))
+}
+
 pub view Downloads() {
   <Menu class="ghost">
     view label() { <Icon name={icons.download}/>"Download" }
     <MenuItem
       on.click={download(
         "layers.csv",
-        writer.layers(layer_rows(session.mixed, session.boundaries)),
+        writer.layers(layer_rows(session.mixed, session.boundaries), session.temperature_kind),
       )}
     >
       "Layers and boundaries"
@@ -30,9 +35,7 @@ pub view Downloads() {
     <MenuItem disabled={selection.depths is none} on.click={download_visits()}>
       "Visits to the band"
     </MenuItem>
-    <MenuItem on.click={download("profile.csv", writer.profile(session.column))}>
-      "Profile, by the metre"
-    </MenuItem>
+    <MenuItem on.click={download_profile()}>"Profile, by the metre"</MenuItem>
     <MenuItem on.click={download("record.csv", writer.record(session.study.record))}>
       "The whole record"
     </MenuItem>

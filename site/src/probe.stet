@@ -2,6 +2,7 @@
 import ./charts/axis { Axis }
 import ./charts/track
 import ./rules/dive { Water }
+import ./rules/seawater { TemperatureKind }
 import ./session
 import ./words
 
@@ -40,7 +41,7 @@ pub view DepthReadout(depths: Axis, right: F64) {
     y={max(depths.pixel(F64(metre)) - 8.0, depths.start + 14.0)}
     text-anchor="end"
   >
-    "{words.metres(metre)} · {describe(water)}"
+    "{words.metres(metre)} · {describe(water, session.temperature_kind)}"
   </text>
 }
 
@@ -62,13 +63,14 @@ pub view TimeReadout(times: Axis, depths: Axis, bottom: F64) {
     match session.study.record.reading_at(time) {
       some(
         reading
-      ) => "{words.clock(time)} · {words.depth(reading.depth)} · {describe(reading.water)}"
+      ) => "{words.clock(time)} · {words.depth(reading.depth)} · {describe(reading.water, :as_measured)}"
       none => "{words.clock(time)} · not recorded"
     }
   </text>
 }
 
-fn describe(water: Water?) -> Text {
+fn describe(water: Water?, kind: TemperatureKind) -> Text {
   measured = water else return "not measured"
-  "{words.degrees(measured.temperature)} · {words.quantity(measured.salinity)}"
+  symbol = if kind == :potential { "θ " } else { "" }
+  "{symbol}{words.degrees(measured.temperature)} · {words.quantity(measured.salinity)}"
 }

@@ -13,6 +13,11 @@ test "pointing at either chart reads it out, and marks the depth in both" {
   tab.point_at(css("#profile"), 200.0, 42.0 + 128.0 * pixels_a_metre)
   expect tab.texts(css(".readout")) == ["128 m · not measured"]
 
+  tab.click("Potential temperature")
+  tab.point_at(css("#profile"), 200.0, 42.0 + 37.0 * pixels_a_metre)
+  expect tab.texts(css(".readout")) == ["37 m · θ 16.794 °C · 34.560"]
+
+  // The timeline stays as measured.
   pixels_a_second = (tab.bounding_box(css("#timeline")).width - 68.0) / 390.0
   tab.point_at(css("#timeline"), 54.0 + 80.0 * pixels_a_second, 150.0)
   expect tab.texts(css(".readout")) == ["09:01:20 · 50 m · 15.000 °C · 34.500"]

@@ -2,13 +2,14 @@
 import extra/gestures
 import ./charts/axis { Axis, Span }
 import ./measured { measured }
-import ./charts/traces
+import ./charts/traces { Sensor }
 import ./overview { Overview }
 import ./probe
 import ./profile_parts { Backdrop, LayerLabels, SelectedBand, SensorPanel }
 import ./profile_pointer { Tool, profile_pointer }
 import ./rules/phases { Phase }
 import ./rules/profile
+import ./rules/seawater { TemperatureKind }
 import ./session
 import ./viewport
 import ./words
@@ -47,6 +48,7 @@ pub view ProfileChart() {
         shortest={viewport.fewest_metres}
         on.show={viewport.show_depths(value)}
       />
+      <TemperatureChoice/>
     </header>
     <div class="plots">
       <Overview top={top_margin} bottom={bottom_margin}/>
@@ -55,10 +57,28 @@ pub view ProfileChart() {
     <footer>
       for phase in Phase.all { <span class="keyed {phase.name}">{phase.label}</span> }
       <span class="keyed agreed">"Both ways agree"</span>
-      if session.is_shifted { <span class="keyed recorded">"As recorded"</span> }
+      if session.is_shifted {
+        <span class="keyed recorded">
+          if session.temperature_kind == :potential { "Lag not corrected" } else { "As recorded" }
+        </span>
+      }
       <ToolChoice tool={edit @tool}/>
     </footer>
   </section>
+}
+
+view TemperatureChoice() {
+  <div class="segmented" role="group" aria-label="Which temperature">
+    for kind in TemperatureKind.all {
+      <button
+        class="small"
+        aria-pressed={kind == session.temperature_kind}
+        on.click={session.set_temperature_kind(kind)}
+      >
+        {kind.label}
+      </button>
+    }
+  </div>
 }
 
 view ToolChoice(edit tool: Tool) {
@@ -111,7 +131,7 @@ view Plot(tool: Tool) {
       id="profile"
       class={tool.name}
       role="img"
-      aria-label="Temperature and salinity against depth"
+      aria-label="{Sensor.temperature.title(session.temperature_kind)} and salinity against depth"
       tabindex="0"
       on.pointerdown={@pointer.press(event)}
       on.pointermove={@pointer.move(event)}

@@ -57,7 +57,7 @@ pub view SelectedBand(depths: Axis, left: F64, right: F64) {
 pub view SensorPanel(sensor: Sensor, values: Axis, depths: Axis) {
   <g class={sensor.name}>
     <text class="title" x={values.start + values.length / 2.0} y={depths.start - 24.0}>
-      {sensor.title}
+      {sensor.title(session.temperature_kind)}
     </text>
     for tick in values.ticks(46.0, overhang: tick_overhang) {
       <line class="grid" x1={tick.pixel} x2={tick.pixel} y1={depths.start} y2={depths.end()}/>

@@ -3,6 +3,7 @@ import ./rules/dive { Dive, Lag }
 import ./rules/findings { Findings }
 import ./rules/lag
 import ./rules/mixing { Criteria }
+import ./rules/seawater { TemperatureKind }
 import ./rules/survey { Source, Survey }
 import ./samples/simulator
 import ./samples/sites
@@ -13,6 +14,7 @@ pub var study = Survey(simulator.run(sites.first.plan()))
 var chosen_lag: Lag? = none
 pub var is_correcting = true
 pub var source = Source.whole_dive
+pub var temperature_kind = TemperatureKind.as_measured
 pub var criteria = Criteria {}
 
 pub live estimate = lag.estimate(@study)
@@ -21,13 +23,13 @@ pub live estimate = lag.estimate(@study)
 pub live lag_setting: Lag? = if @chosen_lag is none { @estimate.lag() } else { @chosen_lag }
 pub live applied_lag = if @is_correcting { @lag_setting else 0 } else { 0 }
 
-live findings = Findings(@study, @source, @applied_lag, :as_measured, @criteria)
+live findings = Findings(@study, @source, @applied_lag, @temperature_kind, @criteria)
 
 pub live descent = @findings.descent
-pub live bottom_work = @study.profile_of(:bottom, @applied_lag, :as_measured)
+pub live bottom_work = @study.profile_of(:bottom, @applied_lag, @temperature_kind)
 pub live ascent = @findings.ascent
-pub live recorded_descent = @study.profile_of(:descent, 0, :as_measured)
-pub live recorded_ascent = @study.profile_of(:ascent, 0, :as_measured)
+pub live recorded_descent = @study.profile_of(:descent, 0, @temperature_kind)
+pub live recorded_ascent = @study.profile_of(:ascent, 0, @temperature_kind)
 pub live is_shifted = @applied_lag > 0
 
 pub live column = @findings.column
@@ -35,10 +37,17 @@ pub live mixed = @findings.mixed
 pub live boundaries = @findings.boundaries
 pub live disputed_count = @findings.disputed_count
 
+// How many layers potential temperature would add to those that are listed.
+pub live hidden_count = match @temperature_kind {
+  :as_measured => @mixed.count_new(Findings(@study, @source, @applied_lag, :potential, @criteria).mixed)
+  :potential => 0
+}
+
 pub fn start(record: Dive) {
   @study = Survey(record)
   set_lag(none)
   @source = :whole_dive
+  @temperature_kind = :as_measured
 }
 
 pub fn set_lag(chosen: Lag?) {
@@ -48,4 +57,5 @@ pub fn set_lag(chosen: Lag?) {
 
 pub fn set_correcting(is_on: Bool) { @is_correcting = is_on }
 pub fn set_source(chosen: Source) { @source = chosen }
+pub fn set_temperature_kind(chosen: TemperatureKind) { @temperature_kind = chosen }
 pub fn set_criteria(chosen: Criteria) { @criteria = chosen }

@@ -35,3 +35,12 @@ pub fn select_band(tab: BrowserTab, from: Int, to: Int) {
   tab.type("To (m)", "{to}")
   tab.click("Select band")
 }
+
+// Gives the file's lines, from its header on.
+pub fn fetch(tab: BrowserTab, item: Str, name: Str) -> List<Text> {
+  tab.click("Download")
+  tab.click(item)
+  file = tab.downloads().last() else panic("something was downloaded")
+  expect file.name == name
+  file.text().replace("\u{feff}", "").lines().map(line => Text(line))
+}

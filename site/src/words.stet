@@ -1,6 +1,7 @@
 // How quantities are written on the page.
 import ./rules/band { Band }
 import ./rules/dive { mm_per_metre, parts_per_unit }
+import ./rules/seawater { TemperatureKind }
 
 // The hours keep counting past midnight, so that times stay in order.
 pub fn clock(time: Int) -> Text {
@@ -36,6 +37,12 @@ pub fn quantity(parts: Int) -> Text {
 }
 
 pub fn degrees(parts: Int) -> Text { "{quantity(parts)} °C" }
+
+// For a heading that has little room.
+pub table temperature(kind: TemperatureKind) -> Str {
+  :as_measured => "Temperature"
+  :potential => "Potential temp."
+}
 
 pub fn change(parts: Int) -> Text {
   text = quantity(parts)

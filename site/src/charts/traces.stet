@@ -2,13 +2,20 @@
 import ../rules/band { Band }
 import ../rules/dive { Water, deepest_metre, parts_per_unit }
 import ../rules/profile
+import ../rules/seawater { TemperatureKind }
 import ./axis { Axis, Span }
 import ./pen { Pen }
 
 // A panel never shows less than `narrowest`, or sensor noise would look like structure.
-pub table Sensor | title: Str         | short: Str | narrowest: F64 {
-  temperature    | "Temperature (°C)" | "temp."    | 0.06
-  salinity       | "Salinity"         | "salinity" | 0.03
+pub table Sensor | short: Str | narrowest: F64 {
+  temperature    | "temp."    | 0.06
+  salinity       | "salinity" | 0.03
+}
+
+pub table Sensor.title(self, kind: TemperatureKind) -> Str {
+  :temperature | :as_measured => "Temperature (°C)"
+  :temperature | :potential => "Potential temp. (°C)"
+  :salinity | _ => "Salinity"
 }
 
 pub fn Sensor.value(self, water: Water) -> F64 {

@@ -3,11 +3,13 @@ import csv
 import ../panels/layer_rows { LayerRow }
 import ../panels/visit_rows { VisitRow }
 import ../rules/dive { Dive, Water, mm_per_metre, parts_per_unit }
+import ../rules/seawater { TemperatureKind }
 import ../words
 
-pub fn layers(rows: [LayerRow]) -> Text {
+pub fn layers(rows: [LayerRow], kind: TemperatureKind) -> Text {
+  temperature = if kind == :potential { "potential_temperature" } else { "temperature" }
   header: List<Text> = [
-    "name", "top_m", "bottom_m", "mean_temperature_c", "mean_salinity", "temperature_change_c",
+    "name", "top_m", "bottom_m", "mean_{temperature}_c", "mean_salinity", "{temperature}_change_c",
     "salinity_change",
   ]
   as_csv(header, rows.map(row => {

@@ -53,11 +53,12 @@ view BandForm() {
 view Measurements(depths: Band) {
   metres = profile.within(session.column, depths)
   blank_count = depths.thickness() + 1 - metres.count(water => water is not none)
+  name = if session.temperature_kind == :potential { "potential temperature" } else { "temperature" }
 
   <dl class="figures">
     <div><dt>"Thickness"</dt><dd>{words.metres(depths.thickness())}</dd></div>
     if profile.average(metres) is some(mean) {
-      <div><dt>"Mean temperature"</dt><dd>{words.degrees(mean.temperature)}</dd></div>
+      <div><dt>"Mean {name}"</dt><dd>{words.degrees(mean.temperature)}</dd></div>
       <div><dt>"Mean salinity"</dt><dd>{words.quantity(mean.salinity)}</dd></div>
     }
     if session.column.get(depths.top) is some(some(top))

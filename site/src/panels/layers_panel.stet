@@ -18,7 +18,7 @@ pub view LayersPanel() {
     column("name", "Name", sortable: false, width: 132),
     column("depths", "Depths", sortable: false, width: 116, numeric: true, has_data: false),
     column("thickness", "Thickness", sortable: false, width: 88),
-    column("temperature", "Temperature", sortable: false, width: 104),
+    column("temperature", words.temperature(session.temperature_kind), sortable: false, width: 112),
     column("salinity", "Salinity", sortable: false, width: 76),
   ]
   live table = data_table.table(@rows, row => row.name, @columns, is_paged: false)
@@ -34,6 +34,12 @@ pub view LayersPanel() {
     <p class="warning">
       "Descent and ascent disagree about {session.disputed_count.with_noun("possible layer", "possible layers")}, not listed here. "
       "Check the lag, or measure from just one of them."
+    </p>
+  }
+  if session.hidden_count > 0 {
+    <p class="to-add">
+      "Potential temperature would add {session.hidden_count.with_noun("layer", "layers")}. "
+      "Pressure warms water, so a well-mixed layer can read as a slope."
     </p>
   }
   <data_table.Table

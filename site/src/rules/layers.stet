@@ -40,6 +40,17 @@ pub fn Layers.at(proposed: [Band], column: [Water?], criteria: Criteria) -> Laye
   Layers { all }
 }
 
+// How many of some other layers share no metre with any of these.
+pub fn Layers.count_new(self, others: Layers) -> Int {
+  claim result == others.all.count(other => {
+    every layer in @all {
+      layer.depths.bottom < other.depths.top or other.depths.bottom < layer.depths.top
+    }
+  })
+
+  others.all.count(other => not @all.any(layer => layer.depths.overlaps(other.depths)))
+}
+
 // A layer is thick enough, has no blank metre, is well mixed, and has the mean of its own metres.
 pub spec fn is_sound(column: [Water?], criteria: Criteria, layer: Layer) -> Bool {
   (top, bottom) = (layer.depths.top, layer.depths.bottom)

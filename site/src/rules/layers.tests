@@ -93,6 +93,13 @@ test "a layer that one way partly missed is disputed on level water, or on over 
   expect kept.size == if is_kept { 1 } else { 0 }
 }
 
+test "a layer is new only if it shares no metre with a listed one" {
+  listed = find([none] + run(20, 100_000), Criteria {})
+  (top, count) = each((20, 1), (21, 2))
+  others = List<Water?>.filled(top, none) + run(20, 100_000) + run(20, 90_000)
+  expect listed.count_new(find(others, Criteria {})) == count and listed.count_new(listed) == 0
+}
+
 test "an empty profile has no layers" { expect extents([]) == [] and extents([none, none]) == [] }
 
 type Tread = Int where 11 <= it <= 60

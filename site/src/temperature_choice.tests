@@ -1,0 +1,74 @@
+// What the choice of temperature changes on the page, and what it leaves alone.
+import test_tabs { BrowserTab, css, open_tab }
+import ./files/writer
+import ./rules/round_trip { RoundTrip, warmed_sea }
+import ./steps { fetch, open_example, open_file, select_band }
+
+with test_tabs
+
+const rows = css(".layers tbody tr:has(button)")
+const chosen = css("[aria-label='Which temperature'] [aria-pressed=true]")
+
+fn open_warmed_sea(delay: Int = 0) -> BrowserTab {
+  tab = open_tab("/")
+  open_file(tab, writer.record(RoundTrip { ocean: warmed_sea(), delay }.record()))
+  tab
+}
+
+// The deepest layer is at 1.0005 °C, and the boundary has a change of −0.1494 °C.
+test "a dive opens as measured, and says how many layers potential temperature would add" {
+  set_time_limit(180s)
+  delay = each(0, 6)
+  tab = open_warmed_sea(delay: delay)
+  tab.click("Layers")
+  expect tab.texts(chosen) == ["As measured"] and tab.count(rows) == 0
+  expect tab.has_text(css(".to-add"), "Potential temperature would add 3 layers.")
+  expect tab.texts(css(".layers th"))[3] == "Temperature"
+  expect tab.texts(css(".summary dd")).last() == "{delay}.0 s"
+
+  tab.click("Potential temperature")
+  expect tab.texts(chosen) == ["Potential temperature"] and tab.count(css(".to-add")) == 0
+  expect tab.texts(css(".layers th"))[3] == "Potential temp."
+  expect tab.texts(css(".summary dd")).last() == "{delay}.0 s"
+  expect tab.texts(rows) == [
+    "Layer 1 0–200 m 200 m 18.000 °C 34.700",
+    "Layer 2 5,795–5,995 m 200 m 1.150 °C 34.680",
+    "Boundary 2–3 5,995–6,000 m 5 m −0.149 °C +0.020",
+    "Layer 3 6,000–6,500 m 500 m 1.001 °C 34.700",
+  ]
+}
+
+test "nothing is said of layers to add when each one is already listed" {
+  tab = open_example()
+  tab.click("Layers")
+  expect tab.count(rows) == 5 and tab.count(css(".to-add")) == 0
+}
+
+// All that has to be the same under either choice.
+fn untouched(tab: BrowserTab) -> List<Text> {
+  tab.click("Thermometer lag")
+  lag_tab = tab.texts(css(".verdict, .figures dd"))
+  tab.click("Visits")
+  lag_tab
+    + tab.texts(css(".summary dd, .visits tbody tr"))
+    + [tab.attribute(css("#timeline .sensor:not(.sensor ~ *)"), "d") else panic("it's drawn")]
+    + fetch(tab, "Profile, by the metre", "profile.csv")
+    + fetch(tab, "The whole record", "record.csv")
+}
+
+test "the choice changes a band's figures and the profile, and nothing that's about time" {
+  set_time_limit(180s)
+  tab = open_warmed_sea(delay: 6)
+  select_band(tab, 1000, 2000)
+  expect tab.texts(css(".figures dd"))[..4] == ["1,000 m", "3.781 °C", "34.338", "−0.438 °C"]
+  expect tab.texts(css(".visits td:is(:nth-child(2), :nth-child(3))"))
+    == ["00:16:40", "00:33:20", "03:33:20", "03:50:00"]
+  expect tab.texts(css("#profile .title"))[0] == "Temperature (°C)"
+  before = untouched(tab)
+
+  tab.click("Potential temperature")
+  expect tab.texts(css(".figures dd"))[..4] == ["1,000 m", "3.663 °C", "34.338", "−0.524 °C"]
+  expect tab.texts(css(".figures dt"))[1] == "Mean potential temperature"
+  expect tab.texts(css("#profile .title"))[0] == "Potential temp. (°C)"
+  expect untouched(tab) == before
+}
