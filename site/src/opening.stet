@@ -1,5 +1,6 @@
 // Opens a dive, and clears away what belonged to the last one.
 import ./rules/dive { Dive }
+import ./rules/seawater { TemperatureKind }
 import ./samples/simulator
 import ./samples/sites { Site }
 import ./selection
@@ -22,19 +23,19 @@ pub fn pick(chosen: Site?) {
   if chosen is some(sample) {
     open_sample(sample)
   } else if @own is some((_, record)) {
-    open(record)
+    open(record, :as_measured)
   }
 }
 
 fn open_sample(chosen: Site) {
-  open(simulator.run(chosen.plan()))
+  open(simulator.run(chosen.plan()), :potential)
   (shown, selected) = chosen.first_look()
   viewport.show_depths(viewport.span_of(shown))
   selection.select(selected)
 }
 
-fn open(record: Dive) {
-  session.start(record)
+fn open(record: Dive, kind: TemperatureKind) {
+  session.start(record, kind)
   viewport.show_everything()
   selection.select(none)
 }

@@ -14,7 +14,7 @@ pub var study = Survey(simulator.run(sites.first.plan()))
 var chosen_lag: Lag? = none
 pub var is_correcting = true
 pub var source = Source.whole_dive
-pub var temperature_kind = TemperatureKind.as_measured
+pub var temperature_kind = TemperatureKind.potential
 pub var criteria = Criteria {}
 
 pub live estimate = lag.estimate(@study)
@@ -39,15 +39,16 @@ pub live disputed_count = @findings.disputed_count
 
 // How many layers potential temperature would add to those that are listed.
 pub live hidden_count = match @temperature_kind {
-  :as_measured => @mixed.count_new(Findings(@study, @source, @applied_lag, :potential, @criteria).mixed)
+  :as_measured =>
+    @mixed.count_new(Findings(@study, @source, @applied_lag, :potential, @criteria).mixed)
   :potential => 0
 }
 
-pub fn start(record: Dive) {
+pub fn start(record: Dive, kind: TemperatureKind) {
   @study = Survey(record)
   set_lag(none)
   @source = :whole_dive
-  @temperature_kind = :as_measured
+  @temperature_kind = kind
 }
 
 pub fn set_lag(chosen: Lag?) {

@@ -2,7 +2,7 @@
 import test_tabs { BrowserTab, css, open_tab }
 import ./files/writer
 import ./rules/round_trip { RoundTrip, warmed_sea }
-import ./steps { fetch, open_example, open_file, select_band }
+import ./steps { fetch, open_example, open_file, paste_dive, select_band }
 
 with test_tabs
 
@@ -36,6 +36,30 @@ test "a dive opens as measured, and says how many layers potential temperature w
     "Boundary 2–3 5,995–6,000 m 5 m −0.149 °C +0.020",
     "Layer 3 6,000–6,500 m 500 m 1.001 °C 34.700",
   ]
+}
+
+test "a simulated dive opens with potential temperature, and her own as measured" {
+  set_time_limit(120s)
+  tab = open_tab("/")
+  expect tab.texts(chosen) == ["Potential temperature"]
+  tab.click("Layers")
+  for (site, listed, to_add) in [
+    ("sagami_bay", 5, "1 layer"), ("okinawa_trough", 6, "2 layers"),
+    ("japan_trench", 10, "3 layers"),
+  ] {
+    tab.type("Dive", site)
+    expect tab.texts(chosen) == ["Potential temperature"]
+    expect tab.count(css(".layers .link:not(.boundary)")) == listed
+    tab.click("As measured")
+    expect tab.has_text(css(".to-add"), "would add {to_add}.")
+  }
+
+  tab.click("Potential temperature")
+  paste_dive(tab, "0,0,9,34\n10,20,9,34")
+  expect tab.texts(chosen) == ["As measured"]
+  tab.type("Dive", "sagami_bay")
+  tab.type("Dive", "Pasted dive")
+  expect tab.texts(chosen) == ["As measured"]
 }
 
 test "nothing is said of layers to add when each one is already listed" {

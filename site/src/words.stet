@@ -41,7 +41,7 @@ pub fn degrees(parts: Int) -> Text { "{quantity(parts)} °C" }
 // For a heading that has little room.
 pub table temperature(kind: TemperatureKind) -> Str {
   :as_measured => "Temperature"
-  :potential => "Potential temp."
+  :potential   => "Potential temp."
 }
 
 pub fn change(parts: Int) -> Text {

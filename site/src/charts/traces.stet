@@ -14,8 +14,8 @@ pub table Sensor | short: Str | narrowest: F64 {
 
 pub table Sensor.title(self, kind: TemperatureKind) -> Str {
   :temperature | :as_measured => "Temperature (°C)"
-  :temperature | :potential => "Potential temp. (°C)"
-  :salinity | _ => "Salinity"
+  :temperature | :potential   => "Potential temp. (°C)"
+  :salinity    | _            => "Salinity"
 }
 
 pub fn Sensor.value(self, water: Water) -> F64 {

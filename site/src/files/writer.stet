@@ -9,7 +9,12 @@ import ../words
 pub fn layers(rows: [LayerRow], kind: TemperatureKind) -> Text {
   temperature = if kind == :potential { "potential_temperature" } else { "temperature" }
   header: List<Text> = [
-    "name", "top_m", "bottom_m", "mean_{temperature}_c", "mean_salinity", "{temperature}_change_c",
+    "name",
+    "top_m",
+    "bottom_m",
+    "mean_{temperature}_c",
+    "mean_salinity",
+    "{temperature}_change_c",
     "salinity_change",
   ]
   as_csv(header, rows.map(row => {

@@ -53,7 +53,11 @@ view BandForm() {
 view Measurements(depths: Band) {
   metres = profile.within(session.column, depths)
   blank_count = depths.thickness() + 1 - metres.count(water => water is not none)
-  name = if session.temperature_kind == :potential { "potential temperature" } else { "temperature" }
+  name = if session.temperature_kind == :potential {
+    "potential temperature"
+  } else {
+    "temperature"
+  }
 
   <dl class="figures">
     <div><dt>"Thickness"</dt><dd>{words.metres(depths.thickness())}</dd></div>

@@ -2,6 +2,7 @@
 import math { pi }
 import random { Rng }
 import ../rules/dive { Dive, Note, Reading, Water, mm_per_metre, parts_per_unit }
+import ../rules/seawater
 
 // Speeds are in metres a second.
 const transit_speed = 0.7
@@ -10,7 +11,8 @@ const survey_speed = 0.04
 
 const seconds_between_surprises = 600.0
 
-// The water at one depth. It changes steadily from one knot to the next.
+// The water at one depth, with its potential temperature. It changes steadily from one knot to the
+// next.
 pub data Knot { depth: F64, temperature: F64, salinity: F64 }
 
 // One thing that the crew does. Depths are in metres, and waits are in minutes.
@@ -45,7 +47,7 @@ pub fn run(plan: Plan) -> Dive {
     if not flight.is_logged[second] { continue }
     felt = water_at(plan.ocean, flight.depth_at(F64(second) - plan.lag))
     water = Water {
-      temperature: in_parts(felt.temperature + 0.0006 * noise.normal()),
+      temperature: in_parts(felt.warmed() + 0.0006 * noise.normal()),
       salinity: in_parts(water_at(plan.ocean, depth).salinity + 0.0003 * noise.normal()),
     }
 
@@ -54,6 +56,18 @@ pub fn run(plan: Plan) -> Dive {
   }
 
   Dive.of(readings, flight.notes) else panic("a plan lasts more than a second")
+}
+
+// What a thermometer would read there. The warming depends a little on that reading, so each round
+// comes at least ten times closer to it.
+fn Knot.warmed(self) -> F64 {
+  decibars = seawater.pressure_at(@depth)
+  var reading = @temperature
+  for _ in 0..5 {
+    reading = @temperature + seawater.warming(reading, @salinity, decibars)
+  }
+
+  reading
 }
 
 fn in_parts(value: F64) -> Int { (value * F64(parts_per_unit)).round().to_int_clamped() }

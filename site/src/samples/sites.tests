@@ -16,7 +16,7 @@ test "the lag and the layers that were put into each dive are found again" {
   found_lag = lag.estimate(study).lag() else panic("a lag is found")
   expect F64(found_lag) == plan.lag * 1000.0
 
-  column = study.column(:whole_dive, found_lag, :as_measured)
+  column = study.column(:whole_dive, found_lag, :potential)
   found = layers.find(column, Criteria {}).all
   tops = List
     .filled_by(plan.ocean.size - 1, i => i)
@@ -30,6 +30,29 @@ test "the lag and the layers that were put into each dive are found again" {
     expect (F64(layer.mean.temperature) / 10_000.0).is_near(top.temperature, 0.001)
     expect (F64(layer.mean.salinity) / 10_000.0).is_near(top.salinity, 0.001)
   }
+}
+
+test "each sea's layers are listed at the depths that they had before it was warmed" {
+  set_time_limit(60s)
+  (site, depths) = each(
+    (
+      Site.japan_trench,
+      "1-48 56-73 135-232 392-423 429-470 476-503 510-561 565-589 595-633 6044-6262",
+    ),
+    (Site.okinawa_trough, "1-62 1197-1244 1251-1290 1296-1352 1361-1408 1415-1524"),
+    (Site.sagami_bay, "1-85 418-461 468-505 700-764 1129-1190"),
+  )
+
+  plan = site.plan()
+  true_lag = (plan.lag * 1000.0).to_int_clamped()
+  found = Findings(Survey(simulator.run(plan)), :whole_dive, true_lag, :potential, Criteria {})
+  expect found.mixed.all.map(it => "{it.depths.top}-{it.depths.bottom}").join(" ") == depths
+}
+
+test "as measured, the trench's bottom layer is warmer further down" {
+  column = Survey(simulator.run(Site.japan_trench.plan())).column(:whole_dive, 6000, :as_measured)
+  (some(upper), some(lower)) = (column[6050], column[6250]) else panic("both were measured")
+  expect 250 <= lower.temperature - upper.temperature <= 350
 }
 
 test "bottom work begins and ends where the crew's notes say" {
@@ -87,7 +110,7 @@ test "a thermometer that relaxes has its lag found, and shows no layer that isn'
     (lag.mismatch(study, 0), lag.mismatch(study, found_lag)) else panic("the two ways overlap")
   expect after < before / 5.0
 
-  found = Findings(study, :whole_dive, found_lag, :as_measured, Criteria {}).mixed.all
+  found = Findings(study, :whole_dive, found_lag, :potential, Criteria {}).mixed.all
   expect found.size >= fewest_layers
   for layer in found {
     middle = F64(layer.depths.top + layer.depths.bottom) / 2.0
