@@ -68,11 +68,12 @@ dl > div { display: block }
 dt { color: var(--faint); font-size: 12px; font-weight: 400 }
 dd { margin: 0; font-size: 15px; font-weight: 600; white-space: nowrap }
 
+/* The right-hand column always has room for the layers' table. */
 .app > main {
   display: grid;
   grid-template:
     "profile timeline" minmax(290px, 4fr)
-    "profile details" minmax(0, 5fr) / minmax(0, 10fr) minmax(0, 11fr);
+    "profile details" minmax(0, 5fr) / minmax(0, 10fr) minmax(650px, 11fr);
   gap: 10px;
 }
 
@@ -117,7 +118,7 @@ dd { margin: 0; font-size: 15px; font-weight: 600; white-space: nowrap }
   .rows tbody tr:has(td + td) > td { height: auto; padding-block: 5px; vertical-align: top }
 
   /* A table gives all its spare width to its last column, whose figures would stand far off. */
-  .layers table { max-width: 530px }
+  .layers table { max-width: 630px }
 }
 
 .rows small { display: block; color: var(--faint) }

@@ -18,7 +18,8 @@ fn download_visits() {
 
 fn download_profile() {
   measured = session.study.column(session.source, session.applied_lag, :as_measured)
-  download("profile.csv", writer.profile(measured))
+  potential = session.study.column(session.source, session.applied_lag, :potential)
+  download("profile.csv", writer.profile(measured, potential, session.densities))
 }
 
 pub view Downloads() {
@@ -27,7 +28,10 @@ pub view Downloads() {
     <MenuItem
       on.click={download(
         "layers.csv",
-        writer.layers(layer_rows(session.mixed, session.boundaries), session.temperature_kind),
+        writer.layers(
+          layer_rows(session.mixed, session.boundaries, session.densities),
+          session.temperature_kind,
+        ),
       )}
     >
       "Layers and boundaries"

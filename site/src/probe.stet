@@ -42,6 +42,7 @@ pub view DepthReadout(depths: Axis, right: F64) {
     text-anchor="end"
   >
     "{words.metres(metre)} · {describe(water, session.temperature_kind)}"
+    if session.densities.get(metre) is some(some(density)) { " · σθ {words.quantity(density)}" }
   </text>
 }
 

@@ -8,14 +8,14 @@ test "pointing at either chart reads it out, and marks the depth in both" {
   tab = open_example()
   pixels_a_metre = (tab.bounding_box(css("#profile")).height - 48.0) / 133.6
   tab.point_at(css("#profile"), 200.0, 42.0 + 37.0 * pixels_a_metre)
-  expect tab.texts(css(".readout")) == ["37 m · 16.800 °C · 34.560"]
+  expect tab.texts(css(".readout")) == ["37 m · 16.800 °C · 34.560 · σθ 25.226"]
   expect tab.count(css("#timeline .probe")) == 1
   tab.point_at(css("#profile"), 200.0, 42.0 + 128.0 * pixels_a_metre)
   expect tab.texts(css(".readout")) == ["128 m · not measured"]
 
   tab.click("Potential temperature")
   tab.point_at(css("#profile"), 200.0, 42.0 + 37.0 * pixels_a_metre)
-  expect tab.texts(css(".readout")) == ["37 m · θ 16.794 °C · 34.560"]
+  expect tab.texts(css(".readout")) == ["37 m · θ 16.794 °C · 34.560 · σθ 25.226"]
 
   // The timeline stays as measured.
   pixels_a_second = (tab.bounding_box(css("#timeline")).width - 68.0) / 390.0

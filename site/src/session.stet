@@ -33,6 +33,7 @@ pub live recorded_ascent = @study.profile_of(:ascent, 0, @temperature_kind)
 pub live is_shifted = @applied_lag > 0
 
 pub live column = @findings.column
+pub live densities = @findings.densities
 pub live mixed = @findings.mixed
 pub live boundaries = @findings.boundaries
 pub live disputed_count = @findings.disputed_count

@@ -31,10 +31,10 @@ test "a dive opens as measured, and says how many layers potential temperature w
   expect tab.texts(css(".layers th"))[3] == "Potential temp."
   expect tab.texts(css(".summary dd")).last() == "{delay}.0 s"
   expect tab.texts(rows) == [
-    "Layer 1 0–200 m 200 m 18.000 °C 34.700",
-    "Layer 2 5,795–5,995 m 200 m 1.150 °C 34.680",
-    "Boundary 2–3 5,995–6,000 m 5 m −0.149 °C +0.020",
-    "Layer 3 6,000–6,500 m 500 m 1.001 °C 34.700",
+    "Layer 1 0–200 m 200 m 18.000 °C 34.700 25.043",
+    "Layer 2 5,795–5,995 m 200 m 1.150 °C 34.680 27.778",
+    "Boundary 2–3 5,995–6,000 m 5 m −0.149 °C +0.020 +0.026",
+    "Layer 3 6,000–6,500 m 500 m 1.001 °C 34.700 27.804",
   ]
 }
 
@@ -84,14 +84,19 @@ test "the choice changes a band's figures and the profile, and nothing that's ab
   set_time_limit(180s)
   tab = open_warmed_sea(delay: 6)
   select_band(tab, 1000, 2000)
-  expect tab.texts(css(".figures dd"))[..4] == ["1,000 m", "3.781 °C", "34.338", "−0.438 °C"]
+  expect tab.texts(css(".figures dd"))[..5]
+    == ["1,000 m", "3.781 °C", "34.338", "27.293", "−0.438 °C"]
   expect tab.texts(css(".visits td:is(:nth-child(2), :nth-child(3))"))
     == ["00:16:40", "00:33:20", "03:33:20", "03:50:00"]
   expect tab.texts(css("#profile .title"))[0] == "Temperature (°C)"
   before = untouched(tab)
+  expect before.has("0,18.0000,34.7000,18.0000,25.0433")
+  expect before.has("1000,4.0000,34.3000,3.9238,27.2372")
+  expect before.has("6500,1.6580,34.7000,1.0003,27.8043")
 
   tab.click("Potential temperature")
-  expect tab.texts(css(".figures dd"))[..4] == ["1,000 m", "3.663 °C", "34.338", "−0.524 °C"]
+  expect tab.texts(css(".figures dd"))[..5]
+    == ["1,000 m", "3.663 °C", "34.338", "27.293", "−0.524 °C"]
   expect tab.texts(css(".figures dt"))[1] == "Mean potential temperature"
   expect tab.texts(css("#profile .title"))[0] == "Potential temp. (°C)"
   expect untouched(tab) == before

@@ -29,7 +29,7 @@ pub fn depths(range: Band) -> Text {
   "{range.top.with_commas()}–{metres(range.bottom)}"
 }
 
-// A temperature or a salinity, to three places.
+// A temperature, a salinity or a density, to three places.
 pub fn quantity(parts: Int) -> Text {
   thousandths = (parts.abs() * 1000 + parts_per_unit / 2) / parts_per_unit
   sign = if parts < 0 and thousandths > 0 { "−" } else { "" }

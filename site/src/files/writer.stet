@@ -16,11 +16,18 @@ pub fn layers(rows: [LayerRow], kind: TemperatureKind) -> Text {
     "mean_salinity",
     "{temperature}_change_c",
     "salinity_change",
+    "mean_sigma_theta",
+    "sigma_theta_change",
   ]
   as_csv(header, rows.map(row => {
     amounts: List<Text> = [quantity(row.temperature), quantity(row.salinity)]
     place: List<Text> = [row.name.replace("–", "-"), "{row.depths.top}", "{row.depths.bottom}"]
-    if row.is_boundary { place + ["", ""] + amounts } else { place + amounts + ["", ""] }
+    density = quantity(row.density)
+    if row.is_boundary {
+      place + ["", ""] + amounts + ["", density]
+    } else {
+      place + amounts + ["", "", density, ""]
+    }
   }))
 }
 
@@ -41,10 +48,20 @@ pub fn visits(rows: [VisitRow]) -> Text {
 }
 
 // A blank metre has a row, with empty cells.
-pub fn profile(column: [Water?]) -> Text {
-  as_csv(["depth_m", "temperature_c", "salinity"], List.filled_by(column.size, metre => {
-    water = column[metre] else return ["{metre}", "", ""]
-    ["{metre}", quantity(water.temperature), quantity(water.salinity)]
+pub fn profile(measured: [Water?], potential: [Water?], densities: [Int?]) -> Text {
+  header: List<Text> = [
+    "depth_m", "temperature_c", "salinity", "potential_temperature_c", "sigma_theta",
+  ]
+  as_csv(header, List.filled_by(measured.size, metre => {
+    (some(water), some(converted), some(density)) =
+      (measured[metre], potential[metre], densities[metre]) else return ["{metre}", "", "", "", ""]
+    [
+      "{metre}",
+      quantity(water.temperature),
+      quantity(water.salinity),
+      quantity(converted.temperature),
+      quantity(density),
+    ]
   }))
 }
 

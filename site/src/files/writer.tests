@@ -17,8 +17,10 @@ test "a record that's written reads back the same" (
 }
 
 test "a blank metre stays blank in the file" {
-  expect profile([none, Water { temperature: -15_000, salinity: 345_000 }])
-    == "depth_m,temperature_c,salinity\r\n0,,\r\n1,-1.5000,34.5000\r\n"
+  water = Water { temperature: -15_000, salinity: 345_000 }
+  expect profile([none, water], [none, Water { ..water, temperature: -53_019 }], [none, -8409])
+    == "depth_m,temperature_c,salinity,potential_temperature_c,sigma_theta\r\n0,,,,\r\n"
+      + "1,-1.5000,34.5000,-5.3019,-0.8409\r\n"
 }
 
 test "a note can't run as a formula" {

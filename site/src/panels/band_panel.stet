@@ -65,6 +65,9 @@ view Measurements(depths: Band) {
       <div><dt>"Mean {name}"</dt><dd>{words.degrees(mean.temperature)}</dd></div>
       <div><dt>"Mean salinity"</dt><dd>{words.quantity(mean.salinity)}</dd></div>
     }
+    if profile.mean_density(profile.within(session.densities, depths)) is some(mean) {
+      <div><dt>"Mean density σθ"</dt><dd>{words.quantity(mean)}</dd></div>
+    }
     if session.column.get(depths.top) is some(some(top))
         and session.column.get(depths.bottom) is some(some(bottom)) {
       <div>

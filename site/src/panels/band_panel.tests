@@ -53,7 +53,8 @@ test "every visit is listed once, with the times that were worked out by hand" {
     "2 · Descent up and back down 09:02:28 09:02:52 24 s 09:02:40 Back up for a second look",
     "3 · Ascent passing up 09:05:18 09:05:42 24 s",
   ]
-  expect tab.texts(css(".figures dd")) == ["24 m", "15.000 °C", "34.500", "0.000 °C", "2 min 12 s"]
+  expect tab.texts(css(".figures dd"))
+    == ["24 m", "15.000 °C", "34.500", "25.589", "0.000 °C", "2 min 12 s"]
 }
 
 // From 30 to 50 m there are 6 metres at 18 °C, 4 that average 16.5 °C, and 11 at 15 °C, which makes
@@ -61,7 +62,8 @@ test "every visit is listed once, with the times that were worked out by hand" {
 test "a minute's hover has no extra weight in the mean" {
   tab = open_example()
   select_band(tab, 30, 50)
-  expect tab.texts(css(".figures dd"))[..4] == ["20 m", "16.143 °C", "34.538", "−3.000 °C"]
+  expect tab.texts(css(".figures dd"))[..5]
+    == ["20 m", "16.143 °C", "34.538", "25.354", "−3.000 °C"]
 }
 
 test "a gap is blank and adds nothing to the mean, but is still a visit" {
@@ -69,7 +71,7 @@ test "a gap is blank and adds nothing to the mean, but is still a visit" {
   paste_dive(tab, "0,0,20,34\n5,5,20,34\n10,10,20,34\n200,30,10,34\n205,35,10,34\n210,40,10,34")
   select_band(tab, 5, 40)
   expect tab.texts(css(".figures dd"))
-    == ["35 m", "13.529 °C", "34.000", "−10.000 °C", "19 m", "3 min 25 s"]
+    == ["35 m", "13.529 °C", "34.000", "25.406", "−10.000 °C", "19 m", "3 min 25 s"]
   expect tab.texts(css(".blank-label")) == ["Not measured", "Not measured"]
   expect tab.attribute(css(".temperature .trace.descent"), "d")?.bytes.count(byte => byte == 'M')
     == 2

@@ -2,6 +2,7 @@
 import fields
 import ../rules/band { Band }
 import ../rules/layers { Boundary, Layers }
+import ../rules/profile
 
 // A layer has its means, and a boundary has the changes across it.
 pub data LayerRow {
@@ -11,14 +12,27 @@ pub data LayerRow {
   thickness: Int,
   temperature: Int,
   salinity: Int,
+  density: Int,
 }
 
 pub LayerRow is fields.Fields
 
-pub fn layer_rows(mixed: Layers, boundaries: [Boundary]) -> List<LayerRow> {
+pub fn layer_rows(mixed: Layers, boundaries: [Boundary], densities: [Int?]) -> List<LayerRow> {
   claim result.filter(row => not row.is_boundary).map(figures)
     == mixed.all.map(layer => (layer.depths, Int(layer.mean.temperature), Int(layer.mean.salinity)))
   claim every row in result { row.thickness == row.depths.bottom - row.depths.top }
+
+  // A layer's density is the plain mean of its metres, and a boundary has the lower layer's less
+  // the upper's.
+  claim every row in result {
+    row.is_boundary or profile.mean_density(profile.within(densities, row.depths)) == row.density
+  }
+
+  claim every at, row in result {
+    if row.is_boundary {
+      0 < at < result.size - 1 and row.density == result[at + 1].density - result[at - 1].density
+    }
+  }
 
   // A boundary's row comes straight after that of the layer above it.
   claim every at, row in result {
@@ -39,6 +53,10 @@ pub fn layer_rows(mixed: Layers, boundaries: [Boundary]) -> List<LayerRow> {
     }
   }
 
+  means = mixed.all.map(layer => {
+    profile.mean_density(profile.within(densities, layer.depths)) else panic("a layer has water")
+  })
+
   var rows = List<LayerRow>()
   for i, layer in mixed.all {
     rows.push(LayerRow {
@@ -48,6 +66,7 @@ pub fn layer_rows(mixed: Layers, boundaries: [Boundary]) -> List<LayerRow> {
       thickness: layer.depths.thickness(),
       temperature: layer.mean.temperature,
       salinity: layer.mean.salinity,
+      density: means[i],
     })
 
     boundary = boundaries.first_where(it => it.above == i) else continue
@@ -58,6 +77,7 @@ pub fn layer_rows(mixed: Layers, boundaries: [Boundary]) -> List<LayerRow> {
       thickness: boundary.depths.thickness(),
       temperature: boundary.temperature_change,
       salinity: boundary.salinity_change,
+      density: means[i + 1] - means[i],
     })
   }
 

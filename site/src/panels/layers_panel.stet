@@ -13,13 +13,14 @@ const spreads = [20, 50, 100, 200, 500, 1000, 2000]
 const thicknesses = [3, 5, 10, 20, 50]
 
 pub view LayersPanel() {
-  live rows = layer_rows(session.mixed, session.boundaries)
+  live rows = layer_rows(session.mixed, session.boundaries, session.densities)
   live columns = [
     column("name", "Name", sortable: false, width: 132),
     column("depths", "Depths", sortable: false, width: 116, numeric: true, has_data: false),
     column("thickness", "Thickness", sortable: false, width: 88),
     column("temperature", words.temperature(session.temperature_kind), sortable: false, width: 112),
     column("salinity", "Salinity", sortable: false, width: 76),
+    column("density", "Density σθ", sortable: false, width: 88),
   ]
   live table = data_table.table(@rows, row => row.name, @columns, is_paged: false)
 
@@ -118,7 +119,8 @@ view Cell(row: LayerRow, field: Str) {
     "depths" => "{words.depths(row.depths)}"
     "thickness" => "{words.metres(row.thickness)}"
     "temperature" => "{amount(row, row.temperature)} °C"
-    else => "{amount(row, row.salinity)}"
+    "salinity" => "{amount(row, row.salinity)}"
+    else => "{amount(row, row.density)}"
   }
 }
 

@@ -12,11 +12,11 @@ test "the example's layers and boundaries are listed from the top down" {
   tab = open_example()
   tab.click("Layers")
   expect tab.texts(rows) == [
-    "Layer 1 0–35 m 35 m 18.000 °C 34.600",
-    "Boundary 1–2 35–40 m 5 m −3.000 °C −0.100",
-    "Layer 2 40–85 m 45 m 15.000 °C 34.500",
-    "Boundary 2–3 85–90 m 5 m −4.000 °C −0.200",
-    "Layer 3 90–120 m 30 m 11.000 °C 34.300",
+    "Layer 1 0–35 m 35 m 18.000 °C 34.600 24.967",
+    "Boundary 1–2 35–40 m 5 m −3.000 °C −0.100 +0.622",
+    "Layer 2 40–85 m 45 m 15.000 °C 34.500 25.589",
+    "Boundary 2–3 85–90 m 5 m −4.000 °C −0.200 +0.644",
+    "Layer 3 90–120 m 30 m 11.000 °C 34.300 26.233",
   ]
 
   tab.click("Boundary 1–2")
@@ -30,11 +30,11 @@ test "an uncorrected lag smears the boundaries" {
   tab = open_example()
   tab.click("Layers")
   tab.click("Correct a lag of 5.0 s")
-  expect tab.texts(rows)[1] == "Boundary 1–2 30–45 m 15 m −3.000 °C −0.100"
+  expect tab.texts(rows)[1] == "Boundary 1–2 30–45 m 15 m −3.000 °C −0.100 +0.622"
   tab.type("Measured from", "descent")
-  expect tab.texts(rows)[1] == "Boundary 1–2 35–45 m 10 m −3.000 °C −0.100"
+  expect tab.texts(rows)[1] == "Boundary 1–2 35–45 m 10 m −3.000 °C −0.100 +0.622"
   tab.type("Measured from", "ascent")
-  expect tab.texts(rows)[1] == "Boundary 1–2 30–40 m 10 m −3.000 °C −0.100"
+  expect tab.texts(rows)[1] == "Boundary 1–2 30–40 m 10 m −3.000 °C −0.100 +0.622"
 }
 
 test "a lag that isn't the estimate is given beside it, for as long as it's in use" {
@@ -110,11 +110,13 @@ test "a step that moved during the dive doesn't make a layer of its own" {
     6000,0,20,35
     """)
   tab.click("Layers")
-  expect tab.texts(rows)
-    == ["Layer 1 0–20 m 20 m 20.000 °C 35.000", "Layer 2 80–100 m 20 m 10.000 °C 34.000"]
+  expect tab.texts(rows) == [
+    "Layer 1 0–20 m 20 m 20.000 °C 35.000 24.763",
+    "Layer 2 80–100 m 20 m 10.000 °C 34.000 26.173",
+  ]
   expect tab.has_text(warnings, "disagree about 1 possible layer,")
   tab.type("Measured from", "descent")
-  expect tab.texts(rows).last() == "Layer 2 40–100 m 60 m 10.000 °C 34.000"
+  expect tab.texts(rows).last() == "Layer 2 40–100 m 60 m 10.000 °C 34.000 26.173"
   expect tab.count(warnings) == 0
 }
 
@@ -130,7 +132,7 @@ test "a layer that the descent partly missed is listed whole, or else warned of"
   open_file(tab, writer.record(stopped.record()))
   tab.click("Layers")
   expect tab.texts(css(".summary dd"))[1] == "15 min 40 s"
-  expect tab.texts(rows) == ["Layer 1 898–1,000 m 102 m 4.013 °C 34.500"]
+  expect tab.texts(rows) == ["Layer 1 898–1,000 m 102 m 4.013 °C 34.500 27.395"]
   expect tab.count(warnings) == 0
 
   apart = RoundTrip { ocean: level_between(400, 500, 100_000), down: gap(450, 520), warmer: 300 }
@@ -153,7 +155,7 @@ test "a hover has no extra weight in a layer's mean while a lag is corrected" {
   paste_dive(tab, lines.join("\n"))
   tab.click("Layers")
   expect tab.is_checked("Correct a lag of 5.0 s")
-  expect tab.texts(rows)[0] == "Layer 1 0–40 m 40 m 18.002 °C 34.000"
+  expect tab.texts(rows)[0] == "Layer 1 0–40 m 40 m 18.002 °C 34.000 24.508"
 }
 
 test "a layer with a rounded edge is listed" {
@@ -167,7 +169,7 @@ test "a layer with a rounded edge is listed" {
     46,46,14.000,34.5
     """)
   tab.click("Layers")
-  expect tab.texts(rows) == ["Layer 1 15–36 m 21 m 15.000 °C 34.500"]
+  expect tab.texts(rows) == ["Layer 1 15–36 m 21 m 15.000 °C 34.500 25.588"]
 }
 
 test "in a window of any width, no column of figures stands off from the one before it" {
@@ -176,7 +178,7 @@ test "in a window of any width, no column of figures stands off from the one bef
   for width in [1920, 769, 1090, 1120, 1280, 3000] {
     tab.resize(width, 1000)
     widths = tab.bounding_boxes(css(".layers th")).map(box => box.width)
-    expect widths.size == 5 and widths[1..].all(it => 70.0 <= it <= 125.0)
+    expect widths.size == 6 and widths[1..].all(it => 70.0 <= it <= 125.0)
   }
 }
 

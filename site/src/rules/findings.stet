@@ -14,6 +14,7 @@ pub type Findings {
   pub readonly descent: List<Water?>,
   pub readonly ascent: List<Water?>,
   pub readonly column: List<Water?>,
+  pub readonly densities: List<Int?>,
   pub readonly mixed: Layers,
   pub readonly boundaries: List<Boundary>,
   pub readonly disputed_count: Int,
@@ -39,6 +40,14 @@ pub fn Findings.new(
   // In a layer's mean each metre counts once, with the water that was there on first passing it.
   claim every layer in result.mixed.all {
     is_plain_mean(layer.mean, first_waters(study, source, lag, kind, layer.depths))
+  }
+
+  // The choice of temperature changes neither a metre's density nor which metres are blank.
+  claim result.densities.size == result.column.size
+  claim every metre, density in result.densities {
+    density == study.source_density(source, lag, metre)
+      and (density is none) == (result.column[metre] is none)
+      and (density is none) == (study.source_water(source, lag, :as_measured, metre) is none)
   }
 
   // Nothing is said about water that nobody was in.
@@ -77,7 +86,9 @@ pub fn Findings.new(
   }
 
   boundaries = mixed.boundaries(column, criteria)
-  Findings { descent, ascent, column, mixed, boundaries, disputed_count }
+  potential = if kind == :potential { column } else { study.column(source, lag, :potential) }
+  densities = potential.map(water => some(seawater.density(try water)))
+  Findings { descent, ascent, column, densities, mixed, boundaries, disputed_count }
 }
 
 spec fn first_waters(

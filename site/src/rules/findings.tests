@@ -75,7 +75,7 @@ test "whatever water drifts past during a hover, nothing that's listed changes" 
   at = if is_going_up { 200 - metre } else { metre }
   hovering = findings_with(Hover { at, seconds, water: odd_water }, delay, source, kind)
   steady = findings_with(Hover { at, seconds: 0 }, delay, source, kind)
-  expect hovering.column == steady.column
+  expect hovering.column == steady.column and hovering.densities == steady.densities
   expect hovering.mixed == steady.mixed and hovering.boundaries == steady.boundaries
 }
 

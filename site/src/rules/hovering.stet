@@ -50,6 +50,7 @@ pub proof fn a_hovers_water_is_ignored(
   require have_same_track(one.record, other.record) and one.phases == other.phases
   require is_hover(one, hover) and differ_only_in(one.record, other.record, hover, lag)
   claim one.source_water(source, lag, kind, metre) == other.source_water(source, lag, kind, metre)
+  claim one.source_density(source, lag, metre) == other.source_density(source, lag, metre)
 
   is_ignored_by(:descent, one, other, hover, lag, metre)
   is_ignored_by(:bottom, one, other, hover, lag, metre)

@@ -4,6 +4,7 @@ import ./findings { Findings }
 import ./helpers { dive_of }
 import ./lag
 import ./mixing { Criteria }
+import ./profile
 import ./round_trip { RoundTrip, Way, gap, warmed_sea }
 import ./seawater { TemperatureKind }
 import ./survey { Survey }
@@ -16,13 +17,15 @@ fn findings_of(record: Dive, kind: TemperatureKind) -> Findings {
 
 fn is_close(found: Int, expected: Int) -> Bool { (found - expected).abs() <= 3 }
 
-// Each layer has its top, its bottom and its mean.
-fn expect_layers(found: Findings, expected: [(Int, Int, Int)]) {
+// Each layer has its top, its bottom, its mean temperature and its density.
+fn expect_layers(found: Findings, expected: [(Int, Int, Int, Int)]) {
   expect (found.mixed.all.size, found.disputed_count) == (expected.size, 0)
-  for i, (top, bottom, temperature) in expected {
+  for i, (top, bottom, temperature, density) in expected {
     layer = found.mixed.all[i]
     expect (layer.depths.top - top).abs() <= 2 and (layer.depths.bottom - bottom).abs() <= 2
-    expect is_close(layer.mean.temperature, temperature)
+    mean =
+      profile.mean_density(profile.within(found.densities, layer.depths)) else panic("it has water")
+    expect is_close(layer.mean.temperature, temperature) and is_close(mean, density)
   }
 }
 
@@ -34,7 +37,9 @@ test "layers that pressure warms are found with potential temperature, whatever 
   expect_layers(findings_of(record, :as_measured), [])
 
   found = findings_of(record, :potential)
-  expect_layers(found, [(0, 200, 180_002), (5795, 5995, 11_499), (6000, 6500, 10_004)])
+  expect_layers(found, [
+    (0, 200, 180_002, 250_433), (5795, 5995, 11_499, 277_781), (6000, 6500, 10_004, 278_043),
+  ])
   [boundary] = found.boundaries else panic("there's one boundary")
   expect boundary.above == 1
   expect is_close(boundary.temperature_change, -1495) and is_close(boundary.salinity_change, 200)
@@ -53,7 +58,9 @@ fn with_warm_stop(minutes: Int) -> Dive {
 test "a warm stop in the deepest layer adds nothing to its mean, however long it is" {
   set_time_limit(120s)
   found = findings_of(with_warm_stop(20), :potential)
-  expect_layers(found, [(0, 200, 180_082), (5795, 5995, 11_576), (6000, 6500, 10_127)])
+  expect_layers(found, [
+    (0, 200, 180_082, 250_413), (5795, 5995, 11_576, 277_776), (6000, 6500, 10_127, 278_035),
+  ])
   expect findings_of(with_warm_stop(60), :potential).mixed == found.mixed
 }
 
@@ -61,9 +68,14 @@ test "water that neither way measured stays blank, and cuts a layer in two" {
   set_time_limit(120s)
   record = RoundTrip { ocean: warmed_sea(), down: gap(6200, 6300), up: gap(6200, 6300) }.record()
   found = findings_of(record, :potential)
-  for metre, water in found.column { expect (water is none) == (6200 < metre < 6300) }
+  for metre, water in found.column {
+    is_blank = 6200 < metre < 6300
+    expect (water is none) == is_blank and (found.densities[metre] is none) == is_blank
+  }
+
   expect_layers(found, [
-    (0, 200, 180_002), (5795, 5995, 11_499), (6000, 6200, 10_004), (6300, 6500, 10_004),
+    (0, 200, 180_002, 250_433), (5795, 5995, 11_499, 277_781), (6000, 6200, 10_004, 278_043),
+    (6300, 6500, 10_004, 278_043),
   ])
   expect found.boundaries.map(boundary => Int(boundary.above)) == [1]
 }
@@ -90,4 +102,9 @@ test "each way is converted before the two are combined" {
   ])
   expect study.column(:whole_dive, 0, :potential)[6010]
     == Water { temperature: 139_637, salinity: 350_000 }
+
+  // Density is that of the combined water. The two ways' own densities average 25.0576.
+  for kind in TemperatureKind.all {
+    expect Findings(study, :whole_dive, 0, kind, Criteria {}).densities[6010] == 261_955
+  }
 }

@@ -56,7 +56,7 @@ pub fn blend(down: Water?, bottom: Water?, up: Water?) -> Water? {
 }
 
 // The part of a profile that's in a band.
-pub fn within(column: [Water?], depths: Band) -> [Water?] {
+pub fn within<T>(column: [T], depths: Band) -> [T] {
   claim result.size == max(min(depths.bottom + 1, column.size) - depths.top, 0)
   claim every below_top, water in result { water == column[depths.top + below_top] }
 
@@ -97,6 +97,22 @@ pub fn average(metres: [Water?]) -> Water? {
 
   if count == 0 { return none }
   Water { temperature: temperature.floor_div(count), salinity: salinity.floor_div(count) }
+}
+
+// The same for a profile of densities.
+pub fn mean_density(metres: [Int?]) -> Int? {
+  claim (result is none) == metres.all(density => density is none)
+  claim if result is some(mean) {
+    is_mean(
+      mean,
+      metres.sum(density => density else 0),
+      metres.count(density => density is not none),
+    )
+  }
+
+  count = metres.count(density => density is not none)
+  if count == 0 { return none }
+  metres.sum(density => density else 0).floor_div(count)
 }
 
 pub spec fn is_mean(mean: Int, total: Int, count: Int) -> Bool {

@@ -49,6 +49,11 @@ pub spec fn Survey.source_water(
   }
 }
 
+// A metre's density is that of its own water, with its potential temperature.
+pub spec fn Survey.source_density(self, source: Source, lag: Lag, metre: Int) -> Int? {
+  some(seawater.density(try @source_water(source, lag, :potential, metre)))
+}
+
 // A profile has an entry for each whole metre from the surface to the dive's greatest depth.
 pub spec fn metre_count(record: Dive) -> Int { record.greatest_depth() / 1000 + 1 }
 
