@@ -1,7 +1,7 @@
 // The whole water column as a strip of colour, with a frame round the part that the profile shows.
 import ./charts/axis { Axis, Span }
 import ./measured { measured }
-import ./charts/traces { Sensor }
+import ./charts/traces { Quantity }
 import ./rules/profile
 import ./session
 import ./viewport
@@ -52,7 +52,7 @@ view Colours(depths: Axis) {
     water = profile.average(profile.within(session.column, metres)) else continue
 
     // Most of a deep column is nearly as cold as its bottom, so the cold end gets more colours.
-    warmth = ((Sensor.temperature.value(water) - temperatures.from) / temperatures.size()).sqrt()
+    warmth = ((Quantity.temperature.value(water) - temperatures.from) / temperatures.size()).sqrt()
     <rect
       x="13"
       y={y}

@@ -1,14 +1,13 @@
-// The dive by depth: temperature and salinity side by side, with the layers behind them.
+// The dive by depth: temperature beside salinity or density, with the layers behind them.
 import extra/gestures
 import ./charts/axis { Axis, Span }
 import ./measured { measured }
-import ./charts/traces { Sensor }
+import ./charts/traces { Quantity }
 import ./overview { Overview }
 import ./probe
-import ./profile_parts { Backdrop, LayerLabels, SelectedBand, SensorPanel }
+import ./profile_parts { Backdrop, LayerLabels, SelectedBand, TracePanel }
 import ./profile_pointer { Tool, profile_pointer }
 import ./rules/phases { Phase }
-import ./rules/profile
 import ./rules/seawater { TemperatureKind }
 import ./session
 import ./viewport
@@ -24,6 +23,7 @@ const temperature_share = 0.62
 
 pub view ProfileChart() {
   var tool = Tool.select
+  var second = Quantity.salinity
 
   <section class="panel profile" aria-label="By depth">
     <header>
@@ -49,10 +49,11 @@ pub view ProfileChart() {
         on.show={viewport.show_depths(value)}
       />
       <TemperatureChoice/>
+      <SecondChoice second={edit @second}/>
     </header>
     <div class="plots">
       <Overview top={top_margin} bottom={bottom_margin}/>
-      <Plot tool={@tool}/>
+      <Plot tool={@tool} second={@second}/>
     </div>
     <footer>
       for phase in Phase.all { <span class="keyed {phase.name}">{phase.label}</span> }
@@ -81,6 +82,17 @@ view TemperatureChoice() {
   </div>
 }
 
+view SecondChoice(edit second: Quantity) {
+  <div class="segmented" role="group" aria-label="Beside the temperature">
+    <button class="small" aria-pressed={@second == :salinity} on.click={@second = :salinity}>
+      "Salinity"
+    </button>
+    <button class="small" aria-pressed={@second == :density} on.click={@second = :density}>
+      "Density"
+    </button>
+  </div>
+}
+
 view ToolChoice(edit tool: Tool) {
   <div class="tools">
     <div class="segmented" role="group" aria-label="What dragging does">
@@ -94,7 +106,7 @@ view ToolChoice(edit tool: Tool) {
   </div>
 }
 
-view Plot(tool: Tool) {
+view Plot(tool: Tool, second: Quantity) {
   live size = measured("#profile")
   live depths = Axis {
     span: viewport.depths,
@@ -102,24 +114,25 @@ view Plot(tool: Tool) {
     length: @size.height - top_margin - bottom_margin,
   }
 
-  // The panels fit the corrected and the recorded traces, so they hold still as the lag changes.
-  live in_view = [
-    session.descent,
-    session.bottom_work,
-    session.ascent,
-    session.recorded_descent,
-    session.recorded_ascent,
-  ].flat_map(column => profile.within(column, traces.metres_in(@depths.span)))
-
+  live second_drawn = if second == :density { session.drawn_potential } else { session.drawn }
   live width = @size.width - left_margin - panel_gap - right_margin
+
+  // The panels fit the corrected and the recorded traces, so they hold still as the lag changes.
   live temperatures = Axis {
-    span: traces.fit(:temperature, @in_view) else Span { from: 0.0, to: 30.0 },
+    span: traces.fit(:temperature, session.drawn.within(@depths.span))
+      else Span { from: 0.0, to: 30.0 },
     start: left_margin,
     length: @width * temperature_share,
   }
 
-  live salinities = Axis {
-    span: traces.fit(:salinity, @in_view) else Span { from: 33.0, to: 36.0 },
+  live usual_span = if second == :density {
+    Span { from: 22.0, to: 28.0 }
+  } else {
+    Span { from: 33.0, to: 36.0 }
+  }
+
+  live second_values = Axis {
+    span: traces.fit(second, @second_drawn.within(@depths.span)) else @usual_span,
     start: @temperatures.end() + panel_gap,
     length: @width - @temperatures.length,
   }
@@ -131,7 +144,7 @@ view Plot(tool: Tool) {
       id="profile"
       class={tool.name}
       role="img"
-      aria-label="{Sensor.temperature.title(session.temperature_kind)} and salinity against depth"
+      aria-label="{Quantity.temperature.title(session.temperature_kind)} and {second.name} against depth"
       tabindex="0"
       on.pointerdown={@pointer.press(event)}
       on.pointermove={@pointer.move(event)}
@@ -141,13 +154,18 @@ view Plot(tool: Tool) {
       on.wheel.prevent={@pointer.follow(gestures.wheel(event, always_zooms: true))}
       on.keydown={@pointer.press_key(event)}
     >
-      <Backdrop depths={@depths} left={left_margin} right={@salinities.end()}/>
-      <SelectedBand depths={@depths} left={left_margin} right={@salinities.end()}/>
-      <SensorPanel sensor={:temperature} values={@temperatures} depths={@depths}/>
-      <SensorPanel sensor={:salinity} values={@salinities} depths={@depths}/>
+      <Backdrop depths={@depths} left={left_margin} right={@second_values.end()}/>
+      <SelectedBand depths={@depths} left={left_margin} right={@second_values.end()}/>
+      <TracePanel
+        quantity={:temperature}
+        drawn={session.drawn}
+        values={@temperatures}
+        depths={@depths}
+      />
+      <TracePanel quantity={second} drawn={@second_drawn} values={@second_values} depths={@depths}/>
       <LayerLabels temperatures={@temperatures} depths={@depths}/>
-      <probe.DepthLine depths={@depths} left={left_margin} right={@salinities.end()}/>
-      <probe.DepthReadout depths={@depths} right={@salinities.end()}/>
+      <probe.DepthLine depths={@depths} left={left_margin} right={@second_values.end()}/>
+      <probe.DepthReadout depths={@depths} right={@second_values.end()}/>
     </svg>
   </div>
 }

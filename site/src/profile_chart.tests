@@ -1,5 +1,5 @@
 import test_tabs { BrowserTab, css, open_tab }
-import ./steps { open_example, select_band }
+import ./steps { open_example, paste_dive, select_band }
 
 with test_tabs
 
@@ -53,6 +53,38 @@ test "the layers, the band and the traces are drawn at their depths and values" 
   expect (salinity.x + salinity.width).is_near(middle_of_tick(tab, "34.6"), 1.0)
   temperature = tab.bounding_box(css(".temperature .descent:not(.recorded)"))
   expect (temperature.x + temperature.width).is_near(middle_of_tick(tab, "18"), 1.0)
+}
+
+// The example's density runs from 24.967 at the surface to 26.233 at the bottom.
+test "density can be drawn in place of salinity, and is the same with either temperature" {
+  tab = open_example()
+  expect tab.count(css(".salinity .trace")) == 3 and tab.count(css(".density")) == 0
+  tab.click("Density")
+  expect tab.texts(css("#profile .title")) == ["Temperature (°C)", "Density (σθ)"]
+  expect tab.count(css(".salinity")) == 0
+
+  descent = css(".density .descent:not(.recorded)")
+  (at_25, at_26) = (middle_of_tick(tab, "25.0"), middle_of_tick(tab, "26.0"))
+  box = tab.bounding_box(descent)
+  expect box.x.is_near(at_25 - 0.033 * (at_26 - at_25), 1.0)
+  expect (box.x + box.width).is_near(at_26 + 0.233 * (at_26 - at_25), 1.0)
+
+  // Pressure matters more in a deep dive.
+  tab.type("Dive", "japan_trench")
+  tab.click("All depths")
+  traces = [descent, css(".density .bottom"), css(".density .ascent.recorded")]
+  before = traces.map(trace => tab.attribute(trace, "d"))
+  temperature = tab.attribute(css(".temperature .bottom"), "d")
+  tab.click("As measured")
+  expect traces.map(trace => tab.attribute(trace, "d")) == before
+  expect tab.attribute(css(".temperature .bottom"), "d") != temperature
+}
+
+test "the drawing of density breaks at a blank" {
+  tab = open_tab("/")
+  paste_dive(tab, "0,0,20,34\n5,5,20,34\n10,10,20,34\n200,30,10,34\n205,35,10,34\n210,40,10,34")
+  tab.click("Density")
+  expect tab.attribute(css(".density .descent"), "d")?.bytes.count(byte => byte == 'M') == 2
 }
 
 test "on a phone, each scale has two numbers or more, and none overlaps another" {

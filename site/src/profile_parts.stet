@@ -1,6 +1,6 @@
 // What's drawn in the profile.
 import ./charts/axis { Axis }
-import ./charts/traces { Sensor }
+import ./charts/traces { Quantity, Traces }
 import ./rules/band { Band }
 import ./rules/layers { Layer }
 import ./selection
@@ -54,10 +54,10 @@ pub view SelectedBand(depths: Axis, left: F64, right: F64) {
   }
 }
 
-pub view SensorPanel(sensor: Sensor, values: Axis, depths: Axis) {
-  <g class={sensor.name}>
+pub view TracePanel(quantity: Quantity, drawn: Traces, values: Axis, depths: Axis) {
+  <g class={quantity.name}>
     <text class="title" x={values.start + values.length / 2.0} y={depths.start - 24.0}>
-      {sensor.title(session.temperature_kind)}
+      {quantity.title(session.temperature_kind)}
     </text>
     for tick in values.ticks(46.0, overhang: tick_overhang) {
       <line class="grid" x1={tick.pixel} x2={tick.pixel} y1={depths.start} y2={depths.end()}/>
@@ -73,19 +73,19 @@ pub view SensorPanel(sensor: Sensor, values: Axis, depths: Axis) {
       height={depths.length}
       viewBox="{values.start} {depths.start} {values.length} {depths.length}"
     >
-      if session.is_shifted and sensor == :temperature {
+      if session.is_shifted and quantity != :salinity {
         <path
           class="trace descent recorded"
-          d={traces.path(session.recorded_descent, sensor, values, depths)}
+          d={traces.path(drawn.recorded_descent, quantity, values, depths)}
         />
         <path
           class="trace ascent recorded"
-          d={traces.path(session.recorded_ascent, sensor, values, depths)}
+          d={traces.path(drawn.recorded_ascent, quantity, values, depths)}
         />
       }
-      <path class="trace bottom" d={traces.path(session.bottom_work, sensor, values, depths)}/>
-      <path class="trace descent" d={traces.path(session.descent, sensor, values, depths)}/>
-      <path class="trace ascent" d={traces.path(session.ascent, sensor, values, depths)}/>
+      <path class="trace bottom" d={traces.path(drawn.bottom_work, quantity, values, depths)}/>
+      <path class="trace descent" d={traces.path(drawn.descent, quantity, values, depths)}/>
+      <path class="trace ascent" d={traces.path(drawn.ascent, quantity, values, depths)}/>
     </svg>
   </g>
 }
@@ -96,7 +96,7 @@ pub view LayerLabels(temperatures: Axis, depths: Axis) {
     if bottom - top < label_height { continue }
     <SideLabel
       class="layer-label"
-      beside={Sensor.temperature.value(layer.mean)}
+      beside={Quantity.temperature.value(layer.mean)}
       temperatures={temperatures}
       y={(top + bottom) / 2.0}
     >
@@ -111,7 +111,9 @@ pub view LayerLabels(temperatures: Axis, depths: Axis) {
     if not is_clear { continue }
     <SideLabel
       class="boundary-label haloed"
-      beside={(Sensor.temperature.value(upper.mean) + Sensor.temperature.value(lower.mean)) / 2.0}
+      beside={
+        (Quantity.temperature.value(upper.mean) + Quantity.temperature.value(lower.mean)) / 2.0
+      }
       temperatures={temperatures}
       y={(top + bottom) / 2.0}
     >

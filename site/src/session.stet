@@ -1,4 +1,5 @@
 // The dive that's open, the settings that the person has chosen, and what follows from them.
+import ./charts/traces { Traces }
 import ./rules/dive { Dive, Lag }
 import ./rules/findings { Findings }
 import ./rules/lag
@@ -25,11 +26,18 @@ pub live applied_lag = if @is_correcting { @lag_setting else 0 } else { 0 }
 
 live findings = Findings(@study, @source, @applied_lag, @temperature_kind, @criteria)
 
-pub live descent = @findings.descent
-pub live bottom_work = @study.profile_of(:bottom, @applied_lag, @temperature_kind)
-pub live ascent = @findings.ascent
-pub live recorded_descent = @study.profile_of(:descent, 0, @temperature_kind)
-pub live recorded_ascent = @study.profile_of(:ascent, 0, @temperature_kind)
+live recorded_descent = @study.profile_of(:descent, 0, @temperature_kind)
+live recorded_ascent = @study.profile_of(:ascent, 0, @temperature_kind)
+pub live drawn = Traces {
+  descent: @findings.descent,
+  bottom_work: @study.profile_of(:bottom, @applied_lag, @temperature_kind),
+  ascent: @findings.ascent,
+  recorded_descent: @recorded_descent,
+  recorded_ascent: @recorded_ascent,
+}
+
+// Density is drawn from these, whichever temperature is chosen.
+pub live drawn_potential = if @temperature_kind == :potential { @drawn } else { @drawn.potential() }
 pub live is_shifted = @applied_lag > 0
 
 pub live column = @findings.column

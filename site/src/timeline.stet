@@ -2,7 +2,7 @@
 import extra/gestures { Motion }
 import ./charts/axis { Axis }
 import ./measured { measured }
-import ./charts/traces { Sensor }
+import ./charts/traces { Quantity }
 import ./charts/track
 import ./probe
 import ./rules/phases { Phase }
@@ -79,7 +79,7 @@ pub view Timeline() {
         }
       >
         <Grid times={@times} depths={@depths} bottom={@floor}/>
-        for i, sensor in Sensor.all key i {
+        for i, sensor in [Quantity.temperature, :salinity] key i {
           <Lane
             sensor={sensor}
             times={@times}
@@ -131,7 +131,7 @@ view PhaseTrack(phase: Phase, times: Axis, depths: Axis) {
 }
 
 // A sensor as it was recorded, with higher values further up.
-view Lane(sensor: Sensor, times: Axis, bottom: F64) {
+view Lane(sensor: Quantity, times: Axis, bottom: F64) {
   record = session.study.record
   values = Axis {
     span: track.fit(record, :water(sensor), times.span),

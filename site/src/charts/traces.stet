@@ -1,4 +1,4 @@
-// Temperature and salinity against depth, as the profile draws them.
+// Temperature, salinity and density against depth, as the profile draws them.
 import ../rules/band { Band }
 import ../rules/dive { Water, deepest_metre, parts_per_unit }
 import ../rules/profile
@@ -7,20 +7,55 @@ import ./axis { Axis, Span }
 import ./pen { Pen }
 
 // A panel never shows less than `narrowest`, or sensor noise would look like structure.
-pub table Sensor | short: Str | narrowest: F64 {
-  temperature    | "temp."    | 0.06
-  salinity       | "salinity" | 0.03
+pub table Quantity | short: Str | narrowest: F64 {
+  temperature      | "temp."    | 0.06
+  salinity         | "salinity" | 0.03
+  density          | "density"  | 0.03
 }
 
-pub table Sensor.title(self, kind: TemperatureKind) -> Str {
+pub table Quantity.title(self, kind: TemperatureKind) -> Str {
   :temperature | :as_measured => "Temperature (°C)"
   :temperature | :potential   => "Potential temp. (°C)"
   :salinity    | _            => "Salinity"
+  :density     | _            => "Density (σθ)"
 }
 
-pub fn Sensor.value(self, water: Water) -> F64 {
-  parts: Int = if self == :temperature { water.temperature } else { water.salinity }
+// For density, the water has to have its potential temperature.
+pub fn Quantity.value(self, water: Water) -> F64 {
+  parts: Int = match self {
+    :temperature => water.temperature
+    :salinity => water.salinity
+    :density => seawater.density(water)
+  }
+
   F64(parts) / F64(parts_per_unit)
+}
+
+// What a panel draws: each phase, and the two ways without the lag's correction.
+pub data Traces {
+  descent: List<Water?>,
+  bottom_work: List<Water?>,
+  ascent: List<Water?>,
+  recorded_descent: List<Water?>,
+  recorded_ascent: List<Water?>,
+}
+
+// Converts traces that are as measured.
+pub fn Traces.potential(self) -> Traces {
+  kind = TemperatureKind.potential
+  Traces {
+    descent: kind.convert_all(@descent),
+    bottom_work: kind.convert_all(@bottom_work),
+    ascent: kind.convert_all(@ascent),
+    recorded_descent: kind.convert_all(@recorded_descent),
+    recorded_ascent: kind.convert_all(@recorded_ascent),
+  }
+}
+
+// The water that any of them has at some depths.
+pub fn Traces.within(self, depths: Span) -> List<Water?> {
+  [@descent[..], @bottom_work[..], @ascent[..], @recorded_descent[..], @recorded_ascent[..]]
+    .flat_map(column => profile.within(column, metres_in(depths)))
 }
 
 // The whole metres that a span of depths shows, or whose lines reach into it.
@@ -32,19 +67,19 @@ pub fn metres_in(depths: Span) -> Band {
 }
 
 // The values to show so that all of this water fits, or none if all of it is blank.
-pub fn fit(sensor: Sensor, metres: [Water?]) -> Span? {
-  values = metres.filter_map(metre => metre.map(water => sensor.value(water)))
-  Span.around(try values.min(), try values.max(), 0.08, sensor.narrowest)
+pub fn fit(quantity: Quantity, metres: [Water?]) -> Span? {
+  values = metres.filter_map(metre => metre.map(water => quantity.value(water)))
+  Span.around(try values.min(), try values.max(), 0.08, quantity.narrowest)
 }
 
 // The line breaks at each blank metre.
-pub fn path(column: [Water?], sensor: Sensor, values: Axis, depths: Axis) -> Text {
+pub fn path(column: [Water?], quantity: Quantity, values: Axis, depths: Axis) -> Text {
   shown = metres_in(depths.span)
   var line = Pen()
   for below_top, metre in profile.within(column, shown) {
     match metre {
       some(water) => {
-        line.draw_to(values.pixel(sensor.value(water)), depths.pixel(F64(shown.top + below_top)))
+        line.draw_to(values.pixel(quantity.value(water)), depths.pixel(F64(shown.top + below_top)))
       }
       none => line.lift()
     }

@@ -2,9 +2,9 @@
 import ../rules/dive { Dive, Reading, mm_per_metre }
 import ./axis { Axis, Span }
 import ./pen { Pen }
-import ./traces { Sensor }
+import ./traces { Quantity }
 
-pub type Channel = depth | water(Sensor)
+pub type Channel = depth | water(Quantity)
 
 pub fn Channel.value(self, reading: Reading) -> F64 {
   match self {

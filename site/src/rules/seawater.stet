@@ -25,6 +25,14 @@ pub fn TemperatureKind.convert(self, measured: Water?, metre: Int) -> Water? {
   }
 }
 
+// The same for all of one phase's profile.
+pub fn TemperatureKind.convert_all(self, measured: [Water?]) -> List<Water?> {
+  claim result.size == measured.size
+  claim every metre, water in result { water == @convert(measured[metre], metre) }
+
+  List.filled_by(measured.size, metre => @convert(measured[metre], metre))
+}
+
 // The depth in metres, or none for a pressure that's far beyond any sea's.
 pub fn depth_at(decibars: F64) -> F64? {
   if decibars > greatest_decibars { return none }

@@ -106,8 +106,7 @@ pub fn Survey.profile_of(self, phase: Phase, lag: Lag, kind: TemperatureKind) ->
     :ascent => profile.along(@record, @up, lag)
   }
 
-  if kind == :as_measured { return measured }
-  List.filled_by(measured.size, metre => kind.convert(measured[metre], metre))
+  if kind == :as_measured { measured } else { kind.convert_all(measured) }
 }
 
 // The profile in which layers are found and averages are taken.
