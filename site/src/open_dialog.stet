@@ -62,7 +62,8 @@ pub view OpenDialog(on.close) {
       <h2>"Open a dive"</h2>
       <p class="muted">
         "Give each reading a line, with its time, depth (m), temperature (°C), salinity and any note. "
-        "A time is in seconds, or like 09:30:05. Nothing leaves this browser."
+        "A time is in seconds, or like 09:30:05. With a header, pressure (dbar) can stand in for depth. "
+        "Nothing leaves this browser."
       </p>
       <uploads.DropZone on.files={choose(value)}>
         if @file is some((name, _)) {
@@ -119,6 +120,9 @@ view Findings() {
           "{record.readings.size.with_noun("reading", "readings")} and {record.notes.size.with_noun("note", "notes")}, "
           "over {words.duration(record.end() - record.start())} and down to {words.depth(record.greatest_depth())}."
         </p>
+        if loaded.is_from_pressure {
+          <p>"Depths were worked out from pressure, in decibars with 0 at the surface."</p>
+        }
         gaps = record.gap_count()
         if gaps > 0 {
           <p class="warning">

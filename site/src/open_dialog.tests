@@ -1,5 +1,5 @@
 import test_tabs { css, open_tab }
-import ./steps { open_example, paste_dive, select_band }
+import ./steps { fetch, open_example, paste_dive, select_band }
 
 with test_tabs
 
@@ -60,6 +60,34 @@ test "a dive's gaps are counted and explained, and it can still be opened" {
   expect tab.texts(findings) == [summary, "2 steps are gaps. {meaning}"]
   tab.click("Open dive")
   expect tab.texts(css(".summary dd")).first() == "130 m"
+}
+
+test "a record in decibars is opened as depths, and the dialog says so first" {
+  set_time_limit(120s)
+  rows = "temperature,salinity\n0,6000,-5,35\n10,6010,-5,35\n20,6020,-5,35"
+  tab = open_tab("/")
+  tab.click("Paste a dive")
+  tab.type("Dive record", "time,pressure (kPa),{rows}")
+  expect tab.texts(findings)
+    == ["“pressure (kPa)” is in another unit. Use seconds, metres or decibars, and °C."]
+  for heading in ["pres", "depth (dbar)", "pressure (dbar)"] {
+    tab.type("Dive record", "time,{heading},{rows}")
+    expect tab.texts(findings) == [
+      "3 readings and 0 notes, over 20 s and down to 5,894 m.",
+      "Depths were worked out from pressure, in decibars with 0 at the surface.",
+    ]
+  }
+
+  tab.click("Open dive")
+  expect fetch(tab, "The whole record", "record.csv")[1..].map(line => line.replace("\"", "")) == [
+    "0,5874.540,-5.0000,35.0000,", "10,5884.198,-5.0000,35.0000,", "20,5893.856,-5.0000,35.0000,",
+  ]
+  expect fetch(tab, "Profile, by the metre", "profile.csv")[5881]
+    .starts_with("5880,-5.0000,35.0000,-5.3019,")
+
+  tab.click("Potential temperature")
+  select_band(tab, 5880, 5880)
+  expect tab.texts(css(".figures dd"))[1] == "−5.302 °C"
 }
 
 test "a dropped file opens under its name, unless it isn't text" {

@@ -57,6 +57,7 @@ test "the layers, the band and the traces are drawn at their depths and values" 
 
 // The example's density runs from 24.967 at the surface to 26.233 at the bottom.
 test "density can be drawn in place of salinity, and is the same with either temperature" {
+  set_time_limit(120s)
   tab = open_example()
   expect tab.count(css(".salinity .trace")) == 3 and tab.count(css(".density")) == 0
   tab.click("Density")

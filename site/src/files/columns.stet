@@ -3,18 +3,31 @@
 pub table Field | names: [Str] {
   time          | ["time", "timestamp", "datetime", "elapsed", "seconds", "時刻"]
   depth         | ["depth", "深度", "水深"]
+  pressure      | ["pressure", "pres", "圧力"]
   temperature   | ["temperature", "temp", "水温"]
   salinity      | ["salinity", "sal", "psal", "saltiness", "塩分"]
   note          | ["note", "notes", "comment", "comments", "メモ", "備考"]
 }
 
+const metres: List<Str> = ["m", "metres", "meters"]
+const decibars: [Str] = ["dbar", "dbars", "db", "decibar", "decibars"]
+
+// Either heading may be given to a length or to a pressure.
+const foreign_depth_units: List<Str> = [
+  "ft", "feet", "fathom", "fathoms", "km", "cm", "mm", "bar", "bars", "mbar", "mb", "millibar",
+  "millibars", "pa", "hpa", "kpa", "mpa", "pascal", "pascals", "kilopascal", "kilopascals",
+  "megapascal", "megapascals", "psi", "psia", "psig", "atm", "atmospheres", "torr", "mmhg", "inhg",
+  "kg", "kgf", "fsw", "バール", "気圧",
+]
+
 // A column in one of these would be read as a wrong number, with nothing to show for it.
-table Field.foreign_units(self) -> [Str] {
+table Field.foreign_units(self) -> List<Str> {
   :time        => [
     "ms", "msec", "millis", "milliseconds", "min", "mins", "minute", "minutes", "h", "hr", "hrs",
     "hour", "hours", "days", "m:ss", "mm:ss", "min:sec", "ミリ秒", "分", "分:秒",
   ]
-  :depth       => ["ft", "feet", "fathom", "fathoms", "km", "cm", "mm", "dbar"]
+  :depth       => foreign_depth_units
+  :pressure    => foreign_depth_units + metres + ["msw"]
   :temperature => ["f", "°f", "℉", "degf", "fahrenheit", "k", "kelvin"]
   :salinity    => ["ms", "cm", "%"]
   :note        => []
@@ -35,20 +48,39 @@ pub data Columns {
   salinity: Size,
   note: Size?,
   count: Size,
+  // Whether the depth's column holds decibars.
+  is_pressure: Bool = false,
 }
 
 // The order of the columns in a record that has no header.
 pub const usual = Columns { time: 0, depth: 1, temperature: 2, salinity: 3, note: 4, count: 5 }
 
 pub fn from_header(headings: [Text]) -> Columns {
+  (time, depth) = (position(headings, :time), depth_position(headings))
   Columns {
-    time: position(headings, :time),
-    depth: position(headings, :depth),
+    time,
+    depth,
     temperature: position(headings, :temperature),
     salinity: position(headings, :salinity),
     note: best_match(headings, :note),
     count: headings.size,
+    is_pressure: not is_heading_of(headings[depth], :depth) or has_word(headings[depth], decibars),
   }
+}
+
+// Pressure stands in for a depth in metres, and is never read beside one.
+fn depth_position(headings: [Text]) -> Size {
+  depths = headings.filter(heading => is_heading_of(heading, :depth))
+  if depths.is_empty() and headings.any(heading => is_heading_of(heading, :pressure)) {
+    return position(headings, :pressure)
+  }
+
+  has_metres = depths.any(heading => is_plain(heading, :depth) or has_word(heading, metres))
+  in_decibars = headings.find_where(heading => {
+    is_heading_of(heading, :depth) and is_just(heading, :depth, decibars)
+  })
+
+  if not has_metres and in_decibars is some(at) { at } else { position(headings, :depth) }
 }
 
 fn position(headings: [Text], field: Field) -> Size {
@@ -57,9 +89,7 @@ fn position(headings: [Text], field: Field) -> Size {
   // One clock is as good as another, but two measurements may be of different things.
   has_rival = field != :time and headings.count(heading => is_heading_of(heading, field)) > 1
   if has_rival and not is_plain(headings[at], field) { fail HeaderProblem.unclear(field) }
-  if words_of(headings[at]).any(word => field.foreign_units().has(word)) {
-    fail HeaderProblem.foreign_unit(headings[at])
-  }
+  if has_word(headings[at], field.foreign_units()) { fail HeaderProblem.foreign_unit(headings[at]) }
 
   at
 }
@@ -74,12 +104,16 @@ fn best_match(headings: [Text], field: Field) -> Size? {
   headings.find_where(heading => is_heading_of(heading, field))
 }
 
-fn is_heading_of(heading: Str, field: Field) -> Bool {
-  words_of(heading).any(word => field.names.has(word))
-}
+fn is_heading_of(heading: Str, field: Field) -> Bool { has_word(heading, field.names) }
+
+fn has_word(heading: Str, words: [Str]) -> Bool { words_of(heading).any(word => words.has(word)) }
 
 fn is_plain(heading: Str, field: Field) -> Bool {
-  words_of(heading).all(word => field.names.has(word) or own_units.has(word))
+  is_just(heading, field, if field == :pressure { decibars } else { own_units })
+}
+
+fn is_just(heading: Str, field: Field, units: [Str]) -> Bool {
+  words_of(heading).all(word => field.names.has(word) or units.has(word))
 }
 
 // "Depth (m)" and "depth_m" both have the words "depth" and "m".

@@ -42,7 +42,7 @@ const wanted: [(Str, Str, Str, Str)] = [
 
 const others: [Str] = [
   "time_zone", "bottom_depth", "depth_qc", "depth (ft)", "air_temp", "temp (air)", "temp_flag",
-  "salinity_qc", "oxygen (ml/l)",
+  "salinity_qc", "oxygen (ml/l)", "pressure", "pres (kPa)", "depth (dbar)",
 ]
 
 test "each column is found, in any order and among any others" (
@@ -50,7 +50,7 @@ test "each column is found, in any order and among any others" (
   styles: [u8; 4],
   seed: u16,
 ) {
-  var all: List<(Text, Text, Text)> = picks.map(pick => (Text(others[pick % 9]), "1", "2"))
+  var all: List<(Text, Text, Text)> = picks.map(pick => (Text(others[pick % 12]), "1", "2"))
   for i, (name, unit, first, second) in wanted {
     headings: List<Text> = [name, name.upper_ascii(), "{name} ({unit})", "{name} [{unit}]"]
     all.push((headings[styles[i] % 4], first, second))
@@ -82,7 +82,7 @@ test "a column in another unit is refused" {
     (1, "km"),
     (1, "cm"),
     (1, "mm"),
-    (1, "dbar"),
+    (1, "kPa"),
     (2, "°F"),
     (2, "℉"),
     (2, "deg F"),
@@ -103,4 +103,52 @@ test "a longer name will do, unless another column could be meant" {
   expect reader.read("time,depth,air temp,water temp,sal") fails Problem.header(
     :unclear(:temperature)
   )
+}
+
+// The last reading's depth, where each of some headings has its own pair of cells.
+fn depth_under(headings: Str, first: Str, second: Str) -> (Int, Bool) {
+  loaded = reader.read("time,{headings},temp,sal\n0,{first},9,35\n10,{second},9,35")
+  (loaded.record.readings[1].depth, loaded.is_from_pressure)
+}
+
+test "with no depth in metres, a pressure is read as decibars" {
+  heading = each(
+    "pressure",
+    "PRES",
+    "圧力",
+    "圧力（dbar）",
+    "Pressure [db]",
+    "sea pressure (decibars)",
+    "depth (dbar)",
+    "depth_dbar",
+    "深度 (db)",
+  )
+  expect depth_under(heading, "6000", "6010") == (5_884_198, true)
+}
+
+test "a pressure's column is told from others that resemble it" {
+  headings = each(
+    "pres_qc,pres",
+    "pressure (kPa),pressure (dbar)",
+    "depth_qc,depth (dbar)",
+    "pressure,depth (dbar)",
+  )
+  expect depth_under(headings, "1,6000", "1,6010") == (5_884_198, true)
+  expect reader.read("time,air pressure,sea pressure,temp,sal") fails Problem.header(
+    :unclear(:pressure)
+  )
+  expect reader.read("time,depth (dbar),CTD depth (m),temp,sal") fails Problem.header(
+    :unclear(:depth)
+  )
+}
+
+test "beside a depth in metres, pressure is ignored" {
+  headings = each("pressure,depth", "pressure (psi),CTD depth", "depth (dbar),depth (m)")
+  expect depth_under(headings, "1,6000", "1,6010") == (6_010_000, false)
+}
+
+test "a pressure in another unit is refused, with its heading" {
+  heading = "{each("pressure", "pres", "圧力", "depth")} ({each("bar", "mbar", "Pa", "hPa", "kPa", "MPa", "psi", "psia", "atm", "kgf/cm2", "ft")})"
+  expect reader.read("time,{heading},temp,sal") fails Problem.header(:foreign_unit(heading))
+  expect reader.read("time,pressure (m),temp,sal") fails Problem.header(:foreign_unit(_))
 }

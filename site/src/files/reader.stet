@@ -4,6 +4,7 @@ import ../rules/dive {
   Dive, Millimetres, Note, Reading, Salinity, Temperature, Time, Water, mm_per_metre,
   parts_per_unit,
 }
+import ../rules/seawater
 import ./columns { Columns, HeaderProblem }
 import ./glitches
 import ./stamps { Stamp }
@@ -28,7 +29,7 @@ pub table Fault | label: Str {
 }
 
 pub data Skip { line: Int, fault: Fault }
-pub data Loaded { record: Dive, skips: List<Skip> }
+pub data Loaded { record: Dive, skips: List<Skip>, is_from_pressure: Bool = false }
 
 // A row's cells, the line that it starts on, and its text as it was written.
 data Row { line: Int, cells: List<Text>, text: Text }
@@ -47,7 +48,7 @@ pub fn read(text: Str) -> Loaded {
     entries.push(entry)
   }
 
-  assemble(entries, skips)
+  Loaded { ..assemble(entries, skips), is_from_pressure: layout.is_pressure }
 }
 
 fn read_header(row: Row, separator: csv.Separator) -> Columns {
@@ -129,7 +130,7 @@ fn read_row(row: Row, layout: Columns, separator: csv.Separator, edit skips: Lis
     [layout.depth, layout.temperature, layout.salinity].map(at => number_text(row, at, separator))
   var sample: (Millimetres, Water)? = none
   if note.is_empty() or cells.any(cell => not cell.is_empty()) {
-    sample = some(read_sample(cells[0], cells[1], cells[2])) catch fault {
+    sample = some(read_sample(cells[0], cells[1], cells[2], layout)) catch fault {
       skips.push(Skip { line: row.line, fault })
       none
     }
@@ -163,8 +164,13 @@ fn note_of(row: Row, layout: Columns, separator: csv.Separator) -> Text {
   parts[filled[0]..=filled[filled.size - 1]].join("{Char(separator)}").trim()
 }
 
-fn read_sample(depth: Str, temperature: Str, salinity: Str) -> (Millimetres, Water) {
-  measured = scaled(depth, mm_per_metre) else fail Fault.depth
+fn read_sample(
+  depth: Str,
+  temperature: Str,
+  salinity: Str,
+  layout: Columns,
+) -> (Millimetres, Water) {
+  measured = read_depth(depth, layout) else fail Fault.depth
   if measured < highest_surface_reading { fail Fault.depth }
   millimetres = Millimetres.of(max(measured, 0)) else fail Fault.depth
   warmth = Temperature.of(scaled(temperature, parts_per_unit) else fail Fault.temperature)
@@ -172,6 +178,13 @@ fn read_sample(depth: Str, temperature: Str, salinity: Str) -> (Millimetres, Wat
   salt =
     Salinity.of(scaled(salinity, parts_per_unit) else fail Fault.salinity) else fail Fault.salinity
   (millimetres, Water { temperature: warmth, salinity: salt })
+}
+
+// In millimetres, whatever the column holds.
+fn read_depth(cell: Str, layout: Columns) -> Int? {
+  if not layout.is_pressure { return scaled(cell, mm_per_metre) }
+  metres = try seawater.depth_at(try cell.to_float())
+  (metres * F64(mm_per_metre)).round().to_int()
 }
 
 fn scaled(cell: Str, parts: Int) -> Int? { ((try cell.to_float()) * F64(parts)).round().to_int() }
@@ -247,11 +260,11 @@ pub fn Skip.sentence(self) -> Text { "Line {@line} is left out, as {@fault.label
 
 pub fn Problem.sentence(self) -> Text {
   match self {
-    :header(:missing(field)) =>
-      "The first line names no {field.name} column. It needs time, depth, temperature and salinity."
+    :header(:missing(field)) => "The first line names no {field.name} column. It needs time, depth or pressure, temperature and salinity."
     :header(:unclear(field)) =>
       "Several columns could be the {field.name}. Call the right one just “{field.name}”."
-    :header(:foreign_unit(heading)) => "“{heading}” is in another unit. Use seconds, metres and °C."
+    :header(:foreign_unit(heading)) =>
+      "“{heading}” is in another unit. Use seconds, metres or decibars, and °C."
     :malformed(line) => "Line {line} has a quotation mark that isn’t closed."
     :too_few_readings(none) => "A dive needs at least two readings."
     :too_few_readings(some(skip)) => "A dive needs at least two readings. {skip.sentence()}"

@@ -330,3 +330,19 @@ test "no mix of separators, quotation marks and line breaks makes the reader pan
 test "a last cell that only looks blank doesn't make the reader panic" {
   expect track("0,5,9,34,,\u{feff}\n1,6,9,34,,\u{a0}") == [(0, 5000), (1000, 6000)]
 }
+
+// 12,436 dbar is 11,999 m, and −5.03 dbar is just under 5 m above the surface. The formula would
+// put 445,000 dbar at 3,961 m.
+test "a pressure is turned into depth before its limits are checked" {
+  pressures = ["-5.03", "-5.05", "12436", "12438", "445000", "1e300", "-1e300", "high"]
+  rows = List.filled_by(pressures.size, i => "{i * 3600},{pressures[i]},9,34")
+  loaded = read("time,pres,temp,sal\n" + rows.join("\n"))
+  expect loaded.record.readings.map(reading => reading.depth / 1000) == [0, 11_999]
+  expect loaded.skips == [3, 5, 6, 7, 8, 9].map(line => Skip { line, fault: :depth })
+}
+
+// Down there, 51 dbar is 49.3 m.
+test "a gap is judged by depth, and not by pressure" {
+  expect read("time,pres,temp,sal\n0,6000,9,34\n60,6051,9,34\n120,6104,9,34").record.gap_count()
+    == 1
+}
