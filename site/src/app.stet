@@ -56,7 +56,7 @@ view Summary() {
       </div>
     }
     <div>
-      <dt>"Quantity lag"</dt>
+      <dt>"Sensor lag"</dt>
       <dd>
         if session.estimate.lag() is some(lag) { {words.seconds(lag)} } else { "unknown" }
       </dd>
