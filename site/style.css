@@ -118,7 +118,7 @@ dd { margin: 0; font-size: 15px; font-weight: 600; white-space: nowrap }
   .rows tbody tr:has(td + td) > td { height: auto; padding-block: 5px; vertical-align: top }
 
   /* A table gives all its spare width to its last column, whose figures would stand far off. */
-  .layers table { max-width: 630px }
+  .layers table { max-width: 610px }
 }
 
 .rows small { display: block; color: var(--faint) }
@@ -150,6 +150,9 @@ dd { margin: 0; font-size: 15px; font-weight: 600; white-space: nowrap }
 @media (width < 1240px) {
   .summary { column-gap: 12px }
   .summary dd { font-size: 13px }
+
+  /* Where the profile's header wraps, its zoom shares the last row. */
+  .profile .zoom { order: 1 }
 }
 
 /* A narrow window has the panels one above another, and scrolls. */
@@ -158,7 +161,7 @@ dd { margin: 0; font-size: 15px; font-weight: 600; white-space: nowrap }
   .app { height: auto; padding-inline: 8px }
   .summary { flex-basis: 100%; justify-content: space-between; column-gap: 6px; margin: 0 4px }
   .masthead select { flex: 1 1 9rem; min-width: 0 }
-  .app > main { grid-template: "profile" max(500px, 72dvh) "timeline" 340px "details" auto / minmax(0, 1fr) }
+  .app > main { grid-template: "profile" max(540px, 78dvh) "timeline" 340px "details" auto / minmax(0, 1fr) }
   .details > [role="tablist"] { overflow-x: auto }
   .details > [role="tabpanel"] { flex: none }
   .details .rows { flex: none; min-height: 0; max-height: 70dvh }

@@ -35,6 +35,11 @@ pub view Help() {
         "A layer’s temperature and salinity stay within the spreads that you choose, with no trend from top to bottom. "
         "Where two layers are within {layers.thickest_boundary} m, the step between them is a boundary."
       </p>
+      <h3>"Potential temperature and density"</h3>
+      <p>
+        "Pressure warms water, so a well-mixed layer can read as a slope. Potential temperature (θ) takes that warming out. "
+        "The timeline and the lag always use measured temperatures. Density is sigma-theta (σθ), in kg/m³ less 1,000."
+      </p>
       <h3>"The lag"</h3>
       <p>
         "A slow thermometer puts each step too deep going down, and too shallow coming up. "

@@ -36,7 +36,7 @@ pub view DepthReadout(depths: Axis, right: F64) {
   water = session.column.get(metre) else none
 
   <text
-    class="readout haloed"
+    class="readout by-depth haloed"
     x={right - 6.0}
     y={max(depths.pixel(F64(metre)) - 8.0, depths.start + 14.0)}
     text-anchor="end"

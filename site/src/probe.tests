@@ -1,5 +1,5 @@
-import test_tabs { css }
-import ./steps { open_example }
+import test_tabs { css, open_tab }
+import ./steps { open_example, paste_dive }
 
 with test_tabs
 
@@ -25,4 +25,17 @@ test "pointing at either chart reads it out, and marks the depth in both" {
 
   tab.hover(css("h1"))
   expect tab.count(css(".readout")) == 0 and tab.count(css(".probe")) == 0
+}
+
+test "on a phone, a long readout isn't cut off" {
+  tab = open_tab("/")
+  paste_dive(tab, "0,11960,-5,35\n40,12000,-5,35")
+  tab.click("Potential temperature")
+  for width in [320, 420] {
+    tab.resize(width, 900)
+    chart = tab.bounding_box(css("#profile"))
+    tab.point_at(css("#profile"), 150.0, chart.height - 6.5)
+    expect tab.has_text(css(".readout"), "σθ")
+    expect tab.bounding_box(css(".readout")).x >= chart.x
+  }
 }

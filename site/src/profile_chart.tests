@@ -98,3 +98,50 @@ test "on a phone, each scale has two numbers or more, and none overlaps another"
     for i in 1..boxes.size { expect boxes[i - 1].x + boxes[i - 1].width < boxes[i].x }
   }
 }
+
+// The corners of each line in the temperature's panel, in the window's pixels.
+fn trace_points(tab: BrowserTab) -> List<(F64, F64)> {
+  chart = tab.bounding_box(css("#profile"))
+  ways = [
+    ".descent:not(.recorded)", ".ascent:not(.recorded)", ".bottom", ".descent.recorded",
+    ".ascent.recorded",
+  ]
+  paths = ways.map(way => tab.attribute(css(".temperature {way}"), "d") else panic("it's drawn"))
+  corners = paths.join("").replace("h0", "").replace("M", "L")
+  corners.split('L').list().filter_map(corner => {
+    (x, y) = corner.cut(' ')
+    some((chart.x + (try x.to_float()), chart.y + (try (try y).to_float())))
+  })
+}
+
+test "on a phone, every layer in view has a label that doesn't touch a trace" {
+  set_time_limit(120s)
+  tab = open_tab("/")
+  tab.resize(390, 800)
+  expect tab.texts(css(".layer-label"))[1..4] == ["Layer 5 · 41 m", "Layer 6", "Layer 7 · 51 m"]
+  for (site, count) in [("okinawa_trough", 5), ("sagami_bay", 3), ("japan_trench", 6)] {
+    tab.type("Dive", site)
+    for width in [320, 360, 390, 430] {
+      tab.resize(width, 800)
+      (labels, points) = (tab.bounding_boxes(css(".layer-label")), trace_points(tab))
+      expect labels.size == count and points.size > 500
+      for box in labels {
+        expect not points.any(((x, y)) => {
+          box.x - 2.0 <= x <= box.x + box.width + 2.0 and box.y <= y <= box.y + box.height
+        })
+      }
+    }
+  }
+}
+
+test "on a phone, the choices and the panels' titles fit" {
+  tab = open_tab("/")
+  tab.click("Density")
+  for width in [320, 390] {
+    tab.resize(width, 800)
+    expect not tab.overflows_horizontally(css("html, .profile, .figures"))
+    boxes = tab.bounding_boxes(css("#profile .sea + text, #profile .title"))
+    for i in 1..3 { expect boxes[i - 1].x + boxes[i - 1].width < boxes[i].x }
+    expect tab.bounding_box(css("#profile")).height >= 330.0
+  }
+}

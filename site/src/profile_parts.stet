@@ -1,5 +1,6 @@
 // What's drawn in the profile.
 import ./charts/axis { Axis }
+import ./charts/layer_labels { label_height, left_inset, right_inset }
 import ./charts/traces { Quantity, Traces }
 import ./rules/band { Band }
 import ./rules/layers { Layer }
@@ -7,8 +8,6 @@ import ./selection
 import ./session
 import ./words
 
-// Text is left out of a strip that has fewer pixels than this.
-const label_height = 15.0
 const width_for_boundary_labels = 240.0
 
 // This is under half of the gap between the panels, so that their numbers can't meet.
@@ -94,13 +93,15 @@ pub view LayerLabels(temperatures: Axis, depths: Axis) {
   for i, layer in session.mixed.all key i {
     (top, bottom) = edges(layer.depths, depths)
     if bottom - top < label_height { continue }
-    <SideLabel
-      class="layer-label"
-      beside={Quantity.temperature.value(layer.mean)}
-      temperatures={temperatures}
-      y={(top + bottom) / 2.0}
-    >
-      "Layer {i + 1} · {words.metres(layer.depths.thickness())}"
+    y = (top + bottom) / 2.0
+    wordings: List<Text> = [
+      "Layer {i + 1} · {words.metres(layer.depths.thickness())}",
+      "Layer {i + 1}",
+      "{i + 1}",
+    ]
+    label = layer_labels.place(wordings, session.drawn, temperatures, depths, y) else continue
+    <SideLabel class="layer-label" is_on_left={label.is_on_left} temperatures={temperatures} y={y}>
+      {label.text}
     </SideLabel>
   }
   for boundary in session.boundaries key boundary.above {
@@ -109,11 +110,12 @@ pub view LayerLabels(temperatures: Axis, depths: Axis) {
     (top, bottom) = edges(boundary.depths, depths)
     is_clear = bottom - top >= label_height or (has_room(upper, depths) and has_room(lower, depths))
     if not is_clear { continue }
+
+    // It goes on the side of the panel that's further from the step.
+    beside = (Quantity.temperature.value(upper.mean) + Quantity.temperature.value(lower.mean)) / 2.0
     <SideLabel
       class="boundary-label haloed"
-      beside={
-        (Quantity.temperature.value(upper.mean) + Quantity.temperature.value(lower.mean)) / 2.0
-      }
+      is_on_left={beside > temperatures.span.middle()}
       temperatures={temperatures}
       y={(top + bottom) / 2.0}
     >
@@ -122,14 +124,11 @@ pub view LayerLabels(temperatures: Axis, depths: Axis) {
   }
 }
 
-// A label goes on the side of the panel that's further from the temperature that it's `beside`.
-view SideLabel(beside: F64, temperatures: Axis, y: F64, children: view(), ...text) {
-  share = (temperatures.pixel(beside) - temperatures.start) / temperatures.length
-
+view SideLabel(is_on_left: Bool, temperatures: Axis, y: F64, children: view(), ...text) {
   <text
-    x={if share > 0.5 { temperatures.start + 10.0 } else { temperatures.end() - 4.0 }}
+    x={if is_on_left { temperatures.start + left_inset } else { temperatures.end() - right_inset }}
     y={y}
-    text-anchor={if share > 0.5 { "start" } else { "end" }}
+    text-anchor={if is_on_left { "start" } else { "end" }}
     ...
   >
     children()

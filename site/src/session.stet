@@ -28,6 +28,7 @@ live findings = Findings(@study, @source, @applied_lag, @temperature_kind, @crit
 
 live recorded_descent = @study.profile_of(:descent, 0, @temperature_kind)
 live recorded_ascent = @study.profile_of(:ascent, 0, @temperature_kind)
+
 pub live drawn = Traces {
   descent: @findings.descent,
   bottom_work: @study.profile_of(:bottom, @applied_lag, @temperature_kind),

@@ -54,8 +54,13 @@ pub fn Traces.potential(self) -> Traces {
 
 // The water that any of them has at some depths.
 pub fn Traces.within(self, depths: Span) -> List<Water?> {
-  [@descent[..], @bottom_work[..], @ascent[..], @recorded_descent[..], @recorded_ascent[..]]
-    .flat_map(column => profile.within(column, metres_in(depths)))
+  [
+    @descent[..],
+    @bottom_work[..],
+    @ascent[..],
+    @recorded_descent[..],
+    @recorded_ascent[..],
+  ].flat_map(column => profile.within(column, metres_in(depths)))
 }
 
 // The whole metres that a span of depths shows, or whose lines reach into it.

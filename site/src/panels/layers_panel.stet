@@ -17,10 +17,10 @@ pub view LayersPanel() {
   live columns = [
     column("name", "Name", sortable: false, width: 132),
     column("depths", "Depths", sortable: false, width: 116, numeric: true, has_data: false),
-    column("thickness", "Thickness", sortable: false, width: 88),
+    column("thickness", "Thickness", sortable: false, width: 80),
     column("temperature", words.temperature(session.temperature_kind), sortable: false, width: 112),
-    column("salinity", "Salinity", sortable: false, width: 76),
-    column("density", "Density σθ", sortable: false, width: 88),
+    column("salinity", "Salinity", sortable: false, width: 72),
+    column("density", "Density σθ", sortable: false, width: 84),
   ]
   live table = data_table.table(@rows, row => row.name, @columns, is_paged: false)
 
@@ -40,7 +40,7 @@ pub view LayersPanel() {
   if session.hidden_count > 0 {
     <p class="to-add">
       "Potential temperature would add {session.hidden_count.with_noun("layer", "layers")}. "
-      "Pressure warms water, so a well-mixed layer can read as a slope."
+      "Pressure makes mixed water read as a slope."
     </p>
   }
   <data_table.Table
