@@ -42,13 +42,12 @@ pub data Traces {
 
 // Converts traces that are as measured.
 pub fn Traces.potential(self) -> Traces {
-  kind = TemperatureKind.potential
   Traces {
-    descent: kind.convert_all(@descent),
-    bottom_work: kind.convert_all(@bottom_work),
-    ascent: kind.convert_all(@ascent),
-    recorded_descent: kind.convert_all(@recorded_descent),
-    recorded_ascent: kind.convert_all(@recorded_ascent),
+    descent: seawater.potential_profile(@descent),
+    bottom_work: seawater.potential_profile(@bottom_work),
+    ascent: seawater.potential_profile(@ascent),
+    recorded_descent: seawater.potential_profile(@recorded_descent),
+    recorded_ascent: seawater.potential_profile(@recorded_ascent),
   }
 }
 

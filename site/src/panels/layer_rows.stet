@@ -59,6 +59,22 @@ pub fn layer_rows(mixed: Layers, boundaries: [Boundary], densities: [Int?]) -> L
 
   var rows = List<LayerRow>()
   for i, layer in mixed.all {
+    invariant every boundary in boundaries {
+      if boundary.above < i
+          and (every other in boundaries { other.above != boundary.above or other == boundary }) {
+        any row in rows { shows(row, boundary) }
+      }
+    }
+
+    invariant every at, row in rows {
+      if row.is_boundary {
+        0 < at
+          and i < means.size + (if at + 1 < rows.size { 1 } else { 0 })
+          and row.density + rows[at - 1].density
+            == if at + 1 < rows.size { rows[at + 1].density } else { means[i] }
+      }
+    }
+
     rows.push(LayerRow {
       name: "Layer {i + 1}",
       is_boundary: false,

@@ -47,7 +47,7 @@ pub fn Findings.new(
   claim every metre, density in result.densities {
     density == study.source_density(source, lag, metre)
       and (density is none) == (result.column[metre] is none)
-      and (density is none) == (study.source_water(source, lag, :as_measured, metre) is none)
+      and (density is none) == study.is_blank(source, lag, metre)
   }
 
   // Nothing is said about water that nobody was in.

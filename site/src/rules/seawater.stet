@@ -1,7 +1,7 @@
 // How pressure bears on seawater. The formulas are Saunders's (1981) at latitude 35°, Bryden's
 // (1973) and UNESCO's (1981), with their own letters: `t` is a temperature in °C, `s` a salinity,
 // and `b` a pressure in bars. Their arithmetic is only tested.
-import ./dive { Water, parts_per_unit }
+import ./dive { AnyTemperature, Water, parts_per_unit }
 
 const metres_per_decibar = 0.99235
 const compression = 2.21e-6
@@ -15,10 +15,7 @@ pub table TemperatureKind | label: Str {
 }
 
 // The water that was measured at a metre, with this kind of temperature.
-pub fn TemperatureKind.convert(self, measured: Water?, metre: Int) -> Water? {
-  claim (result is none) == (measured is none) and result?.salinity == measured?.salinity
-  claim if self == :as_measured { result == measured }
-
+pub spec fn TemperatureKind.convert(self, measured: Water?, metre: Int) -> Water? {
   match self {
     :as_measured => measured
     :potential => potential(try measured, metre)
@@ -26,11 +23,16 @@ pub fn TemperatureKind.convert(self, measured: Water?, metre: Int) -> Water? {
 }
 
 // The same for all of one phase's profile.
-pub fn TemperatureKind.convert_all(self, measured: [Water?]) -> List<Water?> {
+pub fn potential_profile(measured: [Water?]) -> List<Water?> {
   claim result.size == measured.size
-  claim every metre, water in result { water == @convert(measured[metre], metre) }
+  claim every metre, water in result {
+    water == TemperatureKind.potential.convert(measured[metre], metre)
+      and (water is none) == (measured[metre] is none)
+  }
 
-  List.filled_by(measured.size, metre => @convert(measured[metre], metre))
+  List.filled_by(measured.size, metre => {
+    some(potential(try measured[metre], metre) else panic("any reading can be converted"))
+  })
 }
 
 // The depth in metres, or none for a pressure that's far beyond any sea's.
@@ -55,11 +57,14 @@ pub fn warming(t: F64, s: F64, decibars: F64) -> F64 {
     - b * b * b * (1.6056e-10 - 5.0484e-12 * t)
 }
 
-fn potential(measured: Water, metre: Int) -> Water {
-  claim result.salinity == measured.salinity
+// It's none only for water or a depth that no record can hold.
+fn potential(measured: Water, metre: Int) -> Water? {
+  claim never panics
+  claim if result is some(water) { water.salinity == measured.salinity }
 
   (t, s) = (in_units(measured.temperature), in_units(measured.salinity))
-  Water { ..measured, temperature: in_parts(t - warming(t, s, pressure_at(F64(metre)))) }
+  theta = in_parts(t - warming(t, s, pressure_at(F64(metre))))
+  Water { ..measured, temperature: try AnyTemperature.of(theta) }
 }
 
 // Sigma-theta, in ten-thousandths, of water whose temperature is already potential.
@@ -78,6 +83,4 @@ pub fn density(water: Water) -> Int {
 
 fn in_units(parts: Int) -> F64 { F64(parts) / F64(parts_per_unit) }
 
-fn in_parts(value: F64) -> Int {
-  (value * F64(parts_per_unit)).round().to_int() else panic("the formulas give small numbers")
-}
+fn in_parts(value: F64) -> Int { (value * F64(parts_per_unit)).round().to_int_clamped() }

@@ -21,7 +21,7 @@ test "water at the ends of both sensors' scales is converted at the greatest dep
     (600_000, 500_000, 548_353, 223_966),
   )
 
-  water = potential(Water { temperature, salinity }, 12_000)
+  water = potential(Water { temperature, salinity }, 12_000) else panic("it's converted")
   expect water == Water { temperature: theta, salinity } and density(water) == sigma
 }
 
@@ -51,7 +51,7 @@ test "any water that a record may hold agrees with the formulas, term by term" (
   })
 
   sigma = sigma_terms.sum(((factor, of_s, of_t)) => factor * s.pow(of_s) * theta.pow(F64(of_t)))
-  water = potential(Water { temperature, salinity }, metre)
+  water = potential(Water { temperature, salinity }, metre) else panic("it's converted")
   expect (F64(water.temperature) / 1e4).is_near(theta, 0.000_051)
   expect (F64(density(water)) / 1e4).is_near(sigma, 0.000_1)
 }

@@ -49,6 +49,17 @@ pub spec fn Survey.source_water(
   }
 }
 
+// None of the phases that a profile is measured from has water at this metre.
+pub spec fn Survey.is_blank(self, source: Source, lag: Lag, metre: Int) -> Bool {
+  match source {
+    :descent => @phase_water(:descent, lag, metre) is none
+    :ascent => @phase_water(:ascent, lag, metre) is none
+    :whole_dive => @phase_water(:descent, lag, metre) is none
+      and @phase_water(:bottom, lag, metre) is none
+      and @phase_water(:ascent, lag, metre) is none
+  }
+}
+
 // A metre's density is that of its own water, with its potential temperature.
 pub spec fn Survey.source_density(self, source: Source, lag: Lag, metre: Int) -> Int? {
   some(seawater.density(try @source_water(source, lag, :potential, metre)))
@@ -97,6 +108,10 @@ pub fn Survey.profile_of(self, phase: Phase, lag: Lag, kind: TemperatureKind) ->
     water == kind.convert(@phase_water(phase, lag, metre), metre)
   }
 
+  claim every metre, water in result {
+    (water is none) == (@phase_water(phase, lag, metre) is none)
+  }
+
   proof cast.has_first_steps(@record, @phases.steps(:descent), @down)
   proof cast.has_first_steps(@record, @phases.steps(:bottom), @bottom)
   proof cast.has_first_steps(@record, @phases.steps(:ascent), @up)
@@ -106,13 +121,16 @@ pub fn Survey.profile_of(self, phase: Phase, lag: Lag, kind: TemperatureKind) ->
     :ascent => profile.along(@record, @up, lag)
   }
 
-  if kind == :as_measured { measured } else { kind.convert_all(measured) }
+  if kind == :as_measured { measured } else { seawater.potential_profile(measured) }
 }
 
 // The profile in which layers are found and averages are taken.
 pub fn Survey.column(self, source: Source, lag: Lag, kind: TemperatureKind) -> List<Water?> {
   claim result.size == metre_count(@record) and has_only_visited(@record, result)
   claim every metre, water in result { water == @source_water(source, lag, kind, metre) }
+
+  // The choice of temperature never changes which metres are blank.
+  claim every metre, water in result { (water is none) == @is_blank(source, lag, metre) }
 
   // With no lag to wait for, the whole dive leaves no depth blank that it visited.
   claim if source == :whole_dive and lag == 0 {
@@ -127,6 +145,12 @@ pub fn Survey.column(self, source: Source, lag: Lag, kind: TemperatureKind) -> L
     :whole_dive => {
       (down, up) = (@profile_of(:descent, lag, kind), @profile_of(:ascent, lag, kind))
       bottom = @profile_of(:bottom, lag, kind)
+      prove every metre in 0..down.size {
+        if lag == 0 and was_visited(@record, metre) {
+          down[metre] is not none or bottom[metre] is not none or up[metre] is not none
+        }
+      }
+
       List.filled_by(down.size, metre => profile.blend(down[metre], bottom[metre], up[metre]))
     }
   }
