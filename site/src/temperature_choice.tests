@@ -36,6 +36,9 @@ test "a dive opens as measured, and says how many layers potential temperature w
     "Boundary 2–3 5,995–6,000 m 5 m −0.149 °C +0.020 +0.026",
     "Layer 3 6,000–6,500 m 500 m 1.001 °C 34.700 27.804",
   ]
+
+  expect fetch(tab, "Layers and boundaries", "layers.csv")[3]
+    == "Boundary 2-3,5995,6000,,,-0.1494,0.0200,,0.0262"
 }
 
 test "a simulated dive opens with potential temperature, and her own as measured" {

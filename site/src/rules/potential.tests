@@ -108,3 +108,10 @@ test "each way is converted before the two are combined" {
     expect Findings(study, :whole_dive, 0, kind, Criteria {}).densities[6010] == 261_955
   }
 }
+
+test "a layer may be colder than any reading" {
+  study = survey_of([(0, 5870, -5, 35), (20, 5890, -5, 35), (40, 5870, -5, 35)])
+  [layer] = Findings(study, :whole_dive, 0, :potential, Criteria {}).mixed.all
+    else panic("there's one layer")
+  expect layer.depths.thickness() == 20 and is_close(layer.mean.temperature, -53_019)
+}
