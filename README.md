@@ -36,7 +36,8 @@ whose header names a well-known other unit, such as feet, kPa or mm:ss.
 
 Where there's no depth column, one headed pressure, pres or 圧力 is read as decibars, with 0 at the
 surface. So is a depth column whose unit is dbar, db or decibars. It's turned into depth before any
-other rule applies, and the dialog says so. Beside a depth in metres, pressure is ignored.
+other rule applies, and the dialog says so. Beside a depth in metres, pressure is ignored. Any heading
+with "depth" in it is a depth column, so rename a "bottom depth" that's only beside a pressure.
 
 Depths are 0 to 12,000 m, and up to 5 m above the surface counts as 0. A row that can't be used is
 left out, and so is a glitch: up to 20 readings whose depth leaps away from the track, by over 2 m
@@ -79,7 +80,8 @@ water that a record may hold. There are three limits:
 
 - Pressure and depth are always related as at latitude 35°.
 - A record's temperatures are never taken to be potential already.
-- The lag is estimated from measured temperatures, under either choice.
+- The lag is estimated from measured temperatures, under either choice. One dive can't tell a colder
+  ascent from a late thermometer.
 
 ## The rules, and what's proved
 
@@ -88,17 +90,18 @@ findings.stet has those that reach from the record to the layers. They're about 
 so none says that the page can't panic. That the page passes them the chosen dive and settings, and
 shows their answers, is only tested.
 
-**Hovering at one depth never gives it extra weight in a layer's average.** For any lag, and for
-descent, ascent or the whole dive, it's proved that:
+**Hovering at one depth never gives it extra weight in a layer's average.** For any lag, for either
+temperature, and for descent, ascent or the whole dive, it's proved that:
 
-- A listed layer's mean is the plain mean of its metres, rounded down to a ten-thousandth.
-- A phase's water at a metre is the salinity when it first got there, and the temperature one lag
-  later. Between two readings, each is on the straight line that joins them.
+- A listed layer's means, and its density, are the plain means of its metres, rounded down to a
+  ten-thousandth.
+- A phase's measured water at a metre is the salinity when it first got there, and the temperature
+  one lag later. Between two readings, each is on the straight line that joins them.
 - In the whole dive, descent and ascent count equally where a metre has both. Where it has just one,
   it gets that one's water, and where it has neither, it gets bottom work's.
-- Nothing that the sensors say during a hover changes any metre, apart from the readings that cover
-  its first lag, and its last reading, which starts the next move. A hover here stays in one phase,
-  and less than a metre from a whole metre that it has reached.
+- Nothing that the sensors say during a hover changes any metre's water or density, apart from the
+  readings that cover its first lag, and its last reading, which starts the next move. A hover here
+  stays in one phase, and less than a metre from a whole metre that it has reached.
 
 That last proof takes the track, the phases and the lag as given. That adding a hover, or making it
 longer, leaves the gaps, the phases, the lag's estimate and the layers as they were is only tested.
@@ -112,6 +115,18 @@ that, and that a hover which outlasts the lag counts no more for being longer st
 can't tell that from a thermometer that's really so late, so the means follow the lag in use, and
 nothing is blanked. Whenever there's an estimate and the lag in use differs from it, the Layers tab
 gives both. With the correction off, the lag in use is 0 s.
+
+**A metre's potential temperature and density come from its own water and its own depth.** It's
+proved that each phase's water is converted by itself, at that metre, before the phases are combined,
+and that the metre's density is that of the result. The formulas' arithmetic is only tested: against
+their check values, at the ends of the sensors' scales, and term by term on water that's drawn at
+random.
+
+**The choice of temperature never changes a metre's density, or which depths are blank.** That's
+proved, though that each measured metre can be converted is checked on every call. The phases, the
+lag and the visits are worked out without the choice. That they stay the same on the page, and that
+the drawing of density does, is only tested. It's proved that the layers that potential temperature
+would add are counted as those that share no metre with a listed one.
 
 **Layers stay in depth order without overlapping.** That's proved of every list of layers. The
 search for layers isn't proved. What it proposes is checked on every call, and each layer that's
@@ -128,7 +143,8 @@ proved that:
   and have means that are more than a spread apart. It's listed once, runs from the bottom of one to
   the top of the other, and gives the lower one's means less the upper's.
 - The rows of the table and the download have the layers' depths and means, in order, and each
-  boundary's depths and changes under its upper layer.
+  boundary's depths and changes under its upper layer. A boundary's density is that of the row below
+  it less that of the row above.
 
 **A stop or a gap in one way doesn't lose a layer that the two ways agree on, or make one up.**
 That's only tested. The tests draw level water and slopes, in either sensor, with the ways any
@@ -147,9 +163,10 @@ one whole stay, and that its times are those at which the track crosses the band
 millisecond. Each visit is proved to get one row, with its times and just the notes that were
 written during it. The rest of a row, the printing of its times and the highlights are only tested.
 
-The phases, the lag's estimate, reading and writing files, and all that's drawn are only tested. The
-simulator knows the lag and the layers that it put in, and a test finds them again. Page tests read
-back the figures, tables and drawings of a small dive, whose answers were worked out by hand.
+The phases, the lag's estimate, reading and writing files, turning pressure into depth, and all that's
+drawn are only tested. The simulator knows the lag and the layers that it put in, and a test finds
+them again. Page tests read back the figures, tables and drawings of a small dive and of a deep one,
+whose answers were worked out separately.
 
 **A thermometer that relaxes** toward the water is tested too, though the simulated ones are plain
 delays. On the three dives, with time constants of 1 to 30 s, the estimate is within 2%. At a lone
