@@ -17,7 +17,8 @@ are experimental, and it has only been tried in Chromium.
 - Drag in the profile, click a layer or type two depths to select a band. Every visit to it is
   highlighted on the timeline, and listed with its times and the crew's notes.
 - Choose "As measured" or "Potential temperature", and have the profile draw salinity or density.
-- Switch the lag's correction off to see descent and ascent part, or try another lag with the slider.
+- Switch the lag's correction off to see descent and ascent part, or try another lag with the
+  slider.
 - Point at either chart to read it out. From the keyboard, select a band of one depth, or download
   the record for a moment's readings.
 - Download the layers, the visits, the profile or the record as CSV. Nothing is kept after a reload.
@@ -36,8 +37,9 @@ whose header names a well-known other unit, such as feet, kPa or mm:ss.
 
 Where there's no depth column, one headed pressure, pres or 圧力 is read as decibars, with 0 at the
 surface. So is a depth column whose unit is dbar, db or decibars. It's turned into depth before any
-other rule applies, and the dialog says so. Beside a depth in metres, pressure is ignored. Any heading
-with "depth" in it is a depth column, so rename a "bottom depth" that's only beside a pressure.
+other rule applies, and the dialog says so. Beside a depth in metres, pressure is ignored. Any
+heading with "depth" in it is a depth column, so rename a "bottom depth" that's only beside a
+pressure.
 
 Depths are 0 to 12,000 m, and up to 5 m above the surface counts as 0. A row that can't be used is
 left out, and so is a glitch: up to 20 readings whose depth leaps away from the track, by over 2 m
@@ -57,26 +59,27 @@ and goes on a day that puts it in the dive. The page shows times on the 24-hour 
 
 ## Potential temperature and density
 
-Pressure warms water, so a layer that's really well mixed reads as a slope. Potential temperature (θ)
-takes that warming out. A phase's temperature at a metre is corrected for lag, and then converted
-with that phase's salinity there and that metre's pressure. The phases are combined after that. A
-result below −5 °C is kept.
+Pressure warms water, so a layer that's really well mixed reads as a slope. Potential temperature
+(θ) takes that warming out. A phase's temperature at a metre is corrected for lag, and then
+converted with that phase's salinity there and that metre's pressure. The phases are combined after
+that. A result below −5 °C is kept.
 
-- **The choice** governs the profile, its readout, the band's figures, and the layers and boundaries,
-  with their spreads, means and warnings. The timeline, the lag's tab and the record's download stay
-  as measured.
-- **Your own dive** opens as measured. The Layers tab then says how many layers potential temperature
-  would add, if any: those that share no metre with a listed one. The simulated seas are warmed by
-  pressure, and open with potential temperature.
-- **Density** is sigma-theta (σθ), in kg/m³ less 1,000. A metre's comes from its potential temperature
-  and salinity, whichever temperature is chosen. A layer or a band has the plain mean of its measured
-  metres, and a boundary has the lower layer's less the upper's. It has no part in finding layers.
-- **The layers' download** ends with `mean_sigma_theta` and `sigma_theta_change`, and its temperature
-  headings say when they're potential. **The profile's** has the measured temperatures under either
-  choice, and ends with `potential_temperature_c` and `sigma_theta`.
+- **The choice** governs the profile, its readout, the band's figures, and the layers and
+  boundaries, with their spreads, means and warnings. The timeline, the lag's tab and the record's
+  download stay as measured.
+- **Your own dive** opens as measured. The Layers tab then says how many layers potential
+  temperature would add, if any: those that share no metre with a listed one. The simulated seas are
+  warmed by pressure, and open with potential temperature.
+- **Density** is sigma-theta (σθ), in kg/m³ less 1,000. A metre's comes from its potential
+  temperature and salinity, whichever temperature is chosen. A layer or a band has the plain mean of
+  its measured metres, and a boundary has the lower layer's less the upper's. It has no part in
+  finding layers.
+- **The layers' download** ends with `mean_sigma_theta` and `sigma_theta_change`, and its
+  temperature headings say when they're potential. **The profile's** has the measured temperatures
+  under either choice, and ends with `potential_temperature_c` and `sigma_theta`.
 
-The formulas are Saunders's (1981), Bryden's (1973) and UNESCO's (1981), and they're used for all the
-water that a record may hold. There are three limits:
+The formulas are Saunders's (1981), Bryden's (1973) and UNESCO's (1981), and they're used for all
+the water that a record may hold. There are three limits:
 
 - Pressure and depth are always related as at latitude 35°.
 - A record's temperatures are never taken to be potential already.
@@ -117,10 +120,10 @@ nothing is blanked. Whenever there's an estimate and the lag in use differs from
 gives both. With the correction off, the lag in use is 0 s.
 
 **A metre's potential temperature and density come from its own water and its own depth.** It's
-proved that each phase's water is converted by itself, at that metre, before the phases are combined,
-and that the metre's density is that of the result. The formulas' arithmetic is only tested: against
-their check values, at the ends of the sensors' scales, and term by term on water that's drawn at
-random.
+proved that each phase's water is converted by itself, at that metre, before the phases are
+combined, and that the metre's density is that of the result. The formulas' arithmetic is only
+tested: against their check values, at the ends of the sensors' scales, and term by term on water
+that's drawn at random.
 
 **The choice of temperature never changes a metre's density, or which depths are blank.** That's
 proved, though that each measured metre can be converted is checked on every call. The phases, the
@@ -163,10 +166,10 @@ one whole stay, and that its times are those at which the track crosses the band
 millisecond. Each visit is proved to get one row, with its times and just the notes that were
 written during it. The rest of a row, the printing of its times and the highlights are only tested.
 
-The phases, the lag's estimate, reading and writing files, turning pressure into depth, and all that's
-drawn are only tested. The simulator knows the lag and the layers that it put in, and a test finds
-them again. Page tests read back the figures, tables and drawings of a small dive and of a deep one,
-whose answers were worked out separately.
+The phases, the lag's estimate, reading and writing files, turning pressure into depth, and all
+that's drawn are only tested. The simulator knows the lag and the layers that it put in, and a test
+finds them again. Page tests read back the figures, tables and drawings of a small dive and of a
+deep one, whose answers were worked out separately.
 
 **A thermometer that relaxes** toward the water is tested too, though the simulated ones are plain
 delays. On the three dives, with time constants of 1 to 30 s, the estimate is within 2%. At a lone
@@ -205,13 +208,14 @@ Sagami Bay keeps none. In those tests no layer is made up, and each mean is with
 - **Level water** is listed as one layer, whatever the shape of its edges, if it's thick enough and
   set off above and below: within 20 m the water differs from its mean by more than a spread, or the
   measured water ends. The layer may take in some of a rounded edge.
-- **Level enough** means that from highest to lowest, temperature and salinity each vary by at most a
-  quarter of their spread, which is 0.005 °C and 0.0025 at the usual settings. That has to be noise
-  and not slope, so water that isn't exactly level is passed over if allowing as much noise again
-  on each side makes it over half as thick again, or if it lies on one straight slope with the water
-  round it, to within the noise. That can lose a layer whose edges are gentle beside its noise.
-  Where the noise is as large as a spread, a few metres of a slope can pass for a thin layer, and so
-  can readings that were rounded to a spread or more. Choose spreads that are well above both.
+- **Level enough** means that from highest to lowest, temperature and salinity each vary by at most
+  a quarter of their spread, which is 0.005 °C and 0.0025 at the usual settings. That has to be
+  noise and not slope, so water that isn't exactly level is passed over if allowing as much noise
+  again on each side makes it over half as thick again, or if it lies on one straight slope with the
+  water round it, to within the noise. That can lose a layer whose edges are gentle beside its
+  noise. Where the noise is as large as a spread, a few metres of a slope can pass for a thin layer,
+  and so can readings that were rounded to a spread or more. Choose spreads that are well above
+  both.
 - **A stretch that one way missed** has the other's water, so the whole dive's profile has a step at
   each end of it if they read apart. Layers are looked for with those steps taken out. Their spreads
   and means are those of the profile as it is, so a layer may give up some of an edge, and is cut if
@@ -241,4 +245,5 @@ were left out:
 - zoomable magnifies a picture both ways, where these charts zoom one axis and redraw their scales.
 - range_slider can't pick single metres out of thousands, so the band has grips and two fields.
 - panes doesn't suit a grid that becomes one scrolling column on a phone.
-- shortcuts is for a page's commands. The only keys here are a focused chart's, which gestures reads.
+- shortcuts is for a page's commands. The only keys here are a focused chart's, which gestures
+  reads.
