@@ -9,6 +9,12 @@ are experimental, and it has only been tried in Chromium.
     stet test           # most page tests need Chromium
     stet release        # writes the site to site/dist
 
+## Open question
+
+Which should give way when a layer that was added by hand overlaps one that the search found? The
+ticket doesn't say, and layers may never overlap. For now the search's layer stays, as described
+under "Layers added by hand".
+
 ## Using it
 
 - Pick one of three simulated dives, whose measurements and notes are invented, or paste your own.
@@ -16,6 +22,7 @@ are experimental, and it has only been tried in Chromium.
 - Scroll or pinch to zoom either chart. Drag the coloured strip to move up and down the column.
 - Drag in the profile, click a layer or type two depths to select a band. Every visit to it is
   highlighted on the timeline, and listed with its times and the crew's notes.
+- Press "Add as layer" to list the selected band with the layers. Its row has a button to remove it.
 - Choose "As measured" or "Potential temperature", and have the profile draw salinity or density.
 - Switch the lag's correction off to see descent and ascent part, or try another lag with the
   slider.
@@ -57,6 +64,27 @@ out. A time of day goes on the day that's nearest to the reading before it, and 
 that's over 11 hours away, as when AM is typed for PM. A note may have a row of its own, anywhere,
 and goes on a day that puts it in the dive. The page shows times on the 24-hour clock.
 
+## Layers added by hand
+
+"Add as layer", on the Visits tab, lists and numbers the selected band with the other layers, in the
+table, the profile and the download. It has the band's means and density, and its boundaries follow
+the usual rule. It needn't meet the spreads or the thinnest layer's setting, and it's listed even if
+descent and ascent disagree. The table marks it "by hand". The download's last column, `by_hand`, is
+`yes` for it and empty in every other row.
+
+- **Your layers are remembered** when a setting changes, and their figures follow the lag, the
+  choice of temperature and "Measured from". **Opening another dive forgets them, and so does a
+  reload. Neither asks first.**
+- **A band can't be added** if it's a single depth, has a blank metre, or shares a metre with a
+  listed layer, even just an end. The page says which.
+- **A layer is set aside** while the settings leave one of its metres blank, or have the search find
+  a layer that shares one. It's then out of the table, the profile and the download. The Layers tab
+  says why and can remove it, and it comes back when there's room. If you add another in its place
+  meanwhile, the earlier one is listed whenever both could be.
+- **The search takes no notice of them.** The warning that descent and ascent disagree still counts
+  a possible layer that you've added. Yours do count as listed when the tab says how many layers
+  potential temperature would add.
+
 ## Potential temperature and density
 
 Pressure warms water, so a layer that's really well mixed reads as a slope. Potential temperature
@@ -74,9 +102,9 @@ that. A result below −5 °C is kept.
   temperature and salinity, whichever temperature is chosen. A layer or a band has the plain mean of
   its measured metres, and a boundary has the lower layer's less the upper's. It has no part in
   finding layers.
-- **The layers' download** ends with `mean_sigma_theta` and `sigma_theta_change`, and its
-  temperature headings say when they're potential. **The profile's** has the measured temperatures
-  under either choice, and ends with `potential_temperature_c` and `sigma_theta`.
+- **The layers' download** has `mean_sigma_theta` and `sigma_theta_change`, and its temperature
+  headings say when they're potential. **The profile's** has the measured temperatures under either
+  choice, and ends with `potential_temperature_c` and `sigma_theta`.
 
 The formulas are Saunders's (1981), Bryden's (1973) and UNESCO's (1981), and they're used for all
 the water that a record may hold. There are three limits:
