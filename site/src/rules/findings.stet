@@ -1,6 +1,7 @@
 // All that the page says about a dive's water, for one choice of settings. The steps are put
 // together here, and not in the session, so that the claims reach from the record to what's listed.
 import ./band { Band }
+import ./by_hand
 import ./dive { Lag, Water }
 import ./layers { Boundary, Layer, Layers }
 import ./mixing { Criteria }
@@ -10,12 +11,14 @@ import ./seawater { TemperatureKind }
 import ./survey { Source, Survey }
 import ./whole_dive
 
+// `mixed` has the layers that the search found, and `listed` has those that were added by hand too.
 pub type Findings {
   pub readonly descent: List<Water?>,
   pub readonly ascent: List<Water?>,
   pub readonly column: List<Water?>,
   pub readonly densities: List<Int?>,
   pub readonly mixed: Layers,
+  pub readonly listed: Layers,
   pub readonly boundaries: List<Boundary>,
   pub readonly disputed_count: Int,
 }
@@ -26,6 +29,7 @@ pub fn Findings.new(
   lag: Lag,
   kind: TemperatureKind,
   criteria: Criteria,
+  added: [Band] = [],
 ) -> Findings {
   claim result.descent == study.profile_of(:descent, lag, kind)
   claim result.ascent == study.profile_of(:ascent, lag, kind)
@@ -35,10 +39,10 @@ pub fn Findings.new(
   }
 
   claim every layer in result.mixed.all { layers.is_sound(result.column, criteria, layer) }
-  claim layers.are_boundaries_of(result.mixed.all, result.column, criteria, result.boundaries)
+  claim layers.are_boundaries_of(result.listed.all, result.column, criteria, result.boundaries)
 
   // In a layer's mean each metre counts once, with the water that was there on first passing it.
-  claim every layer in result.mixed.all {
+  claim every layer in result.listed.all {
     is_plain_mean(layer.mean, first_waters(study, source, lag, kind, layer.depths))
   }
 
@@ -55,7 +59,7 @@ pub fn Findings.new(
     water is none or survey.was_visited(study.record, metre)
   }
 
-  claim every layer in result.mixed.all { was_all_visited(study, layer.depths) }
+  claim every layer in result.listed.all { was_all_visited(study, layer.depths) }
   claim every boundary in result.boundaries { was_all_visited(study, boundary.depths) }
 
   // A layer that was found is listed unless the two ways dispute it, and then it's counted.
@@ -85,10 +89,11 @@ pub fn Findings.new(
     averages_first_waters(study, source, lag, kind, column, criteria, layer)
   }
 
-  boundaries = mixed.boundaries(column, criteria)
+  listed = by_hand.merge(mixed, added, column)
+  boundaries = listed.boundaries(column, criteria)
   potential = if kind == :potential { column } else { study.column(source, lag, :potential) }
   densities = potential.map(water => some(seawater.density(try water)))
-  Findings { descent, ascent, column, densities, mixed, boundaries, disputed_count }
+  Findings { descent, ascent, column, densities, mixed, listed, boundaries, disputed_count }
 }
 
 spec fn first_waters(

@@ -9,7 +9,7 @@ import ./level_water
 // Two layers that are further apart than this, in metres, have a slope between them.
 pub const thickest_boundary = 20
 
-pub data Layer { depths: Band, mean: Water }
+pub data Layer { depths: Band, mean: Water, is_by_hand: Bool = false }
 
 // The step from one layer to the next. `above` is the upper layer's position, and each change is
 // the lower layer's mean less the upper's.
@@ -38,6 +38,14 @@ pub fn Layers.at(proposed: [Band], column: [Water?], criteria: Criteria) -> Laye
   }
 
   Layers { all }
+}
+
+// Puts a layer in its place among the others.
+pub fn Layers.insert(edit self, layer: Layer) {
+  require not @all.any(other => other.depths.overlaps(layer.depths))
+
+  place = @all.find_where(other => other.depths.top > layer.depths.bottom) else @all.size
+  @all.insert(place, layer)
 }
 
 // How many of some other layers share no metre with any of these.

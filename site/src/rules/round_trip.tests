@@ -1,5 +1,5 @@
 // Builds a dive to the floor and back at a metre a second, with a reading every second. It spends
-// 30 minutes on the floor, and a last minute at the surface.
+// some minutes on the floor, and a last minute at the surface.
 import random
 import ./band { Band }
 import ./dive { Dive, Reading, Water }
@@ -20,6 +20,7 @@ pub data RoundTrip {
   risen: Int = 0,
   delay: Int = 0,
   noise: Int = 0,
+  floor_minutes: Int = 30,
 }
 
 pub fn gap(top: Int, bottom: Int) -> Way { Way { gaps: [Band { top, bottom }] } }
@@ -34,8 +35,8 @@ pub fn level_between(top: Int, bottom: Int, temperature: Int) -> List<Water> {
 pub fn RoundTrip.record(self) -> Dive {
   floor = @ocean.size - 1
   (down, up) = (@down.depths(floor), @up.depths(floor).reversed())
-  track = down + List.filled(1799, floor) + up + List.filled(60, 0)
-  turn = down.size + 899
+  track = down + List.filled(@floor_minutes * 60 - 1, floor) + up + List.filled(60, 0)
+  turn = down.size + @floor_minutes * 30 - 1
   waters = List.filled_by(track.size, second => {
     if second < turn { return @ocean[track[second]] }
     water = @ocean[(track[second] + @risen).clamp(0, floor)]
@@ -65,13 +66,26 @@ fn Way.depths(self, floor: Int) -> List<Int> {
 
 // 6,500 m of water with three well-mixed layers, each of which pressure warms into a slope.
 pub fn warmed_sea() -> List<Water> {
-  knots = [
+  sea_through([
     (0, 180_000, 347_000), (200, 180_350, 347_000), (210, 160_000, 346_000),
     (1000, 40_000, 343_000), (5790, 19_000, 346_600), (5795, 17_090, 346_800),
     (5995, 17_380, 346_800), (6000, 15_830, 347_000), (6500, 16_580, 347_000),
-  ]
+  ])
+}
 
-  List.filled_by(6501, metre => {
+// 400 m of water with two level layers, and a weak slope between the sharp steps at 55 and 105 m.
+pub fn weak_slope() -> RoundTrip {
+  ocean = sea_through([
+    (0, 200_000, 345_000), (50, 200_000, 345_000), (55, 190_000, 345_500), (105, 189_000, 345_500),
+    (110, 170_000, 346_000), (160, 170_000, 346_000), (400, 50_000, 343_000),
+  ])
+
+  RoundTrip { ocean, floor_minutes: 5 }
+}
+
+// Each knot has a depth, a temperature and a salinity, and the water changes steadily between them.
+fn sea_through(knots: [(Int, Int, Int)]) -> List<Water> {
+  List.filled_by(knots[knots.size - 1].0 + 1, metre => {
     below = max(knots.partition_point(knot => knot.0 < metre), 1)
     (upper, lower) = (knots[below - 1], knots[below])
     share = F64(metre - upper.0) / F64(lower.0 - upper.0)
