@@ -102,10 +102,13 @@ dd { margin: 0; font-size: 15px; font-weight: 600; white-space: nowrap }
 
 .controls { display: flex; flex-flow: row wrap; align-items: end; gap: 6px 8px; max-width: none }
 .controls label { gap: 2px; color: var(--faint); font-size: 12px; font-weight: 400 }
-.controls input:not([type="range"]) { width: 6.5rem; font-size: 14px }
+.controls input:not([type="range"]) { width: 5rem; font-size: 14px }
 .controls select { width: auto; min-width: 7rem; font-size: 14px }
 .controls > button { align-self: end; margin-block: 0 }
 .controls .end { margin-left: auto }
+
+/* This stays on the page for screen readers while it's empty, but takes no room. */
+.outcome:empty { position: absolute }
 
 .figures { display: flex; flex-wrap: wrap; gap: 6px 22px; margin: 0 }
 

@@ -29,7 +29,7 @@ pub view Downloads() {
       on.click={download(
         "layers.csv",
         writer.layers(
-          layer_rows(session.mixed, session.boundaries, session.densities),
+          layer_rows(session.listed, session.boundaries, session.densities),
           session.temperature_kind,
         ),
       )}

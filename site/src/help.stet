@@ -35,6 +35,10 @@ pub view Help() {
         "A layer’s temperature and salinity stay within the spreads that you choose, with no trend from top to bottom. "
         "Where two layers are within {layers.thickest_boundary} m, the step between them is a boundary."
       </p>
+      <p>
+        "To list a layer that the search passes over, select its band and press “Add as layer”. It needn’t meet the spreads. "
+        "Opening another dive forgets your layers, and so does a reload."
+      </p>
       <h3>"Potential temperature and density"</h3>
       <p>
         "Pressure warms water, so a well-mixed layer can read as a slope. Potential temperature (θ) takes that warming out. "

@@ -23,7 +23,7 @@ pub view Backdrop(depths: Axis, left: F64, right: F64) {
     <line class="grid" x1={left} x2={right} y1={tick.pixel} y2={tick.pixel}/>
     <text class="tick depth" x={left - 7.0} y={tick.pixel}>{tick.label}</text>
   }
-  for i, layer in session.mixed.all key i {
+  for i, layer in session.listed.all key i {
     (top, bottom) = edges(layer.depths, depths)
     if bottom > top {
       <rect class="layer" x={left} y={top} width={right - left} height={bottom - top}/>
@@ -90,7 +90,7 @@ pub view TracePanel(quantity: Quantity, drawn: Traces, values: Axis, depths: Axi
 }
 
 pub view LayerLabels(temperatures: Axis, depths: Axis) {
-  for i, layer in session.mixed.all key i {
+  for i, layer in session.listed.all key i {
     (top, bottom) = edges(layer.depths, depths)
     if bottom - top < label_height { continue }
     y = (top + bottom) / 2.0
@@ -105,7 +105,7 @@ pub view LayerLabels(temperatures: Axis, depths: Axis) {
     </SideLabel>
   }
   for boundary in session.boundaries key boundary.above {
-    (upper, lower) = (session.mixed.all[boundary.above], session.mixed.all[boundary.above + 1])
+    (upper, lower) = (session.listed.all[boundary.above], session.listed.all[boundary.above + 1])
     if temperatures.length < width_for_boundary_labels { continue }
     (top, bottom) = edges(boundary.depths, depths)
     is_clear = bottom - top >= label_height or (has_room(upper, depths) and has_room(lower, depths))

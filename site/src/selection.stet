@@ -16,7 +16,7 @@ pub fn select(chosen: Band?) { @depths = chosen }
 
 // Selects the layer or the boundary at a depth, or nothing if there's neither.
 pub fn select_feature_at(metre: Metre) {
-  features = session.mixed.all.map(layer => layer.depths)
+  features = session.listed.all.map(layer => layer.depths)
     + session.boundaries.map(boundary => boundary.depths)
   @depths = features.first_where(feature => feature.has(metre))
 }

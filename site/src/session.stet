@@ -1,5 +1,7 @@
 // The dive that's open, the settings that the person has chosen, and what follows from them.
 import ./charts/traces { Traces }
+import ./rules/band { Band }
+import ./rules/by_hand { Obstacle }
 import ./rules/dive { Dive, Lag }
 import ./rules/findings { Findings }
 import ./rules/lag
@@ -18,13 +20,16 @@ pub var source = Source.whole_dive
 pub var temperature_kind = TemperatureKind.potential
 pub var criteria = Criteria {}
 
+// The bands that were added as layers, from the earliest on. A setting may leave no room for one.
+var added: List<Band> = []
+
 pub live estimate = lag.estimate(@study)
 
 // None means that there's no lag to correct, as none was chosen and the dive doesn't show one.
 pub live lag_setting: Lag? = if @chosen_lag is none { @estimate.lag() } else { @chosen_lag }
 pub live applied_lag = if @is_correcting { @lag_setting else 0 } else { 0 }
 
-live findings = Findings(@study, @source, @applied_lag, @temperature_kind, @criteria)
+live findings = Findings(@study, @source, @applied_lag, @temperature_kind, @criteria, added: @added)
 
 live recorded_descent = @study.profile_of(:descent, 0, @temperature_kind)
 live recorded_ascent = @study.profile_of(:ascent, 0, @temperature_kind)
@@ -43,14 +48,14 @@ pub live is_shifted = @applied_lag > 0
 
 pub live column = @findings.column
 pub live densities = @findings.densities
-pub live mixed = @findings.mixed
+pub live listed = @findings.listed
 pub live boundaries = @findings.boundaries
 pub live disputed_count = @findings.disputed_count
 
 // How many layers potential temperature would add to those that are listed.
 pub live hidden_count = match @temperature_kind {
   :as_measured =>
-    @mixed.count_new(Findings(@study, @source, @applied_lag, :potential, @criteria).mixed)
+    @listed.count_new(Findings(@study, @source, @applied_lag, :potential, @criteria).mixed)
   :potential => 0
 }
 
@@ -59,6 +64,13 @@ pub fn start(record: Dive, kind: TemperatureKind) {
   set_lag(none)
   @source = :whole_dive
   @temperature_kind = kind
+  @added = []
+}
+
+pub fn obstacle(depths: Band) -> Obstacle? { by_hand.obstacle(@listed, @column, depths) }
+
+pub fn add_layer(depths: Band) {
+  if obstacle(depths) is none { @added.push(depths) }
 }
 
 pub fn set_lag(chosen: Lag?) {

@@ -5,6 +5,7 @@ import ../selection
 import ../session
 import ../viewport
 import ../words
+import ./added_layers { Outcome }
 import ./visit_table { VisitTable }
 
 pub view BandPanel() {
@@ -22,11 +23,13 @@ pub view BandPanel() {
 view BandForm() {
   var from: Metre? = none
   var to: Metre? = none
+  var has_pressed_add = false
 
   task follow_selection {
     restart on selection.depths
 
     (@from, @to) = (selection.depths?.top, selection.depths?.bottom)
+    @has_pressed_add = false
   }
 
   fn select_typed() {
@@ -37,17 +40,26 @@ view BandForm() {
     viewport.bring_into_view(typed)
   }
 
+  fn add(depths: Band) {
+    session.add_layer(depths)
+    @has_pressed_add = true
+  }
+
   <form class="controls" on.submit={select_typed()}>
     <label>"From (m)" <input inputmode="numeric" required value={edit @from}/></label>
     <label>"To (m)" <input inputmode="numeric" required value={edit @to}/></label>
     <button>"Select band"</button>
     if selection.depths is some(chosen) {
-      <button type="button" class="ghost end" on.click={viewport.frame_depths(chosen)}>
+      <button type="button" class="ghost end" on.click={add(chosen)}>"Add as layer"</button>
+      <button type="button" class="ghost" on.click={viewport.frame_depths(chosen)}>
         "Zoom to band"
       </button>
       <button type="button" class="ghost" on.click={selection.select(none)}>"Clear"</button>
     }
   </form>
+  <div class="outcome" role="status">
+    if @has_pressed_add and selection.depths is some(chosen) { <Outcome depths={chosen}/> }
+  </div>
 }
 
 view Measurements(depths: Band) {

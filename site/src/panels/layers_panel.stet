@@ -13,7 +13,7 @@ const spreads = [20, 50, 100, 200, 500, 1000, 2000]
 const thicknesses = [3, 5, 10, 20, 50]
 
 pub view LayersPanel() {
-  live rows = layer_rows(session.mixed, session.boundaries, session.densities)
+  live rows = layer_rows(session.listed, session.boundaries, session.densities)
   live columns = [
     column("name", "Name", sortable: false, width: 132),
     column("depths", "Depths", sortable: false, width: 116, numeric: true, has_data: false),
