@@ -6,7 +6,7 @@ with test_tabs
 test "the downloads hold what the page shows" {
   tab = open_example()
   expect fetch(tab, "Layers and boundaries", "layers.csv")[1..3]
-    == ["Layer 1,0,35,18.0000,34.6000,,,24.9674,", "Boundary 1-2,35,40,,,-3.0000,-0.1000,,0.6218"]
+    == ["Layer 1,0,35,18.0000,34.6000,,,24.9674,,", "Boundary 1-2,35,40,,,-3.0000,-0.1000,,0.6218,"]
   expect fetch(tab, "Profile, by the metre", "profile.csv")[38]
     == "37,16.8000,34.5600,16.7939,25.2261"
   expect fetch(tab, "The whole record", "record.csv")[9] == "32440,40.000,18.0000,34.5000,"
@@ -20,10 +20,10 @@ test "the downloads hold what the page shows" {
 test "the layers' headings say which temperature they have" {
   tab = open_example()
   expect fetch(tab, "Layers and boundaries", "layers.csv")[0]
-    == "name,top_m,bottom_m,mean_temperature_c,mean_salinity,temperature_change_c,salinity_change,mean_sigma_theta,sigma_theta_change"
+    == "name,top_m,bottom_m,mean_temperature_c,mean_salinity,temperature_change_c,salinity_change,mean_sigma_theta,sigma_theta_change,by_hand"
   tab.click("Potential temperature")
   expect fetch(tab, "Layers and boundaries", "layers.csv")[..2] == [
-    "name,top_m,bottom_m,mean_potential_temperature_c,mean_salinity,potential_temperature_change_c,salinity_change,mean_sigma_theta,sigma_theta_change",
-    "Layer 1,0,35,17.9969,34.6000,,,24.9674,",
+    "name,top_m,bottom_m,mean_potential_temperature_c,mean_salinity,potential_temperature_change_c,salinity_change,mean_sigma_theta,sigma_theta_change,by_hand",
+    "Layer 1,0,35,17.9969,34.6000,,,24.9674,,",
   ]
 }

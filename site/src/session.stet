@@ -73,6 +73,8 @@ pub fn add_layer(depths: Band) {
   if obstacle(depths) is none { @added.push(depths) }
 }
 
+pub fn remove_layer(depths: Band) { @added.retain(other => other != depths) }
+
 pub fn set_lag(chosen: Lag?) {
   @chosen_lag = chosen
   @is_correcting = true

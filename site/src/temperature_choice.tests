@@ -38,7 +38,7 @@ test "a dive opens as measured, and says how many layers potential temperature w
   ]
 
   expect fetch(tab, "Layers and boundaries", "layers.csv")[3]
-    == "Boundary 2-3,5995,6000,,,-0.1494,0.0200,,0.0262"
+    == "Boundary 2-3,5995,6000,,,-0.1494,0.0200,,0.0262,"
 }
 
 test "a simulated dive opens with potential temperature, and her own as measured" {

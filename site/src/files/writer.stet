@@ -18,15 +18,16 @@ pub fn layers(rows: [LayerRow], kind: TemperatureKind) -> Text {
     "salinity_change",
     "mean_sigma_theta",
     "sigma_theta_change",
+    "by_hand",
   ]
   as_csv(header, rows.map(row => {
     amounts: List<Text> = [quantity(row.temperature), quantity(row.salinity)]
     place: List<Text> = [row.name.replace("–", "-"), "{row.depths.top}", "{row.depths.bottom}"]
     density = quantity(row.density)
     if row.is_boundary {
-      place + ["", ""] + amounts + ["", density]
+      place + ["", ""] + amounts + ["", density, ""]
     } else {
-      place + amounts + ["", "", density, ""]
+      place + amounts + ["", "", density, "", if row.is_by_hand { "yes" } else { "" }]
     }
   }))
 }

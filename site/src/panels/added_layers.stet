@@ -17,6 +17,12 @@ pub view Outcome(depths: Band) {
   }
 }
 
+pub view RemoveButton(name: Str, depths: Band) {
+  <button class="link" aria-label="Remove {name}" on.click={session.remove_layer(depths)}>
+    "Remove"
+  </button>
+}
+
 fn reason(obstacle: Obstacle) -> Text {
   match obstacle {
     :single_depth => "it’s a single depth"

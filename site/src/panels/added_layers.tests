@@ -1,10 +1,11 @@
 import test_tabs { BrowserTab, css, open_tab }
 import ../files/writer
 import ../rules/round_trip { RoundTrip, weak_slope }
-import ../steps { open_file, select_band }
+import ../steps { fetch, open_file, select_band }
 
 with test_tabs
 
+const rows = css(".layers tbody tr:has(button)")
 const names = css(".layers td:first-child > .link")
 const outcome = css(".outcome")
 
@@ -28,9 +29,20 @@ fn listing(tab: BrowserTab) -> Text {
   List.filled_by(depths.size, at => "{tab.texts(names)[at]} at {depths[at]}").join(", ")
 }
 
+fn download(tab: BrowserTab) -> List<Text> { fetch(tab, "Layers and boundaries", "layers.csv") }
+
 const as_opened = "Layer 1 at 0–50 m, Layer 2 at 110–160 m"
 
-test "an added band is numbered with the other layers, in the table and the profile" {
+const with_weak_slope: List<Text> = [
+  "name,top_m,bottom_m,mean_temperature_c,mean_salinity,temperature_change_c,salinity_change,mean_sigma_theta,sigma_theta_change,by_hand",
+  "Layer 1,0,50,20.0000,34.5000,,,24.3828,,",
+  "Boundary 1-2,50,55,,,-1.0500,0.0500,,0.3119,",
+  "Layer 2,55,105,18.9500,34.5500,,,24.6947,,yes",
+  "Boundary 2-3,105,110,,,-1.9500,0.0500,,0.5188,",
+  "Layer 3,110,160,17.0000,34.6000,,,25.2135,,",
+]
+
+test "an added band is numbered with the other layers, in the table, the profile and the download" {
   set_time_limit(120s)
   tab = open_trip(weak_slope())
   expect listing(tab) == as_opened and tab.count(css("#profile .layer")) == 2
@@ -41,6 +53,108 @@ test "an added band is numbered with the other layers, in the table and the prof
   expect listing(tab)
     == "Layer 1 at 0–50 m, Boundary 1–2 at 50–55 m, Layer 2 at 55–105 m, "
       + "Boundary 2–3 at 105–110 m, Layer 3 at 110–160 m"
+  expect tab.texts(rows)[2] == "Layer 2 by hand Remove 55–105 m 50 m 18.950 °C 34.550 24.695"
+  expect tab.count(css(".by-hand")) == 1 and download(tab) == with_weak_slope
+}
+
+test "she adds several, and once they're removed all is as it was" {
+  set_time_limit(120s)
+  tab = open_trip(weak_slope())
+  before = download(tab)
+  _ = add(tab, 55, 105)
+  _ = add(tab, 200, 204)
+  _ = add(tab, 300, 300)
+  expect download(tab) == with_weak_slope + ["Layer 4,200,204,14.9000,34.5475,,,25.6523,,yes"]
+
+  tab.click("Layers")
+  tab.click("Remove Layer 2")
+  expect listing(tab) == "{as_opened}, Layer 3 at 200–204 m"
+  tab.click("Remove Layer 3")
+  expect listing(tab) == as_opened and download(tab) == before
+}
+
+test "her layer follows the choice of temperature" {
+  set_time_limit(120s)
+  tab = open_trip(weak_slope())
+  _ = add(tab, 55, 105)
+  tab.click("Potential temperature")
+  expect download(tab)[1..] == ["Layer 1,55,105,18.9357,34.5500,,,24.6947,,yes"]
+  tab.click("As measured")
+  expect download(tab) == with_weak_slope
+}
+
+// The ticket has a density of 24.6717, to within 0.0003. A mean is rounded down here.
+test "her layer follows the lag and where it's measured from, just as its band does" {
+  set_time_limit(120s)
+  tab = open_trip(RoundTrip { ..weak_slope(), delay: 6 })
+  _ = add(tab, 55, 105)
+  expect download(tab) == with_weak_slope
+
+  tab.click("Correct a lag of 6.0 s")
+  tab.click("Layers")
+  tab.type("Measured from", "descent")
+  expect download(tab)[3] == "Layer 2,55,105,19.0396,34.5500,,,24.6716,,yes"
+  expect tab.texts(rows)[2] == "Layer 2 by hand Remove 55–105 m 50 m 19.040 °C 34.550 24.672"
+  tab.click("Visits")
+  expect tab.texts(css(".figures dd"))[..4] == ["50 m", "19.040 °C", "34.550", "24.672"]
+}
+
+test "a layer that's added in the Japan Trench can be clicked, in the table or the profile" {
+  set_time_limit(120s)
+  tab = open_tab("/")
+  _ = add(tab, 300, 350)
+  tab.click("Clear")
+  tab.click("Layers")
+  expect tab.count(css(".layers td:first-child > .link:not(.boundary)")) == 11
+  expect tab.texts(rows)[4] == "Layer 4 by hand Remove 300–350 m 50 m 13.932 °C 34.564 25.864"
+  tab.click("Layer 4")
+  tab.click("Visits")
+  expect tab.is_visible("2 visits to 300–350 m") and tab.count(css(".visits .link")) == 2
+
+  // The profile now has that band in its middle.
+  tab.click("Clear")
+  tab.click(css("#profile"))
+  expect tab.is_visible("2 visits to 300–350 m")
+}
+
+test "both buttons work from the keyboard, and a second press changes nothing more" {
+  set_time_limit(120s)
+  tab = open_trip(weak_slope())
+  _ = add(tab, 300, 320)
+  select_band(tab, 200, 204)
+  tab.press("tab")
+  for _ in 0..2 {
+    expect tab.is_focused("Add as layer")
+    tab.press("enter")
+  }
+
+  expect listing(tab) == "{as_opened}, Layer 3 at 200–204 m, Layer 4 at 300–320 m"
+  tab.focus("Layer 3")
+  tab.press("tab")
+  expect tab.is_focused("Remove Layer 3")
+  for _ in 0..2 { tab.press("enter") }
+  expect tab.is_focused(css(".layers"))
+  expect listing(tab) == "{as_opened}, Layer 3 at 300–320 m"
+}
+
+fn fits(tab: BrowserTab, button: Str) -> Bool {
+  (box, panel) = (tab.bounding_box(button), tab.bounding_box(css(".details")))
+  panel.x <= box.x
+    and box.x + box.width <= panel.x + panel.width
+    and not tab.overflows_horizontally(css("html, .rows"))
+}
+
+test "both buttons fit a phone and a small laptop" {
+  set_time_limit(120s)
+  tab = open_trip(weak_slope())
+  for width in [320, 390, 1120] {
+    tab.resize(width, 800)
+    _ = add(tab, 55, 105)
+    expect fits(tab, "Add as layer")
+    tab.click("Layers")
+    expect fits(tab, "Remove Layer 2")
+    tab.click("Remove Layer 2")
+  }
 }
 
 test "a band that can't be a layer isn't added, and the page says why" {

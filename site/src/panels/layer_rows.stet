@@ -8,6 +8,7 @@ import ../rules/profile
 pub data LayerRow {
   name: Text,
   is_boundary: Bool,
+  is_by_hand: Bool,
   depths: Band,
   thickness: Int,
   temperature: Int,
@@ -17,9 +18,9 @@ pub data LayerRow {
 
 pub LayerRow is fields.Fields
 
-pub fn layer_rows(mixed: Layers, boundaries: [Boundary], densities: [Int?]) -> List<LayerRow> {
+pub fn layer_rows(listed: Layers, boundaries: [Boundary], densities: [Int?]) -> List<LayerRow> {
   claim result.filter(row => not row.is_boundary).map(figures)
-    == mixed.all.map(layer => (layer.depths, Int(layer.mean.temperature), Int(layer.mean.salinity)))
+    == listed.all.map(layer => (layer.depths, Int(layer.mean.temperature), Int(layer.mean.salinity)))
   claim every row in result { row.thickness == row.depths.bottom - row.depths.top }
 
   // A layer's density is the plain mean of its metres, and a boundary has the lower layer's less
@@ -39,26 +40,26 @@ pub fn layer_rows(mixed: Layers, boundaries: [Boundary], densities: [Int?]) -> L
     if row.is_boundary {
       any boundary in boundaries {
         shows(row, boundary)
-          and boundary.above < mixed.all.size
+          and boundary.above < listed.all.size
           and at > 0
-          and result[at - 1].depths == mixed.all[boundary.above].depths
+          and result[at - 1].depths == listed.all[boundary.above].depths
       }
     }
   }
 
   claim every boundary in boundaries {
-    if boundary.above < mixed.all.size
+    if boundary.above < listed.all.size
         and (every other in boundaries { other.above != boundary.above or other == boundary }) {
       any row in result { shows(row, boundary) }
     }
   }
 
-  means = mixed.all.map(layer => {
+  means = listed.all.map(layer => {
     profile.mean_density(profile.within(densities, layer.depths)) else panic("a layer has water")
   })
 
   var rows = List<LayerRow>()
-  for i, layer in mixed.all {
+  for i, layer in listed.all {
     invariant every boundary in boundaries {
       if boundary.above < i
           and (every other in boundaries { other.above != boundary.above or other == boundary }) {
@@ -78,6 +79,7 @@ pub fn layer_rows(mixed: Layers, boundaries: [Boundary], densities: [Int?]) -> L
     rows.push(LayerRow {
       name: "Layer {i + 1}",
       is_boundary: false,
+      is_by_hand: layer.is_by_hand,
       depths: layer.depths,
       thickness: layer.depths.thickness(),
       temperature: layer.mean.temperature,
@@ -89,6 +91,7 @@ pub fn layer_rows(mixed: Layers, boundaries: [Boundary], densities: [Int?]) -> L
     rows.push(LayerRow {
       name: "Boundary {i + 1}–{i + 2}",
       is_boundary: true,
+      is_by_hand: false,
       depths: boundary.depths,
       thickness: boundary.depths.thickness(),
       temperature: boundary.temperature_change,

@@ -6,6 +6,7 @@ import ../selection
 import ../session
 import ../viewport
 import ../words
+import ./added_layers { RemoveButton }
 import ./layer_rows { LayerRow, layer_rows }
 import ./more_below { MoreBelow }
 
@@ -115,6 +116,11 @@ view Cell(row: LayerRow, field: Str) {
       >
         {row.name}
       </button>
+      if row.is_by_hand {
+        <small class="by-hand">
+          "by hand " <RemoveButton key={row.depths} name={row.name} depths={row.depths}/>
+        </small>
+      }
     }
     "depths" => "{words.depths(row.depths)}"
     "thickness" => "{words.metres(row.thickness)}"
