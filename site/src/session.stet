@@ -51,6 +51,7 @@ pub live densities = @findings.densities
 pub live listed = @findings.listed
 pub live boundaries = @findings.boundaries
 pub live disputed_count = @findings.disputed_count
+pub live set_aside = by_hand.set_aside(@listed, @added, @column)
 
 // How many layers potential temperature would add to those that are listed.
 pub live hidden_count = match @temperature_kind {

@@ -17,6 +17,16 @@ pub view Outcome(depths: Band) {
   }
 }
 
+// Her layers that the settings leave no room for.
+pub view SetAside() {
+  for (depths, obstacle) in session.set_aside key depths {
+    <p class="warning set-aside">
+      "Your layer at {words.depths(depths)} is set aside for now, as {reason(obstacle)}. "
+      <RemoveButton name="your layer at {words.depths(depths)}" depths={depths}/>
+    </p>
+  }
+}
+
 pub view RemoveButton(name: Str, depths: Band) {
   <button class="link" aria-label="Remove {name}" on.click={session.remove_layer(depths)}>
     "Remove"

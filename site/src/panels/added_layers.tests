@@ -1,6 +1,6 @@
 import test_tabs { BrowserTab, css, open_tab }
 import ../files/writer
-import ../rules/round_trip { RoundTrip, weak_slope }
+import ../rules/round_trip { RoundTrip, gap, weak_slope }
 import ../steps { fetch, open_file, select_band }
 
 with test_tabs
@@ -8,6 +8,7 @@ with test_tabs
 const rows = css(".layers tbody tr:has(button)")
 const names = css(".layers td:first-child > .link")
 const outcome = css(".outcome")
+const set_aside = css(".set-aside")
 
 fn open_trip(trip: RoundTrip) -> BrowserTab {
   tab = open_tab("/")
@@ -170,6 +171,53 @@ test "a band that can't be a layer isn't added, and the page says why" {
   // The search finds nothing here, so a band that had been kept would now have room.
   tab.click("Potential temperature")
   expect listing(tab) == ""
+}
+
+test "her layer is set aside while the search finds one that overlaps it" {
+  set_time_limit(120s)
+  tab = open_trip(weak_slope())
+  before = download(tab)
+  tab.click("Potential temperature")
+  _ = add(tab, 100, 120)
+  tab.click("As measured")
+  expect tab.texts(outcome) == ["100–120 m can’t be a layer, as it overlaps Layer 2 at 110–160 m."]
+  expect listing(tab) == as_opened and download(tab) == before
+  expect tab.count(css("#profile .layer")) == 2
+  expect tab.texts(set_aside)
+    == ["Your layer at 100–120 m is set aside for now, as it overlaps Layer 2 at 110–160 m. Remove"]
+
+  tab.click("Potential temperature")
+  expect listing(tab) == "Layer 1 at 100–120 m" and tab.count(set_aside) == 0
+}
+
+test "her layer is set aside while it has a blank metre, and can be removed then" {
+  set_time_limit(120s)
+  tab = open_trip(RoundTrip { ..weak_slope(), down: gap(250, 270) })
+  _ = add(tab, 240, 280)
+  tab.click("Layers")
+  tab.type("Measured from", "descent")
+  expect listing(tab) == as_opened
+  expect tab.texts(set_aside) == [
+    "Your layer at 240–280 m is set aside for now, as it has water that wasn’t measured. Remove",
+  ]
+
+  tab.type("Measured from", "ascent")
+  expect listing(tab) == "{as_opened}, Layer 3 at 240–280 m" and tab.count(set_aside) == 0
+  tab.type("Measured from", "descent")
+  tab.press_in("Remove your layer at 240–280 m", "enter")
+  expect tab.count(set_aside) == 0 and tab.is_focused(css("[role=tabpanel]"))
+  tab.type("Measured from", "ascent")
+  expect listing(tab) == as_opened
+}
+
+test "the warning that the two ways disagree stays true once she has added that water" {
+  set_time_limit(120s)
+  tab = open_trip(RoundTrip { ..weak_slope(), saltier: 500 })
+  warning = css(".details .warning")
+  expect listing(tab) == "" and tab.has_text(warning, "2 possible layers, not listed here. Check")
+  _ = add(tab, 110, 160)
+  expect listing(tab) == "Layer 1 at 110–160 m"
+  expect tab.has_text(warning, "2 possible layers, not listed unless by hand. Check")
 }
 
 test "another dive forgets her layers, and so does a reload" {

@@ -6,7 +6,7 @@ import ../selection
 import ../session
 import ../viewport
 import ../words
-import ./added_layers { RemoveButton }
+import ./added_layers { RemoveButton, SetAside }
 import ./layer_rows { LayerRow, layer_rows }
 import ./more_below { MoreBelow }
 
@@ -34,10 +34,12 @@ pub view LayersPanel() {
   }
   if session.disputed_count > 0 {
     <p class="warning">
-      "Descent and ascent disagree about {session.disputed_count.with_noun("possible layer", "possible layers")}, not listed here. "
+      "Descent and ascent disagree about {session.disputed_count.with_noun("possible layer", "possible layers")}, "
+      if session.listed.all.any(layer => layer.is_by_hand) { "not listed unless by hand. " } else { "not listed here. " }
       "Check the lag, or measure from just one of them."
     </p>
   }
+  <SetAside/>
   if session.hidden_count > 0 {
     <p class="to-add">
       "Potential temperature would add {session.hidden_count.with_noun("layer", "layers")}. "

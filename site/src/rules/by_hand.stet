@@ -25,3 +25,12 @@ pub fn merge(found: Layers, added: [Band], column: [Water?]) -> Layers {
 
   listed
 }
+
+// The added bands that aren't listed, each with what's in its way.
+pub fn set_aside(listed: Layers, added: [Band], column: [Water?]) -> List<(Band, Obstacle)> {
+  added
+    .filter(depths => not listed.all.any(layer => layer.is_by_hand and layer.depths == depths))
+    .map(depths => {
+      (depths, obstacle(listed, column, depths) else panic("a band that has room is listed"))
+    })
+}

@@ -74,4 +74,8 @@ test "any bands take the measured metres that are free, and leave the search's a
 
   expect listing(after) == expected.sorted().map(it => it.1).join(" ")
   expect after.listed.all.filter(layer => not layer.is_by_hand) == before.listed.all
+
+  bands = added.map(((top, bottom)) => Band { top, bottom })
+  expect set_aside(after.listed, bands, after.column).map(it => it.0)
+    == bands.filter(it => not expected.has((it.top, "{it.top}-{it.bottom}*")))
 }
