@@ -131,6 +131,9 @@ dd { margin: 0; font-size: 15px; font-weight: 600; white-space: nowrap }
 .rows .boundary { margin-left: 14px; color: inherit }
 .rows .prose { white-space: normal }
 
+/* Remove keeps away from the layer's name, so that a finger can't press it by mistake. */
+.rows .by-hand { display: flex; justify-content: space-between; font-weight: 400 }
+
 /* What the charts share */
 
 .chart { position: relative; flex: 1; min-height: 0 }
