@@ -19,8 +19,12 @@ pub data LayerRow {
 pub LayerRow is fields.Fields
 
 pub fn layer_rows(listed: Layers, boundaries: [Boundary], densities: [Int?]) -> List<LayerRow> {
-  claim result.filter(row => not row.is_boundary).map(figures)
-    == listed.all.map(layer => (layer.depths, Int(layer.mean.temperature), Int(layer.mean.salinity)))
+  claim result.filter(row => not row.is_boundary).map(figures) == listed.all.map(
+    layer => (layer.depths, Int(layer.mean.temperature), Int(layer.mean.salinity))
+  )
+  claim result.filter(row => not row.is_boundary).map(row => row.is_by_hand)
+    == listed.all.map(layer => layer.is_by_hand)
+  claim every row in result { not (row.is_boundary and row.is_by_hand) }
   claim every row in result { row.thickness == row.depths.bottom - row.depths.top }
 
   // A layer's density is the plain mean of its metres, and a boundary has the lower layer's less

@@ -35,7 +35,11 @@ pub view LayersPanel() {
   if session.disputed_count > 0 {
     <p class="warning">
       "Descent and ascent disagree about {session.disputed_count.with_noun("possible layer", "possible layers")}, "
-      if session.listed.all.any(layer => layer.is_by_hand) { "not listed unless by hand. " } else { "not listed here. " }
+      if session.listed.all.any(layer => layer.is_by_hand) {
+        "not listed unless by hand. "
+      } else {
+        "not listed here. "
+      }
       "Check the lag, or measure from just one of them."
     </p>
   }

@@ -39,6 +39,8 @@ pub fn Findings.new(
   }
 
   claim every layer in result.mixed.all { layers.is_sound(result.column, criteria, layer) }
+  claim by_hand.is_merge_of(result.mixed.all, added, result.column, result.listed.all)
+  claim if added.is_empty() { result.listed == result.mixed }
   claim layers.are_boundaries_of(result.listed.all, result.column, criteria, result.boundaries)
 
   // In a layer's mean each metre counts once, with the water that was there on first passing it.
@@ -83,13 +85,13 @@ pub fn Findings.new(
     (layers.find(column, criteria), 0)
   }
 
-  prove every layer in mixed.all {
+  listed = by_hand.merge(mixed, added, column)
+  prove every layer in listed.all {
     is_plain_mean(layer.mean, first_waters(study, source, lag, kind, layer.depths))
   } by {
-    averages_first_waters(study, source, lag, kind, column, criteria, layer)
+    averages_first_waters(study, source, lag, kind, column, layer)
   }
 
-  listed = by_hand.merge(mixed, added, column)
   boundaries = listed.boundaries(column, criteria)
   potential = if kind == :potential { column } else { study.column(source, lag, :potential) }
   densities = potential.map(water => some(seawater.density(try water)))
@@ -118,11 +120,11 @@ proof fn averages_first_waters(
   lag: Lag,
   kind: TemperatureKind,
   column: [Water?],
-  criteria: Criteria,
   layer: Layer,
 ) {
   require every metre, water in column { water == study.source_water(source, lag, kind, metre) }
-  require layers.is_sound(column, criteria, layer)
+  require by_hand.is_measured(column, layer.depths)
+  require profile.average(profile.within(column, layer.depths)) == layer.mean
   claim is_plain_mean(layer.mean, first_waters(study, source, lag, kind, layer.depths))
 
   metres = column[layer.depths.top..=layer.depths.bottom]

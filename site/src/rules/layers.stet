@@ -43,6 +43,8 @@ pub fn Layers.at(proposed: [Band], column: [Water?], criteria: Criteria) -> Laye
 // Puts a layer in its place among the others.
 pub fn Layers.insert(edit self, layer: Layer) {
   require not @all.any(other => other.depths.overlaps(layer.depths))
+  claim @all.has(layer) and (every other in old @all { @all.has(other) })
+  claim every other in @all { other == layer or (old @all).has(other) }
 
   place = @all.find_where(other => other.depths.top > layer.depths.bottom) else @all.size
   @all.insert(place, layer)
@@ -59,10 +61,12 @@ pub fn Layers.count_new(self, others: Layers) -> Int {
   others.all.count(other => not @all.any(layer => layer.depths.overlaps(other.depths)))
 }
 
-// A layer is thick enough, has no blank metre, is well mixed, and has the mean of its own metres.
+// A layer that the search found is thick enough, has no blank metre, is well mixed, and has the
+// mean of its own metres.
 pub spec fn is_sound(column: [Water?], criteria: Criteria, layer: Layer) -> Bool {
   (top, bottom) = (layer.depths.top, layer.depths.bottom)
-  bottom < column.size
+  not layer.is_by_hand
+    and bottom < column.size
     and bottom - top >= criteria.thinnest
     and mixing.is_uniform(column[top..=bottom], criteria)
     and profile.average(column[top..=bottom]) == layer.mean
