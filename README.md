@@ -177,6 +177,18 @@ proved that:
   boundary's depths and changes under its upper layer. A boundary's density is that of the row below
   it less that of the row above.
 
+**A layer that's added by hand has the same means and density as a band with its depths.** That's
+proved, and so is all that's said above of a listed layer's means, order, boundaries and rows. It's
+also proved that:
+
+- Every layer that the search found is still listed, unchanged, and the only others are bands that
+  were added. With none added, the list is just the search's.
+- An added band is listed, and its row marked, unless it's a single depth, has a blank metre or
+  shares a metre with a listed layer. Then it's among those that are set aside.
+
+That the earlier of two gets the room, that the page remembers, removes and forgets them, and that
+the Visits tab and the download print those figures, are only tested.
+
 **A stop or a gap in one way doesn't lose a layer that the two ways agree on, or make one up.**
 That's only tested. The tests draw level water and slopes, in either sensor, with the ways any
 distance apart and stretches missed by either. Others add stops, noise and edges that moved. Its
@@ -227,11 +239,11 @@ Sagami Bay keeps none. In those tests no layer is made up, and each mean is with
   passing it is in a gap, or past the record's end. A plain delay loses layers with a thermometer
   that relaxes, as described above. Water that rose 10 m during a dive at 0.7 m a second is reported
   as a lag of 7 s, and an ascent that reads colder can pass for a lag too.
-- **A layer** stays within the chosen spreads of temperature and salinity, and has no trend from top
-  to bottom, so a gentle slope isn't cut into layers. Pressure warms mixed water by about 0.012 °C
-  in each 100 m at 5,000 m. So as measured, a layer there that's 50 m thick is found, and one of
-  200 m needs potential temperature. In the whole dive, descent and ascent must also agree on its
-  mean, or a step that moved between them would look like a layer.
+- **A layer** that the search finds stays within the chosen spreads of temperature and salinity, and
+  has no trend from top to bottom, so a gentle slope isn't cut into layers. Pressure warms mixed
+  water by about 0.012 °C in each 100 m at 5,000 m. So as measured, a layer there that's 50 m thick
+  is found, and one of 200 m needs potential temperature. In the whole dive, descent and ascent must
+  also agree on its mean, or a step that moved between them would look like a layer.
   **A boundary** is at most 20 m thick, and has a change of more than a spread.
 - **Level water** is listed as one layer, whatever the shape of its edges, if it's thick enough and
   set off above and below: within 20 m the water differs from its mean by more than a spread, or the
