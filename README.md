@@ -116,13 +116,21 @@ the water that a record may hold. There are three limits:
 
 ## The rules, and what's proved
 
-The claims are in site/src/rules, and in the two files in site/src/panels that make rows.
-findings.stet has those that reach from the record to the layers. They're about calls that return,
-so none says that the page can't panic. That the page passes them the chosen dive and settings, and
-shows their answers, is only tested.
+Three gaps apply to every rule below:
 
-**Hovering at one depth never gives it extra weight in a layer's average.** For any lag, for either
-temperature, and for descent, ascent or the whole dive, it's proved that:
+- **The proofs start from the record as it was read.** Reading a file, turning pressure into depth,
+  and deciding what's a glitch or a gap are only tested. So are splitting the dive into phases and
+  estimating the lag. No proof catches a column that was misread.
+- **They end at the figures.** That the page uses the chosen dive and settings, and that it draws,
+  prints and downloads the answers correctly, is only tested.
+- **None says that the page can't stop with an error.**
+
+The claims are in site/src/rules, and in the two files in site/src/panels that make rows.
+findings.stet has those that reach from the record to the layers.
+
+**Hovering at one depth never gives it extra weight in a layer's average,** as long as the lag is
+right. For any lag, for either temperature, and for descent, ascent or the whole dive, it's proved
+that:
 
 - A listed layer's means, and its density, are the plain means of its metres, rounded down to a
   ten-thousandth.
@@ -130,22 +138,23 @@ temperature, and for descent, ascent or the whole dive, it's proved that:
   one lag later. Between two readings, each is on the straight line that joins them.
 - In the whole dive, descent and ascent count equally where a metre has both. Where it has just one,
   it gets that one's water, and where it has neither, it gets bottom work's.
-- Nothing that the sensors say during a hover changes any metre's water or density, apart from the
-  readings that cover its first lag, and its last reading, which starts the next move. A hover here
-  stays in one phase, and less than a metre from a whole metre that it has reached.
+- What the sensors say during a hover changes no metre's water or density. The exceptions are its
+  start, for as long as the lag, and its last reading, which begins the next move. This covers a
+  hover that stays in one phase, and less than a metre from a whole metre that it has reached.
 
-That last proof takes the track, the phases and the lag as given. That adding a hover, or making it
-longer, leaves the gaps, the phases, the lag's estimate and the layers as they were is only tested.
-A long stop near the bottom does change the phases, as described below.
+That last proof keeps the track, the phases and the lag fixed. It's only tested that adding a hover,
+or making it longer, leaves the gaps, the phases, the lag's estimate and the layers as they were. A
+long stop near the bottom does change the phases, as described below.
 
-The first moments of a hover are read, since a late thermometer is then still reporting the way
-there. So **with a wrong lag, a hover does get extra weight.** One that's too long gives its
-temperature to the metres just before it, and one that's too short, or switched off, to those just
-after. Ten seconds, at a metre a second, is ten metres. It's tested that it gets into no more than
-that, and that a hover which outlasts the lag counts no more for being longer still. The record
-can't tell that from a thermometer that's really so late, so the means follow the lag in use, and
-nothing is blanked. Whenever there's an estimate and the lag in use differs from it, the Layers tab
-gives both. With the correction off, the lag in use is 0 s.
+**With a wrong lag, a hover does get extra weight.** Its first moments have to be read, since a late
+thermometer is then still reporting the way there. A lag that's too long gives the hover's
+temperature to the metres just before it. One that's too short, or switched off, gives it to those
+just after. At a metre a second, ten seconds' error is ten metres. It's tested that it reaches no
+further, and that a hover which outlasts the lag counts no more for being longer still.
+
+The record can't tell this from a thermometer that's really so late, so the means follow the lag in
+use, and nothing is blanked. With the correction off, the lag in use is 0 s. If it differs from the
+estimate, the Layers tab gives both. With no estimate there's no warning.
 
 **A metre's potential temperature and density come from its own water and its own depth.** It's
 proved that each phase's water is converted by itself, at that metre, before the phases are
@@ -154,62 +163,65 @@ tested: against their check values, at the ends of the sensors' scales, and term
 that's drawn at random.
 
 **The choice of temperature never changes a metre's density, or which depths are blank.** That's
-proved, though that each measured metre can be converted is checked on every call. The phases, the
-lag and the visits are worked out without the choice. That they stay the same on the page, and that
-the drawing of density does, is only tested. It's proved that the layers that potential temperature
-would add are counted as those that share no metre with a listed one.
+proved, though that each measured metre can be converted is checked on every call. That the choice
+leaves the phases, the lag and the visits alone is only tested. It's proved that the count of layers
+that potential temperature would add takes in just those that share no metre with a listed one.
 
-**Layers stay in depth order without overlapping.** That's proved of every list of layers. The
-search for layers isn't proved. What it proposes is checked on every call, and each layer that's
-kept is proved to be thick enough, within the chosen spreads, and free of blank metres. That a layer
-has no trend, and that the search finds the layers that are there, is only tested. The tests draw
-level water with edges of any shape, and slopes of any gradient. Of the layers that it finds, it's
-proved that:
+**Layers stay in depth order without overlapping.** That's proved of every list of layers. Each one
+that the search found is also thick enough, within the chosen spreads, and free of blank metres. The
+search itself isn't proved, so all of this is checked on every call, and a bad answer from it stops
+with an error.
 
-- In the whole dive, one is left out only if descent's and ascent's means, over the metres of it
-  that both measured, are more than a spread apart. If both measured all of it, it always is then.
-  If they didn't, telling level water from an edge is only tested. Each one that's left out is
-  counted. From one way alone, none is left out.
+**Nothing proves that a layer is found,** or that one has no trend. Those are only tested, on level
+water with edges of any shape and on slopes of any gradient. Even perfectly level water can be
+missed where a gentle slope adjoins it: see "Level water", below. Of the layers that the search does
+find, it's proved that:
+
+- In the whole dive, one is left out only if descent's and ascent's means are more than a spread
+  apart, over the metres of it that both measured. Where both measured all of it, such a layer is
+  always left out. Where they didn't, the decision is only tested.
+- Each one that's left out is counted. Measured from one way alone, none is left out.
 - Two neighbours have a boundary just when they're within 20 m, have no blank metre between them,
   and have means that are more than a spread apart. It's listed once, runs from the bottom of one to
   the top of the other, and gives the lower one's means less the upper's.
-- The rows of the table and the download have the layers' depths and means, in order, and each
-  boundary's depths and changes under its upper layer. A boundary's density is that of the row below
-  it less that of the row above.
+- The rows that are made for the table and the download have the layers' depths and means, in order,
+  and each boundary's depths and changes under its upper layer. A boundary's density is that of the
+  row below it less that of the row above. The rows' names and numbers are only tested.
 
-**A layer that's added by hand has the same means and density as a band with its depths.** That's
-proved, and so is all that's said above of a listed layer's means, order, boundaries and rows. It's
-also proved that:
+**A layer that's added by hand has the same means and density as a band with its depths.** It's
+proved to have the plain means of its metres, and to follow the rules above for order, boundaries
+and rows. That the Visits tab gives the same figures for the band is only tested. It's also proved
+that:
 
 - Every layer that the search found is still listed, unchanged, and the only others are bands that
   were added. With none added, the list is just the search's.
 - An added band is listed, and its row marked, unless it's a single depth, has a blank metre or
   shares a metre with a listed layer. Then it's among those that are set aside.
 
-That the earlier of two gets the room, that the page remembers, removes and forgets them, and that
-the Visits tab and the download print those figures, are only tested.
+That the earlier of two overlapping bands is the one listed, and that the page remembers, removes
+and forgets them, is only tested.
 
 **A stop or a gap in one way doesn't lose a layer that the two ways agree on, or make one up.**
 That's only tested. The tests draw level water and slopes, in either sensor, with the ways any
 distance apart and stretches missed by either. Others add stops, noise and edges that moved. Its
 limits are under "A stretch that one way missed", below.
 
-**Depths never visited stay blank.** It's proved that a profile has water at a metre, and that a
-layer or a boundary takes it in, only if a recorded step passed through it, whatever the lag. With
-no lag, the whole dive is proved to fill in every such metre. With one, a phase is proved to lose a
-metre only if the record is missing one lag after it got there. Which readings are glitches, which
-steps count as gaps, and that the drawing breaks at a blank, are only tested.
+**Depths never visited stay blank.** It's proved that a metre has water, or is in a layer or a
+boundary, only if the track passed through it outside a gap. A depth glitch that's taken for the
+track counts as a visit, so it can fill in water, or a whole layer, where nobody went. With no lag,
+the whole dive is proved to fill in every metre that was passed outside a gap. With a lag, a phase
+is proved to lose such a metre only if the record is missing one lag after it got there.
 
 **Every visit to a selected band is listed once, with its entry and exit times.** It's proved that
-each step that touches the band is in exactly one visit and no other step is in any, that a visit is
-one whole stay, and that its times are those at which the track crosses the band's edges, to the
-millisecond. Each visit is proved to get one row, with its times and just the notes that were
-written during it. The rest of a row, the printing of its times and the highlights are only tested.
+each move from one reading to the next is in exactly one visit if it touches the band, and in none
+if it doesn't. A visit is one whole stay, and its times are those at which the track crosses the
+band's edges, to the millisecond. The track is a straight line between readings, even across a gap,
+where a visit and its times are a guess. Each visit is proved to get one row, with its times and
+just the notes that were written during it. The rest of a row is only tested.
 
-The phases, the lag's estimate, reading and writing files, turning pressure into depth, and all
-that's drawn are only tested. The simulator knows the lag and the layers that it put in, and a test
-finds them again. Page tests read back the figures, tables and drawings of a small dive and of a
-deep one, whose answers were worked out separately.
+The simulator knows the lag and the layers that it put in, and a test finds them again. Page tests
+read back the figures, tables and drawings of a small dive and of a deep one, whose answers were
+worked out separately.
 
 **A thermometer that relaxes** toward the water is tested too, though the simulated ones are plain
 delays. On the three dives, with time constants of 1 to 30 s, the estimate is within 2%. At a lone
