@@ -36,6 +36,12 @@ pub fn select_band(tab: BrowserTab, from: Int, to: Int) {
   tab.click("Select band")
 }
 
+// Opens the Layers tab, and gives the depths of each layer and boundary.
+pub fn layer_depths(tab: BrowserTab) -> List<Text> {
+  tab.click("Layers")
+  tab.texts(css(".layers tbody tr:has(button) > :nth-child(2)"))
+}
+
 // Gives the file's lines, from its header on.
 pub fn fetch(tab: BrowserTab, item: Str, name: Str) -> List<Text> {
   tab.click("Download")

@@ -1,5 +1,7 @@
 import test_tabs { css, open_tab }
-import ../steps { open_example, paste_dive }
+import ../files/writer
+import ../rules/flight { Flight, from_the_floor, hiss }
+import ../steps { layer_depths, open_example, open_file, paste_dive }
 
 with test_tabs
 
@@ -58,4 +60,20 @@ test "a lag of 0.0 s shows nowhere unless it was measured" {
     expect tab.has_text(css("body"), "0.0 s") == is_measured
     expect (tab.attribute("Lag to correct", "aria-valuetext") == "0.0 s") == is_measured
   }
+}
+
+test "a noisy record that ends early has a lag only if the two ways show one" {
+  set_time_limit(120s)
+  tab = open_tab("/")
+  open_file(tab, writer.record(from_the_floor([(790, 310)]).record(hiss)))
+  expect tab.texts(css(".summary dd"))[3..] == ["1 min 30 s", "unknown"]
+  expect not tab.is_checked("No lag is being corrected")
+  expect layer_depths(tab) == ["0–50 m", "110–160 m", "300–400 m"]
+  tab.click("Thermometer lag")
+  expect tab.has_text(css(".verdict"), "The lag can’t be estimated, as")
+  expect tab.has_text(css(".verdict"), "noise")
+
+  open_file(tab, writer.record(Flight { ..from_the_floor([(900, 200)]), delay: 6 }.record(hiss)))
+  expect tab.is_checked("Correct a lag of 6.0 s")
+  expect layer_depths(tab) == ["0–50 m", "110–160 m", "300–400 m"]
 }

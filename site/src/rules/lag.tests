@@ -1,4 +1,5 @@
 import ./dive { Reading }
+import ./flight { Flight, from_the_floor, hiss, thermal_sea }
 import ./helpers { dive_of, dive_through, water_at }
 
 // Down to 300 m at a metre a second, and up at half that, with a thermometer that's `lag` late.
@@ -53,4 +54,18 @@ test "no lag is made up for a dive that can't show one" {
   uniform =
     lagging_dive(0).record.readings.map(reading => Reading { ..reading, water: water_at(0) })
   expect estimate(Survey(dive_of(uniform))).verdict == :featureless
+}
+
+test "noise gives no lag where the two ways share only level water" {
+  trip = each(from_the_floor([(790, 310)]), Flight {
+    ..from_the_floor([(1100, 0), (1160, 0)]),
+    ocean: thermal_sea([(0, 130_000), (400, 130_000)]),
+  })
+
+  expect estimate(Survey(trip.record(hiss))).lag() is none
+}
+
+test "noise doesn't hide the lag in a record that ends during the ascent" {
+  trip = Flight { ..from_the_floor([(900, 200)]), delay: 6 }
+  expect estimate(Survey(trip.record(hiss))).verdict == :found(6000)
 }

@@ -84,7 +84,7 @@ pub fn weak_slope() -> RoundTrip {
 }
 
 // Each knot has a depth, a temperature and a salinity, and the water changes steadily between them.
-fn sea_through(knots: [(Int, Int, Int)]) -> List<Water> {
+pub fn sea_through(knots: [(Int, Int, Int)]) -> List<Water> {
   List.filled_by(knots[knots.size - 1].0 + 1, metre => {
     below = max(knots.partition_point(knot => knot.0 < metre), 1)
     (upper, lower) = (knots[below - 1], knots[below])
@@ -93,6 +93,6 @@ fn sea_through(knots: [(Int, Int, Int)]) -> List<Water> {
   })
 }
 
-fn mix(from: Int, to: Int, share: F64) -> Int {
+pub fn mix(from: Int, to: Int, share: F64) -> Int {
   (F64(from) + F64(to - from) * share).round().to_int_clamped()
 }
