@@ -1,3 +1,4 @@
+import random
 import ./dive { Reading }
 import ./flight { Flight, from_the_floor, hiss, thermal_sea }
 import ./helpers { dive_of, dive_through, water_at }
@@ -68,4 +69,75 @@ test "noise gives no lag where the two ways share only level water" {
 test "noise doesn't hide the lag in a record that ends during the ascent" {
   trip = Flight { ..from_the_floor([(900, 200)]), delay: 6 }
   expect estimate(Survey(trip.record(hiss))).verdict == :found(6000)
+}
+
+// A chirp is like `hiss`, a flicker is now and then in the last digit, a wander is smoothed over
+// some seconds, and a stale reading is kept for five.
+type Kind = even | normal | chirp | flicker | wander | stale
+
+// Its size is about 0.0002, 0.001, 0.01 or 0.1 °C.
+data Noise { kind: Kind, size: u8, seed: u16 }
+
+fn Noise.amplitude(self) -> Int { [2, 10, 100, 1000][@size % 4] }
+
+fn Noise.added_to(self, trip: Flight) -> Survey {
+  var rng = random.new(@seed), level = 0.0
+  (pace, rarity) = (1.0 + rng.float(), 0.3 * rng.float() * rng.float())
+  Survey(trip.record(second => {
+    level = match @kind {
+      :even => 2.0 * rng.float() - 1.0
+      :normal => 0.5 * rng.normal()
+      :chirp => (pace * F64(second * second)).sin()
+      :flicker => if rng.chance(rarity) { 1.0 } else { 0.0 }
+      :wander => 0.8 * level + 0.3 * rng.normal()
+      :stale => if second % 5 < trip.interval { 2.0 * rng.float() - 1.0 } else { level }
+    }
+
+    (F64(@amplitude()) * level).round().to_int_clamped()
+  }))
+}
+
+type Tenths = Int where 5 <= it <= 10
+type Interval = Int where 1 <= it <= 10
+type Delay = Int where 0 <= it <= 30
+type Climb = Int where 20 <= it <= 400
+
+// The speed is in tenths of a metre a second.
+data Logging { speed: Tenths, interval: Interval, delay: Delay }
+
+// Down to 400 m, five minutes there, and up again for some metres.
+fn Logging.flight(self, ocean: List<Water>, climb: Int) -> Flight {
+  landing = 4000 / @speed
+  end = landing + 300 + climb * 10 / @speed
+  turns: List<(Int, Int)> = [(0, 0), (landing, 400), (landing + 300, 400), (end, 400 - climb)]
+  Flight { ocean, turns, delay: @delay, interval: @interval }
+}
+
+// The water cools down to just where the record ends.
+fn level_where_shared(logging: Logging, climb: Int) -> Flight {
+  ocean = List.filled_by(401, metre => {
+    Water { temperature: 50_000 + 500 * max(400 - climb - metre, 0), salinity: 345_000 }
+  })
+
+  logging.flight(ocean, climb)
+}
+
+test "noise alone never gives a lag" (noise: Noise, logging: Logging, climb: Climb) {
+  trip = level_where_shared(logging, each(40, 90, Int(climb)))
+  expect estimate(noise.added_to(trip)).lag() is none
+}
+
+type Thickness = Int where 1 <= it <= 30
+
+test "a change that's well above the noise gives the lag, however slight they both are" (
+  noise: Noise,
+  logging: Logging,
+  thickness: Thickness,
+  is_warmer_below: Bool,
+) {
+  below = 200_000 + noise.amplitude() * if is_warmer_below { 60 } else { -60 }
+  ocean = thermal_sea([(0, 200_000), (300, 200_000), (300 + thickness, below), (400, below)])
+  trip = Logging { ..logging, interval: 1 }.flight(ocean, each(200, 400))
+  found = estimate(noise.added_to(trip)).lag() else panic("a lag is found")
+  expect (found - logging.delay * 1000).abs() <= 1000
 }
