@@ -56,6 +56,7 @@ fn explanation(verdict: Verdict) -> Text {
       "The lag can’t be estimated, as too few depths were measured both going down and coming up."
     :featureless => "The lag can’t be estimated, as no lag makes descent and ascent agree much better than any other."
     :out_of_range => "The lag can’t be estimated, as descent and ascent are still drawing closer at the longest lag tried."
+    :lost_in_noise => "The lag can’t be estimated, as the water that was measured both ways changes too little to tell from noise."
   }
 }
 

@@ -2,6 +2,7 @@
 // up. The lag is the delay that brings the two profiles closest together. They're always compared
 // as measured, so the choice of temperature can't change it.
 import ./dive { Lag, Water, longest_lag }
+import ./noise
 import ./survey { Survey }
 
 pub const finest_step = 100
@@ -17,7 +18,7 @@ const least_contrast = 1.5
 
 pub data Trial { lag: Lag, mismatch: F64 }
 
-pub type Verdict = found(Lag) | too_little_overlap | featureless | out_of_range
+pub type Verdict = found(Lag) | too_little_overlap | featureless | out_of_range | lost_in_noise
 
 pub data Estimate { verdict: Verdict, trials: List<Trial> }
 
@@ -54,13 +55,14 @@ pub fn estimate(study: Survey) -> Estimate {
     (from, to) = (max(best.lag - step, 0), min(best.lag + step, longest_lag))
   }
 
-  Estimate { verdict: judge(trials), trials }
+  Estimate { verdict: judge(study, trials), trials }
 }
 
-fn judge(trials: [Trial]) -> Verdict {
+fn judge(study: Survey, trials: [Trial]) -> Verdict {
   best = trials.min_by(trial => trial.mismatch) else return :too_little_overlap
   if trials.all(trial => trial.mismatch <= best.mismatch * least_contrast) { return :featureless }
   if trials.all(trial => trial.lag <= best.lag) { return :out_of_range }
+  if not noise.is_outweighed(study, best.lag) { return :lost_in_noise }
   :found(best.lag)
 }
 

@@ -101,6 +101,15 @@ pub fn Survey.times_of(self, phase: Phase) -> (Time, Time) {
   (@record.readings[steps.from].time, @record.readings[steps.to].time)
 }
 
+// When a phase first got to a metre.
+pub fn Survey.arrival(self, phase: Phase, metre: Int) -> Time? {
+  match phase {
+    :descent => @down[metre]?.time
+    :bottom => @bottom[metre]?.time
+    :ascent => @up[metre]?.time
+  }
+}
+
 // What one phase measured, corrected for a thermometer that's `lag` milliseconds late.
 pub fn Survey.profile_of(self, phase: Phase, lag: Lag, kind: TemperatureKind) -> List<Water?> {
   claim result.size == metre_count(@record) and has_only_visited(@record, result)
