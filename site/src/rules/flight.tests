@@ -53,3 +53,7 @@ pub fn three_layers() -> List<Water> {
 pub fn from_the_floor(turns: List<(Int, Int)>) -> Flight {
   Flight { ocean: three_layers(), turns: [(0, 0), (400, 400), (700, 400)] + turns }
 }
+
+pub fn played_backward(record: Dive) -> Dive {
+  dive_of(record.readings.reversed().map(it => Reading { ..it, time: record.end() - it.time }))
+}

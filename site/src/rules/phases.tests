@@ -1,4 +1,5 @@
 import random
+import ./flight { from_the_floor }
 import ./helpers { dive_along, dive_of, dive_through, water_at }
 
 fn travel(from: Int, to: Int) -> List<Int> {
@@ -150,4 +151,18 @@ test "bottom work is in the lower half of any track from the surface and back" (
   for at in [phases.landing, phases.liftoff] {
     expect 2 * record.readings[at].depth >= record.greatest_depth()
   }
+}
+
+fn seconds_at_changes(record: Dive) -> (Int, Int) {
+  phases = split(record)
+  (record.readings[phases.landing].time / 1000, record.readings[phases.liftoff].time / 1000)
+}
+
+test "a creep isn't the ascent of a record that ends on the floor" {
+  record = from_the_floor([(2700, 360), (3000, 360)]).record(_ => 0)
+  expect seconds_at_changes(record) == (400, 3000)
+}
+
+test "a creep all the way to the surface is an ascent" {
+  expect seconds_at_changes(from_the_floor([(2700, 0)]).record(_ => 0)) == (400, 700)
 }
