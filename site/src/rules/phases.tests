@@ -1,5 +1,5 @@
 import random
-import ./flight { from_the_floor }
+import ./flight { Flight, from_the_floor, played_backward, thermal_sea }
 import ./helpers { dive_along, dive_of, dive_through, water_at }
 
 fn travel(from: Int, to: Int) -> List<Int> {
@@ -165,4 +165,86 @@ test "a creep isn't the ascent of a record that ends on the floor" {
 
 test "a creep all the way to the surface is an ascent" {
   expect seconds_at_changes(from_the_floor([(2700, 0)]).record(_ => 0)) == (400, 700)
+}
+
+type Floor = Int where 300 <= it <= 2000
+type Tenths = Int where 5 <= it <= 12
+type Rise = Int where -40 <= it <= 40
+type Slowness = Int where 5 <= it <= 60
+type Interval = Int where 1 <= it <= 10
+type Bobbing = Int where 0 <= it <= 500
+
+// It rises some metres, taking `slowness` times as long as the descent would, and then waits.
+data Creep { rise: Rise, slowness: Slowness, wait: u8 }
+
+// The descent's speed is in tenths of a metre a second. On the floor the submersible waits for ten
+// minutes, bobs by some millimetres, and makes up to three creeps.
+data Work { floor: Floor, speed: Tenths, creeps: List<Creep>, interval: Interval, bobbing: Bobbing }
+
+fn Work.landing(self) -> Int { @floor * 10 / @speed }
+
+fn Work.turns(self) -> List<(Int, Int)> {
+  var second = @landing() + 600, metre: Int = @floor
+  var turns: List<(Int, Int)> = [(0, 0), (@landing(), metre), (second, metre)]
+  for creep in @creeps.first_items(3) {
+    second += creep.rise.abs() * creep.slowness * 10 / @speed + 1
+    metre -= creep.rise
+    turns.push((second, metre))
+    second += Int(creep.wait) * 10 + 1
+    turns.push((second, metre))
+  }
+
+  turns
+}
+
+fn Work.record(self, turns: List<(Int, Int)>) -> Dive {
+  ocean = thermal_sea([(0, 200_000), (@floor + 120, 20_000)])
+  steady = Flight { ocean, turns, interval: @interval }.record(_ => 0)
+  dive_of(steady.readings.map(it => {
+    bob = (F64(@bobbing) * (F64(it.time) / 2000.0).sin()).round().to_int_clamped()
+    Reading { ..it, depth: max(it.depth + bob, 0) }
+  }))
+}
+
+test "work on the floor is never a way down or up, wherever the record is cut" (
+  work: Work,
+  cut: u8,
+) {
+  whole = work.record(work.turns()).readings
+  landing = work.landing() / work.interval + 2
+  record = dive_of(whole[..whole.size - (whole.size - landing - 2) * cut / 256])
+  phases = split(record)
+  expect phases.liftoff == phases.last and split(played_backward(record)).landing == 0
+  expect (seconds_at_changes(record).0 - work.landing()).abs() <= 15
+}
+
+test "a record of just the work on the floor has no descent and no ascent" (work: Work) {
+  // With no descent to compare them with, only the slower creeps can be told from travel.
+  slow = Work { ..work, creeps: work.creeps.filter(creep => creep.slowness >= 15) }
+  readings = slow.record(slow.turns()).readings
+  phases = split(dive_of(readings[work.landing() / work.interval + 2..]))
+  expect phases.landing == 0 and phases.liftoff == phases.last
+}
+
+type Climb = Int where 30 <= it <= 100
+
+// A climb may be half as quick as the descent, and the record may end in a long stop after it.
+test "after any work on the floor, a short climb at a travelling pace is the ascent" (
+  work: Work,
+  climb: Climb,
+  is_slower: Bool,
+  stop: u8,
+) {
+  turns = work.turns()
+  (second, metre) = turns[turns.size - 1]
+  liftoff = second + 600
+  arrival = liftoff + climb * (if is_slower { 20 } else { 10 }) / work.speed
+  (top, end) = (metre - climb, arrival + Int(stop) * 10 + 1)
+  record = work.record(turns + [(liftoff, metre), (arrival, top), (end, top)])
+  expect (seconds_at_changes(record).1 - liftoff).abs() <= 15
+  expect (end - seconds_at_changes(played_backward(record)).0 - liftoff).abs() <= 25
+}
+
+test "a climb of five metres is an ascent" {
+  expect seconds_at_changes(from_the_floor([(705, 395)]).record(_ => 0)) == (400, 700)
 }
