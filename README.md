@@ -242,9 +242,16 @@ Sagami Bay keeps none. In those tests no layer is made up, and each mean is with
 - **The descent ends** where steady travel to new depths does. Pauses and small climbs don't end it,
   even if a pause sinks by up to 5% of the greatest depth. But a long stop within about 7% of that
   depth counts as the start of bottom work, and so do long stops in a row that are less than that
-  apart, in the lower half of a dive. The descent always covers at least half of the depth. The
-  ascent is found in the same way, backward. Bottom work only fills metres that both of them missed.
-  It doesn't stand in for one that's missing, as it may be in a vent's plume.
+  apart, in the lower half of a dive. A descent that starts in the upper half covers at least half
+  of the way down. The ascent is found in the same way, backward. Bottom work only fills metres that
+  both of them missed. It doesn't stand in for one that's missing, as it may be in a vent's plume.
+- **A creep isn't travel.** If a record ends in the lower half of its depth, it has an ascent only
+  where it climbs over 3 m, at more than a quarter of the descent's usual speed. Otherwise bottom
+  work runs to its end. The same goes for the descent of one that starts there, and if it does both,
+  the limit is 0.1 m a second. So a real ascent that's slower than that is bottom work until it's
+  halfway up, and a creep that gets halfway up is an ascent. Stops count against a climb as they do
+  in a whole dive, but one that ends the record counts as at most 30 s. So a quick hop of over about
+  10 m is an ascent even if the submersible then stays there.
 - **The lag** is a plain delay of 0 to 60 s: the one that makes descent and ascent agree best. If
   the dive can't show one, the page says why, and the switch stays off until one is chosen with the
   slider. Salinity isn't recomputed. A metre is blank for a phase if the moment one lag after

@@ -7,6 +7,15 @@ const slowest_transit_percent = 25
 // However long a pause is, it counts against the transit as at most this share of the dive's depth.
 const costliest_pause_percent = 5
 
+// A record with no long way to set the pace is judged by this one, in micrometres a second.
+const modest_pace = 400_000
+
+// At an end of the record, a move of up to this much is part of a stop, and may be just bobbing.
+const widest_stop = 3 * mm_per_metre
+
+// Such a stop counts against a short way as at most this many milliseconds.
+const longest_end_stop = 30_000
+
 pub table Phase | label: Str {
   descent       | "Descent"
   bottom        | "Bottom work"
@@ -42,10 +51,25 @@ pub fn split(record: Dive) -> Phases {
   claim result.last == record.step_count()
 
   last = record.step_count()
-  costliest_pause = record.greatest_depth() * costliest_pause_percent / 100
-  landing = end_of_transit(record.readings, costliest_pause)
-  liftoff = last - end_of_transit(record.readings.reversed(), costliest_pause)
+  (greatest, backward) = (record.greatest_depth(), record.readings.reversed())
+  landing = end_of_way(record.readings, backward, greatest)
+  liftoff = last - end_of_way(backward, record.readings, greatest)
   Phases { landing, liftoff, last }
+}
+
+// A way that covers at least half of the depth is a transit, however slow it is. A shorter one may
+// be only a creep along the floor, so it's held to the other way's pace and not to its own.
+fn end_of_way(way: [Reading], other: [Reading], greatest_depth: Int) -> Size {
+  costliest_pause = greatest_depth * costliest_pause_percent / 100
+  if 2 * way[0].depth <= greatest_depth { return end_of_transit(way, costliest_pause) }
+
+  pace = if 2 * other[0].depth <= greatest_depth {
+    usual_speed(advances(other))
+  } else {
+    modest_pace
+  }
+
+  end_of_short_way(way, pace, costliest_pause)
 }
 
 // A reading that's deeper than any before it, with how far and how long it is from the last such.
@@ -91,6 +115,19 @@ fn end_of_transit(readings: [Reading], costliest_pause: Int) -> Size {
 
   // Most of the depth can't be bottom work. This transit went in stages, so its pace takes them in.
   end_of_travel(all, whole.speed(), costliest_pause)
+}
+
+fn end_of_short_way(readings: [Reading], pace: Int, costliest_pause: Int) -> Size {
+  leaving = readings.find_where(it => it.depth - readings[0].depth > widest_stop) else return 0
+  start = leaving - 1
+  waited = (readings[start].time - readings[0].time).abs()
+  stop = Advance { at: 0, distance: 0, duration: min(waited, longest_end_stop) }
+  all = advances(readings[start..])
+  end = end_of_travel([stop] + all, pace, costliest_pause)
+
+  // A slow step across a gap is forgiven as a pause is, but it isn't travel.
+  speed = usual_speed(all.filter(advance => advance.at <= end))
+  if end > 0 and speed * 100 >= pace * slowest_transit_percent { start + end } else { 0 }
 }
 
 // Each advance earns its distance, less what a slow transit would have covered in that time. The

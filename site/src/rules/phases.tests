@@ -163,11 +163,22 @@ test "a creep isn't the ascent of a record that ends on the floor" {
   expect seconds_at_changes(record) == (400, 3000)
 }
 
+test "a creep isn't travel for being made while the logger was off" {
+  readings = from_the_floor([(2700, 360), (3000, 360)]).record(_ => 0).readings
+  expect seconds_at_changes(dive_of(readings[..=700] + readings[2700..])) == (400, 3000)
+}
+
+test "a short climb is a creep if it's under a quarter of the descent's pace" {
+  (seconds, liftoff) = each((300, 700), (500, 1200))
+  expect seconds_at_changes(from_the_floor([(700 + seconds, 300)]).record(_ => 0)) == (400, liftoff)
+}
+
 test "a creep all the way to the surface is an ascent" {
   expect seconds_at_changes(from_the_floor([(2700, 0)]).record(_ => 0)) == (400, 700)
 }
 
-type Floor = Int where 300 <= it <= 2000
+// The creeps and a climb stay in the lower half of a dive that's this deep.
+type Floor = Int where 450 <= it <= 2000
 type Tenths = Int where 5 <= it <= 12
 type Rise = Int where -40 <= it <= 40
 type Slowness = Int where 5 <= it <= 60
