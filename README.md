@@ -259,11 +259,11 @@ Sagami Bay keeps none. In those tests no layer is made up, and each mean is with
   that relaxes, as described above. Water that rose 10 m during a dive at 0.7 m a second is reported
   as a lag of 7 s, and an ascent that reads colder can pass for a lag too.
 - **Noise alone gives no lag.** Both ways have to show the same change within 30 m, of over three
-  times the noise near it. The water that they share must also vary by over ten times the scatter
-  between them. Noise is any rise and fall that takes one reading or up to 4 s each way, and is at
-  least 0.0015 °C wherever the temperature turns round at all. So with noise of ±0.001 °C, a step of
-  0.02 °C shows a lag, and a slope of 0.01 °C in 100 m doesn't. A slower drift in the thermometer is
-  taken for water if it's over 0.005 °C and happens to match both ways.
+  times the noise near it. The water that they share must also vary by over 0.002 °C, and by over
+  ten times the scatter between them. Noise is any rise and fall that takes one reading or up to 4 s
+  each way, and is at least 0.0015 °C wherever the temperature turns round at all. So with noise of
+  ±0.001 °C, a step of 0.02 °C shows a lag, and a slope of 0.01 °C in 100 m doesn't. A slower drift
+  in the thermometer, of over 0.002 °C, is taken for water if it happens to match both ways.
 - **A layer** that the search finds stays within the chosen spreads of temperature and salinity, and
   has no trend from top to bottom, so a gentle slope isn't cut into layers. Pressure warms mixed
   water by about 0.012 °C in each 100 m at 5,000 m. So as measured, a layer there that's 50 m thick

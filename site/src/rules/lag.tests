@@ -83,13 +83,14 @@ fn Noise.amplitude(self) -> Int { [2, 10, 100, 1000][@size % 4] }
 fn Noise.added_to(self, trip: Flight) -> Survey {
   var rng = random.new(@seed), level = 0.0
   (pace, rarity) = (1.0 + rng.float(), 0.3 * rng.float() * rng.float())
+  memory = (-F64(trip.interval) / 4.0).exp()
   Survey(trip.record(second => {
     level = match @kind {
       :even => 2.0 * rng.float() - 1.0
       :normal => 0.5 * rng.normal()
-      :chirp => (pace * F64(second * second)).sin()
+      :chirp => (pace * F64((second / trip.interval).pow(2))).sin()
       :flicker => if rng.chance(rarity) { 1.0 } else { 0.0 }
-      :wander => 0.8 * level + 0.3 * rng.normal()
+      :wander => memory * level + 0.3 * rng.normal()
       :stale => if second % 5 < trip.interval { 2.0 * rng.float() - 1.0 } else { level }
     }
 
@@ -127,6 +128,31 @@ test "noise alone never gives a lag" (noise: Noise, logging: Logging, climb: Cli
   expect estimate(noise.added_to(trip)).lag() is none
 }
 
+test "a slow drift of a few ten-thousandths of a degree gives no lag" {
+  (amplitude, period) = (each(2.0, 10.0), each(10.0, 30.0, 100.0, 300.0))
+  trip = level_where_shared(Logging { speed: 5, interval: 4, delay: 0 }, each(40, 90))
+  for phase in 0..30 {
+    record = trip.record(second => {
+      (amplitude * (F64(second) / period + F64(phase) / 5.0).sin()).round().to_int_clamped()
+    })
+
+    expect estimate(Survey(record)).lag() is none
+  }
+}
+
+// The descent's late thermometer is still 0.02 °C warm at the top of the shared water.
+test "a flicker in the last reading gives no lag" {
+  trip = level_where_shared(Logging { speed: 8, interval: 10, delay: 3 }, 90)
+  record = trip.record(second => if second == 910 { 100 } else { 0 })
+  expect estimate(Survey(record)).lag() is none
+}
+
+test "with no noise, the gentlest slope shows the lag" {
+  ocean = thermal_sea([(0, 200_000), (400, 199_920)])
+  trip = Logging { speed: 10, interval: 1, delay: 6 }.flight(ocean, 400)
+  expect estimate(Survey(trip.record(_ => 0))).verdict == :found(6000)
+}
+
 type Thickness = Int where 1 <= it <= 30
 
 test "a change that's well above the noise gives the lag, however slight they both are" (
@@ -139,5 +165,7 @@ test "a change that's well above the noise gives the lag, however slight they bo
   ocean = thermal_sea([(0, 200_000), (300, 200_000), (300 + thickness, below), (400, below)])
   trip = Logging { ..logging, interval: 1 }.flight(ocean, each(200, 400))
   found = estimate(noise.added_to(trip)).lag() else panic("a lag is found")
-  expect (found - logging.delay * 1000).abs() <= 1000
+
+  // A chirp can match exactly at some lag. Over 400 m that outweighs up to 6 s of this step.
+  expect (found - logging.delay * 1000).abs() <= if noise.kind == :chirp { 6000 } else { 1000 }
 }

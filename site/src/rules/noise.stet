@@ -14,8 +14,11 @@ const longest_change = 30
 // times the scatter between the two ways.
 const least_range = 10
 
+// It also has to be more than a good thermometer may drift by, in ten-thousandths of a degree.
+const widest_drift = 20
+
 // Noise is judged from this many readings on each side.
-const reach = 30
+const reach = 60
 
 // A rise and fall is noise if each takes at most this many milliseconds, or a single reading.
 const slowest_wiggle = 4000
@@ -37,30 +40,28 @@ pub fn is_outweighed(study: Survey, lag: Lag) -> Bool {
     some(Pair { down: (try down[metre]).temperature, up: (try up[metre]).temperature })
   })
 
-  are_alike(pairs.filter_map(it => it)) and has_clear_change(pairs, study, lag)
+  has_clear_range(pairs.filter_map(it => it)) and has_clear_change(pairs, study, lag)
 }
 
 // One way may read warmer throughout, which isn't scatter.
-fn are_alike(pairs: [Pair]) -> Bool {
+fn has_clear_range(pairs: [Pair]) -> Bool {
   offset = seams.median(pairs.map(it => it.down - it.up))
   total_scatter = pairs.sum(it => (it.down - it.up - offset).abs())
   means = pairs.map(it => (it.down + it.up) / 2).sorted()
-  (means[means.size - 1] - means[0]) * pairs.size > least_range * total_scatter
+  range = means[means.size - 1] - means[0]
+  range > widest_drift and range * pairs.size > least_range * total_scatter
 }
 
 fn has_clear_change(pairs: [Pair?], study: Survey, lag: Lag) -> Bool {
   readings = one_a_second(study.record)
-  var noises = List.filled(pairs.size, 0)
+  var noises = List<Int?>.filled(pairs.size, none)
   for bottom, found in pairs {
     lower = found else continue
-    for phase in [Phase.descent, :ascent] {
-      arrival = study.arrival(phase, bottom) else panic("a metre with water was passed")
-      noises[bottom] = max(noises[bottom], noise_near(readings, arrival + lag))
-    }
-
+    noise = noise_at(study, readings, bottom, lag) else continue
+    noises[bottom] = noise
     for top in max(bottom - longest_change, 0)..bottom {
-      upper = pairs[top] else continue
-      if upper.change_to(lower) > least_change * max(noises[top], noises[bottom]) { return true }
+      (some(upper), some(noise_above)) = (pairs[top], noises[top]) else continue
+      if upper.change_to(lower) > least_change * max(noise_above, noise) { return true }
     }
   }
 
@@ -78,9 +79,19 @@ fn one_a_second(record: Dive) -> List<Reading> {
   record.readings.chunks_by(reading => reading.time / 1000).map(second => second[0])
 }
 
+fn noise_at(study: Survey, readings: [Reading], metre: Int, lag: Lag) -> Int? {
+  down = try noise_near(readings, (try study.arrival(:descent, metre)) + lag)
+  up = try noise_near(readings, (try study.arrival(:ascent, metre)) + lag)
+  max(down, up)
+}
+
 // The biggest wiggle in the temperature. A step or a slope isn't one, however sharp it is.
-fn noise_near(readings: [Reading], time: Int) -> Int {
+fn noise_near(readings: [Reading], time: Int) -> Int? {
   middle = readings.partition_point(reading => reading.time < time)
+
+  // Nothing shows whether a first or last reading is a wiggle, so only a short record relies on it.
+  if readings.size > reach and not 1 < middle < readings.size - 1 { return none }
+
   near = readings[max(middle - reach, 0)..min(middle + reach, readings.size)]
   (temperatures, depths) = (near.map(it => Int(it.water.temperature)), near.map(it => Int(it.depth)))
   if temperatures.is_sorted() or temperatures.reversed().is_sorted() { return 0 }
