@@ -90,6 +90,22 @@ test "a record in decibars is opened as depths, and the dialog says so first" {
   expect tab.texts(css(".figures dd"))[1] == "−5.302 °C"
 }
 
+test "the dialog reads each line of headings, or says which one it can't use" {
+  rows = "0,0,18,34.5\n5,15,17,34.5"
+  tab = open_tab("/")
+  tab.click("Paste a dive")
+  tab.type("Dive record", "# time,depth,temp,sal\ns,m,degC,psu\n{rows}")
+  expect tab.texts(findings) == ["2 readings and 0 notes, over 5 s and down to 15 m."]
+  tab.type("Dive record", "time,depth,temp,sal\ns,ft,degC,psu\n{rows}")
+  expect tab.texts(findings)
+    == ["“depth (ft)” is in another unit. Use seconds, metres or decibars, and °C."]
+  tab.type("Dive record", "time,depth,temp,sal\n{rows}\ntime,depth,sal,temp\n10,15,34.5,17")
+  expect tab.texts(findings) == [
+    "Line 4 is a header that doesn’t match the readings above it. Give the whole record the same columns and units.",
+  ]
+  expect tab.is_disabled("Open dive")
+}
+
 test "a dropped file opens under its name, unless it isn't text" {
   tab = open_tab("/")
   tab.add_file("photo.jpg", "image/jpeg", [255, 216, 255])
