@@ -1,5 +1,6 @@
+import random
 import ../rules/dive { Water }
-import ./reader { Problem }
+import ./reader { Loaded, Problem }
 
 const warm = Water { temperature: 180_000, salinity: 345_000 }
 
@@ -37,7 +38,7 @@ test "any other line that starts with # is a comment" {
   expect loaded.record.readings.all(it => it.water == warm)
 }
 
-fn with_units(units: Str) -> Text { "time,depth,temp,sal\n{units}\n0,0,18,34.5\n5,15,17,34.5" }
+fn with_units(row: Str) -> Text { "time,depth,temp,sal\n{row}\n0,0,18,34.5\n5,15,17,34.5" }
 
 test "a row of units counts as part of the header" {
   expect reader.read(with_units("s,ft,degC,psu")) fails Problem.header(:foreign_unit("depth (ft)"))
@@ -67,4 +68,133 @@ test "a later header that differs refuses the dive, and one that repeats the fir
     .starts_with("Line 4 is a header")
   loaded = reader.read(two_logs("time,depth,temp,sal", "time,depth,temp,sal"))
   expect loaded.record.readings.size == 4 and loaded.skips.map(skip => skip.line) == [4]
+}
+
+// The rest write the same readings in many ways. Each number picks from a list.
+data Layout { order: u16, units: [u8; 4], separator: u8, has_note: Bool }
+data Column { name: Text, unit: Text, cells: List<Text> }
+
+// The last two of each quantity's units are refused.
+const units: [List<Text>] = [
+  ["s", "sec", "UTC", "", "ms", "min"],
+  ["m", "dbar", "metres", "", "ft", "kPa"],
+  ["degC", "deg C", "°C", "ITS-90", "deg F", "K"],
+  ["psu", "PSS-78", "1", "", "mS/cm", "%"],
+]
+
+fn Layout.choice(self, at: Int) -> Int { [0, 1, 2, 3, 0, 1, 2, 3, 0, 1, 4, 5][@units[at] % 12] }
+
+// The readings are `start` seconds into the dive.
+fn Layout.columns(self, start: Int) -> List<Column> {
+  names = ["time", "depth", "temp", "sal"]
+  cells: [List<Text>] = [["{start}", "{start + 5}"], ["0", "15"], ["18", "18"], ["34.5", "34.5"]]
+  var all = List.filled_by(4, at => {
+    Column { name: names[at], unit: units[at][@choice(at)], cells: cells[at] }
+  })
+
+  if @has_note {
+    all.push(Column { name: "note", unit: "", cells: ["Off", "Jelly"] })
+  }
+
+  var rng = random.new(@order)
+  rng.shuffle(edit all)
+  all
+}
+
+fn Layout.line(self, cells: [Text]) -> Text {
+  cells.join([",", ";", "\t", " ", ", "][@separator % 5])
+}
+
+fn Layout.rows(self, start: Int) -> Text {
+  [0, 1].map(row => @line(@columns(start).map(it => it.cells[row]))).join("\n")
+}
+
+data Style { mark: u8, has_unit_row: Bool, is_row_marked: Bool }
+
+fn Layout.header(self, style: Style) -> Text {
+  (all, mark) = (@columns(0), ["", "#", "# ", "## "][style.mark % 4])
+  if not style.has_unit_row {
+    return mark
+      + @line(all.map(it => if it.unit == "" { it.name } else { "{it.name} ({it.unit})" }))
+  }
+
+  (names, row) = (@line(all.map(it => it.name)), @line(all.map(it => it.unit)))
+  "{mark}{names}\n{if style.is_row_marked { mark } else { "" }}{row}"
+}
+
+// Between spaces, a row that leaves out the time's or the depth's unit may not show which is which.
+fn Layout.is_writable(self, style: Style) -> Bool {
+  not style.has_unit_row or @separator % 5 != 3 or (@choice(0) != 3 and @choice(1) != 3)
+}
+
+test "a record is read as it was meant, however its header and its units are written" (
+  layout: Layout,
+  style: Style,
+  has_title: Bool,
+) {
+  if not layout.is_writable(style) { return }
+  text = "{if has_title { "# Dive 1234, Sagami Bay\n" } else { "" }}{layout.header(style)}\n{layout.rows(0)}"
+  if [0, 1, 2, 3].any(at => layout.choice(at) >= 4) {
+    expect reader.read(text) fails Problem.header(:foreign_unit(_))
+    return
+  }
+
+  loaded = reader.read(text)
+  depth = if layout.choice(1) == 1 { 14_885 } else { 15_000 }
+  expect loaded.skips == [] and loaded.record.notes.size == if layout.has_note { 2 } else { 0 }
+  expect loaded.record.readings.map(it => (Int(it.time), Int(it.depth), it.water))
+    == [(0, 0, warm), (5000, depth, warm)]
+}
+
+// NumPy writes a header as it's given, whatever separates the numbers.
+test "a header is read even if its cells aren't separated as the rows' are" (
+  layout: Layout,
+  separator: u8,
+  mark: u8,
+) {
+  plain = Layout { ..layout, units: [0; 4] }
+  header =
+    Layout { ..plain, separator }.header(Style { mark, has_unit_row: false, is_row_marked: false })
+  loaded = reader.read("{header}\n{plain.rows(0)}")
+  expect loaded.skips == [] and loaded.record.readings.all(it => it.water == warm)
+  expect loaded.record.greatest_depth() == 15_000 and loaded.record.end() == 5000
+}
+
+test "of two logs that are pasted together, the second is read only if it's laid out as the first" (
+  layout: Layout,
+  styles: (Style, Style),
+  order: u16?,
+  depth_unit: u8,
+) {
+  first = Layout { ..layout, units: [0; 4] }
+  second = Layout {
+    ..first,
+    order: order else first.order,
+    units: [0, u8([0, 1, 10][depth_unit % 3]), 0, 0],
+  }
+
+  above = "{first.header(styles.0)}\n{first.rows(0)}"
+  text = "{above}\n{second.header(styles.1)}\n{second.rows(10)}"
+  line = above.lines().size + 1
+  if first.columns(0) != second.columns(0) {
+    expect refusal(text).starts_with("Line {line} is a header")
+    return
+  }
+
+  loaded = reader.read(text)
+  expect loaded.skips.map(skip => skip.line) == [line] and loaded.record.readings.size == 4
+  expect loaded.record.readings.all(it => it.water == warm)
+}
+
+test "below readings that have no header, one has to give the usual order" {
+  (header, is_usual) = each(
+    ("time,depth,temp,sal", true),
+    ("# time,depth (m),temperature,salinity,note", true),
+    ("# time,depth,sal,temp", false),
+    ("time,pressure,temp,sal", false),
+    ("time,depth (ft),temp,sal", false),
+    ("time,depth,T,S", false),
+  )
+
+  expect refusal(two_logs("", header)).starts_with(if is_usual { "It opens" } else { "Line 4" })
 }
