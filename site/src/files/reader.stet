@@ -7,6 +7,7 @@ import ../rules/dive {
 import ../rules/seawater
 import ./columns { Columns, HeaderProblem }
 import ./glitches
+import ./separators { has_measurements, single_spaced, with_points }
 import ./stamps { Stamp }
 
 // A pressure gauge at the surface can read a little above it.
@@ -62,7 +63,7 @@ fn split(text: Str) -> (List<Row>, csv.Separator) {
     if line.is_blank() or line.starts_with("#") { "" } else { Text(line) }
   })
 
-  separator = separator_of(lines)
+  separator = separators.of_record(lines)
   tidy = if separator == ' ' { lines.map(line => single_spaced(line)) } else { lines }
   leniency = csv.Leniency { quotes: :allow_stray, trim_around_quotes: separator != ' ' }
   repaired = csv.repair(tidy.join("\n"), separator, leniency)
@@ -82,30 +83,6 @@ fn split(text: Str) -> (List<Row>, csv.Separator) {
   }
 
   (rows, separator)
-}
-
-// The first line decides. Commas come last, since they may also be decimal points. If it's a
-// reading its note may have any of them, so then it's the one that follows the time.
-fn separator_of(lines: [Text]) -> csv.Separator {
-  first = lines.first_where(line => not line.is_empty()) else return ','
-  candidates: [csv.Separator] = ['\t', ';', ',', ' ']
-  marks = candidates.filter(mark => first.bytes.count(byte => byte == mark) >= 2)
-  marks.first_where(mark => is_entry(first, mark)) else (marks.first() else ' ')
-}
-
-// Spaces may be part of a time, and can't leave a note on a row by itself.
-fn is_entry(line: Str, separator: csv.Separator) -> Bool {
-  if separator == ' ' and not has_measurements(line, separator) { return false }
-  stamps.read(with_points(line.trim().cut(separator).0.trim(), separator)) is not none
-}
-
-fn has_measurements(line: Str, separator: csv.Separator) -> Bool {
-  cells = line.split(separator).list()
-  cells.count(cell => with_points(cell.trim(), separator).to_float() is not none) >= 3
-}
-
-fn single_spaced(line: Str) -> Text {
-  line.replace("\t", " ").split(' ').list().filter(word => not word.is_empty()).join(" ")
 }
 
 // AM or PM may be in a column of its own, and spaces cut it off into a cell that's in no column.
@@ -142,11 +119,6 @@ fn read_row(row: Row, layout: Columns, separator: csv.Separator, edit skips: Lis
 
 fn number_text(row: Row, at: Size, separator: csv.Separator) -> Text {
   with_points(row.cells.get(at) else return "", separator)
-}
-
-// Spreadsheets that separate cells with semicolons write a comma for the decimal point.
-fn with_points(cell: Str, separator: csv.Separator) -> Text {
-  if separator == ';' { cell.replace(",", ".") } else { cell }
 }
 
 // A note in the last column may have separators in it, without being quoted. It's then the rest of
