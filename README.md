@@ -42,6 +42,17 @@ in any order, and others are ignored. Where several have a quantity's name, as t
 the one with just the name and its unit is read, and if none has, the dive is refused. So is one
 whose header names a well-known other unit, such as feet, kPa or mm:ss.
 
+A line that starts with `#` is a comment. But where there's no other header, the last such line
+above the readings that names the four quantities in separate cells is the header. A header needn't
+have the same separator as the readings. A row of units straight under it, with or without a `#`,
+counts as if each unit were in its heading. It takes a known unit to show that a row is one of
+units, and after a `#`, half of them have to be known.
+
+A later header that differs from the first refuses the dive, naming its line. One that repeats the
+first, apart from capitals and the usual units, is left out. Below readings that have no header, it
+has to give the usual order. A later line counts as a header if it names two of the quantities, or
+three between spaces, or all four after a `#`. Any other is just a bad row or a comment.
+
 Where there's no depth column, one headed pressure, pres or 圧力 is read as decibars, with 0 at the
 surface. So is a depth column whose unit is dbar, db or decibars. It's turned into depth before any
 other rule applies, and the dialog says so. Beside a depth in metres, pressure is ignored. Any

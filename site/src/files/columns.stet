@@ -10,7 +10,7 @@ pub table Field | names: [Str] {
 }
 
 const metres: List<Str> = ["m", "metres", "meters"]
-const decibars: [Str] = ["dbar", "dbars", "db", "decibar", "decibars"]
+const decibars: List<Str> = ["dbar", "dbars", "db", "decibar", "decibars"]
 
 // Either heading may be given to a length or to a pressure.
 const foreign_depth_units: List<Str> = [
@@ -30,6 +30,16 @@ table Field.foreign_units(self) -> List<Str> {
   :pressure    => foreign_depth_units + metres + ["msw"]
   :temperature => ["f", "°f", "℉", "degf", "fahrenheit", "k", "kelvin"]
   :salinity    => ["ms", "cm", "%"]
+  :note        => []
+}
+
+// These show that a row is one of units, and between spaces, which column each unit is under.
+table Field.usual_units(self) -> List<Str> {
+  :time        => ["s", "sec", "secs", "second", "seconds", "秒", "utc", "hh:mm:ss"]
+  :depth       => metres + decibars + ["metre", "meter", "メートル"]
+  :pressure    => decibars
+  :temperature => ["c", "°c", "℃", "deg", "degc", "degree", "degrees", "celsius", "its-90"]
+  :salinity    => ["psu", "ppt", "pss-78"]
   :note        => []
 }
 
@@ -66,6 +76,49 @@ pub fn from_header(headings: [Text]) -> Columns {
     count: headings.size,
     is_pressure: not is_heading_of(headings[depth], :depth) or has_word(headings[depth], decibars),
   }
+}
+
+// Whether a record with no header would be read the same under this one.
+pub fn is_usual(headings: [Text]) -> Bool {
+  found = from_header(headings) catch _ { return false }
+  Columns { ..found, note: usual.note, count: usual.count } == usual
+}
+
+// Capitals, brackets and the usual units make no difference.
+pub fn are_same(one: [Text], other: [Text]) -> Bool {
+  one.map(heading => telling_words(heading)) == other.map(heading => telling_words(heading))
+}
+
+fn telling_words(heading: Str) -> List<Text> {
+  words_of(heading).filter(word => not plain_units(heading).has(word))
+}
+
+fn plain_units(heading: Str) -> [Str] {
+  if is_heading_of(heading, :pressure) { decibars } else { own_units }
+}
+
+// The cells that name the time, the depth or pressure, the temperature and the salinity. One that
+// names two of them counts once.
+pub fn naming_cells(cells: [Text]) -> List<Size> {
+  // A record may have thousands of comments, so only what a line mentions is looked for.
+  line = cells.join(" ").lower_ascii()
+  var found = List<Size>()
+  for field in [Field.time, :depth, :pressure, :temperature, :salinity] {
+    if not field.names.any(name => line.contains(name)) { continue }
+    if field == :pressure and best_match(cells, :depth) is not none { continue }
+    if best_match(cells, field) is some(at) and not found.has(at) { found.push(at) }
+  }
+
+  found.sorted()
+}
+
+pub fn named_by(heading: Str) -> List<Field> {
+  Field.all.filter(field => is_heading_of(heading, field))
+}
+
+// The quantities that a cell has a known unit of, whether or not that unit can be read.
+pub fn measured_in(cell: Str) -> List<Field> {
+  Field.all.filter(field => has_word(cell, field.usual_units() + field.foreign_units()))
 }
 
 // Pressure stands in for a depth in metres, and is never read beside one.
@@ -121,6 +174,15 @@ fn words_of(heading: Str) -> List<Text> {
   var spaced = heading.lower_ascii()
   for mark in openers + closers + ["_", "/", ".", ","] { spaced = spaced.replace(mark, " ") }
   spaced.split(' ').list().filter(word => not word.is_empty()).map(word => Text(word))
+}
+
+pub fn with_unit(heading: Str, unit: Str) -> Text {
+  if unit.is_empty() { return heading }
+  if openers.any(mark => unit.starts_with(mark)) {
+    "{heading} {unit}"
+  } else {
+    "{heading} ({unit})"
+  }
 }
 
 // Where spaces separate the cells, they also cut a unit in brackets off from its heading.

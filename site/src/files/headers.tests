@@ -21,6 +21,18 @@ test "a header may start with #" {
   expect deepest("# time,pressure,temp,sal\n0,6000,2,34.5\n30,6020,2,34.5") == 5893
 }
 
+test "a header is found before a tab, a note's row or a column of row numbers" {
+  text = each(
+    "#\ttime\tdepth\tsal\ttemp\n0\t0\t34.5\t18\n5\t5\t34.5\t18",
+    "#\ttime\tdepth\tsal\ttemp\n1\t0\t0\t34.5\t18\n2\t5\t5\t34.5\t18",
+    "#,time,depth,sal,temp\n1,0,0,34.5,18\n2,5,5,34.5,18",
+    "# time,depth,sal,temp,note\n0,,,,Checked depth, temp\n0,0,34.5,18\n5,5,34.5,18",
+  )
+
+  expect reader.read(text).record.readings.map(it => (Int(it.time), it.water))
+    == [(0, warm), (5000, warm)]
+}
+
 test "any other line that starts with # is a comment" {
   comment = each(
     "# Dive 1234, Sagami Bay",
@@ -197,4 +209,14 @@ test "below readings that have no header, one has to give the usual order" {
   )
 
   expect refusal(two_logs("", header)).starts_with(if is_usual { "It opens" } else { "Line 4" })
+}
+
+test "no mix of headings, units, comments and readings makes the reader panic" (picks: [[u8]]) {
+  pieces =
+    `#|# |time|depth|temp|sal|note|ft|m|deg|(|)|"|5|7|9`.split('|').list() + [",", ";", " ", "\t"]
+  lines = picks.map(
+    chosen => chosen.map(pick => pieces[pick % 20] + [",", " ", ""][pick / 20 % 3]).join("")
+  )
+  header = each("", "time,depth,temp,sal", "# time depth temp sal")
+  expect not refusal("{header}\n{lines.join("\n")}").is_empty()
 }

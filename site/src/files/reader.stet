@@ -7,6 +7,7 @@ import ../rules/dive {
 import ../rules/seawater
 import ./columns { Columns, HeaderProblem }
 import ./glitches
+import ./headers { Header }
 import ./separators { has_measurements, single_spaced, with_points }
 import ./stamps { Stamp }
 
@@ -15,6 +16,7 @@ const highest_surface_reading = -5 * mm_per_metre
 
 pub type Problem =
   | header(HeaderProblem)
+  | other_header(line: Int)
   | malformed(line: Int)
   | too_few_readings(first_skip: Skip?)
   | too_long
@@ -40,29 +42,46 @@ data Entry { line: Int, stamp: Stamp, sample: (Millimetres, Water)?, note: Text 
 pub fn read(text: Str) -> Loaded {
   (rows, separator) = split(text)
   first = rows.first() else fail Problem.too_few_readings(none)
-  has_header = not stamps.looks_like_time(first.cells[0])
-  layout = if has_header { read_header(first, separator) } else { columns.usual }
-  var entries = List<Entry>(), skips = List<Skip>()
-  for row in rows[if has_header { 1 } else { 0 }..] {
-    whole = with_whole_time(row, layout, separator)
-    entry = read_row(whole, layout, separator, edit skips) else continue
-    entries.push(entry)
+  header = if stamps.looks_like_time(first.cells[0]) {
+    none
+  } else {
+    some(header_at(rows, separator))
+  }
+
+  layout = if header is some(found) { layout_of(found) } else { columns.usual }
+  var entries = List<Entry>(), skips = List<Skip>(), next = header?.row_count else 0
+  while next < rows.size {
+    row = with_whole_time(rows[next], layout, separator)
+    if read_row(row, layout, separator, edit skips) is some(entry) {
+      entries.push(entry)
+    } else if skips.last()?.fault == :time and headers.is_header(row.text) {
+      later = header_at(rows[next..], separator)
+      if not later.repeats(header) { fail Problem.other_header(row.line) }
+      next += later.row_count - 1
+    }
+
+    next += 1
   }
 
   Loaded { ..assemble(entries, skips), is_from_pressure: layout.is_pressure }
 }
 
-fn read_header(row: Row, separator: csv.Separator) -> Columns {
-  headings = if separator == ' ' { columns.with_units_joined(row.cells) } else { row.cells }
-  columns.from_header(headings) catch problem { fail Problem.header(problem) }
-}
-
-// Lines that start with # are blanked and not removed, so that the others keep their numbers.
-fn split(text: Str) -> (List<Row>, csv.Separator) {
-  lines = text.replace("\r\n", "\n").replace("\r", "\n").lines().map(line => {
-    if line.is_blank() or line.starts_with("#") { "" } else { Text(line) }
+// The header that some rows begin with. It needn't be separated as the readings are.
+fn header_at(rows: [Row], separator: csv.Separator) -> Header {
+  own = separators.of_line(rows[0].text)
+  cells = rows.first_items(2).map(row => {
+    if own == separator { row.cells } else { separators.cells_of(row.text, own) }
   })
 
+  Header(cells[0], cells.get(1) else [], own)
+}
+
+fn layout_of(header: Header) -> Columns {
+  columns.from_header(header.headings) catch problem { fail Problem.header(problem) }
+}
+
+fn split(text: Str) -> (List<Row>, csv.Separator) {
+  lines = headers.without_comments(text.replace("\r\n", "\n").replace("\r", "\n").lines())
   separator = separators.of_record(lines)
   tidy = if separator == ' ' { lines.map(line => single_spaced(line)) } else { lines }
   leniency = csv.Leniency { quotes: :allow_stray, trim_around_quotes: separator != ' ' }
@@ -237,6 +256,7 @@ pub fn Problem.sentence(self) -> Text {
       "Several columns could be the {field.name}. Call the right one just “{field.name}”."
     :header(:foreign_unit(heading)) =>
       "“{heading}” is in another unit. Use seconds, metres or decibars, and °C."
+    :other_header(line) => "Line {line} is a header that doesn’t match the readings above it. Give the whole record the same columns and units."
     :malformed(line) => "Line {line} has a quotation mark that isn’t closed."
     :too_few_readings(none) => "A dive needs at least two readings."
     :too_few_readings(some(skip)) => "A dive needs at least two readings. {skip.sentence()}"

@@ -2,9 +2,14 @@
 import csv { Separator }
 import ./stamps
 
-// The first line decides.
+// The first line decides, unless it's a header that isn't separated as any of the readings is.
 pub fn of_record(lines: [Text]) -> Separator {
-  of_line(lines.first_where(line => not line.is_empty()) else return ',')
+  first = of_line(lines.first_where(line => not line.is_empty()) else return ',')
+  if lines.any(line => has_measurements(if first == ' ' { single_spaced(line) } else { line }, first)) {
+    return first
+  }
+
+  of_line(lines.first_where(line => is_reading(line)) else return first)
 }
 
 // Commas come last, since they may also be decimal points. A reading's note may have any of them,
@@ -19,6 +24,14 @@ pub fn of_line(line: Str) -> Separator {
 fn is_entry(line: Str, separator: Separator) -> Bool {
   if separator == ' ' and not has_measurements(line, separator) { return false }
   stamps.read(with_points(line.trim().cut(separator).0.trim(), separator)) is not none
+}
+
+pub fn is_reading(line: Str) -> Bool { has_measurements(line, of_line(line)) }
+
+// A rough cut, which is enough for headings. It doesn't allow for a separator inside quotes.
+pub fn cells_of(line: Str, separator: Separator) -> List<Text> {
+  tidy = if separator == ' ' { single_spaced(line) } else { line }
+  tidy.split(separator).list().map(cell => cell.replace("\"", "").trim())
 }
 
 pub fn has_measurements(line: Str, separator: Separator) -> Bool {
