@@ -1,7 +1,8 @@
 import test_tabs { css, open_tab }
 import ../files/writer
+import ../rules/flight { down_a_gentle_slope, hiss }
 import ../rules/round_trip { RoundTrip, Way, gap, level_between }
-import ../steps { open_example, open_file, paste_dive }
+import ../steps { layer_depths, open_example, open_file, paste_dive }
 
 with test_tabs
 
@@ -192,4 +193,11 @@ test "a layer's card is laid out the same in every window that has cards" {
     tab.resize(width, 1000)
     expect not tab.is_visible(css(".layers th")) and tab.bounding_boxes(rows)[0].height == on_phone
   }
+}
+
+test "under a gentle slope, only the level water is listed" {
+  set_time_limit(120s)
+  tab = open_tab("/")
+  open_file(tab, writer.record(down_a_gentle_slope(20).record(hiss)))
+  expect layer_depths(tab) == ["1,708–2,000 m"] and tab.count(warnings) == 0
 }

@@ -1,5 +1,6 @@
 // These add a hover to a dive whose thermometer lags, and look at what the page would list.
 import ./dive { Reading }
+import ./flight { down_a_gentle_slope, hiss }
 import ./helpers { dive_of }
 import ./lag
 
@@ -105,5 +106,19 @@ test "a hover's temperature only gets into as many metres as the lag is wrong by
   for metre, water in study.column(:descent, chosen * 1000, :as_measured) {
     is_misread = 40 - (chosen - delay) < metre <= 40 or 40 < metre <= 40 + (delay - chosen)
     expect (water?.temperature == odd_water.temperature) == is_misread
+  }
+}
+
+// With potential temperature, the water under the step is a slope too.
+test "the foot of a gentle slope isn't a layer, and the level water under it is" {
+  (gradient, is_noisy) = (each(20, 10, 50), each(false, true))
+  study = Survey(down_a_gentle_slope(gradient).record(at => if is_noisy { hiss(at) } else { 0 }))
+  estimate = lag.estimate(study).lag() else panic("a lag is found")
+  for source in Source.all {
+    found = Findings(study, source, estimate, :as_measured, Criteria {})
+    expect found.mixed.all.map(it => ((it.depths.top - 1710).abs() <= 3, Int(it.depths.bottom)))
+      == [(true, 2000)]
+    expect found.boundaries == [] and found.disputed_count == 0
+    expect Findings(study, source, estimate, :potential, Criteria {}).mixed.all == []
   }
 }

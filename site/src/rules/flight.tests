@@ -49,6 +49,17 @@ pub fn three_layers() -> List<Water> {
   ])
 }
 
+// To 2,000 m and back. The water cools by `gradient` in each 100 m from 200 to 1,700 m, where
+// there's a sharp step, and is level below that.
+pub fn down_a_gentle_slope(gradient: Int) -> Flight {
+  foot = 40_000 - 15 * gradient
+  ocean = thermal_sea([
+    (0, 200_000), (200, 40_000), (1700, foot), (1710, foot - 700), (2000, foot - 700),
+  ])
+
+  Flight { ocean, turns: [(0, 0), (2000, 2000), (2300, 2000), (4300, 0)] }
+}
+
 // Down to 400 m at a metre a second, five minutes there, and then some more turns.
 pub fn from_the_floor(turns: List<(Int, Int)>) -> Flight {
   Flight { ocean: three_layers(), turns: [(0, 0), (400, 400), (700, 400)] + turns }
