@@ -149,3 +149,76 @@ test "noise doesn't make a layer in a steady slope" {
   clean = List.filled_by(1000, metre => water(criteria, -metre * tenths / 10, 0))
   expect propose(with_noise(clean, criteria, each(2, 5, 10, 20, 35), tenths), criteria) == []
 }
+
+type Length = Int where 150 <= it <= 1200
+type Change = Int where 75 <= it <= 300
+type Rise = Int where 1 <= it <= 30
+
+// A steady slope of `change` percent of a spread. A step of five spreads at each end takes some
+// metres, and goes on the same way or turns back.
+data Slope { length: Length, change: Change, is_salinity: Bool, steps: [(Rise, Bool); 2] }
+
+// From the slope's foot, in thousandths of a spread. There are `level` metres between the two.
+fn Slope.offsets(self, level: Int) -> List<Int> {
+  [above, below] = @steps.map(((rise, turns)) => {
+    List.filled_by(rise, i => (i + 1) * (if turns { -5000 } else { 5000 }) / rise)
+  }) else panic("there are two steps")
+
+  above.reversed().map(it => it + 10 * @change)
+    + List.filled_by(@length, i => 10 * @change * (@length - i) / @length)
+    + List.filled(level, 0)
+    + below.map(it => -it)
+}
+
+// Noise has a range of a tenth of a spread, and rounding is to a twentieth.
+type Blur = clean | noisy(u16) | rounded
+
+fn Slope.column(self, level: Int, criteria: Criteria, blur: Blur) -> List<Water?> {
+  column = @offsets(level).map(exact => {
+    offset = if blur == :rounded { exact.floor_div(50) * 50 } else { exact }
+    some(Water {
+      temperature: 200_000 + if @is_salinity { 0 } else { criteria.temperature * offset / 1000 },
+      salinity: 250_000 + if @is_salinity { criteria.salinity * offset / 1000 } else { 0 },
+    })
+  })
+
+  if blur is :noisy(seed) { with_noise(column, criteria, 10, seed) } else { column }
+}
+
+test "no part of a gentle slope is a layer, whatever steps it ends at" (
+  settings: Settings,
+  slope: Slope,
+  blur: Blur,
+  is_upside_down: Bool,
+) {
+  criteria = settings.criteria()
+  column = slope.column(0, criteria, blur)
+  expect propose(if is_upside_down { column.reversed() } else { column }, criteria) == []
+}
+
+// Noise or rounding can hide the part of the slope that's within a tenth of a spread of the level.
+test "level water that runs into a gentle slope doesn't take it in" (
+  slope: Slope,
+  level: Length,
+  blur: Blur,
+) {
+  hidden = slope.length * (if blur == :clean { 1 } else { 10 }) / slope.change
+  foot = slope.steps[0].0 + slope.length
+  for layer in propose(slope.column(level, Criteria {}, blur), Criteria {}) {
+    // Slope and level water are one layer if they're set off together, and have no trend together.
+    expect layer.top >= foot - hidden - 1 or layer.top <= slope.steps[0].0 + 20
+  }
+}
+
+test "level water is still a layer between a step and a gentle slope, or a slight step" {
+  (top, above) = each(
+    (1000, List.filled_by(1000, i => water(Criteria {}, (1000 - i) / 10, 0))),
+    (400, List.filled(400, water(Criteria {}, 70, 0))),
+  )
+
+  step = [-35, -70, -500].map(it => water(Criteria {}, it, 0))
+  [layer] = propose(above + List.filled(150, water(Criteria {}, 0, 0)) + step, Criteria {})
+      .filter(it => it.bottom > top)
+    else panic("there's one layer below")
+  expect top - 10 <= layer.top <= top and layer.bottom >= top + 149
+}
