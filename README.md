@@ -281,6 +281,16 @@ Sagami Bay keeps none. In those tests no layer is made up, and each mean is with
   is found, and one of 200 m needs potential temperature. In the whole dive, descent and ascent must
   also agree on its mean, or a step that moved between them would look like a layer.
   **A boundary** is at most 20 m thick, and has a change of more than a spread.
+- **A gentle slope** isn't listed, even where it ends at a step. Where nothing sets a possible layer
+  off, it's judged with the water beyond, and only its level part is kept. A slope that changes by
+  under about 0.0075 °C in all, at the usual spread, has no trend and is a layer. So is a piece that
+  changes that little between steps or blank metres. A layer may take in some of a slope that's
+  steeper than half a spread in 20 m, as it would an edge.
+- **Noise can hide a slope.** At ±0.001 °C, a slope of 0.001 °C in 100 m is still left out, but
+  level water that runs into a slope may take in the part that's within the noise. That level water
+  is itself left out unless the slope would change across it by more than the noise, and by over a
+  tenth of a spread. Beside 0.002 °C in 100 m, that takes 100 m of it, or about 200 m with that
+  noise.
 - **Level water** is listed as one layer, whatever the shape of its edges, if it's thick enough and
   set off above and below: within 20 m the water differs from its mean by more than a spread, or the
   measured water ends. The layer may take in some of a rounded edge.

@@ -5,15 +5,18 @@ import ./level_water
 import ./mixing { Criteria, Spread }
 import ./profile
 import ./seams
+import ./slopes
 
 // The means of a layer's three thirds may differ by this share of what the criteria allow. Those of
 // a steady slope differ by two thirds of it.
-const steepest_trend_percent = 25
+pub const steepest_trend_percent = 25
 
 // The layers come back in order of depth.
 pub fn propose(column: [Water?], criteria: Criteria) -> List<Band> {
   level = level_stretches(column, criteria)
-  runs = longest_runs(column, criteria).filter(run => is_layer(column, run, criteria))
+  runs = longest_runs(column, criteria)
+    .filter(run => is_layer(column, run, criteria))
+    .filter_map(run => slopes.level_part(column, run, criteria))
 
   // A well-mixed run may have level water inside it, but gives way if it has just a part of any.
   whole = runs.filter(run => level.all(stretch => run.covers(stretch) or not run.overlaps(stretch)))

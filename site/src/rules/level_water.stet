@@ -11,7 +11,7 @@ pub const most_noise_percent = 25
 pub const noise_percents = [most_noise_percent, 12, 6, 3, 0]
 
 // Water is set off by what lies within this many metres of it.
-const reach = 20
+pub const reach = 20
 
 // In fewer metres than this, noise can cancel a slope by chance.
 const convincing_thickness = 10
