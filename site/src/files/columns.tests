@@ -152,3 +152,33 @@ test "a pressure in another unit is refused, with its heading" {
   expect reader.read("time,{heading},temp,sal") fails Problem.header(:foreign_unit(heading))
   expect reader.read("time,pressure (m),temp,sal") fails Problem.header(:foreign_unit(_))
 }
+
+// The usual header with one heading changed.
+fn header_with(at: Int, heading: Str) -> Text {
+  var headings: List<Text> = wanted.map(it => Text(it.0))
+  headings[at] = heading
+  headings.join(",")
+}
+
+const two_rows = "0,0,18,34.5\n5,15,17,34.5"
+
+test "a well-known unit is refused when it's spelled out, or in Japanese" {
+  (at, heading) = each(
+    (1, "深度（フィート）"),
+    (1, "depth (foot)"),
+    (1, "depth (centimeters)"),
+    (1, "depth (kilometres)"),
+    (2, "水温（華氏）"),
+    (0, "time (day)"),
+    (0, "time (hhmmss)"),
+  )
+
+  text = "{header_with(at, heading)}\n{two_rows}"
+  expect reader.read(text) fails Problem.header(:foreign_unit(heading))
+}
+
+test "what's in brackets needn't be a unit" {
+  header = "time (JST),depth (CTD),temp (ITS-90),sal (PSS-78)"
+  expect last_of("{header}\n{two_rows}")
+    == (15_000, Water { temperature: 170_000, salinity: 345_000 })
+}
