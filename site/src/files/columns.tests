@@ -182,3 +182,72 @@ test "what's in brackets needn't be a unit" {
   expect last_of("{header}\n{two_rows}")
     == (15_000, Water { temperature: 170_000, salinity: 345_000 })
 }
+
+// Each metric length is spelled with -re or -er, in the singular or the plural, or in Japanese.
+fn other_lengths() -> List<Text> {
+  english = ["centi", "kilo", "milli"].flat_map(prefix => {
+    ["metre", "meter", "metres", "meters"].map(stem => prefix + stem)
+  })
+
+  japanese =
+    ["センチ", "キロ", "ミリ"].flat_map(prefix => ["", "メートル"].map(stem => prefix + stem))
+  english
+    + japanese
+    + ["ft", "ft.", "foot", "feet", "フィート", "ﾌｨｰﾄ", "ｆｔ", "㎝", "ｃｍ", "㎞", "ｋｍ"]
+}
+
+fn other_temperatures() -> List<Text> {
+  degrees = ["", "°", "º", "deg", "deg ", "deg-", "deg_", "degree", "degrees", "degrees "]
+  degrees.flat_map(prefix => ["F", "Fahrenheit"].map(name => prefix + name))
+    + ["℉", "°Ｆ", "華氏", "華氏度", "カ氏", "kelvins", "ケルビン"]
+}
+
+const other_times: List<Text> = [
+  "d", "day", "days", "decimal day", "Julian day", "day of year", "日", "日数", "hhmmss", "hmmss",
+  "hhmm", "hhmmss.ss", "yyyymmddhhmmss", "時分秒", "時間",
+]
+
+test "each usual spelling of another unit is refused, wherever it's written" {
+  (at, name, spellings) = each(
+    (0, "time", other_times),
+    (0, "時刻", other_times),
+    (1, "depth", other_lengths()),
+    (1, "深度", other_lengths()),
+    (1, "pressure", other_lengths()),
+    (2, "temp", other_temperatures()),
+    (2, "水温", other_temperatures()),
+  )
+
+  for spelling in spellings {
+    for unit in [spelling, spelling.upper_ascii()] {
+      in_headings = ["{name} ({unit})", "{name}（{unit}）", "{name} [{unit}]", "{name}_{unit}"]
+      in_row = "{header_with(at, name)}\n{",".repeat(at)}{unit}{",".repeat(3 - at)}"
+      for header in in_headings.map(it => header_with(at, it)) + [in_row] {
+        expect reader.read("{header}\n{two_rows}") fails Problem.header(:foreign_unit(_))
+      }
+    }
+  }
+}
+
+test "the day in a date or a time of day isn't a unit, and an unknown unit is the usual one" {
+  (at, heading) = each(
+    (0, "time of day"),
+    (0, "Time_of_Day (s)"),
+    (0, "time (yyyy/m/d h:mm)"),
+    (0, "time (day/month/year)"),
+    (0, "時刻（年/月/日）"),
+    (0, "時刻（日本時間）"),
+    (0, "time (hh:mm:ss)"),
+    (1, "深度（メートル）"),
+    (1, "depth (cubits)"),
+    (2, "水温（摂氏）"),
+  )
+
+  record = reader.read("{header_with(at, heading)}\n{two_rows}").record
+  expect record.end() == 5000 and record.greatest_depth() == 15_000
+}
+
+test "under a plain heading, a time of digits alone is seconds" {
+  record = reader.read("time,depth,temp,sal\n090059,0,18,34.5\n090100,1,18,34.5").record
+  expect record.end() - record.start() == 41_000
+}
