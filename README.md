@@ -40,7 +40,9 @@ A file has to be in UTF-8. Cells are separated by commas, tabs, semicolons or sp
 spaces a date needs a heading of its own. With a header, in English or Japanese, the columns may be
 in any order, and others are ignored. Where several have a quantity's name, as temp and temp_qc do,
 the one with just the name and its unit is read, and if none has, the dive is refused. So is one
-whose header names a well-known other unit, such as feet, kPa or mm:ss.
+whose header names a well-known other unit, such as feet, 華氏, kPa, days, hhmmss or mm:ss. No list
+can be complete, so **a unit that isn't known is taken for the usual one.** Under a plain heading, a
+time of digits alone is seconds, so 090059 and 090100 are 41 s apart.
 
 A line that starts with `#` is a comment. But where there's no other header, the last such line
 above the readings that names the four quantities in separate cells is the header. A header needn't

@@ -10,28 +10,47 @@ pub table Field | names: [Str] {
 }
 
 const metres: List<Str> = ["m", "metres", "meters"]
-const decibars: List<Str> = ["dbar", "dbars", "db", "decibar", "decibars"]
+const decibars: List<Str> = ["dbar", "dbars", "db", "decibar", "decibars", "デシバール"]
 
 // Either heading may be given to a length or to a pressure.
 const foreign_depth_units: List<Str> = [
-  "ft", "feet", "fathom", "fathoms", "km", "cm", "mm", "bar", "bars", "mbar", "mb", "millibar",
+  "ft", "fathom", "fathoms", "km", "cm", "mm", "bar", "bars", "mbar", "mb", "millibar",
   "millibars", "pa", "hpa", "kpa", "mpa", "pascal", "pascals", "kilopascal", "kilopascals",
   "megapascal", "megapascals", "psi", "psia", "psig", "atm", "atmospheres", "torr", "mmhg", "inhg",
-  "kg", "kgf", "fsw", "バール", "気圧",
+  "kg", "kgf", "fsw", "バール", "気圧", "foot", "cms", "kms",
 ]
 
 // A column in one of these would be read as a wrong number, with nothing to show for it.
 table Field.foreign_units(self) -> List<Str> {
   :time        => [
     "ms", "msec", "millis", "milliseconds", "min", "mins", "minute", "minutes", "h", "hr", "hrs",
-    "hour", "hours", "days", "m:ss", "mm:ss", "min:sec", "ミリ秒", "分", "分:秒",
+    "hour", "hours", "days", "m:ss", "mm:ss", "min:sec", "ミリ秒", "分", "分:秒", "時", "時間",
+    "doy", "jday", "yday", "yearday",
   ]
   :depth       => foreign_depth_units
   :pressure    => foreign_depth_units + metres + ["msw"]
-  :temperature => ["f", "°f", "℉", "degf", "fahrenheit", "k", "kelvin"]
+  :temperature => ["f", "k"]
   :salinity    => ["ms", "cm", "%"]
   :note        => []
 }
+
+// So would one with any of these, even inside a word. Japanese has no spaces to set a unit off.
+table Field.foreign_stems(self) -> List<Str> {
+  :time               => ["hmm", "mmss", "時分", "日数"]
+  :depth or :pressure => [
+    "feet", "centimet", "kilomet", "millimet", "フィート", "ﾌｨｰﾄ", "呎", "センチ", "ｾﾝﾁ", "キロ",
+    "ｷﾛ", "ミリ", "ｆｔ", "ｃｍ", "ｋｍ", "㎝", "㎞",
+  ]
+  :temperature        => [
+    "fahr", "°f", "ºf", "˚f", "℉", "Ｆ", "degf", "deg-f", "degreef", "degreesf", "華氏", "カ氏",
+    "ファーレンハイト", "kelvin", "ケルビン",
+  ]
+  :salinity or :note  => []
+}
+
+// A day is a unit, unless it's part of a date or of "time of day".
+const days: [Str] = ["d", "day", "日"]
+const months: [Str] = ["m", "mm", "mon", "month", "月"]
 
 // These show that a row is one of units, and between spaces, which column each unit is under.
 table Field.usual_units(self) -> List<Str> {
@@ -118,7 +137,7 @@ pub fn named_by(heading: Str) -> List<Field> {
 
 // The quantities that a cell has a known unit of, whether or not that unit can be read.
 pub fn measured_in(cell: Str) -> List<Field> {
-  Field.all.filter(field => has_word(cell, field.usual_units() + field.foreign_units()))
+  Field.all.filter(field => has_word(cell, field.usual_units()) or has_foreign_unit(cell, field))
 }
 
 // Pressure stands in for a depth in metres, and is never read beside one.
@@ -142,9 +161,21 @@ fn position(headings: [Text], field: Field) -> Size {
   // One clock is as good as another, but two measurements may be of different things.
   has_rival = field != :time and headings.count(heading => is_heading_of(heading, field)) > 1
   if has_rival and not is_plain(headings[at], field) { fail HeaderProblem.unclear(field) }
-  if has_word(headings[at], field.foreign_units()) { fail HeaderProblem.foreign_unit(headings[at]) }
+  if has_foreign_unit(headings[at], field) { fail HeaderProblem.foreign_unit(headings[at]) }
 
   at
+}
+
+fn has_foreign_unit(heading: Str, field: Field) -> Bool {
+  lower = heading.lower_ascii()
+  has_word(heading, field.foreign_units())
+    or field.foreign_stems().any(stem => lower.contains(stem))
+    or (field == :time and is_in_days(heading))
+}
+
+fn is_in_days(heading: Str) -> Bool {
+  has_word(heading, days)
+    and not (has_word(heading, months) or words_of(heading).join(" ").contains("of day"))
 }
 
 // A plain heading wins, and then the one whose name is earlier in the table.
