@@ -9,12 +9,6 @@ are experimental, and it has only been tried in Chromium.
     stet test           # most page tests need Chromium
     stet release        # writes the site to site/dist
 
-## Open question
-
-Which should give way when a layer that was added by hand overlaps one that the search found? The
-ticket doesn't say, and layers may never overlap. For now the search's layer stays, as described
-under "Layers added by hand".
-
 ## Using it
 
 - Pick one of three simulated dives, whose measurements and notes are invented, or paste your own.
@@ -90,6 +84,8 @@ descent and ascent disagree. The table marks it "by hand". The download's last c
   reload. Neither asks first.**
 - **A band can't be added** if it's a single depth, has a blank metre, or shares a metre with a
   listed layer, even just an end. The page says which.
+- **Where one of yours overlaps one that the search found, the search's stays.** So you can't widen
+  a found layer by hand.
 - **A layer is set aside** while the settings leave one of its metres blank, or have the search find
   a layer that shares one. It's then out of the table, the profile and the download. The Layers tab
   says why and can remove it, and it comes back when there's room. If you add another in its place
@@ -231,6 +227,11 @@ if it doesn't. A visit is one whole stay, and its times are those at which the t
 band's edges, to the millisecond. The track is a straight line between readings, even across a gap,
 where a visit and its times are a guess. Each visit is proved to get one row, with its times and
 just the notes that were written during it. The rest of a row is only tested.
+
+**Noise alone gives no lag, a creep isn't a way down or up, and a gentle slope isn't listed.** Those
+are only tested, on noise, bottom work and slopes that are drawn at random, and their limits are
+under "What the brief left open". It's also only tested that a record reads the same with or without
+a `#` before its header, and with its units in the header or under it.
 
 The simulator knows the lag and the layers that it put in, and a test finds them again. Page tests
 read back the figures, tables and drawings of a small dive and of a deep one, whose answers were
