@@ -60,6 +60,16 @@ test "a row of units counts as part of the header" {
   expect in_decibars.is_from_pressure and in_decibars.record.greatest_depth() == 14_885
 }
 
+test "a row of units may be separated as the header is, or as the readings are" {
+  row = each("s ft degC psu", "s,ft,degC,psu")
+  text = each(
+    "# time depth temp sal\n{row}\n0,0,18,34.5\n5,15,17,34.5",
+    "# time,depth,temp,sal\n{row}\n0 0 18 34.5\n5 15 17 34.5",
+  )
+
+  expect reader.read(text) fails Problem.header(:foreign_unit("depth (ft)"))
+}
+
 test "a bad row under the header isn't taken for units" {
   row = each(
     "soon,2,9,34",

@@ -66,11 +66,16 @@ pub fn read(text: Str) -> Loaded {
   Loaded { ..assemble(entries, skips), is_from_pressure: layout.is_pressure }
 }
 
-// The header that some rows begin with. It needn't be separated as the readings are.
+// The header that some rows begin with. It needn't be separated as the readings are, and its units
+// may be separated either way.
 fn header_at(rows: [Row], separator: csv.Separator) -> Header {
   own = separators.of_line(rows[0].text)
   cells = rows.first_items(2).map(row => {
-    if own == separator { row.cells } else { separators.cells_of(row.text, own) }
+    if own == separator or not row.text.has(own) {
+      row.cells
+    } else {
+      separators.cells_of(row.text, own)
+    }
   })
 
   Header(cells[0], cells.get(1) else [], own)
