@@ -287,8 +287,9 @@ Sagami Bay keeps none. In those tests no layer is made up, and each mean is with
 - **A gentle slope** isn't listed, even where it ends at a step. Where nothing sets a possible layer
   off, it's judged with the water beyond, and only its level part is kept. A slope that changes by
   under about 0.0075 °C in all, at the usual spread, has no trend and is a layer. So is a piece that
-  changes that little between steps or blank metres. A layer may take in some of a slope that's
-  steeper than half a spread in 20 m, as it would an edge.
+  changes that little between steps or blank metres, and level water and a short slope that have no
+  trend together are one layer. A layer may take in some of a slope that's steeper than half a
+  spread in 20 m, as it would an edge.
 - **Noise can hide a slope.** At ±0.001 °C, a slope of 0.001 °C in 100 m is still left out, but
   level water that runs into a slope may take in the part that's within the noise. That level water
   is itself left out unless the slope would change across it by more than the noise, and by over a

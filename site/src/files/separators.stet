@@ -5,7 +5,9 @@ import ./stamps
 // The first line decides, unless it's a header that isn't separated as any of the readings is.
 pub fn of_record(lines: [Text]) -> Separator {
   first = of_line(lines.first_where(line => not line.is_empty()) else return ',')
-  if lines.any(line => has_measurements(if first == ' ' { single_spaced(line) } else { line }, first)) {
+  if lines.any(
+    line => has_measurements(if first == ' ' { single_spaced(line) } else { line }, first)
+  ) {
     return first
   }
 

@@ -53,9 +53,8 @@ pub fn three_layers() -> List<Water> {
 // there's a sharp step, and is level below that.
 pub fn down_a_gentle_slope(gradient: Int) -> Flight {
   foot = 40_000 - 15 * gradient
-  ocean = thermal_sea([
-    (0, 200_000), (200, 40_000), (1700, foot), (1710, foot - 700), (2000, foot - 700),
-  ])
+  ocean =
+    thermal_sea([(0, 200_000), (200, 40_000), (1700, foot), (1710, foot - 700), (2000, foot - 700)])
 
   Flight { ocean, turns: [(0, 0), (2000, 2000), (2300, 2000), (4300, 0)] }
 }

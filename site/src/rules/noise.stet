@@ -1,7 +1,6 @@
 // Noise alone makes descent and ascent agree better at some lags than at others, and can even match
 // from one to the other. So a lag only counts if both ways show a change that noise can't explain.
 import ./dive { Dive, Lag, Reading, Water, mm_per_metre }
-import ./phases { Phase }
 import ./seams
 import ./survey { Survey }
 
@@ -93,7 +92,8 @@ fn noise_near(readings: [Reading], time: Int) -> Int? {
   if readings.size > reach and not 1 < middle < readings.size - 1 { return none }
 
   near = readings[max(middle - reach, 0)..min(middle + reach, readings.size)]
-  (temperatures, depths) = (near.map(it => Int(it.water.temperature)), near.map(it => Int(it.depth)))
+  (temperatures, depths) =
+    (near.map(it => Int(it.water.temperature)), near.map(it => Int(it.depth)))
   if temperatures.is_sorted() or temperatures.reversed().is_sorted() { return 0 }
 
   var biggest = least_noise
@@ -115,6 +115,9 @@ fn wiggle(values: [Int], at: Int, width: Int) -> Int {
 
 fn rise_and_dip(value: Int, others: [Int]) -> (Int, Int) {
   var rise = 0, dip = 0
-  for other in others { (rise, dip) = (max(rise, value - other), max(dip, other - value)) }
+  for other in others {
+    (rise, dip) = (max(rise, value - other), max(dip, other - value))
+  }
+
   (rise, dip)
 }

@@ -9,7 +9,8 @@ import ./mixing { Criteria }
 import ./profile
 import ./seams { median }
 
-// Water that changes by over this share of a spread within reach is an edge, and not a gentle slope.
+// Water that changes by over this share of a spread within reach is an edge, and not a gentle
+// slope.
 const steepest_percent = 50
 
 // Noise is evened out over this many metres, to find where a slope meets level water.
@@ -49,7 +50,9 @@ fn metres_beyond(column: [Water?], end: Int, direction: Int, mean: Water, limit:
   // Thick level water may have taken in a whole spread of a slope.
   last = column[end] else panic("a run has no blank metre")
   for step in 1..=reach {
-    if not is_alike(column, end + step * direction, last, limit.share(steepest_percent)) { return 0 }
+    if not is_alike(column, end + step * direction, last, limit.share(steepest_percent)) {
+      return 0
+    }
   }
 
   reach
