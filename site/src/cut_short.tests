@@ -1,7 +1,7 @@
 // What the page shows for a record that starts or ends on the floor.
 import test_tabs { css, open_tab }
 import ./files/writer
-import ./rules/flight { from_the_floor, played_backward }
+import ./rules/flight { Flight, cooling_sea, from_the_floor, played_backward }
 import ./samples/simulator
 import ./samples/sites { Site }
 import ./steps { layer_depths, open_file, select_band }
@@ -36,4 +36,21 @@ test "Sagami Bay's record has no ascent and no lag if it ends before leaving the
   tab = open_tab("/")
   open_file(tab, kept.join("\n"))
   expect tab.texts(summary)[1] == "48 min 19 s" and tab.texts(summary)[3..] == ["none", "unknown"]
+}
+
+// A quarter of the descent's speed would take 240 s.
+test "a last climb of 60 m is an ascent if it takes 200 s, and bottom work if it takes 300" {
+  set_time_limit(120s)
+  tab = open_tab("/")
+  for (seconds, bottom_work, ascent, estimate) in [
+    (200, "5 min 00 s", "3 min 20 s", "0.0 s"),
+    (300, "10 min 00 s", "none", "unknown"),
+  ] {
+    climb = Flight { ..from_the_floor([(700 + seconds, 340)]), ocean: cooling_sea() }
+    open_file(tab, writer.record(climb.record(_ => 0)))
+    expect tab.texts(summary) == ["400 m", "6 min 40 s", bottom_work, ascent, estimate]
+  }
+
+  tab.click("Thermometer lag")
+  expect tab.has_text(css(".verdict"), "too few depths were measured both")
 }

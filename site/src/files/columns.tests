@@ -251,3 +251,11 @@ test "under a plain heading, a time of digits alone is seconds" {
   record = reader.read("time,depth,temp,sal\n090059,0,18,34.5\n090100,1,18,34.5").record
   expect record.end() - record.start() == 41_000
 }
+
+test "only a plain spelling of its unit sets a column apart from its rival" {
+  rows = "0,0,1,18,34.5\n5,15,1,17,34.5"
+  readings = reader.read("time,depth,temp_qc,temp (degC),sal\n{rows}").record.readings
+  expect readings.map(it => Int(it.water.temperature)) == [180_000, 170_000]
+  spelled_out = "time,depth,temp_qc,temp (celsius),sal\n{rows}"
+  expect reader.read(spelled_out) fails Problem.header(:unclear(:temperature))
+}

@@ -1,5 +1,6 @@
 import random
 import ../rules/dive { Water }
+import ../words
 import ./reader { Loaded, Problem }
 
 const warm = Water { temperature: 180_000, salinity: 345_000 }
@@ -229,4 +230,26 @@ test "no mix of headings, units, comments and readings makes the reader panic" (
   )
   header = each("", "time,depth,temp,sal", "# time depth temp sal")
   expect not refusal("{header}\n{lines.join("\n")}").is_empty()
+}
+
+test "a title, a header and its units may all start with #, above decimal commas" {
+  loaded = reader.read("""
+    # Dive 1234
+    # time;pressure;temp;sal;備考
+    # s;dbar;degC;psu
+    0;6000;2,5;34,5;着底
+    30;6020;2,4;34,5
+    """)
+  record = loaded.record
+  expect loaded.is_from_pressure and loaded.skips == [] and record.gap_count() == 0
+  expect record.readings.size == 2 and words.depth(record.greatest_depth()) == "5,894 m"
+  expect record.readings[0].water == Water { temperature: 25_000, salinity: 345_000 }
+  expect record.notes.map(note => note.text) == ["着底"]
+}
+
+test "a later header is the same only with the plain spellings of the usual units" {
+  first = "time,depth,temp,sal"
+  loaded = reader.read(two_logs(first, "TIME (s),Depth (m),Temp,Sal"))
+  expect loaded.record.readings.size == 4 and loaded.skips.map(skip => skip.line) == [4]
+  expect refusal(two_logs(first, "time,depth,temp (celsius),sal")).starts_with("Line 4 is a header")
 }

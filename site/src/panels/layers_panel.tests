@@ -1,7 +1,7 @@
-import test_tabs { css, open_tab }
+import test_tabs { BrowserTab, css, open_tab }
 import ../files/writer
-import ../rules/flight { down_a_gentle_slope, hiss }
-import ../rules/round_trip { RoundTrip, Way, gap, level_between }
+import ../rules/flight { down_a_gentle_slope, hiss, there_and_back }
+import ../rules/round_trip { RoundTrip, Way, gap, level_between, sea_through }
 import ../steps { layer_depths, open_example, open_file, paste_dive }
 
 with test_tabs
@@ -200,4 +200,26 @@ test "under a gentle slope, only the level water is listed" {
   tab = open_tab("/")
   open_file(tab, writer.record(down_a_gentle_slope(20).record(hiss)))
   expect layer_depths(tab) == ["1,708–2,000 m"] and tab.count(warnings) == 0
+}
+
+// The water is 13 °C throughout. Each knot has a depth and a salinity.
+fn open_salty_sea(knots: [(Int, Int)]) -> BrowserTab {
+  ocean = sea_through(knots.map(((metre, salinity)) => (metre, 130_000, salinity)))
+  tab = open_tab("/")
+  open_file(tab, writer.record(there_and_back(ocean).record(_ => 0)))
+  tab
+}
+
+test "a step in salinity alone has two layers and a boundary, and shows no lag" {
+  set_time_limit(120s)
+  tab = open_salty_sea([(0, 345_000), (100, 345_000), (105, 346_000), (400, 346_000)])
+  expect tab.texts(css(".summary dd")).last() == "unknown"
+  expect layer_depths(tab) == ["0–100 m", "100–105 m", "105–400 m"]
+  expect tab.texts(rows)[1].starts_with("Boundary 1–2 100–105 m 5 m 0.000 °C +0.100 ")
+}
+
+test "a gentle slope in salinity alone isn't a layer, so its step isn't a boundary" {
+  set_time_limit(120s)
+  tab = open_salty_sea([(0, 345_000), (300, 345_150), (305, 346_000), (400, 346_000)])
+  expect layer_depths(tab) == ["305–400 m"]
 }

@@ -49,6 +49,9 @@ pub fn three_layers() -> List<Water> {
   ])
 }
 
+// It's 20 °C at the surface, and cools by 0.01 °C a metre.
+pub fn cooling_sea() -> List<Water> { thermal_sea([(0, 200_000), (400, 160_000)]) }
+
 // To 2,000 m and back. The water cools by `gradient` in each 100 m from 200 to 1,700 m, where
 // there's a sharp step, and is level below that.
 pub fn down_a_gentle_slope(gradient: Int) -> Flight {
@@ -62,6 +65,11 @@ pub fn down_a_gentle_slope(gradient: Int) -> Flight {
 // Down to 400 m at a metre a second, five minutes there, and then some more turns.
 pub fn from_the_floor(turns: List<(Int, Int)>) -> Flight {
   Flight { ocean: three_layers(), turns: [(0, 0), (400, 400), (700, 400)] + turns }
+}
+
+// The same, then up at that speed, and two minutes at the surface.
+pub fn there_and_back(ocean: List<Water>) -> Flight {
+  Flight { ..from_the_floor([(1100, 0), (1220, 0)]), ocean }
 }
 
 pub fn played_backward(record: Dive) -> Dive {
