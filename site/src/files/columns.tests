@@ -1,6 +1,7 @@
 import random
 import ../rules/dive { Water }
-import ./reader { Problem }
+import ./problems { Problem }
+import ./reader
 
 // The last reading's depth in millimetres, and its water.
 fn last_of(text: Str) -> (Int, Water) {

@@ -1,7 +1,8 @@
 import random
 import ../rules/dive { Water }
 import ../words
-import ./reader { Loaded, Problem }
+import ./problems { Problem }
+import ./reader
 
 const warm = Water { temperature: 180_000, salinity: 345_000 }
 

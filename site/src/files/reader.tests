@@ -1,3 +1,5 @@
+import ../rules/dive { Water }
+
 const header = "time,depth,temperature,salinity,note\n"
 
 fn track(text: Str) -> List<(Int, Int)> {
