@@ -65,8 +65,8 @@ table Field.usual_units(self) -> List<Str> {
 // These add nothing to a name. Any other word may make it another quantity, as in "air temp".
 const own_units: [Str] = ["s", "sec", "m", "metres", "meters", "c", "°c", "℃", "deg", "degc", "psu"]
 
-const openers: [Str] = ["(", "[", "（"]
-const closers: [Str] = [")", "]", "）"]
+pub const openers: [Str] = ["(", "[", "（"]
+pub const closers: [Str] = [")", "]", "）"]
 
 pub type HeaderProblem = missing(Field) | unclear(Field) | foreign_unit(heading: Text)
 
@@ -205,31 +205,4 @@ fn words_of(heading: Str) -> List<Text> {
   var spaced = heading.lower_ascii()
   for mark in openers + closers + ["_", "/", ".", ","] { spaced = spaced.replace(mark, " ") }
   spaced.split(' ').list().filter(word => not word.is_empty()).map(word => Text(word))
-}
-
-pub fn with_unit(heading: Str, unit: Str) -> Text {
-  if unit.is_empty() { return heading }
-  if openers.any(mark => unit.starts_with(mark)) {
-    "{heading} {unit}"
-  } else {
-    "{heading} ({unit})"
-  }
-}
-
-// Where spaces separate the cells, they also cut a unit in brackets off from its heading.
-pub fn with_units_joined(cells: [Text]) -> List<Text> {
-  var headings = List<Text>(), is_in_unit = false
-  for cell in cells {
-    is_unit = is_in_unit or openers.any(mark => cell.starts_with(mark))
-    if is_unit and not headings.is_empty() {
-      headings[headings.size - 1] += " {cell}"
-    } else {
-      headings.push(cell)
-    }
-
-    if openers.any(mark => cell.contains(mark)) { is_in_unit = true }
-    if closers.any(mark => cell.contains(mark)) { is_in_unit = false }
-  }
-
-  headings
 }

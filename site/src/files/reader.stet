@@ -5,13 +5,12 @@
 // readings are put in order here, and any glitches are left out (glitches.stet).
 import ../rules/dive { Dive, Note, Reading, Time }
 import ./cells { Entry }
-import ./columns { Columns }
+import ./columns
 import ./days
 import ./glitches
-import ./headers { Header }
+import ./headers
 import ./problems { Problem, Skip }
-import ./separators
-import ./sheet { Row }
+import ./sheet
 import ./stamps
 
 pub data Loaded { record: Dive, skips: List<Skip>, is_from_pressure: Bool = false }
@@ -19,46 +18,23 @@ pub data Loaded { record: Dive, skips: List<Skip>, is_from_pressure: Bool = fals
 pub fn read(text: Str) -> Loaded {
   lines = headers.without_comments(text.replace("\r\n", "\n").replace("\r", "\n").lines())
   rows = sheet.rows_of(lines)
-  first = rows.first() else fail Problem.too_few_readings(none)
-  header = if stamps.looks_like_time(first.cells[0]) { none } else { some(header_at(rows)) }
-  layout = if header is some(found) { layout_of(found) } else { columns.usual }
-  var entries = List<Entry>(), skips = List<Skip>(), next = header?.row_count else 0
+  if rows.is_empty() { fail Problem.too_few_readings(none) }
+  header = headers.first(rows)
+  layout = if header is some(found) { found.layout() } else { columns.usual }
+  var entries = List<Entry>(), skips = List<Skip>(), next = header?.row_count() else 0
   while next < rows.size {
     row = cells.with_whole_time(rows[next], layout)
     if cells.stamp_of(row, layout) is some(stamp) {
       if cells.entry_of(row, stamp, layout, edit skips) is some(entry) { entries.push(entry) }
+      next += 1
     } else {
+      // A header that's repeated is reported as one bad row, even if it has a row of units.
       skips.push(Skip { line: row.line, fault: :time })
-      if headers.is_header(row.text) {
-        later = header_at(rows[next..])
-        if not later.repeats(header) { fail Problem.other_header(row.line) }
-        next += later.row_count - 1
-      }
+      next += headers.repeat_at(rows[next..], header)?.row_count() else 1
     }
-
-    next += 1
   }
 
   Loaded { ..assemble(entries, skips), is_from_pressure: layout.is_pressure }
-}
-
-// The header that some rows begin with. It needn't be separated as the readings are, and its units
-// may be separated either way.
-fn header_at(rows: [Row]) -> Header {
-  own = separators.of_line(rows[0].text)
-  split = rows.first_items(2).map(row => {
-    if own == row.separator or not row.text.has(own) {
-      row.cells
-    } else {
-      separators.cells_of(row.text, own)
-    }
-  })
-
-  Header(split[0], split.get(1) else [], own)
-}
-
-fn layout_of(header: Header) -> Columns {
-  columns.from_header(header.headings) catch problem { fail Problem.header(problem) }
 }
 
 fn assemble(entries: [Entry], take skips: List<Skip>) -> Loaded {
