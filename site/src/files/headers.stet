@@ -1,11 +1,13 @@
 // Finds and reads a record's lines of headings: the first, any later one, and one that starts with
 // #. Each may have a row of units under it.
 import csv { Separator }
-import ./columns { Columns, Field, closers, openers }
+import ./columns { Columns }
+import ./field_names { Field, closers, named_by, openers }
 import ./problems { Problem }
 import ./separators
 import ./sheet { Row }
 import ./stamps
+import ./units { measured_in, telling_words }
 
 // A record needs a time, a depth or a pressure, a temperature and a salinity.
 const quantity_count = 4
@@ -38,12 +40,17 @@ pub fn repeat_at(rows: [Row], original: Header?) -> Header? {
   if not is_header(rows[0].text) { return none }
   later = header_at(rows)
   is_same = match original {
-    some(header) => columns.are_same(later.headings, header.headings)
+    some(header) => later.says_the_same_as(header)
     none => columns.is_usual(later.headings)
   }
 
   if not is_same { fail Problem.other_header(rows[0].line) }
   later
+}
+
+// Capitals, brackets and the plain spellings of the usual units make no difference.
+fn Header.says_the_same_as(self, other: Header) -> Bool {
+  @headings.map(it => telling_words(it)) == other.headings.map(it => telling_words(it))
 }
 
 pub fn Header.row_count(self) -> Int {
@@ -71,7 +78,7 @@ fn header_at(rows: [Row]) -> Header {
 // From a header's cells, and those of the row under it.
 fn Header.new(cells: [Text], below: [Text], separator: Separator) -> Header {
   names = headings_of(cells, separator)
-  named = names.map(name => columns.named_by(name))
+  named = names.map(name => named_by(name))
   units = if separator == ' ' { aligned(below, named) } else { below.list() }
   if not are_units(units, named) { return Header { headings: names, has_unit_row: false } }
   headings = List.filled_by(names.size, at => with_unit(names[at], units.get(at) else ""))
@@ -119,7 +126,7 @@ fn are_units(cells: [Text], named: [List<Field>]) -> Bool {
       return false
     }
 
-    if share_any(columns.measured_in(cell), named[at]) { has_unit = true }
+    if share_any(measured_in(cell), named[at]) { has_unit = true }
   }
 
   has_unit
@@ -134,7 +141,7 @@ fn share_any(one: [Field], other: [Field]) -> Bool { one.any(field => other.has(
 fn aligned(words: [Text], named: [List<Field>]) -> List<Text> {
   var units = List<Text>()
   for word in words {
-    measured = columns.measured_in(word)
+    measured = measured_in(word)
     ahead = named[min(units.size, named.size)..].find_where(it => share_any(measured, it))
     if ahead is none and named.get(units.size - 1) is some(last) and share_any(measured, last) {
       units[units.size - 1] += " {word}"
@@ -157,7 +164,7 @@ fn is_header(line: Str) -> Bool {
   fewest = if separators.of_line(line) == ' ' { fewest_named_between_spaces } else { fewest_named }
   named >= fewest
     and not cells.any(cell => stamps.looks_like_time(cell))
-    and (cells.size >= quantity_count or cells.any(cell => columns.named_by(cell).has(:time)))
+    and (cells.size >= quantity_count or cells.any(cell => named_by(cell).has(:time)))
 }
 
 fn headings_in(line: Str) -> List<Text> {
@@ -217,7 +224,7 @@ fn could_head(line: Str, reading: Str) -> Bool {
 fn is_units_of(header: Str, comment: Str) -> Bool {
   separator = separators.of_line(header)
   (names, cells) = (separators.cells_of(header, separator), separators.cells_of(comment, separator))
-  known = cells.count(cell => not columns.measured_in(cell).is_empty())
+  known = cells.count(cell => not measured_in(cell).is_empty())
   Header(names, cells, separator).has_unit_row
     and known * 100 >= cells.count(cell => not cell.is_empty()) * least_units_percent
 }

@@ -99,7 +99,7 @@ data Layout { order: u16, units: [u8; 4], separator: u8, has_note: Bool }
 data Column { name: Text, unit: Text, cells: List<Text> }
 
 // The last two of each quantity's units are refused.
-const units: [List<Text>] = [
+const unit_choices: [List<Text>] = [
   ["s", "sec", "UTC", "", "ms", "min"],
   ["m", "dbar", "metres", "", "ft", "kPa"],
   ["degC", "deg C", "°C", "ITS-90", "deg F", "K"],
@@ -113,7 +113,7 @@ fn Layout.columns(self, start: Int) -> List<Column> {
   names = ["time", "depth", "temp", "sal"]
   cells: [List<Text>] = [["{start}", "{start + 5}"], ["0", "15"], ["18", "18"], ["34.5", "34.5"]]
   var all = List.filled_by(4, at => {
-    Column { name: names[at], unit: units[at][@choice(at)], cells: cells[at] }
+    Column { name: names[at], unit: unit_choices[at][@choice(at)], cells: cells[at] }
   })
 
   if @has_note {
