@@ -4,7 +4,7 @@ import ./dive { Water }
 import ./level_water
 import ./mixing { Criteria, Spread }
 import ./profile
-import ./seams
+import ./series { median }
 import ./slopes
 
 // The means of a layer's three thirds may differ by this share of what the criteria allow. Those of
@@ -33,8 +33,8 @@ pub fn mixed_parts(
   criteria: Criteria,
 ) -> List<Band> {
   metres = profile.within(seamless, layer).filter_map(it => it)
-  temperature = seams.median(metres.map(it => Int(it.temperature)))
-  salinity = seams.median(metres.map(it => Int(it.salinity)))
+  temperature = median(metres.map(it => Int(it.temperature)))
+  salinity = median(metres.map(it => Int(it.salinity)))
   nearness = metres.map(it => {
     1.0 / F64(1 + (it.temperature - temperature).abs() + (it.salinity - salinity).abs())
   })
@@ -141,8 +141,6 @@ fn is_layer(column: [Water?], run: Band, criteria: Criteria) -> Bool {
 
 // A short enough piece of any slope meets the criteria, so a layer must also have no trend.
 fn has_no_trend(metres: [Water?], criteria: Criteria) -> Bool {
-  third = metres.size / 3
-  parts = [metres[..third], metres[third..metres.size - third], metres[metres.size - third..]]
-  means = parts.filter_map(part => profile.average(part))
+  means = series.thirds(metres).filter_map(third => profile.average(third))
   Spread.over(means).meets(criteria.share(steepest_trend_percent))
 }

@@ -2,7 +2,7 @@
 import ./band { Band }
 import ./dive { Water }
 import ./layer_search
-import ./mixing { Criteria, Spread }
+import ./mixing { Criteria }
 import ./profile
 import ./level_water
 
@@ -138,7 +138,7 @@ pub fn compare(down: [Water?], up: [Water?], depths: Band, criteria: Criteria) -
   (going, coming) = (profile.in_common(down, up, depths), profile.in_common(up, down, depths))
   one = profile.average(going) else return :unknown
   other = profile.average(coming) else return :unknown
-  if Spread.of(one).including(other).meets(criteria) { return :agreed }
+  if mixing.are_alike(one, other, criteria) { return :agreed }
   if going.has(none) and not differ_beyond_edges(going, coming, criteria) { return :unknown }
   :disputed
 }
@@ -150,7 +150,7 @@ fn differ_beyond_edges(going: [Water?], coming: [Water?], criteria: Criteria) ->
   var apart = 0, level = 0, level_and_apart = 0
   for at, water in going {
     (some(one), some(other)) = (water, coming[at]) else continue
-    is_apart = not Spread.of(one).including(other).meets(criteria)
+    is_apart = not mixing.are_alike(one, other, criteria)
     is_level = [going, coming].all(way => {
       way.slice(at - 1, at + 2) is some(three) and mixing.is_mixed(three, noise)
     })
@@ -180,7 +180,7 @@ pub fn Layers.boundaries(self, column: [Water?], criteria: Criteria) -> List<Bou
     depths = Band { top: upper.depths.bottom, bottom: lower.depths.top }
     if depths.thickness() > thickest_boundary or depths.bottom >= column.size { continue }
     if profile.within(column, depths).any(water => water is none) { continue }
-    if Spread.of(upper.mean).including(lower.mean).meets(criteria) { continue }
+    if mixing.are_alike(upper.mean, lower.mean, criteria) { continue }
     found.push(Boundary {
       above: below - 1,
       depths,

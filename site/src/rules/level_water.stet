@@ -1,8 +1,9 @@
 // Tells level water from a piece of a slope, by the water on either side of it.
 import ./band { Band }
 import ./dive { Water }
-import ./mixing { Criteria, Spread }
+import ./mixing { Criteria }
 import ./profile
+import ./series
 
 // Level water's noise has a range of at most this share of the spreads.
 pub const most_noise_percent = 25
@@ -48,17 +49,17 @@ fn widen(column: [Water?], run: Band, mean: Water, limit: Criteria) -> Band {
 }
 
 pub fn is_alike(column: [Water?], metre: Int, mean: Water, limit: Criteria) -> Bool {
-  column.get(metre) is some(some(water)) and Spread.of(mean).including(water).meets(limit)
+  column.get(metre) is some(some(water)) and mixing.are_alike(mean, water, limit)
 }
 
 // Whether the values change by over `least_change` from their first third to their last, along a
 // line that's straight apart from their own noise, or apart from `slack` if that's more.
 fn is_steady_slope(values: [Int], least_change: Int, slack: Int) -> Bool {
-  third = values.size / 3
-  change = values[values.size - third..].sum() - values[..third].sum()
-  if change.abs() <= least_change * third { return false }
+  [first, _, last] = series.thirds(values)
+  change = last.sum() - first.sum()
+  if change.abs() <= least_change * first.size { return false }
 
-  gradient = F64(change) / F64(third * (values.size - third))
+  gradient = F64(change) / F64(first.size * (values.size - first.size))
   offsets = List.filled_by(values.size, i => F64(values[i]) - gradient * F64(i)).sorted()
   offsets[offsets.size - 1] - offsets[0] <= F64(max(2 * biggest_zigzag(values), slack))
 }

@@ -42,6 +42,11 @@ pub fn Spread.meets(self, criteria: Criteria) -> Bool {
   @warmest - @coldest <= criteria.temperature and @saltiest - @freshest <= criteria.salinity
 }
 
+// Whether two waters are within a spread of each other.
+pub fn are_alike(one: Water, other: Water, criteria: Criteria) -> Bool {
+  Spread.of(one).including(other).meets(criteria)
+}
+
 // Every metre was measured, and no two differ by more than the criteria allow.
 pub spec fn is_uniform(metres: [Water?], criteria: Criteria) -> Bool {
   every one in metres {

@@ -1,7 +1,7 @@
 // Noise alone makes descent and ascent agree better at some lags than at others, and can even match
 // from one to the other. So a lag only counts if both ways show a change that noise can't explain.
 import ./dive { Dive, Lag, Reading, Water, mm_per_metre }
-import ./seams
+import ./series
 import ./survey { Survey }
 
 // The water has to change by this many times the noise, within this many metres. On a gentler
@@ -44,10 +44,9 @@ pub fn is_outweighed(study: Survey, lag: Lag) -> Bool {
 
 // One way may read warmer throughout, which isn't scatter.
 fn has_clear_range(pairs: [Pair]) -> Bool {
-  offset = seams.median(pairs.map(it => it.down - it.up))
+  offset = series.median(pairs.map(it => it.down - it.up))
   total_scatter = pairs.sum(it => (it.down - it.up - offset).abs())
-  means = pairs.map(it => (it.down + it.up) / 2).sorted()
-  range = means[means.size - 1] - means[0]
+  range = series.range(pairs.map(it => (it.down + it.up) / 2))
   range > widest_drift and range * pairs.size > least_range * total_scatter
 }
 

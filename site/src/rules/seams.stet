@@ -5,6 +5,7 @@
 import ./dive { Salinity, Temperature, Water }
 import ./level_water
 import ./mixing { Criteria }
+import ./series { median }
 
 // A seam's step is judged from at most this many metres on each side.
 const reach = 20
@@ -115,10 +116,4 @@ fn Trace.offset_from(self, way: [Int?], from: Int, direction: Int) -> Int {
   // The two ways are over a spread apart. If that doesn't last, the seam is in a step that moved
   // between them, and the step is real.
   median(offsets).clamp(min(near, 0), max(near, 0))
-}
-
-pub fn median(values: [Int]) -> Int {
-  require not values.is_empty()
-
-  values.sorted()[values.size / 2]
 }

@@ -7,7 +7,7 @@ import ./layer_search { steepest_trend_percent }
 import ./level_water { is_alike, reach }
 import ./mixing { Criteria }
 import ./profile
-import ./seams { median }
+import ./series { median, range, thirds }
 
 // Water that changes by over this share of a spread within reach is an edge, and not a gentle
 // slope.
@@ -102,14 +102,4 @@ fn metres_off_level(inward: [Int], beyond: [Int], level: Int, least_offset: Int)
   }
 
   inward.size - 1
-}
-
-fn thirds(values: [Int]) -> List<[Int]> {
-  third = values.size / 3
-  [values[..third], values[third..values.size - third], values[values.size - third..]]
-}
-
-fn range(values: [Int]) -> Int {
-  sorted = values.sorted()
-  sorted[sorted.size - 1] - sorted[0]
 }
