@@ -1,4 +1,16 @@
-// Looks for well-mixed layers. Nothing here is proved: layers.stet checks each one that's proposed.
+// Looks for well-mixed layers in one profile. Nothing in the search is proved: layers.stet checks
+// each layer that's proposed. The search has these parts, and none uses one that's above it.
+//
+// - whole_dive.stet searches the mean of descent and ascent. It has the seams closed, calls
+//   `propose`, and then cuts each layer to fit the spreads with its seams back. A search of one way
+//   alone starts at `propose`.
+// - seams.stet takes out the false steps at the ends of a stretch that one way missed.
+// - This file finds two kinds of run, and shares out the water among them. One kind is as long as
+//   the spreads allow, and the other is as long as a little noise allows.
+// - slopes.stet judges the first kind. It rejects a run with a trend, and cuts off any slope that
+//   carries on beyond one.
+// - level_water.stet judges the second kind. It keeps a run that's level and set off.
+// - surroundings.stet and series.stet have the measurements that those are made from.
 import ./band { Band }
 import ./dive { Water }
 import ./level_water
@@ -6,10 +18,6 @@ import ./mixing { Criteria, Spread }
 import ./profile
 import ./series { median }
 import ./slopes
-
-// The means of a layer's three thirds may differ by this share of what the criteria allow. Those of
-// a steady slope differ by two thirds of it.
-pub const steepest_trend_percent = 25
 
 // The layers come back in order of depth.
 pub fn propose(column: [Water?], criteria: Criteria) -> List<Band> {
@@ -135,12 +143,6 @@ fn extend(
 fn is_layer(column: [Water?], run: Band, criteria: Criteria) -> Bool {
   metres = profile.within(column, run)
   run.thickness() >= criteria.thinnest
-    and has_no_trend(metres, criteria)
+    and slopes.has_no_trend(metres, criteria)
     and mixing.is_mixed(metres, criteria)
-}
-
-// A short enough piece of any slope meets the criteria, so a layer must also have no trend.
-fn has_no_trend(metres: [Water?], criteria: Criteria) -> Bool {
-  means = series.thirds(metres).filter_map(third => profile.average(third))
-  Spread.over(means).meets(criteria.share(steepest_trend_percent))
 }

@@ -4,15 +4,13 @@ import ./dive { Water }
 import ./mixing { Criteria }
 import ./profile
 import ./series
+import ./surroundings { alike_metres, set_off_metres }
 
 // Level water's noise has a range of at most this share of the spreads.
 pub const most_noise_percent = 25
 
 // The search tries each of these amounts of noise, since quieter water shows gentler edges.
 pub const noise_percents = [most_noise_percent, 12, 6, 3, 0]
-
-// Water is set off by what lies within this many metres of it.
-pub const reach = 20
 
 // In fewer metres than this, noise can cancel a slope by chance.
 const convincing_thickness = 10
@@ -21,7 +19,7 @@ const convincing_thickness = 10
 pub fn stands_out(column: [Water?], run: Band, noise_percent: Int, criteria: Criteria) -> Bool {
   mean = profile.average(profile.within(column, run)) else panic("a run has no blank metre")
   around = widen(column, run, mean, criteria)
-  if run.top - around.top == reach or around.bottom - run.bottom == reach { return false }
+  if max(run.top - around.top, around.bottom - run.bottom) == set_off_metres { return false }
   if noise_percent == 0 { return true }
 
   // Allowing as much noise again on each side would double or treble a piece of a slope.
@@ -40,16 +38,12 @@ pub fn stands_out(column: [Water?], run: Band, noise_percent: Int, criteria: Cri
     and not is_steady_slope(salinities, noise.salinity, slack.salinity)
 }
 
-// Adds the metres within reach, as far as the first on each side that's blank or unlike the mean.
+// Adds the metres nearby, as far as the first on each side that's blank or unlike the mean.
 fn widen(column: [Water?], run: Band, mean: Water, limit: Criteria) -> Band {
-  var top: Int = run.top, bottom: Int = run.bottom
-  while run.top - top < reach and is_alike(column, top - 1, mean, limit) { top -= 1 }
-  while bottom - run.bottom < reach and is_alike(column, bottom + 1, mean, limit) { bottom += 1 }
-  Band { top, bottom }
-}
-
-pub fn is_alike(column: [Water?], metre: Int, mean: Water, limit: Criteria) -> Bool {
-  column.get(metre) is some(some(water)) and mixing.are_alike(mean, water, limit)
+  Band {
+    top: run.top - alike_metres(column, run.top, -1, mean, limit),
+    bottom: run.bottom + alike_metres(column, run.bottom, 1, mean, limit),
+  }
 }
 
 // Whether the values change by over `least_change` from their first third to their last, along a

@@ -44,7 +44,8 @@ pub fn Spread.meets(self, criteria: Criteria) -> Bool {
 
 // Whether two waters are within a spread of each other.
 pub fn are_alike(one: Water, other: Water, criteria: Criteria) -> Bool {
-  Spread.of(one).including(other).meets(criteria)
+  (one.temperature - other.temperature).abs() <= criteria.temperature
+    and (one.salinity - other.salinity).abs() <= criteria.salinity
 }
 
 // Every metre was measured, and no two differ by more than the criteria allow.

@@ -1,16 +1,17 @@
-// A step's first metres can use up most of a spread. That cuts a run short at its other end, and a
-// piece of a gentle slope is then too short to have a trend. So where nothing sets a run off, it's
-// judged together with the water beyond.
+// Keeps slopes from being listed as layers.
 import ./band { Band }
 import ./dive { Water }
-import ./layer_search { steepest_trend_percent }
-import ./level_water { is_alike, reach }
-import ./mixing { Criteria }
+import ./mixing { Criteria, Spread }
 import ./profile
 import ./series { median, range, thirds }
+import ./surroundings { alike_metres, set_off_metres }
 
-// Water that changes by over this share of a spread within reach is an edge, and not a gentle
-// slope.
+// The means of a layer's three thirds may differ by this share of what the criteria allow. Those of
+// a steady slope differ by two thirds of it.
+const steepest_trend_percent = 25
+
+// Water that changes by over this share of a spread within `set_off_metres` is an edge, and not a
+// gentle slope.
 const steepest_percent = 50
 
 // Noise is evened out over this many metres, to find where a slope meets level water.
@@ -25,7 +26,17 @@ const faintest_change_percent = 10
 // Water is level beside a slope if its own gradient is at most this share of the slope's.
 const flattest_slope_percent = 25
 
+// A short enough piece of any slope meets the criteria, so a layer must also have no trend.
+pub fn has_no_trend(metres: [Water?], criteria: Criteria) -> Bool {
+  means = thirds(metres).filter_map(third => profile.average(third))
+  Spread.over(means).meets(criteria.share(steepest_trend_percent))
+}
+
 // What's left of a run without any slope that carries on beyond it. It's none if it's all slope.
+//
+// A step's first metres can use up most of a spread. That cuts a run short at its other end, and a
+// piece of a gentle slope is then too short to have a trend. So where nothing sets a run off, it's
+// judged together with the water beyond.
 pub fn level_part(column: [Water?], run: Band, criteria: Criteria) -> Band? {
   mean = profile.average(profile.within(column, run)) else panic("a run has no blank metre")
   above = metres_beyond(column, run.top, -1, mean, criteria)
@@ -43,22 +54,17 @@ pub fn level_part(column: [Water?], run: Band, criteria: Criteria) -> Band? {
 // How far the water carries on like a run's, going up or down from one of its ends. It's 0 if the
 // run is set off there.
 fn metres_beyond(column: [Water?], end: Int, direction: Int, mean: Water, limit: Criteria) -> Int {
-  var count = 0
-  while is_alike(column, end + (count + 1) * direction, mean, limit) { count += 1 }
-  if count >= reach { return count }
+  count = alike_metres(column, end, direction, mean, limit, most: column.size)
+  if count >= set_off_metres { return count }
 
   // Thick level water may have taken in a whole spread of a slope.
   last = column[end] else panic("a run has no blank metre")
-  for step in 1..=reach {
-    if not is_alike(column, end + step * direction, last, limit.share(steepest_percent)) {
-      return 0
-    }
-  }
-
-  reach
+  gentle = alike_metres(column, end, direction, last, limit.share(steepest_percent))
+  if gentle == set_off_metres { gentle } else { 0 }
 }
 
-// The same for one sensor's values, among which the run has its place.
+// The part of a run in which one sensor is level, or none if it's all slope. The values take in the
+// water beyond the run, and both bands count from the first value.
 fn level_in(values: [Int], run: Band, spread: Int) -> Band? {
   trend = range(thirds(values).map(third => third.sum() / third.size))
   steepest_trend = spread * steepest_trend_percent / 100

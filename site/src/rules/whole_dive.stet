@@ -1,13 +1,13 @@
 // Looks for layers in the whole dive, where either way may have missed some of the water. Nothing
-// here is proved: layers.stet checks each one that's proposed.
+// here is proved: layers.stet checks each one that's proposed. See layer_search.stet for the parts.
 import ./band { Band }
 import ./dive { Water }
 import ./layer_search
 import ./layers
-import ./level_water
 import ./mixing { Criteria }
 import ./profile
 import ./seams { Profiles }
+import ./surroundings
 
 // The possible layers come back in order of depth. Their shape is judged without the seams, and
 // their spread with them, so each one is sound unless the two ways dispute it.
@@ -45,7 +45,7 @@ fn with_ends(
   mean = profile.average(profile.within(seamless, depths)) else panic("a layer has no blank metre")
   ends = [(Int(depths.top), -1), (Int(depths.bottom), 1)].map(((end, direction)) => {
     next = end + direction
-    is_blurred = level_water.is_alike(seamless, next, mean, criteria)
+    is_blurred = surroundings.is_alike(seamless, next, mean, criteria)
       and (profiles.down[next] is none) != (profiles.up[next] is none)
     is_free = not found.any(other => other.has(next + direction))
     if is_blurred and is_free { next } else { end }
