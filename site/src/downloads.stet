@@ -2,8 +2,8 @@ import browser
 import icons { Icon }
 import widgets/menus { Menu, MenuItem }
 import ./files/writer
-import ./panels/layer_rows { layer_rows }
-import ./panels/visit_rows { visit_rows }
+import ./rules/layer_rows { layer_rows }
+import ./rules/visit_rows { visit_rows }
 import ./selection
 import ./session
 

@@ -85,7 +85,7 @@ pub view OpenDialog(on.close) {
           ></textarea>
         }
       </uploads.DropZone>
-      <Findings/>
+      <PreviewReport/>
       <footer>
         <uploads.FileButton accept=".csv,.tsv,.txt" multiple={false} on.files={choose(value)}>
           "Choose a file"
@@ -109,7 +109,7 @@ pub view OpenDialog(on.close) {
   </dialog.Dialog>
 }
 
-view Findings() {
+view PreviewReport() {
   <div class="findings" role="status">
     match @preview {
       :nothing => {}

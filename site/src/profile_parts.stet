@@ -75,11 +75,11 @@ pub view TracePanel(quantity: Quantity, drawn: Traces, values: Axis, depths: Axi
       if session.is_shifted and quantity != :salinity {
         <path
           class="trace descent recorded"
-          d={traces.path(drawn.recorded_descent, quantity, values, depths)}
+          d={traces.path(drawn.uncorrected_descent, quantity, values, depths)}
         />
         <path
           class="trace ascent recorded"
-          d={traces.path(drawn.recorded_ascent, quantity, values, depths)}
+          d={traces.path(drawn.uncorrected_ascent, quantity, values, depths)}
         />
       }
       <path class="trace bottom" d={traces.path(drawn.bottom_work, quantity, values, depths)}/>

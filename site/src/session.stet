@@ -31,15 +31,15 @@ pub live applied_lag = if @is_correcting { @lag_setting else 0 } else { 0 }
 
 live findings = Findings(@study, @source, @applied_lag, @temperature_kind, @criteria, added: @added)
 
-live recorded_descent = @study.profile_of(:descent, 0, @temperature_kind)
-live recorded_ascent = @study.profile_of(:ascent, 0, @temperature_kind)
+live uncorrected_descent = @study.profile_of(:descent, 0, @temperature_kind)
+live uncorrected_ascent = @study.profile_of(:ascent, 0, @temperature_kind)
 
 pub live drawn = Traces {
   descent: @findings.descent,
   bottom_work: @study.profile_of(:bottom, @applied_lag, @temperature_kind),
   ascent: @findings.ascent,
-  recorded_descent: @recorded_descent,
-  recorded_ascent: @recorded_ascent,
+  uncorrected_descent: @uncorrected_descent,
+  uncorrected_ascent: @uncorrected_ascent,
 }
 
 // Density is drawn from these, whichever temperature is chosen.
@@ -48,7 +48,7 @@ pub live is_shifted = @applied_lag > 0
 
 pub live column = @findings.column
 pub live densities = @findings.densities
-pub live listed = @findings.listed
+pub live listed = @findings.with_added
 pub live boundaries = @findings.boundaries
 pub live disputed_count = @findings.disputed_count
 pub live set_aside = by_hand.set_aside(@listed, @added, @column)
@@ -56,7 +56,7 @@ pub live set_aside = by_hand.set_aside(@listed, @added, @column)
 // How many layers potential temperature would add to those that are listed.
 pub live hidden_count = match @temperature_kind {
   :as_measured =>
-    @listed.count_new(Findings(@study, @source, @applied_lag, :potential, @criteria).mixed)
+    @listed.count_new(Findings(@study, @source, @applied_lag, :potential, @criteria).from_search)
   :potential => 0
 }
 

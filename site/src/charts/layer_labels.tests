@@ -21,8 +21,8 @@ test "a label is shortened until it fits beside every trace, or else left out" {
     descent: level(coldest),
     bottom_work: [],
     ascent: [],
-    recorded_descent: [],
-    recorded_ascent: level(warmest),
+    uncorrected_descent: [],
+    uncorrected_ascent: level(warmest),
   }
 
   expect place(["Layer 6 · 27 m", "Layer 6", "6"], drawn, temperatures, depths, 50.0) == expected

@@ -36,8 +36,8 @@ pub data Traces {
   descent: List<Water?>,
   bottom_work: List<Water?>,
   ascent: List<Water?>,
-  recorded_descent: List<Water?>,
-  recorded_ascent: List<Water?>,
+  uncorrected_descent: List<Water?>,
+  uncorrected_ascent: List<Water?>,
 }
 
 // Converts traces that are as measured.
@@ -46,8 +46,8 @@ pub fn Traces.potential(self) -> Traces {
     descent: seawater.potential_profile(@descent),
     bottom_work: seawater.potential_profile(@bottom_work),
     ascent: seawater.potential_profile(@ascent),
-    recorded_descent: seawater.potential_profile(@recorded_descent),
-    recorded_ascent: seawater.potential_profile(@recorded_ascent),
+    uncorrected_descent: seawater.potential_profile(@uncorrected_descent),
+    uncorrected_ascent: seawater.potential_profile(@uncorrected_ascent),
   }
 }
 
@@ -57,8 +57,8 @@ pub fn Traces.within(self, depths: Span) -> List<Water?> {
     @descent[..],
     @bottom_work[..],
     @ascent[..],
-    @recorded_descent[..],
-    @recorded_ascent[..],
+    @uncorrected_descent[..],
+    @uncorrected_ascent[..],
   ].flat_map(column => profile.within(column, metres_in(depths)))
 }
 

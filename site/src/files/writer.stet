@@ -1,9 +1,9 @@
 // The CSV files that can be downloaded.
 import csv
-import ../panels/layer_rows { LayerRow }
-import ../panels/visit_rows { VisitRow }
 import ../rules/dive { Dive, Water, mm_per_metre, parts_per_unit }
+import ../rules/layer_rows { LayerRow }
 import ../rules/seawater { TemperatureKind }
+import ../rules/visit_rows { VisitRow }
 import ../words
 
 pub fn layers(rows: [LayerRow], kind: TemperatureKind) -> Text {

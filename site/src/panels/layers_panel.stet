@@ -1,5 +1,6 @@
 // The layers that were found, and the settings that decide what counts as one.
 import extra/data_table { column }
+import ../rules/layer_rows { LayerRow, layer_rows }
 import ../rules/mixing { Criteria }
 import ../rules/survey { Source }
 import ../selection
@@ -7,7 +8,6 @@ import ../session
 import ../viewport
 import ../words
 import ./added_layers { RemoveButton, SetAside }
-import ./layer_rows { LayerRow, layer_rows }
 import ./more_below { MoreBelow }
 
 const spreads = [20, 50, 100, 200, 500, 1000, 2000]

@@ -10,7 +10,7 @@ import ../words
 import ./more_below { MoreBelow }
 
 // A note selects this many metres above it and below it.
-const reach = 10
+const metres_beside_note = 10
 
 // A note that was written while nothing was being recorded has no depth.
 data NoteRow { number: Int, time: Int, depth: Int?, text: Text }
@@ -26,7 +26,11 @@ fn note_rows(record: Dive) -> List<NoteRow> {
 
 fn go_to(time: Int, millimetres: Int) {
   metre = (millimetres + mm_per_metre / 2) / mm_per_metre
-  nearby = Band { top: max(metre - reach, 0), bottom: min(metre + reach, deepest_metre) }
+  nearby = Band {
+    top: max(metre - metres_beside_note, 0),
+    bottom: min(metre + metres_beside_note, deepest_metre),
+  }
+
   selection.select(nearby)
   viewport.bring_into_view(nearby)
   viewport.frame_times(time, time)

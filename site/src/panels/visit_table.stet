@@ -1,11 +1,11 @@
 import extra/data_table { column }
 import ../rules/band { Band }
+import ../rules/visit_rows { VisitRow, visit_rows }
 import ../selection
 import ../session
 import ../viewport
 import ../words
 import ./more_below { MoreBelow }
-import ./visit_rows { VisitRow, visit_rows }
 
 pub view VisitTable(depths: Band) {
   live rows = visit_rows(session.study, depths, selection.all_visits)

@@ -9,7 +9,7 @@ fn findings_with(trip: RoundTrip, added: [(Int, Int)], source: Source = :whole_d
 }
 
 fn listing(found: Findings) -> Text {
-  found.listed.all
+  found.with_added.all
     .map(it => "{it.depths.top}-{it.depths.bottom}{if it.is_by_hand { "*" } else { "" }}")
     .join(" ")
 }
@@ -17,7 +17,7 @@ fn listing(found: Findings) -> Text {
 test "added bands are listed in order of depth, however thin or sloping they are" {
   found = findings_with(weak_slope(), [(399, 400), (55, 105), (200, 204)])
   expect listing(found) == "0-50 55-105* 110-160 200-204* 399-400*"
-  expect found.listed.all[1].mean == Water { temperature: 189_500, salinity: 345_500 }
+  expect found.with_added.all[1].mean == Water { temperature: 189_500, salinity: 345_500 }
   expect found.boundaries.map(it => (it.above, it.depths.top, it.temperature_change))
     == [(0, 50, -10_500), (1, 105, -19_500)]
 }
@@ -32,14 +32,14 @@ test "a band is kept out by being one depth, by a blank metre, or by sharing one
   ]
 
   for (top, bottom, expected) in cases {
-    expect obstacle(found.listed, found.column, Band { top, bottom }) == expected
+    expect obstacle(found.with_added, found.column, Band { top, bottom }) == expected
   }
 }
 
 test "a band is listed though descent and ascent disagree about it" {
   found = findings_with(RoundTrip { ..weak_slope(), warmer: 5000 }, [(110, 160)])
   expect listing(found) == "110-160*" and found.disputed_count == 2
-  expect found.listed.all[0].mean.temperature == 172_500
+  expect found.with_added.all[0].mean.temperature == 172_500
 }
 
 test "of two bands that overlap, the earlier is listed unless it has a blank metre" {
@@ -73,9 +73,9 @@ test "any bands take the measured metres that are free, and leave the search's a
   }
 
   expect listing(after) == expected.sorted().map(it => it.1).join(" ")
-  expect after.listed.all.filter(layer => not layer.is_by_hand) == before.listed.all
+  expect after.with_added.all.filter(layer => not layer.is_by_hand) == before.with_added.all
 
   bands = added.map(((top, bottom)) => Band { top, bottom })
-  expect set_aside(after.listed, bands, after.column).map(it => it.0)
+  expect set_aside(after.with_added, bands, after.column).map(it => it.0)
     == bands.filter(it => not expected.has((it.top, "{it.top}-{it.bottom}*")))
 }

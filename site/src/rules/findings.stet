@@ -11,14 +11,15 @@ import ./seawater { TemperatureKind }
 import ./survey { Source, Survey }
 import ./whole_dive
 
-// `mixed` has the layers that the search found, and `listed` has those that were added by hand too.
+// `from_search` has the layers that the search found. `with_added` has those and the ones that were
+// added by hand, and is what the page lists.
 pub type Findings {
   pub readonly descent: List<Water?>,
   pub readonly ascent: List<Water?>,
   pub readonly column: List<Water?>,
   pub readonly densities: List<Int?>,
-  pub readonly mixed: Layers,
-  pub readonly listed: Layers,
+  pub readonly from_search: Layers,
+  pub readonly with_added: Layers,
   pub readonly boundaries: List<Boundary>,
   pub readonly disputed_count: Int,
 }
@@ -38,13 +39,13 @@ pub fn Findings.new(
     water == study.source_water(source, lag, kind, metre)
   }
 
-  claim every layer in result.mixed.all { layers.is_sound(result.column, criteria, layer) }
-  claim by_hand.is_merge_of(result.mixed.all, added, result.column, result.listed.all)
-  claim if added.is_empty() { result.listed == result.mixed }
-  claim layers.are_boundaries_of(result.listed.all, result.column, criteria, result.boundaries)
+  claim every layer in result.from_search.all { layers.is_sound(result.column, criteria, layer) }
+  claim by_hand.is_merge_of(result.from_search.all, added, result.column, result.with_added.all)
+  claim if added.is_empty() { result.with_added == result.from_search }
+  claim layers.are_boundaries_of(result.with_added.all, result.column, criteria, result.boundaries)
 
   // In a layer's mean each metre counts once, with the water that was there on first passing it.
-  claim every layer in result.listed.all {
+  claim every layer in result.with_added.all {
     is_plain_mean(layer.mean, first_waters(study, source, lag, kind, layer.depths))
   }
 
@@ -61,23 +62,24 @@ pub fn Findings.new(
     water is none or survey.was_visited(study.record, metre)
   }
 
-  claim every layer in result.listed.all { was_all_visited(study, layer.depths) }
+  claim every layer in result.with_added.all { was_all_visited(study, layer.depths) }
   claim every boundary in result.boundaries { was_all_visited(study, boundary.depths) }
 
   // A layer that was found is listed unless the two ways dispute it, and then it's counted.
   claim if source == :whole_dive {
     (down, up) = (result.descent, result.ascent)
     all = whole_dive.propose(Profiles { whole: result.column, down, up }, criteria)
-    result.mixed.all.map(layer => layer.depths)
+    result.from_search.all.map(layer => layer.depths)
         == all.filter(depths => not layers.is_disputed(down, up, depths, criteria))
-      and result.disputed_count == all.size - result.mixed.all.size
+      and result.disputed_count == all.size - result.from_search.all.size
   } else {
-    result.mixed.all == layers.find(result.column, criteria).all and result.disputed_count == 0
+    result.from_search.all == layers.find(result.column, criteria).all
+      and result.disputed_count == 0
   }
 
   (descent, ascent) = (study.profile_of(:descent, lag, kind), study.profile_of(:ascent, lag, kind))
   column = study.column(source, lag, kind)
-  (mixed, disputed_count) = if source == :whole_dive {
+  (from_search, disputed_count) = if source == :whole_dive {
     all = whole_dive.propose(Profiles { whole: column, down: descent, up: ascent }, criteria)
     kept = layers.confirmed(all, descent, ascent, criteria)
     (Layers.at(kept, column, criteria), all.size - kept.size)
@@ -85,17 +87,26 @@ pub fn Findings.new(
     (layers.find(column, criteria), 0)
   }
 
-  listed = by_hand.merge(mixed, added, column)
-  prove every layer in listed.all {
+  with_added = by_hand.merge(from_search, added, column)
+  prove every layer in with_added.all {
     is_plain_mean(layer.mean, first_waters(study, source, lag, kind, layer.depths))
   } by {
     averages_first_waters(study, source, lag, kind, column, layer)
   }
 
-  boundaries = listed.boundaries(column, criteria)
+  boundaries = with_added.boundaries(column, criteria)
   potential = if kind == :potential { column } else { study.column(source, lag, :potential) }
   densities = potential.map(water => some(seawater.density(try water)))
-  Findings { descent, ascent, column, densities, mixed, listed, boundaries, disputed_count }
+  Findings {
+    descent,
+    ascent,
+    column,
+    densities,
+    from_search,
+    with_added,
+    boundaries,
+    disputed_count,
+  }
 }
 
 spec fn first_waters(

@@ -55,7 +55,7 @@ test "a hover in a layer adds nothing to its mean, with the lag that the page es
 
   mean = Water { temperature: 150_020, salinity: 345_010 }
   for source in Source.all {
-    expect Findings(study, source, estimate, :as_measured, Criteria {}).mixed.all
+    expect Findings(study, source, estimate, :as_measured, Criteria {}).from_search.all
       == [Layer { depths: Band { top: 30, bottom: 70 }, mean }]
   }
 }
@@ -77,7 +77,7 @@ test "whatever water drifts past during a hover, nothing that's listed changes" 
   hovering = findings_with(Hover { at, seconds, water: odd_water }, delay, source, kind)
   steady = findings_with(Hover { at, seconds: 0 }, delay, source, kind)
   expect hovering.column == steady.column and hovering.densities == steady.densities
-  expect hovering.mixed == steady.mixed and hovering.boundaries == steady.boundaries
+  expect hovering.from_search == steady.from_search and hovering.boundaries == steady.boundaries
 }
 
 // A lag that's too long reads on into the hover, just as it would read on into the water below.
@@ -116,9 +116,10 @@ test "the foot of a gentle slope isn't a layer, and the level water under it is"
   estimate = lag.estimate(study).lag() else panic("a lag is found")
   for source in Source.all {
     found = Findings(study, source, estimate, :as_measured, Criteria {})
-    expect found.mixed.all.map(it => ((it.depths.top - 1710).abs() <= 3, Int(it.depths.bottom)))
-      == [(true, 2000)]
+    expect found.from_search.all.map(
+      it => ((it.depths.top - 1710).abs() <= 3, Int(it.depths.bottom))
+    ) == [(true, 2000)]
     expect found.boundaries == [] and found.disputed_count == 0
-    expect Findings(study, source, estimate, :potential, Criteria {}).mixed.all == []
+    expect Findings(study, source, estimate, :potential, Criteria {}).from_search.all == []
   }
 }

@@ -16,8 +16,8 @@ fn findings_of(trip: RoundTrip) -> Findings {
 
 fn only_layer(trip: RoundTrip) -> Layer {
   found = findings_of(trip)
-  expect (found.mixed.all.size, found.disputed_count) == (1, 0)
-  found.mixed.all[0]
+  expect (found.from_search.all.size, found.disputed_count) == (1, 0)
+  found.from_search.all[0]
 }
 
 fn over_floor() -> RoundTrip {
@@ -52,20 +52,20 @@ test "a gap doesn't lose a layer in mid-water, or cut it short" {
 
 test "a gap doesn't hide that the two ways disagree" {
   found = findings_of(RoundTrip { ..mid_water(), down: gap(450, 520), warmer: 300 })
-  expect (found.mixed.all.size, found.disputed_count) == (0, 1)
+  expect (found.from_search.all.size, found.disputed_count) == (0, 1)
 }
 
 test "a gap in a gentle slope gives no layer and no warning" {
   ocean =
     List.filled_by(1001, metre => Water { temperature: 100_000 - 3 * metre, salinity: 345_000 })
   found = findings_of(RoundTrip { ocean, down: gap(450, 520), warmer: 160 })
-  expect (found.mixed.all.size, found.disputed_count) == (0, 0)
+  expect (found.from_search.all.size, found.disputed_count) == (0, 0)
 }
 
 // The rest draw whole kinds of dive. Their thermometers have no lag, and none is corrected.
 fn listed(trip: RoundTrip) -> (List<Band>, Int) {
   found = Findings(Survey(trip.record()), :whole_dive, 0, :as_measured, Criteria {})
-  (found.mixed.all.map(layer => layer.depths), found.disputed_count)
+  (found.from_search.all.map(layer => layer.depths), found.disputed_count)
 }
 
 fn expect_whole(trip: RoundTrip, level: Band) {
@@ -191,7 +191,7 @@ test "a disagreement gets one warning with noise, and with the lag that the page
   (down, up) = each((missed, Way {}), (Way {}, missed))
   warmer = each(-1000, -500, -300, 230, 500, 1000)
   found = findings_of(RoundTrip { ..mid_water(), down, up, warmer, noise: each(0, 40) })
-  expect (found.mixed.all.size, found.disputed_count) == (0, 1)
+  expect (found.from_search.all.size, found.disputed_count) == (0, 1)
 }
 
 // Where an edge moved during the dive, the ways are far apart, though they agree on the layer.

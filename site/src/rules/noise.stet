@@ -17,7 +17,7 @@ const least_range = 10
 const widest_drift = 20
 
 // Noise is judged from this many readings on each side.
-const reach = 60
+const readings_each_side = 60
 
 // A rise and fall is noise if each takes at most this many milliseconds, or a single reading.
 const slowest_wiggle = 4000
@@ -88,9 +88,10 @@ fn noise_near(readings: [Reading], time: Int) -> Int? {
   middle = readings.partition_point(reading => reading.time < time)
 
   // Nothing shows whether a first or last reading is a wiggle, so only a short record relies on it.
-  if readings.size > reach and not 1 < middle < readings.size - 1 { return none }
+  if readings.size > readings_each_side and not 1 < middle < readings.size - 1 { return none }
 
-  near = readings[max(middle - reach, 0)..min(middle + reach, readings.size)]
+  near =
+    readings[max(middle - readings_each_side, 0)..min(middle + readings_each_side, readings.size)]
   (temperatures, depths) =
     (near.map(it => Int(it.water.temperature)), near.map(it => Int(it.depth)))
   if temperatures.is_sorted() or temperatures.reversed().is_sorted() { return 0 }

@@ -19,9 +19,9 @@ fn is_close(found: Int, expected: Int) -> Bool { (found - expected).abs() <= 3 }
 
 // Each layer has its top, its bottom, its mean temperature and its density.
 fn expect_layers(found: Findings, expected: [(Int, Int, Int, Int)]) {
-  expect (found.mixed.all.size, found.disputed_count) == (expected.size, 0)
+  expect (found.from_search.all.size, found.disputed_count) == (expected.size, 0)
   for i, (top, bottom, temperature, density) in expected {
-    layer = found.mixed.all[i]
+    layer = found.from_search.all[i]
     expect (layer.depths.top - top).abs() <= 2 and (layer.depths.bottom - bottom).abs() <= 2
     mean =
       profile.mean_density(profile.within(found.densities, layer.depths)) else panic("it has water")
@@ -61,7 +61,7 @@ test "a warm stop in the deepest layer adds nothing to its mean, however long it
   expect_layers(found, [
     (0, 200, 180_082, 250_413), (5795, 5995, 11_576, 277_776), (6000, 6500, 10_127, 278_035),
   ])
-  expect findings_of(with_warm_stop(60), :potential).mixed == found.mixed
+  expect findings_of(with_warm_stop(60), :potential).from_search == found.from_search
 }
 
 test "water that neither way measured stays blank, and cuts a layer in two" {
@@ -111,7 +111,7 @@ test "each way is converted before the two are combined" {
 
 test "a layer may be colder than any reading" {
   study = survey_of([(0, 5870, -5, 35), (20, 5890, -5, 35), (40, 5870, -5, 35)])
-  [layer] = Findings(study, :whole_dive, 0, :potential, Criteria {}).mixed.all
+  [layer] = Findings(study, :whole_dive, 0, :potential, Criteria {}).from_search.all
     else panic("there's one layer")
   expect layer.depths.thickness() == 20 and is_close(layer.mean.temperature, -53_019)
 }

@@ -8,7 +8,7 @@ import ./mixing { Criteria }
 import ./series { median }
 
 // A seam's step is judged from at most this many metres on each side.
-const reach = 20
+const metres_beside_seam = 20
 
 // It takes this many level metres for their median to be surer than the seam's own metre.
 const fewest_level_metres = 5
@@ -62,7 +62,7 @@ fn Trace.closed(self) -> List<Int?> {
   var shift = 0, differences = List<Int>()
   List.filled_by(@whole.size, metre => {
     if metre > 0 {
-      shift += @false_step(metre - 1, metre, differences.last_items(reach))
+      shift += @false_step(metre - 1, metre, differences.last_items(metres_beside_seam))
     }
 
     if @down[metre] is some(one) and @up[metre] is some(other) { differences.push(one - other) }
@@ -98,7 +98,9 @@ fn Trace.false_step(self, above: Int, below: Int, differences: [Int]) -> Int {
 // How much higher the whole dive reads than one way, going up or down from a seam.
 fn Trace.offset_from(self, way: [Int?], from: Int, direction: Int) -> Int {
   var metres = List<(Int, Int)>(), metre = from
-  while metres.size < reach and 0 <= metre < @whole.size and @ways_at(metre) == @ways_at(from) {
+  while metres.size < metres_beside_seam
+      and 0 <= metre < @whole.size
+      and @ways_at(metre) == @ways_at(from) {
     (some(whole), some(own)) = (@whole[metre], way[metre]) else break
     metres.push((whole, whole - own))
     metre += direction

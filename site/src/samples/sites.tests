@@ -46,7 +46,7 @@ test "each sea's layers are listed at the depths that they had before it was war
   plan = site.plan()
   true_lag = (plan.lag * 1000.0).to_int_clamped()
   found = Findings(Survey(simulator.run(plan)), :whole_dive, true_lag, :potential, Criteria {})
-  expect found.mixed.all.map(it => "{it.depths.top}-{it.depths.bottom}").join(" ") == depths
+  expect found.from_search.all.map(it => "{it.depths.top}-{it.depths.bottom}").join(" ") == depths
 }
 
 test "as measured, the trench's bottom layer is warmer further down" {
@@ -110,7 +110,7 @@ test "a thermometer that relaxes has its lag found, and shows no layer that isn'
     (lag.mismatch(study, 0), lag.mismatch(study, found_lag)) else panic("the two ways overlap")
   expect after < before / 5.0
 
-  found = Findings(study, :whole_dive, found_lag, :potential, Criteria {}).mixed.all
+  found = Findings(study, :whole_dive, found_lag, :potential, Criteria {}).from_search.all
   expect found.size >= fewest_layers
   for layer in found {
     middle = F64(layer.depths.top + layer.depths.bottom) / 2.0

@@ -1,10 +1,10 @@
 // The visits to a band, as they're listed.
 import fields
-import ../rules/band { Band }
-import ../rules/dive { Note }
-import ../rules/phases { Phase }
-import ../rules/survey { Survey }
-import ../rules/visits { Visit }
+import ./band { Band }
+import ./dive { Note }
+import ./phases { Phase }
+import ./survey { Survey }
+import ./visits { Visit }
 
 pub data VisitRow {
   number: Int,

@@ -1,8 +1,8 @@
 // The layers and their boundaries in one list, from the top down.
 import fields
-import ../rules/band { Band }
-import ../rules/layers { Boundary, Layers }
-import ../rules/profile
+import ./band { Band }
+import ./layers { Boundary, Layers }
+import ./profile
 
 // A layer has its means, and a boundary has the changes across it.
 pub data LayerRow {
