@@ -1,7 +1,8 @@
 // What the page shows for a record that starts or ends on the floor.
 import test_tabs { css, open_tab }
 import ./files/writer
-import ./rules/flight { Flight, cooling_sea, from_the_floor, played_backward }
+import ./rules/flight { Flight, from_the_floor, played_backward }
+import ./rules/seas { cooling_sea }
 import ./samples/simulator
 import ./samples/sites { Site }
 import ./steps { layer_depths, open_file, select_band }

@@ -1,7 +1,8 @@
 // What the choice of temperature changes on the page, and what it leaves alone.
 import test_tabs { BrowserTab, css, open_tab }
 import ./files/writer
-import ./rules/round_trip { RoundTrip, warmed_sea }
+import ./rules/round_trip { RoundTrip }
+import ./rules/seas { warmed_sea }
 import ./steps { fetch, open_example, open_file, paste_dive, select_band }
 
 with test_tabs
@@ -11,7 +12,7 @@ const chosen = css("[aria-label='Which temperature'] [aria-pressed=true]")
 
 fn open_warmed_sea(delay: Int = 0) -> BrowserTab {
   tab = open_tab("/")
-  open_file(tab, writer.record(RoundTrip { ocean: warmed_sea(), delay }.record()))
+  open_file(tab, writer.record(RoundTrip { ocean: warmed_sea(), delay: 1s * delay }.record()))
   tab
 }
 

@@ -1,6 +1,7 @@
 import test_tabs { BrowserTab, css, open_tab }
 import ../files/writer
 import ../rules/round_trip { RoundTrip, gap, weak_slope }
+import ../rules/seas { warmed_sea }
 import ../steps { fetch, open_file, select_band }
 
 with test_tabs
@@ -87,7 +88,7 @@ test "her layer follows the choice of temperature" {
 // The ticket has a density of 24.6717, to within 0.0003. A mean is rounded down here.
 test "her layer follows the lag and where it's measured from, just as its band does" {
   set_time_limit(120s)
-  tab = open_trip(RoundTrip { ..weak_slope(), delay: 6 })
+  tab = open_trip(RoundTrip { ..weak_slope(), delay: 6s })
   _ = add(tab, 55, 105)
   expect download(tab) == with_weak_slope
 
@@ -239,7 +240,7 @@ test "another dive forgets her layers, and so does a reload" {
 
 test "a layer that potential temperature would find isn't counted once she has added it" {
   set_time_limit(120s)
-  tab = open_trip(RoundTrip { ocean: round_trip.warmed_sea() })
+  tab = open_trip(RoundTrip { ocean: warmed_sea() })
   _ = add(tab, 6100, 6400)
   tab.click("Layers")
   expect tab.has_text(css(".to-add"), "Potential temperature would add 2 layers.")

@@ -1,6 +1,7 @@
 import test_tabs { css, open_tab }
 import ../files/writer
-import ../rules/flight { Flight, cooling_sea, from_the_floor, hiss, there_and_back }
+import ../rules/flight { Flight, from_the_floor, hiss, there_and_back }
+import ../rules/seas { cooling_sea }
 import ../steps { layer_depths, open_example, open_file, paste_dive }
 
 with test_tabs
@@ -73,7 +74,7 @@ test "a noisy record that ends early has a lag only if the two ways show one" {
   expect tab.has_text(css(".verdict"), "The lag can’t be estimated, as")
   expect tab.has_text(css(".verdict"), "noise")
 
-  open_file(tab, writer.record(Flight { ..from_the_floor([(900, 200)]), delay: 6 }.record(hiss)))
+  open_file(tab, writer.record(Flight { ..from_the_floor([(900, 200)]), delay: 6s }.record(hiss)))
   expect tab.is_checked("Correct a lag of 6.0 s")
   expect layer_depths(tab) == ["0–50 m", "110–160 m", "300–400 m"]
 }
@@ -82,8 +83,8 @@ test "a long lag is found, and one beyond the longest that's tried is unknown" {
   set_time_limit(120s)
   tab = open_tab("/")
   for (delay, estimate, verdict) in [
-    (45, "45.0 s", "45.0 s late"),
-    (90, "unknown", "still drawing closer at the longest lag tried"),
+    (45s, "45.0 s", "45.0 s late"),
+    (90s, "unknown", "still drawing closer at the longest lag tried"),
   ] {
     open_file(tab, writer.record(Flight { ..there_and_back(cooling_sea()), delay }.record(_ => 0)))
     expect tab.texts(css(".summary dd")).last() == estimate and layer_depths(tab) == []

@@ -1,7 +1,8 @@
 import test_tabs { BrowserTab, css, open_tab }
 import ../files/writer
 import ../rules/flight { down_a_gentle_slope, hiss, there_and_back }
-import ../rules/round_trip { RoundTrip, Way, gap, level_between, sea_through }
+import ../rules/round_trip { RoundTrip, Way, gap }
+import ../rules/seas { level_between, sea_through }
 import ../steps { layer_depths, open_example, open_file, paste_dive }
 
 with test_tabs
@@ -40,7 +41,7 @@ test "an uncorrected lag smears the boundaries" {
 
 test "a lag that isn't the estimate is given beside it, for as long as it's in use" {
   set_time_limit(120s)
-  trip = RoundTrip { ocean: level_between(400, 500, 100_000), delay: 6 }
+  trip = RoundTrip { ocean: level_between(400, 500, 100_000), delay: 6s }
   tab = open_tab("/")
   open_file(tab, writer.record(trip.record()))
   tab.click("Layers")

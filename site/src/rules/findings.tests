@@ -1,7 +1,5 @@
 // These add a hover to a dive whose thermometer lags, and look at what the page would list.
-import ./dive { Reading }
-import ./flight { down_a_gentle_slope, hiss }
-import ./helpers { dive_of }
+import ./flight { Flight, Spell, down_a_gentle_slope, hiss }
 import ./lag
 
 // There's a layer from 30 to 70 m, whose every tenth metre is warmer and saltier than the rest.
@@ -20,26 +18,20 @@ const odd_water = Water { temperature: 500_000, salinity: 100_000 }
 // second.
 data Hover { at: Int, seconds: Int, water: Water? = none }
 
+// The logger runs on at the surface until the slowest thermometer has caught up.
 fn dive_with(hover: Hover, delay: Int) -> Survey {
-  var track = List<(Int, Water)>()
-  for second in 0..=200 {
-    metre = 100 - (second - 100).abs()
-    track.push((metre, ocean(metre)))
-    if second == hover.at {
-      track.grow_by(hover.seconds, (metre, hover.water else ocean(metre)))
-    }
+  spell = hover.water.map(water => {
+    Spell { first: hover.at + 1, last: hover.at + hover.seconds, ocean: List.filled(101, water) }
+  })
+
+  trip = Flight {
+    ocean: List.filled_by(101, ocean),
+    turns: [(0, 0), (100, 100), (200, 0), (260, 0)],
+    delay: 1s * delay,
+    spell,
   }
 
-  // The logger runs on at the surface until the slowest thermometer has caught up.
-  track.grow_by(60, (0, ocean(0)))
-  Survey(dive_of(List.filled_by(track.size, second => {
-    ((metre, water), (_, felt)) = (track[second], track[max(second - delay, 0)])
-    Reading {
-      time: second * 1000,
-      depth: metre * 1000,
-      water: Water { ..water, temperature: felt.temperature },
-    }
-  })))
+  Survey(trip.with_stop(hover.at, hover.seconds).record(_ => 0))
 }
 
 fn findings_with(hover: Hover, delay: Int, source: Source, kind: TemperatureKind) -> Findings {

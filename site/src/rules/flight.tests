@@ -1,31 +1,62 @@
-// Builds a record that may begin and end anywhere, and go at any speed.
+// Flies a late thermometer through some water, and gives the record. It may begin and end anywhere,
+// and go at any speed.
 import ./dive { Dive, Reading, Water }
 import ./helpers { dive_of }
-import ./round_trip { mix, sea_through }
+import ./seas { mix, thermal_sea, three_layers }
 
 // The ocean has the water at each metre. The submersible moves steadily between the turns, each of
-// which has its seconds and its metres. The thermometer is `delay` seconds late, and there's a
-// reading every `interval` seconds.
-pub data Flight { ocean: List<Water>, turns: List<(Int, Int)>, delay: Int = 0, interval: Int = 1 }
+// which has its seconds and its metres. The thermometer is `delay` late, and there's a reading
+// every `interval` seconds.
+pub data Flight {
+  ocean: List<Water>,
+  turns: List<(Int, Int)>,
+  delay: Duration = 0s,
+  interval: Int = 1,
+  spell: Spell? = none,
+}
+
+// From its first second through its last, the submersible is in another ocean.
+pub data Spell { first: Int, last: Int, ocean: List<Water> }
 
 // `added` gives what's added to the temperature at each second.
 pub fn Flight.record(self, added: fn(Int) -> Int) -> Dive {
-  dive_of(List.filled_by(@turns[@turns.size - 1].0 / @interval + 1, row => {
+  dive_of(List.filled_by(@end() / @interval + 1, row => {
     second = row * @interval
-    (depth, felt) = (@depth_at(second), @water_at(@depth_at(max(second - @delay, 0))))
-    water = Water { ..@water_at(depth), temperature: felt.temperature + added(second) }
-    Reading { time: second * 1000, depth, water }
+    time = second * 1000
+    felt = @water_met(max(time - @delay.ms(), 0))
+    water = Water { ..@water_met(time), temperature: felt.temperature + added(second) }
+    Reading { time, depth: @depth_at(time), water }
   }))
 }
 
-fn Flight.depth_at(self, second: Int) -> Int {
-  next = max(@turns.partition_point(turn => turn.0 < second), 1)
-  (from, to) = (@turns[next - 1], @turns[next])
-  mix(from.1 * 1000, to.1 * 1000, F64(second - from.0) / F64(to.0 - from.0))
+// In seconds.
+pub fn Flight.end(self) -> Int { @turns[@turns.size - 1].0 }
+
+// The same flight, but it waits for some seconds at the whole metre that it's passing at `start`.
+pub fn Flight.with_stop(self, start: Int, seconds: Int) -> Flight {
+  metre = @depth_at(start * 1000) / 1000
+  earlier = @turns.filter(turn => turn.0 < start)
+  later = @turns.filter(turn => turn.0 > start).map(turn => (turn.0 + seconds, turn.1))
+  Flight { ..self, turns: earlier + [(start, metre), (start + seconds, metre)] + later }
 }
 
-fn Flight.water_at(self, depth: Int) -> Water {
-  (upper, lower) = (@ocean[depth / 1000], @ocean[depth.ceil_div(1000)])
+// From milliseconds to millimetres.
+fn Flight.depth_at(self, time: Int) -> Int {
+  next = max(@turns.partition_point(turn => turn.0 * 1000 < time), 1)
+  (from, to) = (@turns[next - 1], @turns[next])
+  mix(from.1 * 1000, to.1 * 1000, F64(time - from.0 * 1000) / F64((to.0 - from.0) * 1000))
+}
+
+fn Flight.water_met(self, time: Int) -> Water {
+  if @spell is some(other) and other.first * 1000 <= time <= other.last * 1000 {
+    return water_in(other.ocean, @depth_at(time))
+  }
+
+  water_in(@ocean, @depth_at(time))
+}
+
+fn water_in(ocean: [Water], depth: Int) -> Water {
+  (upper, lower) = (ocean[depth / 1000], ocean[depth.ceil_div(1000)])
   share = F64(depth % 1000) / 1000.0
   Water {
     temperature: mix(upper.temperature, lower.temperature, share),
@@ -35,22 +66,6 @@ fn Flight.water_at(self, depth: Int) -> Water {
 
 // Noise of up to 0.001 °C either way.
 pub fn hiss(second: Int) -> Int { (10.0 * F64(second * second).sin()).round().to_int_clamped() }
-
-// Water with one salinity, whose temperature changes steadily between some depths.
-pub fn thermal_sea(knots: [(Int, Int)]) -> List<Water> {
-  sea_through(knots.map(((metre, temperature)) => (metre, temperature, 345_000)))
-}
-
-// Its layers are at 0–50, 110–160 and 300–400 m.
-pub fn three_layers() -> List<Water> {
-  thermal_sea([
-    (0, 200_000), (50, 200_000), (55, 190_000), (105, 189_000), (110, 170_000), (160, 170_000),
-    (300, 50_000), (400, 50_000),
-  ])
-}
-
-// It's 20 °C at the surface, and cools by 0.01 °C a metre.
-pub fn cooling_sea() -> List<Water> { thermal_sea([(0, 200_000), (400, 160_000)]) }
 
 // To 2,000 m and back. The water cools by `gradient` in each 100 m from 200 to 1,700 m, where
 // there's a sharp step, and is level below that.

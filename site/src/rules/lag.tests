@@ -1,18 +1,14 @@
 import random
 import ./dive { Reading }
-import ./flight { Flight, from_the_floor, hiss, thermal_sea }
+import ./flight { Flight, from_the_floor, hiss }
 import ./helpers { dive_of, dive_through, water_at }
+import ./seas { thermal_sea }
 
 // Down to 300 m at a metre a second, and up at half that, with a thermometer that's `lag` late.
 fn lagging_dive(lag: Int) -> Survey {
-  Survey(dive_of(List.filled_by(901, second => {
-    time = second * 1000
-    Reading { time, depth: depth_at(time), water: water_at(depth_at(max(time - lag, 0))) }
-  })))
-}
-
-fn depth_at(time: Int) -> Int {
-  if time <= 300_000 { time } else { 300_000 - (time - 300_000) / 2 }
+  ocean = List.filled_by(301, metre => water_at(metre * 1000))
+  trip = Flight { ocean, turns: [(0, 0), (300, 300), (900, 0)], delay: Duration.from_ms(lag) }
+  Survey(trip.record(_ => 0))
 }
 
 test "the lag is found to a tenth of a second" {
@@ -67,7 +63,7 @@ test "noise gives no lag where the two ways share only level water" {
 }
 
 test "noise doesn't hide the lag in a record that ends during the ascent" {
-  trip = Flight { ..from_the_floor([(900, 200)]), delay: 6 }
+  trip = Flight { ..from_the_floor([(900, 200)]), delay: 6s }
   expect estimate(Survey(trip.record(hiss))).verdict == :found(6000)
 }
 
@@ -111,7 +107,7 @@ fn Logging.flight(self, ocean: List<Water>, climb: Int) -> Flight {
   landing = 4000 / @speed
   end = landing + 300 + climb * 10 / @speed
   turns: List<(Int, Int)> = [(0, 0), (landing, 400), (landing + 300, 400), (end, 400 - climb)]
-  Flight { ocean, turns, delay: @delay, interval: @interval }
+  Flight { ocean, turns, delay: 1s * @delay, interval: @interval }
 }
 
 // The water cools down to just where the record ends.

@@ -5,7 +5,8 @@ import ./findings { Findings }
 import ./lag
 import ./layers { Layer }
 import ./mixing { Criteria }
-import ./round_trip { RoundTrip, Way, gap, level_between }
+import ./round_trip { RoundTrip, Way, gap }
+import ./seas { level_between }
 import ./survey { Survey }
 
 // As the page finds them at first, with the lag that it estimates.

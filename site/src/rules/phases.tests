@@ -1,6 +1,7 @@
 import random
-import ./flight { Flight, from_the_floor, played_backward, thermal_sea }
+import ./flight { Flight, from_the_floor, played_backward }
 import ./helpers { dive_along, dive_of, dive_through, water_at }
+import ./seas { thermal_sea }
 
 fn travel(from: Int, to: Int) -> List<Int> {
   stride = if to > from { 5 } else { -5 }

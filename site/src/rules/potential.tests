@@ -5,7 +5,8 @@ import ./helpers { dive_of }
 import ./lag
 import ./mixing { Criteria }
 import ./profile
-import ./round_trip { RoundTrip, Way, gap, warmed_sea }
+import ./round_trip { RoundTrip, Way, gap }
+import ./seas { warmed_sea }
 import ./seawater { TemperatureKind }
 import ./survey { Survey }
 
@@ -32,7 +33,7 @@ fn expect_layers(found: Findings, expected: [(Int, Int, Int, Int)]) {
 test "layers that pressure warms are found with potential temperature, whatever the lag" {
   set_time_limit(120s)
   delay = each(0, 6)
-  record = RoundTrip { ocean: warmed_sea(), delay }.record()
+  record = RoundTrip { ocean: warmed_sea(), delay: 1s * delay }.record()
   expect lag.estimate(Survey(record)).lag() == delay * 1000
   expect_layers(findings_of(record, :as_measured), [])
 
