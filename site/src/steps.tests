@@ -1,5 +1,11 @@
 // Steps that several page tests take.
 import test_tabs { BrowserTab, css, open_tab }
+import ./files/writer
+import ./rules/dive { Dive }
+
+// The rows of the Layers tab's table, each of which is a layer or a boundary.
+const layer_row = ".layers tbody tr:has(button)"
+pub const listed_rows = css(layer_row)
 
 // The example's rows are 5 s and 5 m apart, and its times are easy to work out:
 //
@@ -30,6 +36,13 @@ pub fn open_file(tab: BrowserTab, text: Str) {
   tab.click("Open dive")
 }
 
+// Opens a new tab, and a file of the record in it.
+pub fn open_record(record: Dive) -> BrowserTab {
+  tab = open_tab("/")
+  open_file(tab, writer.record(record))
+  tab
+}
+
 pub fn select_band(tab: BrowserTab, from: Int, to: Int) {
   tab.type("From (m)", "{from}")
   tab.type("To (m)", "{to}")
@@ -39,7 +52,7 @@ pub fn select_band(tab: BrowserTab, from: Int, to: Int) {
 // Opens the Layers tab, and gives the depths of each layer and boundary.
 pub fn layer_depths(tab: BrowserTab) -> List<Text> {
   tab.click("Layers")
-  tab.texts(css(".layers tbody tr:has(button) > :nth-child(2)"))
+  tab.texts(css("{layer_row} > :nth-child(2)"))
 }
 
 // Gives the file's lines, from its header on.

@@ -1,28 +1,20 @@
 // What the choice of temperature changes on the page, and what it leaves alone.
 import test_tabs { BrowserTab, css, open_tab }
-import ./files/writer
 import ./rules/round_trip { RoundTrip }
 import ./rules/seas { warmed_sea }
-import ./steps { fetch, open_example, open_file, paste_dive, select_band }
+import ./steps { fetch, listed_rows, open_example, open_record, paste_dive, select_band }
 
 with test_tabs
 
-const rows = css(".layers tbody tr:has(button)")
 const chosen = css("[aria-label='Which temperature'] [aria-pressed=true]")
-
-fn open_warmed_sea(delay: Int = 0) -> BrowserTab {
-  tab = open_tab("/")
-  open_file(tab, writer.record(RoundTrip { ocean: warmed_sea(), delay: 1s * delay }.record()))
-  tab
-}
 
 // The deepest layer is at 1.0005 °C, and the boundary has a change of −0.1494 °C.
 test "a dive opens as measured, and says how many layers potential temperature would add" {
   set_time_limit(180s)
   delay = each(0, 6)
-  tab = open_warmed_sea(delay: delay)
+  tab = open_record(RoundTrip { ocean: warmed_sea(), delay: 1s * delay }.record())
   tab.click("Layers")
-  expect tab.texts(chosen) == ["As measured"] and tab.count(rows) == 0
+  expect tab.texts(chosen) == ["As measured"] and tab.count(listed_rows) == 0
   expect tab.has_text(css(".to-add"), "Potential temperature would add 3 layers.")
   expect tab.texts(css(".layers th"))[3] == "Temperature"
   expect tab.texts(css(".summary dd")).last() == "{delay}.0 s"
@@ -31,7 +23,7 @@ test "a dive opens as measured, and says how many layers potential temperature w
   expect tab.texts(chosen) == ["Potential temperature"] and tab.count(css(".to-add")) == 0
   expect tab.texts(css(".layers th"))[3] == "Potential temp."
   expect tab.texts(css(".summary dd")).last() == "{delay}.0 s"
-  expect tab.texts(rows) == [
+  expect tab.texts(listed_rows) == [
     "Layer 1 0–200 m 200 m 18.000 °C 34.700 25.043",
     "Layer 2 5,795–5,995 m 200 m 1.150 °C 34.680 27.778",
     "Boundary 2–3 5,995–6,000 m 5 m −0.149 °C +0.020 +0.026",
@@ -69,7 +61,7 @@ test "a simulated dive opens with potential temperature, and her own as measured
 test "nothing is said of layers to add when each one is already listed" {
   tab = open_example()
   tab.click("Layers")
-  expect tab.count(rows) == 5 and tab.count(css(".to-add")) == 0
+  expect tab.count(listed_rows) == 5 and tab.count(css(".to-add")) == 0
 }
 
 // All that has to be the same under either choice.
@@ -86,7 +78,7 @@ fn untouched(tab: BrowserTab) -> List<Text> {
 
 test "the choice changes a band's figures and the profile, and nothing that's about time" {
   set_time_limit(180s)
-  tab = open_warmed_sea(delay: 6)
+  tab = open_record(RoundTrip { ocean: warmed_sea(), delay: 6s }.record())
   select_band(tab, 1000, 2000)
   expect tab.texts(css(".figures dd"))[..5]
     == ["1,000 m", "3.781 °C", "34.338", "27.293", "−0.438 °C"]

@@ -1,21 +1,13 @@
 import test_tabs { BrowserTab, css, open_tab }
-import ../files/writer
 import ../rules/round_trip { RoundTrip, gap, weak_slope }
 import ../rules/seas { warmed_sea }
-import ../steps { fetch, open_file, select_band }
+import ../steps { fetch, layer_depths, listed_rows, open_record, select_band }
 
 with test_tabs
 
-const rows = css(".layers tbody tr:has(button)")
 const names = css(".layers td:first-child > .link")
 const outcome = css(".outcome")
 const set_aside = css(".set-aside")
-
-fn open_trip(trip: RoundTrip) -> BrowserTab {
-  tab = open_tab("/")
-  open_file(tab, writer.record(trip.record()))
-  tab
-}
 
 // Gives what the page answers.
 fn add(tab: BrowserTab, from: Int, to: Int) -> Text {
@@ -26,8 +18,7 @@ fn add(tab: BrowserTab, from: Int, to: Int) -> Text {
 }
 
 fn listing(tab: BrowserTab) -> Text {
-  tab.click("Layers")
-  depths = tab.texts(css(".layers tbody tr:has(button) td:nth-child(2)"))
+  depths = layer_depths(tab)
   List.filled_by(depths.size, at => "{tab.texts(names)[at]} at {depths[at]}").join(", ")
 }
 
@@ -46,7 +37,7 @@ const with_weak_slope: List<Text> = [
 
 test "an added band is numbered with the other layers, in the table, the profile and the download" {
   set_time_limit(120s)
-  tab = open_trip(weak_slope())
+  tab = open_record(weak_slope().record())
   expect listing(tab) == as_opened and tab.count(css("#profile .layer")) == 2
   expect add(tab, 55, 105) == "55–105 m is Layer 2, added by hand."
   expect tab.count(css("#profile .layer")) == 3
@@ -55,13 +46,13 @@ test "an added band is numbered with the other layers, in the table, the profile
   expect listing(tab)
     == "Layer 1 at 0–50 m, Boundary 1–2 at 50–55 m, Layer 2 at 55–105 m, "
       + "Boundary 2–3 at 105–110 m, Layer 3 at 110–160 m"
-  expect tab.texts(rows)[2] == "Layer 2 by hand Remove 55–105 m 50 m 18.950 °C 34.550 24.695"
+  expect tab.texts(listed_rows)[2] == "Layer 2 by hand Remove 55–105 m 50 m 18.950 °C 34.550 24.695"
   expect tab.count(css(".by-hand")) == 1 and download(tab) == with_weak_slope
 }
 
 test "she adds several, and once they're removed all is as it was" {
   set_time_limit(120s)
-  tab = open_trip(weak_slope())
+  tab = open_record(weak_slope().record())
   before = download(tab)
   _ = add(tab, 55, 105)
   _ = add(tab, 200, 204)
@@ -77,7 +68,7 @@ test "she adds several, and once they're removed all is as it was" {
 
 test "her layer follows the choice of temperature" {
   set_time_limit(120s)
-  tab = open_trip(weak_slope())
+  tab = open_record(weak_slope().record())
   _ = add(tab, 55, 105)
   tab.click("Potential temperature")
   expect download(tab)[1..] == ["Layer 1,55,105,18.9357,34.5500,,,24.6947,,yes"]
@@ -88,7 +79,7 @@ test "her layer follows the choice of temperature" {
 // The ticket has a density of 24.6717, to within 0.0003. A mean is rounded down here.
 test "her layer follows the lag and where it's measured from, just as its band does" {
   set_time_limit(120s)
-  tab = open_trip(RoundTrip { ..weak_slope(), delay: 6s })
+  tab = open_record(RoundTrip { ..weak_slope(), delay: 6s }.record())
   _ = add(tab, 55, 105)
   expect download(tab) == with_weak_slope
 
@@ -96,7 +87,7 @@ test "her layer follows the lag and where it's measured from, just as its band d
   tab.click("Layers")
   tab.type("Measured from", "descent")
   expect download(tab)[3] == "Layer 2,55,105,19.0396,34.5500,,,24.6716,,yes"
-  expect tab.texts(rows)[2] == "Layer 2 by hand Remove 55–105 m 50 m 19.040 °C 34.550 24.672"
+  expect tab.texts(listed_rows)[2] == "Layer 2 by hand Remove 55–105 m 50 m 19.040 °C 34.550 24.672"
   tab.click("Visits")
   expect tab.texts(css(".figures dd"))[..4] == ["50 m", "19.040 °C", "34.550", "24.672"]
 }
@@ -108,7 +99,8 @@ test "a layer that's added in the Japan Trench can be clicked, in the table or t
   tab.click("Clear")
   tab.click("Layers")
   expect tab.count(css(".layers td:first-child > .link:not(.boundary)")) == 11
-  expect tab.texts(rows)[4] == "Layer 4 by hand Remove 300–350 m 50 m 13.932 °C 34.564 25.864"
+  expect tab.texts(listed_rows)[4]
+    == "Layer 4 by hand Remove 300–350 m 50 m 13.932 °C 34.564 25.864"
   tab.click("Layer 4")
   tab.click("Visits")
   expect tab.is_visible("2 visits to 300–350 m") and tab.count(css(".visits .link")) == 2
@@ -121,7 +113,7 @@ test "a layer that's added in the Japan Trench can be clicked, in the table or t
 
 test "both buttons work from the keyboard, and a second press changes nothing more" {
   set_time_limit(120s)
-  tab = open_trip(weak_slope())
+  tab = open_record(weak_slope().record())
   _ = add(tab, 300, 320)
   select_band(tab, 200, 204)
   tab.press("tab")
@@ -148,7 +140,7 @@ fn fits(tab: BrowserTab, button: Str) -> Bool {
 
 test "both buttons fit a phone and a small laptop" {
   set_time_limit(120s)
-  tab = open_trip(weak_slope())
+  tab = open_record(weak_slope().record())
   for width in [320, 390, 1120] {
     tab.resize(width, 800)
     _ = add(tab, 55, 105)
@@ -161,7 +153,7 @@ test "both buttons fit a phone and a small laptop" {
 
 test "a band that can't be a layer isn't added, and the page says why" {
   set_time_limit(120s)
-  tab = open_trip(weak_slope())
+  tab = open_record(weak_slope().record())
   expect add(tab, 300, 300) == "300 m can’t be a layer, as it’s a single depth."
   expect add(tab, 390, 401) == "390–401 m can’t be a layer, as it has water that wasn’t measured."
   expect add(tab, 55, 110) == "55–110 m can’t be a layer, as it overlaps Layer 2 at 110–160 m."
@@ -176,7 +168,7 @@ test "a band that can't be a layer isn't added, and the page says why" {
 
 test "her layer is set aside while the search finds one that overlaps it" {
   set_time_limit(120s)
-  tab = open_trip(weak_slope())
+  tab = open_record(weak_slope().record())
   before = download(tab)
   tab.click("Potential temperature")
   _ = add(tab, 100, 120)
@@ -193,7 +185,7 @@ test "her layer is set aside while the search finds one that overlaps it" {
 
 test "her layer is set aside while it has a blank metre, and can be removed then" {
   set_time_limit(120s)
-  tab = open_trip(RoundTrip { ..weak_slope(), down: gap(250, 270) })
+  tab = open_record(RoundTrip { ..weak_slope(), down: gap(250, 270) }.record())
   _ = add(tab, 240, 280)
   tab.click("Layers")
   tab.type("Measured from", "descent")
@@ -213,7 +205,7 @@ test "her layer is set aside while it has a blank metre, and can be removed then
 
 test "the warning that the two ways disagree stays true once she has added that water" {
   set_time_limit(120s)
-  tab = open_trip(RoundTrip { ..weak_slope(), saltier: 500 })
+  tab = open_record(RoundTrip { ..weak_slope(), saltier: 500 }.record())
   warning = css(".details .warning")
   expect listing(tab) == "" and tab.has_text(warning, "2 possible layers, not listed here. Check")
   _ = add(tab, 110, 160)
@@ -223,7 +215,7 @@ test "the warning that the two ways disagree stays true once she has added that 
 
 test "another dive forgets her layers, and so does a reload" {
   set_time_limit(120s)
-  tab = open_trip(weak_slope())
+  tab = open_record(weak_slope().record())
   _ = add(tab, 55, 105)
   tab.type("Dive", "sagami_bay")
   tab.click("Layers")
@@ -240,7 +232,7 @@ test "another dive forgets her layers, and so does a reload" {
 
 test "a layer that potential temperature would find isn't counted once she has added it" {
   set_time_limit(120s)
-  tab = open_trip(RoundTrip { ocean: warmed_sea() })
+  tab = open_record(RoundTrip { ocean: warmed_sea() }.record())
   _ = add(tab, 6100, 6400)
   tab.click("Layers")
   expect tab.has_text(css(".to-add"), "Potential temperature would add 2 layers.")

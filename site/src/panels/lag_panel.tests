@@ -2,7 +2,7 @@ import test_tabs { css, open_tab }
 import ../files/writer
 import ../rules/flight { Flight, from_the_floor, hiss, there_and_back }
 import ../rules/seas { cooling_sea }
-import ../steps { layer_depths, open_example, open_file, paste_dive }
+import ../steps { layer_depths, open_example, open_file, open_record, paste_dive }
 
 with test_tabs
 
@@ -65,8 +65,7 @@ test "a lag of 0.0 s shows nowhere unless it was measured" {
 
 test "a noisy record that ends early has a lag only if the two ways show one" {
   set_time_limit(120s)
-  tab = open_tab("/")
-  open_file(tab, writer.record(from_the_floor([(790, 310)]).record(hiss)))
+  tab = open_record(from_the_floor([(790, 310)]).record(hiss))
   expect tab.texts(css(".summary dd"))[3..] == ["1 min 30 s", "unknown"]
   expect not tab.is_checked("No lag is being corrected")
   expect layer_depths(tab) == ["0–50 m", "110–160 m", "300–400 m"]

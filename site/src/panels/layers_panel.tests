@@ -3,17 +3,16 @@ import ../files/writer
 import ../rules/flight { down_a_gentle_slope, hiss, there_and_back }
 import ../rules/round_trip { RoundTrip, Way, gap }
 import ../rules/seas { level_between, sea_through }
-import ../steps { layer_depths, open_example, open_file, paste_dive }
+import ../steps { layer_depths, listed_rows, open_example, open_file, open_record, paste_dive }
 
 with test_tabs
 
-const rows = css(".layers tbody tr:has(button)")
 const warnings = css(".details .warning")
 
 test "the example's layers and boundaries are listed from the top down" {
   tab = open_example()
   tab.click("Layers")
-  expect tab.texts(rows) == [
+  expect tab.texts(listed_rows) == [
     "Layer 1 0–35 m 35 m 18.000 °C 34.600 24.967",
     "Boundary 1–2 35–40 m 5 m −3.000 °C −0.100 +0.622",
     "Layer 2 40–85 m 45 m 15.000 °C 34.500 25.589",
@@ -32,18 +31,17 @@ test "an uncorrected lag smears the boundaries" {
   tab = open_example()
   tab.click("Layers")
   tab.click("Correct a lag of 5.0 s")
-  expect tab.texts(rows)[1] == "Boundary 1–2 30–45 m 15 m −3.000 °C −0.100 +0.622"
+  expect tab.texts(listed_rows)[1] == "Boundary 1–2 30–45 m 15 m −3.000 °C −0.100 +0.622"
   tab.type("Measured from", "descent")
-  expect tab.texts(rows)[1] == "Boundary 1–2 35–45 m 10 m −3.000 °C −0.100 +0.622"
+  expect tab.texts(listed_rows)[1] == "Boundary 1–2 35–45 m 10 m −3.000 °C −0.100 +0.622"
   tab.type("Measured from", "ascent")
-  expect tab.texts(rows)[1] == "Boundary 1–2 30–40 m 10 m −3.000 °C −0.100 +0.622"
+  expect tab.texts(listed_rows)[1] == "Boundary 1–2 30–40 m 10 m −3.000 °C −0.100 +0.622"
 }
 
 test "a lag that isn't the estimate is given beside it, for as long as it's in use" {
   set_time_limit(120s)
   trip = RoundTrip { ocean: level_between(400, 500, 100_000), delay: 6s }
-  tab = open_tab("/")
-  open_file(tab, writer.record(trip.record()))
+  tab = open_record(trip.record())
   tab.click("Layers")
   expect tab.count(warnings) == 0
 
@@ -87,11 +85,12 @@ test "the settings decide what counts as a layer" {
   tab = open_example()
   tab.click("Layers")
   tab.type("Thinnest layer", "50 m")
-  expect tab.count(rows) == 0 and tab.has_text(css(".layers"), "No water is that well mixed.")
+  expect tab.count(listed_rows) == 0
+    and tab.has_text(css(".layers"), "No water is that well mixed.")
   tab.type("Thinnest layer", "20 m")
   tab.type("Temperature spread", "0.200 °C")
   tab.type("Salinity spread", "0.002")
-  expect tab.count(rows) == 5
+  expect tab.count(listed_rows) == 5
   expect [tab.value("Temperature spread"), tab.value("Salinity spread")] == ["2000", "20"]
 }
 
@@ -112,13 +111,13 @@ test "a step that moved during the dive doesn't make a layer of its own" {
     6000,0,20,35
     """)
   tab.click("Layers")
-  expect tab.texts(rows) == [
+  expect tab.texts(listed_rows) == [
     "Layer 1 0–20 m 20 m 20.000 °C 35.000 24.763",
     "Layer 2 80–100 m 20 m 10.000 °C 34.000 26.173",
   ]
   expect tab.has_text(warnings, "disagree about 1 possible layer,")
   tab.type("Measured from", "descent")
-  expect tab.texts(rows).last() == "Layer 2 40–100 m 60 m 10.000 °C 34.000 26.173"
+  expect tab.texts(listed_rows).last() == "Layer 2 40–100 m 60 m 10.000 °C 34.000 26.173"
   expect tab.count(warnings) == 0
 }
 
@@ -130,16 +129,15 @@ test "a layer that the descent partly missed is listed whole, or else warned of"
     warmer: 160,
   }
 
-  tab = open_tab("/")
-  open_file(tab, writer.record(stopped.record()))
+  tab = open_record(stopped.record())
   tab.click("Layers")
   expect tab.texts(css(".summary dd"))[1] == "15 min 40 s"
-  expect tab.texts(rows) == ["Layer 1 898–1,000 m 102 m 4.013 °C 34.500 27.395"]
+  expect tab.texts(listed_rows) == ["Layer 1 898–1,000 m 102 m 4.013 °C 34.500 27.395"]
   expect tab.count(warnings) == 0
 
   apart = RoundTrip { ocean: level_between(400, 500, 100_000), down: gap(450, 520), warmer: 300 }
   open_file(tab, writer.record(apart.record()))
-  expect tab.count(rows) == 0 and tab.has_text(warnings, "disagree about 1 possible layer,")
+  expect tab.count(listed_rows) == 0 and tab.has_text(warnings, "disagree about 1 possible layer,")
 }
 
 // The water is 18 °C down to 40 m and 12 °C from 45 m, but 0.014 °C warmer at 20 m, where the crew
@@ -157,7 +155,7 @@ test "a hover has no extra weight in a layer's mean while a lag is corrected" {
   paste_dive(tab, lines.join("\n"))
   tab.click("Layers")
   expect tab.is_checked("Correct a lag of 5.0 s")
-  expect tab.texts(rows)[0] == "Layer 1 0–40 m 40 m 18.002 °C 34.000 24.508"
+  expect tab.texts(listed_rows)[0] == "Layer 1 0–40 m 40 m 18.002 °C 34.000 24.508"
 }
 
 test "a layer with a rounded edge is listed" {
@@ -171,7 +169,7 @@ test "a layer with a rounded edge is listed" {
     46,46,14.000,34.5
     """)
   tab.click("Layers")
-  expect tab.texts(rows) == ["Layer 1 15–36 m 21 m 15.000 °C 34.500 25.588"]
+  expect tab.texts(listed_rows) == ["Layer 1 15–36 m 21 m 15.000 °C 34.500 25.588"]
 }
 
 test "in a window of any width, no column of figures stands off from the one before it" {
@@ -189,26 +187,24 @@ test "a layer's card is laid out the same in every window that has cards" {
   tab = open_example()
   tab.click("Layers")
   tab.resize(390, 1000)
-  on_phone = tab.bounding_boxes(rows)[0].height
+  on_phone = tab.bounding_boxes(listed_rows)[0].height
   for width in [640, 641, 768] {
     tab.resize(width, 1000)
-    expect not tab.is_visible(css(".layers th")) and tab.bounding_boxes(rows)[0].height == on_phone
+    expect not tab.is_visible(css(".layers th"))
+      and tab.bounding_boxes(listed_rows)[0].height == on_phone
   }
 }
 
 test "under a gentle slope, only the level water is listed" {
   set_time_limit(120s)
-  tab = open_tab("/")
-  open_file(tab, writer.record(down_a_gentle_slope(20).record(hiss)))
+  tab = open_record(down_a_gentle_slope(20).record(hiss))
   expect layer_depths(tab) == ["1,708–2,000 m"] and tab.count(warnings) == 0
 }
 
 // The water is 13 °C throughout. Each knot has a depth and a salinity.
 fn open_salty_sea(knots: [(Int, Int)]) -> BrowserTab {
   ocean = sea_through(knots.map(((metre, salinity)) => (metre, 130_000, salinity)))
-  tab = open_tab("/")
-  open_file(tab, writer.record(there_and_back(ocean).record(_ => 0)))
-  tab
+  open_record(there_and_back(ocean).record(_ => 0))
 }
 
 test "a step in salinity alone has two layers and a boundary, and shows no lag" {
@@ -216,7 +212,7 @@ test "a step in salinity alone has two layers and a boundary, and shows no lag" 
   tab = open_salty_sea([(0, 345_000), (100, 345_000), (105, 346_000), (400, 346_000)])
   expect tab.texts(css(".summary dd")).last() == "unknown"
   expect layer_depths(tab) == ["0–100 m", "100–105 m", "105–400 m"]
-  expect tab.texts(rows)[1].starts_with("Boundary 1–2 100–105 m 5 m 0.000 °C +0.100 ")
+  expect tab.texts(listed_rows)[1].starts_with("Boundary 1–2 100–105 m 5 m 0.000 °C +0.100 ")
 }
 
 test "a gentle slope in salinity alone isn't a layer, so its step isn't a boundary" {

@@ -1,4 +1,9 @@
 import ./dive { Dive, Reading, Water }
+import ./findings { Findings }
+import ./lag
+import ./mixing { Criteria }
+import ./seawater { TemperatureKind }
+import ./survey { Survey }
 
 // Water that's a hundredth of a degree colder, and a thousandth saltier, with each metre.
 pub fn water_at(millimetres: Int) -> Water {
@@ -19,4 +24,10 @@ pub fn dive_through(metres: [Int]) -> Dive {
 
 pub fn dive_of(readings: [Reading]) -> Dive {
   Dive.of(readings) else panic("a test's readings are in order")
+}
+
+// As the page finds them at the usual settings, with the lag that it estimates.
+pub fn findings_of(record: Dive, kind: TemperatureKind) -> Findings {
+  study = Survey(record)
+  Findings(study, :whole_dive, lag.estimate(study).lag() else 0, kind, Criteria {})
 }

@@ -2,21 +2,15 @@
 import ./band { Band }
 import ./dive { Water }
 import ./findings { Findings }
-import ./lag
+import ./helpers { findings_of }
 import ./layers { Layer }
 import ./mixing { Criteria }
 import ./round_trip { RoundTrip, Way, gap }
 import ./seas { level_between }
 import ./survey { Survey }
 
-// As the page finds them at first, with the lag that it estimates.
-fn findings_of(trip: RoundTrip) -> Findings {
-  study = Survey(trip.record())
-  Findings(study, :whole_dive, lag.estimate(study).lag() else 0, :as_measured, Criteria {})
-}
-
 fn only_layer(trip: RoundTrip) -> Layer {
-  found = findings_of(trip)
+  found = findings_of(trip.record(), :as_measured)
   expect (found.from_search.all.size, found.disputed_count) == (1, 0)
   found.from_search.all[0]
 }
@@ -52,14 +46,16 @@ test "a gap doesn't lose a layer in mid-water, or cut it short" {
 }
 
 test "a gap doesn't hide that the two ways disagree" {
-  found = findings_of(RoundTrip { ..mid_water(), down: gap(450, 520), warmer: 300 })
+  trip = RoundTrip { ..mid_water(), down: gap(450, 520), warmer: 300 }
+  found = findings_of(trip.record(), :as_measured)
   expect (found.from_search.all.size, found.disputed_count) == (0, 1)
 }
 
 test "a gap in a gentle slope gives no layer and no warning" {
   ocean =
     List.filled_by(1001, metre => Water { temperature: 100_000 - 3 * metre, salinity: 345_000 })
-  found = findings_of(RoundTrip { ocean, down: gap(450, 520), warmer: 160 })
+  trip = RoundTrip { ocean, down: gap(450, 520), warmer: 160 }
+  found = findings_of(trip.record(), :as_measured)
   expect (found.from_search.all.size, found.disputed_count) == (0, 0)
 }
 
@@ -191,7 +187,8 @@ test "a disagreement gets one warning with noise, and with the lag that the page
   missed = each(gap(380, 450), gap(440, 470), gap(450, 520))
   (down, up) = each((missed, Way {}), (Way {}, missed))
   warmer = each(-1000, -500, -300, 230, 500, 1000)
-  found = findings_of(RoundTrip { ..mid_water(), down, up, warmer, noise: each(0, 40) })
+  trip = RoundTrip { ..mid_water(), down, up, warmer, noise: each(0, 40) }
+  found = findings_of(trip.record(), :as_measured)
   expect (found.from_search.all.size, found.disputed_count) == (0, 1)
 }
 

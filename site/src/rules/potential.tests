@@ -1,7 +1,7 @@
 // What's found with potential temperature. The answers are from a separate calculation.
 import ./dive { Dive, Reading, Water }
 import ./findings { Findings }
-import ./helpers { dive_of }
+import ./helpers { dive_of, findings_of }
 import ./lag
 import ./mixing { Criteria }
 import ./profile
@@ -9,12 +9,6 @@ import ./round_trip { RoundTrip, Way, gap }
 import ./seas { warmed_sea }
 import ./seawater { TemperatureKind }
 import ./survey { Survey }
-
-// As the page finds them, with the lag that it estimates.
-fn findings_of(record: Dive, kind: TemperatureKind) -> Findings {
-  study = Survey(record)
-  Findings(study, :whole_dive, lag.estimate(study).lag() else 0, kind, Criteria {})
-}
 
 fn is_close(found: Int, expected: Int) -> Bool { (found - expected).abs() <= 3 }
 
