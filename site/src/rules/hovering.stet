@@ -100,7 +100,6 @@ proof fn reads_the_same(one: Dive, other: Dive, hover: Hover, lag: Lag, time: In
     step = one.step_at(time)
     (from, to) = (one.readings[step], one.readings[step + 1])
     if step < hover.end { is_no_later(one, step + 1, hover.end) }
-    prove from.time <= time <= to.time
     prove time == to.time or from == other.readings[step]
   }
 }

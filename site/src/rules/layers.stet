@@ -118,7 +118,6 @@ pub proof fn is_disputed_by_means(down: [Water?], up: [Water?], depths: Band, cr
       and are_unlike(one, other, criteria))
 
   prove identical(profile.in_common(down, up, depths)[..], profile.within(down, depths))
-  prove identical(profile.in_common(up, down, depths)[..], profile.within(up, depths))
 }
 
 spec fn is_blank(column: [Water?], depths: Band) -> Bool {
