@@ -1,333 +1,438 @@
 # Water Column
 
-A submersible's dive, shown by depth and by time together. The page separates descent, bottom work
-and ascent, estimates how far the thermometer lags, and finds the well-mixed layers and the sharp
-boundaries between them. It runs in the browser, with no server. It's written in Stet, whose pages
-are experimental, and it has only been tried in Chromium.
+A submersible measures temperature and salinity all the way down and back. This page shows that
+record by depth and by time together, for a scientist who wants to know how the water is layered. It
+separates descent, bottom work and ascent, and corrects the thermometer's lag, which makes the two
+ways disagree. It then finds the well-mixed layers and the sharp boundaries between them, and lists
+every visit to a band of depths with the crew's notes.
+
+## Running it
+
+The page runs in the browser, with no server. It's written in Stet, whose pages are experimental,
+and it has only been tried in Chromium.
 
     stet run --watch    # serves it at http://127.0.0.1:8080
-    stet test           # most page tests need Chromium
+    stet test           # runs the tests, many of which need Chromium
+    stet prove          # proves the claims
     stet release        # writes the site to site/dist
 
-## Using it
+## A first dive
 
-- Pick one of three simulated dives, whose measurements and notes are invented, or paste your own.
-  A second dive of your own replaces the first, and a reload forgets it. Neither asks first.
-- Scroll or pinch to zoom either chart. Drag the coloured strip to move up and down the column.
-- Drag in the profile, click a layer or type two depths to select a band. Every visit to it is
-  highlighted on the timeline, and listed with its times and the crew's notes.
-- Press "Add as layer" to list the selected band with the layers. Its row has a button to remove it.
-- Choose "As measured" or "Potential temperature", and have the profile draw salinity or density.
-- Switch the lag's correction off to see descent and ascent part, or try another lag with the
-  slider.
+The page opens on one of three simulated dives, whose measurements and notes are invented. To open
+your own, press **Paste a dive**, and paste a record or choose a file. The dialog can fill in an
+example, or you can paste this shorter one:
+
+```
+time,depth,temperature,salinity,note
+09:00:00,0,18.0,34.6,Leaving the surface
+09:00:10,10,18.0,34.6
+09:00:20,20,18.0,34.6
+09:00:30,30,18.0,34.6
+09:00:40,40,18.0,34.4
+09:00:50,50,12.0,34.4,A siphonophore
+09:01:00,60,12.0,34.4
+09:01:10,70,12.0,34.4,On the bottom
+09:01:20,70,12.0,34.4
+09:01:30,60,12.0,34.4
+09:01:40,50,12.0,34.4
+09:01:50,40,12.0,34.4
+09:02:00,30,12.0,34.6
+09:02:10,20,18.0,34.6
+09:02:20,10,18.0,34.6
+09:02:30,0,18.0,34.6
+09:02:40,0,18.0,34.6,Surfaced
+```
+
+1. **Open it.** The dialog says "17 readings and 4 notes, over 2 min 40 s and down to 70 m." Press
+   **Open dive**. The top of the page gives a descent of 1 min 10 s, 10 s of bottom work and an
+   ascent of 1 min 20 s.
+2. **Read its lag.** The top of the page also gives a sensor lag of 10.0 s, because each change in
+   temperature comes one row after the change in salinity, both going down and coming up. The lag is
+   already corrected. Switch off **Correct a lag of 10.0 s** to see descent and ascent part, and
+   then switch it on again.
+3. **Read its layers.** The **Layers** tab lists two, and the changes across their boundary:
+
+   | Name | Depths | Thickness | Temperature | Salinity | Density σθ |
+   |-|-|-|-|-|-|
+   | Layer 1 | 0–30 m | 30 m | 18.000 °C | 34.600 | 24.967 |
+   | Boundary 1–2 | 30–40 m | 10 m | −6.000 °C | −0.200 | +1.158 |
+   | Layer 2 | 40–70 m | 30 m | 12.000 °C | 34.400 | 26.125 |
+
+4. **List a band's visits.** On the **Visits** tab, type 45 and 55 and press **Select band**. The
+   band has a mean of 12.000 °C, and two visits, which the timeline highlights:
+
+   | Visit | Entered | Left | Stayed | Crew's notes |
+   |-|-|-|-|-|
+   | 1 · Descent | 09:00:45 | 09:00:55 | 10 s | 09:00:50 A siphonophore |
+   | 2 · Ascent | 09:01:35 | 09:01:45 | 10 s | |
+
+You can also:
+
+- Select a band by dragging in the profile, or by clicking a layer.
+- Scroll or pinch to zoom either chart, and drag the coloured strip to move up and down the column.
 - Point at either chart to read it out. From the keyboard, select a band of one depth, or download
   the record for a moment's readings.
-- Download the layers, the visits, the profile or the record as CSV. Nothing is kept after a reload.
+- Try another lag with the slider on the **Thermometer lag** tab.
+- Choose **Potential temperature**, which deep layers need, and have the profile draw density.
+- Press **Add as layer** to list a band that the search passed over.
+- Download the layers, the visits, the profile or the record as CSV.
 
-A pasted dive looks like this. The dialog can fill in a longer example.
+## What's proved, and what's only tested
 
-    time,depth,temperature,salinity,note
-    09:00:00,0,18.00,34.60,Leaving the surface
-    09:00:05,5,18.00,34.60
+What's proved holds for every dive and every setting. The proofs start from the record as it was
+read and end at the figures, and none says that the page can't stop with an error. The claims are in
+site/src/rules, where findings.stet has those that reach from the record to the layers.
 
-A file has to be in UTF-8. Cells are separated by commas, tabs, semicolons or spaces, though between
-spaces a date needs a heading of its own. With a header, in English or Japanese, the columns may be
-in any order, and others are ignored. Where several have a quantity's name, as temp and temp_qc do,
-the one with just the name and its unit is read, and if none has, the dive is refused. So is one
-whose header names a well-known other unit, such as feet, 華氏, kPa, days, hhmmss or mm:ss. No list
-can be complete, so **a unit that isn't known is taken for the usual one.** Under a plain heading, a
-time of digits alone is seconds, so 090059 and 090100 are 41 s apart.
-
-A line that starts with `#` is a comment. But where there's no other header, the last such line
-above the readings that names the four quantities in separate cells is the header. A header needn't
-have the same separator as the readings. A row of units straight under it, with or without a `#`,
-counts as if each unit were in its heading. It takes a known unit to show that a row is one of
-units, and after a `#`, half of them have to be known.
-
-A later header that differs from the first refuses the dive, naming its line. One that repeats the
-first, apart from capitals and the usual units, is left out. Below readings that have no header, it
-has to give the usual order. A later line counts as a header if it names two of the quantities, or
-three between spaces, or all four after a `#`. Any other is just a bad row or a comment.
-
-Where there's no depth column, one headed pressure, pres or 圧力 is read as decibars, with 0 at the
-surface. So is a depth column whose unit is dbar, db or decibars. It's turned into depth before any
-other rule applies, and the dialog says so. Beside a depth in metres, pressure is ignored. Any
-heading with "depth" in it is a depth column, so rename a "bottom depth" that's only beside a
-pressure.
-
-Depths are 0 to 12,000 m, and up to 5 m above the surface counts as 0. A row that can't be used is
-left out, and so is a glitch: up to 20 readings whose depth leaps away from the track, by over 2 m
-and at over 10 m a second, and then leaps back. At an end of the record one leap is enough, if the
-track beside it has over twice as many readings. The dialog says what's left out before the dive is
-opened. A slower or longer glitch is taken for the track.
-
-A note in the last column may have separators in it. One that's quoted may run over several lines,
-but the dive is refused if one of them looks like a reading.
-
-Times are seconds, times of day, or dates with times. AM or PM may follow an hour from 1 to 12, in
-capitals or not, and even in the next cell. 12 AM is midnight and 12 PM is noon. A zone is ignored
-if the time has a date, or AM or PM. A row with anything else after its time, such as 午後, is left
-out. A time of day goes on the day that's nearest to the reading before it, and a dive is refused if
-that's over 11 hours away, as when AM is typed for PM. A note may have a row of its own, anywhere,
-and goes on a day that puts it in the dive. The page shows times on the 24-hour clock.
-
-## Layers added by hand
-
-"Add as layer", on the Visits tab, lists and numbers the selected band with the other layers, in the
-table, the profile and the download. It has the band's means and density, and its boundaries follow
-the usual rule. It needn't meet the spreads or the thinnest layer's setting, and it's listed even if
-descent and ascent disagree. The table marks it "by hand". The download's last column, `by_hand`, is
-`yes` for it and empty in every other row.
-
-- **Your layers are remembered** when a setting changes, and their figures follow the lag, the
-  choice of temperature and "Measured from". **Opening another dive forgets them, and so does a
-  reload. Neither asks first.**
-- **A band can't be added** if it's a single depth, has a blank metre, or shares a metre with a
-  listed layer, even just an end. The page says which.
-- **Where one of yours overlaps one that the search found, the search's stays.** So you can't widen
-  a found layer by hand.
-- **A layer is set aside** while the settings leave one of its metres blank, or have the search find
-  a layer that shares one. It's then out of the table, the profile and the download. The Layers tab
-  says why and can remove it, and it comes back when there's room. If you add another in its place
-  meanwhile, the earlier one is listed whenever both could be.
-- **The search takes no notice of them.** The warning that descent and ascent disagree still counts
-  a possible layer that you've added. Yours do count as listed when the tab says how many layers
-  potential temperature would add.
-
-## Potential temperature and density
-
-Pressure warms water, so a layer that's really well mixed reads as a slope. Potential temperature
-(θ) takes that warming out. A phase's temperature at a metre is corrected for lag, and then
-converted with that phase's salinity there and that metre's pressure. The phases are combined after
-that. A result below −5 °C is kept.
-
-- **The choice** governs the profile, its readout, the band's figures, and the layers and
-  boundaries, with their spreads, means and warnings. The timeline, the lag's tab and the record's
-  download stay as measured.
-- **Your own dive** opens as measured. The Layers tab then says how many layers potential
-  temperature would add, if any: those that share no metre with a listed one. The simulated seas are
-  warmed by pressure, and open with potential temperature.
-- **Density** is sigma-theta (σθ), in kg/m³ less 1,000. A metre's comes from its potential
-  temperature and salinity, whichever temperature is chosen. A layer or a band has the plain mean of
-  its measured metres, and a boundary has the lower layer's less the upper's. It has no part in
-  finding layers.
-- **The layers' download** has `mean_sigma_theta` and `sigma_theta_change`, and its temperature
-  headings say when they're potential. **The profile's** has the measured temperatures under either
-  choice, and ends with `potential_temperature_c` and `sigma_theta`.
-
-The formulas are Saunders's (1981), Bryden's (1973) and UNESCO's (1981), and they're used for all
-the water that a record may hold. There are three limits:
-
-- Pressure and depth are always related as at latitude 35°.
-- A record's temperatures are never taken to be potential already.
-- The lag is estimated from measured temperatures, under either choice. One dive can't tell a colder
-  ascent from a late thermometer.
-
-## The rules, and what's proved
-
-Three gaps apply to every rule below:
-
-- **The proofs start from the record as it was read.** Reading a file, turning pressure into depth,
-  and deciding what's a glitch or a gap are only tested. So are splitting the dive into phases and
-  estimating the lag. No proof catches a column that was misread.
-- **They end at the figures.** That the page uses the chosen dive and settings, and that it draws,
-  prints and downloads the answers correctly, is only tested.
-- **None says that the page can't stop with an error.**
-
-The claims are in site/src/rules, and in the two files in site/src/panels that make rows.
-findings.stet has those that reach from the record to the layers.
+### Proved
 
 **Hovering at one depth never gives it extra weight in a layer's average,** as long as the lag is
-right. For any lag, for either temperature, and for descent, ascent or the whole dive, it's proved
-that:
+right. See [The lag](#the-lag) for what a wrong one does.
 
-- A listed layer's means, and its density, are the plain means of its metres, rounded down to a
+- A listed layer's means and density are the plain means of its metres, rounded down to a
   ten-thousandth.
 - A phase's measured water at a metre is the salinity when it first got there, and the temperature
   one lag later. Between two readings, each is on the straight line that joins them.
 - In the whole dive, descent and ascent count equally where a metre has both. Where it has just one,
   it gets that one's water, and where it has neither, it gets bottom work's.
 - What the sensors say during a hover changes no metre's water or density. The exceptions are its
-  start, for as long as the lag, and its last reading, which begins the next move. This covers a
-  hover that stays in one phase, and less than a metre from a whole metre that it has reached.
+  start, for as long as the lag, and its last reading, which begins the next move. This keeps the
+  track, the phases and the lag fixed, and covers a hover that stays in one phase, less than a metre
+  from a whole metre that it has reached.
 
-That last proof keeps the track, the phases and the lag fixed. It's only tested that adding a hover,
-or making it longer, leaves the gaps, the phases, the lag's estimate and the layers as they were. A
-long stop near the bottom does change the phases, as described below.
+**Layers stay in depth order without overlapping,** including those that are added by hand.
 
-**With a wrong lag, a hover does get extra weight.** Its first moments have to be read, since a late
-thermometer is then still reporting the way there. A lag that's too long gives the hover's
-temperature to the metres just before it. One that's too short, or switched off, gives it to those
-just after. At a metre a second, ten seconds' error is ten metres. It's tested that it reaches no
-further, and that a hover which outlasts the lag counts no more for being longer still.
-
-The record can't tell this from a thermometer that's really so late, so the means follow the lag in
-use, and nothing is blanked. With the correction off, the lag in use is 0 s. If it differs from the
-estimate, the Layers tab gives both. With no estimate there's no warning.
-
-**A metre's potential temperature and density come from its own water and its own depth.** It's
-proved that each phase's water is converted by itself, at that metre, before the phases are
-combined, and that the metre's density is that of the result. The formulas' arithmetic is only
-tested: against their check values, at the ends of the sensors' scales, and term by term on water
-that's drawn at random.
-
-**The choice of temperature never changes a metre's density, or which depths are blank.** That's
-proved, though that each measured metre can be converted is checked on every call. That the choice
-leaves the phases, the lag and the visits alone is only tested. It's proved that the count of layers
-that potential temperature would add takes in just those that share no metre with a listed one.
-
-**Layers stay in depth order without overlapping.** That's proved of every list of layers. Each one
-that the search found is also thick enough, within the chosen spreads, and free of blank metres. The
-search itself isn't proved, so all of this is checked on every call, and a bad answer from it stops
-with an error.
-
-**Nothing proves that a layer is found,** or that one has no trend. Those are only tested, on level
-water with edges of any shape and on slopes of any gradient. Even perfectly level water can be
-missed where a gentle slope adjoins it: see "Level water", below. Of the layers that the search does
-find, it's proved that:
-
-- In the whole dive, one is left out only if descent's and ascent's means are more than a spread
-  apart, over the metres of it that both measured. Where both measured all of it, such a layer is
-  always left out. Where they didn't, the decision is only tested.
-- Each one that's left out is counted. Measured from one way alone, none is left out.
+- Each layer that the search found is thick enough, within the chosen spreads, and free of blank
+  metres. The search itself isn't proved, so this and their order are checked on every call, and a
+  bad answer stops with an error.
+- In the whole dive, a layer that was found is left out only if descent's and ascent's means are
+  more than a spread apart, over the metres of it that both measured. Where both measured all of it,
+  such a layer is always left out. Each one that's left out is counted. Measured from one way alone,
+  none is left out.
 - Two neighbours have a boundary just when they're within 20 m, have no blank metre between them,
   and have means that are more than a spread apart. It's listed once, runs from the bottom of one to
   the top of the other, and gives the lower one's means less the upper's.
-- The rows that are made for the table and the download have the layers' depths and means, in order,
-  and each boundary's depths and changes under its upper layer. A boundary's density is that of the
-  row below it less that of the row above. The rows' names and numbers are only tested.
+- Adding layers by hand leaves the search's listed and unchanged, and lists nothing else. An added
+  band is listed, and its row marked, unless it's a single depth, has a blank metre or shares a
+  metre with a listed layer. Then it's among those that are set aside.
+- The rows for the table and the download have the layers' depths and means, in order, and each
+  boundary's depths and changes under its upper layer. A boundary's density is that of the row below
+  it less that of the row above.
 
-**A layer that's added by hand has the same means and density as a band with its depths.** It's
-proved to have the plain means of its metres, and to follow the rules above for order, boundaries
-and rows. That the Visits tab gives the same figures for the band is only tested. It's also proved
-that:
+**Depths never visited stay blank.** A metre has water, or is in a layer or a boundary, only if the
+track passed through it outside a gap. With no lag, the whole dive fills in every such metre. With a
+lag, a phase loses a metre that it passed only if the record is missing one lag after it got there.
 
-- Every layer that the search found is still listed, unchanged, and the only others are bands that
-  were added. With none added, the list is just the search's.
-- An added band is listed, and its row marked, unless it's a single depth, has a blank metre or
-  shares a metre with a listed layer. Then it's among those that are set aside.
+**Every visit to a selected band is listed once, with its entry and exit times.** Each move from one
+reading to the next is in exactly one visit if it touches the band, and in none if it doesn't. A
+visit is one whole stay, and its times are those at which the track crosses the band's edges, to the
+millisecond. It gets one row, with its times and just the notes that were written during it.
 
-That the earlier of two overlapping bands is the one listed, and that the page remembers, removes
-and forgets them, is only tested.
+**A metre's potential temperature and density come from its own water and its own depth.** Each
+phase is converted by itself before the phases are combined, and the density is that of the result.
+The choice of temperature never changes a metre's density, or which depths are blank, though that
+each measured metre can be converted is checked on every call. The count of layers that potential
+temperature would add takes in just those that share no metre with a listed one.
 
-**A stop or a gap in one way doesn't lose a layer that the two ways agree on, or make one up.**
-That's only tested. The tests draw level water and slopes, in either sensor, with the ways any
-distance apart and stretches missed by either. Others add stops, noise and edges that moved. Its
-limits are under "A stretch that one way missed", below.
+### Only tested
 
-**Depths never visited stay blank.** It's proved that a metre has water, or is in a layer or a
-boundary, only if the track passed through it outside a gap. A depth glitch that's taken for the
-track counts as a visit, so it can fill in water, or a whole layer, where nobody went. With no lag,
-the whole dive is proved to fill in every metre that was passed outside a gap. With a lag, a phase
-is proved to lose such a metre only if the record is missing one lag after it got there.
+Everything else is only tested, including these:
 
-**Every visit to a selected band is listed once, with its entry and exit times.** It's proved that
-each move from one reading to the next is in exactly one visit if it touches the band, and in none
-if it doesn't. A visit is one whole stay, and its times are those at which the track crosses the
-band's edges, to the millisecond. The track is a straight line between readings, even across a gap,
-where a visit and its times are a guess. Each visit is proved to get one row, with its times and
-just the notes that were written during it. The rest of a row is only tested.
+- **Reading a record,** turning pressure into depth, and deciding what's a glitch or a gap. No proof
+  catches a column that was misread.
+- **Splitting the dive into phases and estimating the lag.** The tests draw noise and bottom work at
+  random, and find again the lag and the layers that the simulator put in.
+- **That adding a hover,** or making it longer, leaves the gaps, the phases, the lag's estimate and
+  the layers as they were, and how far a wrong lag carries one.
+- **That a layer is found at all, and that it has no trend.** The tests draw level water with edges
+  of any shape, and slopes of any gradient, in either sensor.
+- **That a stop or a gap in one way neither loses a layer nor makes one up,** and whether the ways
+  disagree about a layer that one partly missed. The tests put the ways any distance apart, and add
+  stops, noise and edges that moved.
+- **The seawater formulas,** against their check values, at the ends of the sensors' scales, and
+  term by term on random water. So is that the choice of temperature leaves the phases, the lag and
+  the visits alone.
+- **For layers added by hand,** that the Visits tab gives the band the same figures, that the
+  earlier of two that overlap is listed, and that the page remembers, removes and forgets them.
+- **What the page shows:** that it uses the chosen dive and settings, names and numbers its rows,
+  and draws, writes and downloads the answers correctly. Page tests read back the example above, a
+  small dive and a deep one.
 
-**Noise alone gives no lag, a creep isn't a way down or up, and a gentle slope isn't listed.** Those
-are only tested, on noise, bottom work and slopes that are drawn at random, and their limits are
-under "What the brief left open". It's also only tested that a record reads the same with or without
-a `#` before its header, and with its units in the header or under it.
+## The rules
 
-The simulator knows the lag and the layers that it put in, and a test finds them again. Page tests
-read back the figures, tables and drawings of a small dive and of a deep one, whose answers were
-worked out separately.
+These say what the page does in each case, and where it can go wrong.
 
-**A thermometer that relaxes** toward the water is tested too, though the simulated ones are plain
-delays. On the three dives, with time constants of 1 to 30 s, the estimate is within 2%. At a lone
-sharp step it's 10 to 18% short. A delay puts an edge back in its place but leaves it rounded, so
-layers come out thinner and some are lost: at 6 s the Japan Trench keeps 5 of its 10, and at 30 s
-Sagami Bay keeps none. In those tests no layer is made up, and each mean is within 0.01 °C.
+### Reading a record
 
-## What the brief left open
+**Cells.** A record is UTF-8 text, whose cells are separated by commas, tabs, semicolons or spaces.
+Between spaces, a date needs a heading of its own, and a heading of two words shifts the columns
+after it, with no warning. A last number that's cut short is read as it stands.
 
-- **Between readings** the submersible is taken to move steadily, so a thin band is visited even if
-  no reading falls in it. Bobbing across a band's edge makes a visit each time.
-- **A gap** is a silence of over five times the usual interval, or a jump of over 50 m. Its water is
-  blank. A visit that overlaps one is still listed, and says that its times may be estimates. The
-  usual interval is taken from steps that gain a new metre, so a hover's readings don't set it.
-  Where four steps in a row are all longer than that, the shortest of them is the usual one there.
-  A dive that's logged every two minutes may be nearly all gaps, with a blank profile and only dots
-  on the timeline. Before a dive with gaps is opened, the dialog counts and explains them.
-- **The descent ends** where steady travel to new depths does. Pauses and small climbs don't end it,
-  even if a pause sinks by up to 5% of the greatest depth. But a long stop within about 7% of that
-  depth counts as the start of bottom work, and so do long stops in a row that are less than that
-  apart, in the lower half of a dive. A descent that starts in the upper half covers at least half
-  of the way down. The ascent is found in the same way, backward. Bottom work only fills metres that
-  both of them missed. It doesn't stand in for one that's missing, as it may be in a vent's plume.
-- **A creep isn't travel.** If a record ends in the lower half of its depth, it has an ascent only
-  where it climbs over 3 m, at more than a quarter of the descent's usual speed. Otherwise bottom
-  work runs to its end. The same goes for the descent of one that starts there, and if it does both,
-  the limit is 0.1 m a second. So a real ascent that's slower than that is bottom work until it's
-  halfway up, and a creep that gets halfway up is an ascent. Stops count against a climb as they do
-  in a whole dive, but one that ends the record counts as at most 30 s. So a quick hop of over about
-  10 m is an ascent even if the submersible then stays there.
-- **The lag** is a plain delay of 0 to 60 s: the one that makes descent and ascent agree best. If
-  the dive can't show one, the page says why, and the switch stays off until one is chosen with the
-  slider. Salinity isn't recomputed. A metre is blank for a phase if the moment one lag after
-  passing it is in a gap, or past the record's end. A plain delay loses layers with a thermometer
-  that relaxes, as described above. Water that rose 10 m during a dive at 0.7 m a second is reported
-  as a lag of 7 s, and an ascent that reads colder can pass for a lag too.
-- **Noise alone gives no lag.** Both ways have to show the same change within 30 m, of over three
-  times the noise near it. The water that they share must also vary by over 0.002 °C, and by over
-  ten times the scatter between them. Noise is any rise and fall that takes one reading or up to 4 s
-  each way, and is at least 0.0015 °C wherever the temperature turns round at all. So with noise of
-  ±0.001 °C, a step of 0.02 °C shows a lag, and a slope of 0.01 °C in 100 m doesn't. A slower drift
-  in the thermometer, of over 0.002 °C, is taken for water if it happens to match both ways.
-- **A layer** that the search finds stays within the chosen spreads of temperature and salinity, and
-  has no trend from top to bottom, so a gentle slope isn't cut into layers. Pressure warms mixed
-  water by about 0.012 °C in each 100 m at 5,000 m. So as measured, a layer there that's 50 m thick
-  is found, and one of 200 m needs potential temperature. In the whole dive, descent and ascent must
-  also agree on its mean, or a step that moved between them would look like a layer.
-  **A boundary** is at most 20 m thick, and has a change of more than a spread.
-- **A gentle slope** isn't listed, even where it ends at a step. Where nothing sets a possible layer
-  off, it's judged with the water beyond, and only its level part is kept. A slope that changes by
-  under about 0.0075 °C in all, at the usual spread, has no trend and is a layer. So is a piece that
-  changes that little between steps or blank metres, and level water and a short slope that have no
-  trend together are one layer. A layer may take in some of a slope that's steeper than half a
-  spread in 20 m, as it would an edge.
-- **Noise can hide a slope.** At ±0.001 °C, a slope of 0.001 °C in 100 m is still left out, but
-  level water that runs into a slope may take in the part that's within the noise. That level water
-  is itself left out unless the slope would change across it by more than the noise, and by over a
-  tenth of a spread. Beside 0.002 °C in 100 m, that takes 100 m of it, or about 200 m with that
-  noise.
-- **Level water** is listed as one layer, whatever the shape of its edges, if it's thick enough and
-  set off above and below: within 20 m the water differs from its mean by more than a spread, or the
-  measured water ends. The layer may take in some of a rounded edge.
-- **Level enough** means that from highest to lowest, temperature and salinity each vary by at most
-  a quarter of their spread, which is 0.005 °C and 0.0025 at the usual settings. That has to be
-  noise and not slope, so water that isn't exactly level is passed over if allowing as much noise
-  again on each side makes it over half as thick again, or if it lies on one straight slope with the
-  water round it, to within the noise. That can lose a layer whose edges are gentle beside its
-  noise. Where the noise is as large as a spread, a few metres of a slope can pass for a thin layer,
-  and so can readings that were rounded to a spread or more. Choose spreads that are well above
-  both.
-- **A stretch that one way missed** has the other's water, so the whole dive's profile has a step at
-  each end of it if they read apart. Layers are looked for with those steps taken out. Their spreads
-  and means are those of the profile as it is, so a layer may give up some of an edge, and is cut if
-  the steps and its noise together are over a spread. One way alone is noisier, and has all of any
-  lag or movement of the water. So there a layer may end a few metres from where both would put it,
-  and one that's thin or barely level enough may be lost. The steps stay in if taking them out needs
-  more than a sensor's whole scale, as it may with salinities from 0 to 50.
-- **The two ways disagree** about a layer that one partly missed if their means over the rest are
-  more than a spread apart, and they're that far apart on most of the level water that both
-  measured, or in over 20 m. It takes three metres in a row to show level water. Such a layer gets
-  one warning, and the missed part isn't listed. A disagreement that's over within 10 m of the
-  missed stretch is taken for a step that moved.
+**Columns.** With no header, they're time, depth, temperature, salinity and note. With one, they may
+be in any order, and others are ignored. A heading needs one of these words, in capitals or not:
+
+| Column | Words |
+|-|-|
+| time | time, timestamp, datetime, elapsed, seconds, 時刻 |
+| depth | depth, 深度, 水深 |
+| pressure | pressure, pres, 圧力 |
+| temperature | temperature, temp, 水温 |
+| salinity | salinity, sal, psal, saltiness, 塩分 |
+| note | note, notes, comment, comments, メモ, 備考 |
+
+Where several columns have the word, as `temp` and `temp_qc` do, the plain one is read. If none is
+plain the dive is refused, except that for the time or the notes, the first is read.
+
+A heading is *plain* if it has just the word, and perhaps one of these spellings of the usual units:
+s, sec, m, metres, meters, c, °c, ℃, deg, degc or psu. For a pressure they're dbar, dbars, db,
+decibar, decibars and デシバール. So `temp (degC)` is plain, and `temp (celsius)` isn't.
+
+**Units** are seconds, metres or decibars, and °C. A dive is refused if a column that's read names a
+well-known other unit, such as feet, 華氏, kPa, days, hhmmss or mm:ss. No list can be complete, so
+**a unit that isn't known is taken for the usual one.**
+
+**Headers.** A header needn't have the same separator as the readings.
+
+- A row of units straight under it, with or without a `#`, counts as if each unit were in its
+  heading. It takes a known unit to show that a row is one of units, and after a `#`, half of them
+  have to be known.
+- A later line is a header too if it names two of time, depth, temperature and salinity, or three
+  between spaces, or all four after a `#`. It's left out if it repeats the first header, apart from
+  capitals and the plain spellings of units, or if there's none and it gives the usual order.
+  Otherwise the dive is refused, naming that line.
+
+**Comments.** A line that starts with `#` is dropped without a word, even in a quoted note or when
+it's a reading. But where there's no other header, the last such line above the readings that names
+those four in separate cells is the header.
+
+**Times** are seconds, times of day, or dates with times.
+
+- Digits alone are seconds, so 090059 and 090100 are 41 s apart. A negative time adds a day to all
+  the times.
+- AM or PM may follow an hour from 1 to 12, in capitals or not, and even in the next cell. 12 AM is
+  midnight and 12 PM is noon. A zone is ignored if the time has a date, or AM or PM, even if the
+  zone changes. A row with anything else after its time, such as 午後, is left out.
+- A date in its own column is ignored. One without leading zeros, such as 2027/1/8, is refused as a
+  time that can't be read.
+- A time of day goes on the day that's nearest to the reading before it. A dive is refused if that's
+  over 11 hours away, as when AM is typed for PM.
+
+**Depths** are 0 to 12,000 m, and up to 5 m above the surface counts as 0. Where there's no depth
+column, a pressure is read as decibars, with 0 at the surface. So is a depth column whose unit is
+decibars. It's turned into depth before any other rule applies, and the dialog says so. Beside a
+depth in metres, pressure is ignored. Any heading with the word "depth" is a depth column, so rename
+a "bottom depth" that's only beside a pressure.
+
+**Bad rows and glitches** are left out, and the dialog says so before the dive is opened. A glitch
+is up to 20 readings whose depth leaps away from the track, by over 2 m and at over 10 m a second,
+and then leaps back. At an end of the record one leap is enough, if the track beside it has over
+twice as many readings. A slower or longer glitch is taken for the track, so it counts as a visit,
+and can fill in water or a whole layer where nobody went.
+
+**Notes** are dropped without a word if the header gives them an unknown heading, or none.
+
+- A note in the last column may have separators in it. One that's quoted may run over several lines,
+  but the dive is refused if one of them looks like a reading.
+- A note may have a row of its own, anywhere, and goes on a day that puts it in the dive.
+- Rows that are pasted twice have their notes listed twice.
+- With a note on each of 288,000 rows, selecting a band takes over a minute.
+
+### Gaps and visits
+
+**A gap** is a silence of over five times the usual interval, or a jump of over 50 m. Its water is
+blank, and the dialog counts and explains the gaps before a dive is opened. The usual interval is
+taken from steps that gain a new metre, so a hover's readings don't set it. Where four steps in a
+row are all longer than that, the shortest of them is the usual one there. A dive that's logged
+every two minutes may be nearly all gaps, with a blank profile and only dots on the timeline.
+
+**Between readings** the submersible is taken to move steadily, even across a gap. So a thin band is
+visited even if no reading falls in it, and bobbing across a band's edge makes a visit each time. A
+visit that overlaps a gap is still listed, and says that its times may be estimates.
+
+### Descent, bottom work and ascent
+
+**The descent ends** where steady travel to new depths does, and the ascent is found in the same
+way, backward.
+
+- Pauses and small climbs don't end it, even if a pause sinks by up to 5% of the greatest depth.
+- A long stop within about 7% of that depth starts bottom work. So do long stops in a row that are
+  less than that apart, in the lower half of a dive, and so can a last stretch at under a quarter of
+  the usual speed.
+- A descent that starts in the upper half covers at least half of the way down.
+- Time afloat counts as travel, and two dives in a file are read as one.
+
+**A creep isn't travel.** If a record ends in the lower half of its depth, it has an ascent only
+where it climbs over 3 m, at more than a quarter of the descent's usual speed. Otherwise bottom work
+runs to its end. The same goes for the descent of one that starts there, and if it does both, the
+limit is 0.1 m a second.
+
+- A real ascent that's slower than that is bottom work until it's halfway up, and a creep that gets
+  halfway up is an ascent.
+- Stops count against a climb as they do in a whole dive, but one that ends the record counts as at
+  most 30 s. So a quick hop of over about 10 m is an ascent even if the submersible then stays
+  there.
+
+**Bottom work doesn't stand in for a way that's missing,** as it may be in a vent's plume. It only
+fills metres that both ways missed.
+
+### The lag
+
+**The estimate** is the plain delay, from 0 to 60 s, that makes descent and ascent agree best. It
+always comes from measured temperatures. Correcting it reads the thermometer that much later, and
+doesn't recompute salinity. A metre is blank for a phase if that later moment is in a gap, or past
+the record's end.
+
+**If the dive can't show a lag,** the page says why, and the switch stays off until one is chosen
+with the slider. The ways may share too few depths, agree about as well at every lag, or still be
+drawing closer at 60 s. Or what they share may be lost in noise:
+
+- Both ways have to show the same change within 30 m, of over three times the noise near it. The
+  water that they share must also vary by over 0.002 °C, and by over ten times the scatter between
+  them.
+- Noise is any rise and fall that takes one reading or up to 4 s each way, and is at least 0.0015 °C
+  wherever the temperature turns round at all. So with noise of ±0.001 °C, a step of 0.02 °C shows a
+  lag, and a slope of 0.01 °C in 100 m doesn't.
+- Brief dips across a sharp step can count as noise, and leave a shallow, sparsely logged dive's lag
+  unknown.
+
+**The estimate can be wrong,** with no warning:
+
+- Water that rose 10 m during a dive at 0.7 m a second is reported as a lag of 7 s. An ascent that
+  reads colder can pass for a lag too, and so can a slow drift of over 0.002 °C that happens to
+  match both ways.
+- A thermometer that's ahead shows a lag of 0 s.
+- A thermometer may relax toward the water, unlike the simulated ones. In tests on the three dives,
+  with time constants of 1 to 30 s, the estimate is within 2%, though at a lone sharp step it's 10
+  to 18% short. Its edges stay rounded, so layers come out thinner and some are lost: at 6 s the
+  Japan Trench keeps 5 of its 10, and at 30 s Sagami Bay keeps none. No layer is made up in those
+  tests, and each mean is within 0.01 °C.
+
+**With a wrong lag, a hover does get extra weight.** A lag that's too long gives the hover's
+temperature to the metres just before it. One that's too short gives it to those just after. At a
+metre a second, ten seconds' error is ten metres. It reaches no further, and a hover that outlasts
+the lag counts no more for being longer still.
+
+The record can't tell this from a thermometer that's really so late, so the means follow the lag in
+use, and nothing is blanked. With the correction off, that's 0 s. If there's an estimate and the lag
+in use differs from it, the Layers tab gives both.
+
+### Layers
+
+**A layer** is thick enough, has no blank metre, stays within the chosen *spreads* of temperature
+and salinity, and has no trend from top to bottom. The usual settings are 10 m, 0.02 °C and 0.01.
+Only depths are checked for glitches, so one bad temperature cuts a layer in two.
+
+**The search finds level water that's set off,** whatever the shape of its edges, and lists it as
+one layer. Water is *level* if each sensor varies by at most a quarter of its spread, and that's
+noise and not slope. It's *set off* if, within 20 m above and below, the water differs from its mean
+by more than a spread, or the measured water ends. A layer may take in some of a rounded edge, or of
+a slope that's steeper than half a spread in 20 m.
+
+**It leaves out gentle slopes,** even where they end at a step. Where nothing sets a possible layer
+off, it's judged with the water beyond, and only its level part is kept. At ±0.001 °C of noise, a
+slope of 0.001 °C in 100 m is still left out.
+
+**It can miss a layer:**
+
+- Water that isn't exactly level is passed over if allowing as much noise again on each side makes
+  it over half as thick again, or if it lies on one straight slope with the water round it, to
+  within the noise. That can lose a layer whose edges are gentle beside its noise.
+- Even perfectly level water that runs into a gentle slope is left out, unless the slope would
+  change across it by more than the noise, and by over a tenth of a spread. Beside 0.002 °C in
+  100 m, that takes 100 m of level water, or about 200 m with noise of ±0.001 °C.
+
+**It can take a slope for a layer:**
+
+- A slope that changes by under about 0.0075 °C in all, at the usual spread, has no trend. Nor has a
+  piece that changes that little between steps or blank metres.
+- Level water and a short slope are one layer if they have no trend together. Level water may also
+  take in the part of a slope that's within the noise.
+- Where the noise or the readings' rounding is as large as a spread, a few metres of a slope can
+  pass for a thin layer. Choose spreads that are well above both.
+
+**In the whole dive, descent and ascent must agree** on a layer's mean, or a step that moved between
+them would look like a layer. One that they disagree about gets a warning in its place.
+
+- If one way partly missed it, they disagree if their means over the rest are more than a spread
+  apart, and they're that far apart on most of the level water that both measured, or in over 20 m.
+  It takes three metres in a row to show level water. Such a layer gets one warning, and the missed
+  part isn't listed.
+- A disagreement that's over within 10 m of the missed stretch is taken for a step that moved.
+
+**A stretch that one way missed** has the other's water, so the profile has a false step at each end
+of it if the ways read apart. Layers are looked for with those steps taken out.
+
+- A layer's spreads and means are those of the profile as it is. So it may give up some of an edge,
+  and is cut if the steps and its noise together are over a spread.
+- One way alone is noisier, and has all of any lag or movement of the water. So there a layer may
+  end a few metres from where both would put it, and one that's thin or barely level may be lost.
+- The steps stay in if taking them out needs more than a sensor's whole scale, as it may with
+  salinities from 0 to 50.
+
+### Layers added by hand
+
+**Add as layer,** on the Visits tab, lists and numbers the selected band with the other layers, in
+the table, the profile and the download. Depths that were typed don't count until they're selected.
+The layer has the band's means and density, and the usual boundaries. It needn't meet the settings,
+and it's listed even if descent and ascent disagree. The table marks it "by hand", and has a button
+to remove it.
+
+- **A band can't be added** if it's a single depth, has a blank metre, or shares a metre with a
+  listed layer, even just an end. The page says which. So you can't widen a layer that was found.
+- **Your layers are remembered** when a setting changes, and their figures follow the lag, the
+  choice of temperature and "Measured from".
+- **A layer is set aside** while the settings leave one of its metres blank, or have the search find
+  a layer that shares one. It's then out of the table, the profile and the download. Only the Layers
+  tab says so, and can remove it. It comes back when there's room, and if you've added another in
+  its place, the earlier one is listed whenever both could be.
+- **The search takes no notice of them.** The warning that descent and ascent disagree still counts
+  a possible layer that you've added.
+
+### Potential temperature and density
+
+Pressure warms mixed water, by about 0.012 °C in each 100 m at 5,000 m, so that it reads as a slope.
+As measured, a layer there that's 50 m thick is found, and one of 200 m isn't. **Potential
+temperature** (θ) takes that warming out. A phase's temperature at a metre is corrected for lag, and
+then converted with that phase's salinity there and that metre's pressure. A result below −5 °C is
+kept.
+
+- **The choice** governs the profile, its readout, the band's figures, and the layers and
+  boundaries, with their spreads, means and warnings. The timeline, the lag's tab and the record's
+  download stay as measured.
+- **Your own dive** opens as measured, and the Layers tab says how many layers potential temperature
+  would add, if any. One that overlaps a layer of yours isn't counted. The simulated seas are warmed
+  by pressure, and open with potential temperature.
+- **Density** is sigma-theta (σθ), in kg/m³ less 1,000. A metre's comes from its potential
+  temperature and salinity, and a band has the plain mean of its measured metres. It has no part in
+  finding layers.
+- **The formulas** are Saunders's (1981), Bryden's (1973) and UNESCO's (1981), and they're used for
+  all the water that a record may hold. Pressure and depth are always related as at latitude 35°,
+  and a record's temperatures are never taken to be potential already.
+
+### The page and its downloads
+
+- **Nothing is kept after a reload.** Opening another dive forgets the layers that you added, and a
+  second dive of your own replaces the first. None of these asks first.
+- **The layers' download** has `mean_sigma_theta` and `sigma_theta_change`, and its temperature
+  headings say when they're potential. Its last column, `by_hand`, is `yes` for a layer of yours and
+  empty in every other row.
+- **The profile's download** has the measured temperatures under either choice, and ends with
+  `potential_temperature_c` and `sigma_theta`.
+- **Times** are shown on the 24-hour clock, and the hours keep counting past midnight, as in
+  25:10:00.
 - **A scale** has at least two numbers, even on a phone. **A list** says when more of it is below.
 - **A layer's label** keeps clear of the traces. Where there's no room for all of it, it gives just
   the layer's name or its number, or is left out.
-- **Hours** keep counting past midnight, as in 25:10:00.
+- **In print,** the ascent's trace covers the descent's where they agree.
 
 ## The code
 
 In site/src, rules/ has the analysis, samples/ the simulator, files/ the CSV, and charts/ the
 geometry. None of those has a var or a view. The state is in session, selection, viewport and
 opening, and the other files and panels/ are the views.
+
+The top of files/reader.stet says how a record is read, and the top of rules/layer_search.stet says
+how the search's parts fit together. A test that needs a late thermometer flies one with
+rules/flight.tests, through water from rules/seas.tests.
 
 It uses Stet's look, data_table, gestures, uploads, icons, dialog, tabs, menus and tooltips. These
 were left out:
