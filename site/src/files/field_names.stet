@@ -11,6 +11,7 @@ pub table Field | names: [Str] {
 
 pub const openers: [Str] = ["(", "[", "（"]
 pub const closers: [Str] = [")", "]", "）"]
+const word_breaks = openers + closers + ["_", "/", ".", ","]
 
 pub fn is_heading_of(heading: Str, field: Field) -> Bool { has_word(heading, field.names) }
 
@@ -25,6 +26,6 @@ pub fn has_word(heading: Str, words: [Str]) -> Bool {
 // "Depth (m)" and "depth_m" both have the words "depth" and "m".
 pub fn words_of(heading: Str) -> List<Text> {
   var spaced = heading.lower_ascii()
-  for mark in openers + closers + ["_", "/", ".", ","] { spaced = spaced.replace(mark, " ") }
+  for mark in word_breaks { spaced = spaced.replace(mark, " ") }
   spaced.split(' ').list().filter(word => not word.is_empty()).map(word => Text(word))
 }

@@ -74,23 +74,24 @@ const foreign_temperatures = Foreign {
 // Whether a heading has one of this unit's plain spellings.
 pub fn Unit.is_in(self, heading: Str) -> Bool { has_word(heading, @plain) }
 
+const plain_but_decibars =
+  Unit.all.filter(unit => unit != :decibars).flat_map(unit => unit.plain.list())
+
 // A heading's words, without those that add nothing to its name. Any that's left may make it
 // another quantity, as in "air temp". Decibars add nothing to a pressure, but do change a depth.
 pub fn telling_words(heading: Str) -> List<Text> {
   words = words_of(heading)
   is_pressure = words.any(word => Field.pressure.names.has(word))
-  silent = Unit.all.filter(unit => (unit == :decibars) == is_pressure)
-  words.filter(word => not silent.any(unit => unit.plain.has(word)))
+  silent = if is_pressure { Unit.decibars.plain } else { plain_but_decibars[..] }
+  words.filter(word => not silent.has(word))
 }
 
 // The fields that a cell has a known unit of, whether it's usual or foreign.
 pub fn measured_in(cell: Str) -> List<Field> {
-  Field.all.filter(field => has_usual_unit(cell, field) or has_foreign_unit(cell, field))
-}
-
-fn has_usual_unit(heading: Str, field: Field) -> Bool {
-  words_of(heading).any(word => {
-    usual_units(field).any(unit => unit.plain.has(word) or unit.other.has(word))
+  words = words_of(cell)
+  Field.all.filter(field => {
+    usual_units(field).any(unit => words.any(word => unit.plain.has(word) or unit.other.has(word)))
+      or has_foreign_unit(cell, field)
   })
 }
 
